@@ -1,0 +1,50 @@
+import ./examples { account_of, entry }
+import ./ledger { Kind }
+
+const billed = entry(0, :invoice(30), "A", 1000)
+
+test "a partial payment leaves the rest open, and is timed by when it was made" {
+  account = account_of([billed, Entry { ..entry(40, :payment, "A", 301), dated: 37 }])
+  expect (account.owed, account.invoices[0].open.total, account.unapplied) == (699, 699, 0)
+  expect account.payments.map(it => (it.due, it.paid_on, it.part.total)) == [(30, 37, 301)]
+}
+
+test "what an invoice can't take becomes unapplied credit" {
+  account = account_of([billed, entry(40, each(Kind.payment, Kind.credit_note), "A", 1200)])
+  expect (account.owed, account.invoices[0].open.total, account.unapplied) == (-200, 0, 200)
+}
+
+test "money for no known invoice waits, and only as much as came can be allocated" {
+  var account = account_of([billed, entry(35, :payment, each("", "Z"), 600)])
+  expect (account.owed, account.invoices[0].open.total, account.unapplied) == (400, 1000, 600)
+  account.record(entry(50, :allocation, "A", 900))
+  expect (account.owed, account.invoices[0].open.total, account.unapplied) == (400, 400, 0)
+}
+
+test "a dispute stays in the balance, and can't be for more than is open" {
+  account = account_of([billed, entry(5, :payment, "A", 100), entry(9, :dispute, "A", 5000)])
+  expect account.owed == 900
+  expect account.invoices[0].open == Debt { total: 900, disputed: 900 }
+}
+
+test "a payment goes to the undisputed part first" {
+  account = account_of([billed, entry(5, :dispute, "A", 400), entry(9, :payment, "A", 700)])
+  expect account.invoices[0].open == Debt { total: 300, disputed: 300 }
+  expect account.payments[0].part == Debt { total: 700, disputed: 100 }
+}
+
+test "a credit note goes to the disputed part first, and isn't a payment" {
+  account = account_of([billed, entry(5, :dispute, "A", 400), entry(9, :credit_note, "A", 300)])
+  expect account.invoices[0].open == Debt { total: 700, disputed: 100 }
+  expect account.payments.is_empty()
+}
+
+test "a resolution releases the disputed part, and a second one changes nothing" {
+  account = account_of([
+    billed,
+    entry(5, :dispute, "A", 400),
+    entry(60, :resolution, "A", 0),
+    entry(70, :resolution, "A", 0),
+  ])
+  expect account.invoices[0].open == Debt { total: 1000, released: 400, released_on: 60 }
+}

@@ -1,0 +1,58 @@
+import ./ledger { Cents, Day }
+
+// An amount on an invoice, in up to three parts. One is in dispute, one was released from a dispute
+// on `released_on`, and the rest has never been questioned.
+pub data Debt { total: Cents, disputed: Cents = 0, released: Cents = 0, released_on: Day = 0 }
+  where disputed <= total - released
+
+pub fn Debt.undisputed(self) -> Cents { @total - @disputed }
+
+pub fn Debt.unquestioned(self) -> Cents { @total - @disputed - @released }
+
+// Returns the part that a payment covers. People pay what they agree with first.
+pub fn Debt.paid_by(self, amount: Cents) -> Debt {
+  claim result.total == min(amount, @total)
+  claim if amount <= @undisputed() { result.disputed == 0 }
+
+  total = min(amount, @total)
+  disputed = max(total - @undisputed(), 0)
+  Debt { ..self, total, disputed, released: max(total - disputed - @unquestioned(), 0) }
+}
+
+// Returns the part that a credit note covers. It concedes what's in dispute first.
+pub fn Debt.credited_by(self, amount: Cents) -> Debt {
+  claim result.total == min(amount, @total)
+  claim result.disputed == min(amount, @disputed)
+
+  total = min(amount, @total)
+  disputed = min(total, @disputed)
+  Debt { ..self, total, disputed, released: min(total - disputed, @released) }
+}
+
+pub fn Debt.without(self, part: Debt) -> Debt {
+  require part.disputed <= @disputed and part.released <= @released
+  require part.unquestioned() <= @unquestioned()
+
+  Debt {
+    ..self,
+    total: @total - part.total,
+    disputed: @disputed - part.disputed,
+    released: @released - part.released,
+  }
+}
+
+// A second dispute is taken to be about the same money as the first, as far as that goes.
+pub fn Debt.with_dispute(self, amount: Cents) -> Debt {
+  claim result.total == @total
+  claim result.disputed == min(@disputed + amount, @total)
+
+  added = min(amount, @undisputed())
+  Debt { ..self, disputed: @disputed + added, released: max(@released - added, 0) }
+}
+
+pub fn Debt.resolved(self, day: Day) -> Debt {
+  claim result.total == @total and result.disputed == 0
+
+  if @disputed == 0 { return self }
+  Debt { total: @total, released: @released + @disputed, released_on: day }
+}

@@ -1,0 +1,36 @@
+import ./debt { Debt }
+import ./ledger { Cents, Day, Entry }
+
+data Reduction { recorded: Day, amount: Cents }
+
+pub type Invoice {
+  pub readonly number: Text,
+  pub readonly recorded: Day,
+  pub readonly due: Day,
+  pub readonly amount: Cents,
+  pub readonly open: Debt,
+  reductions: List<Reduction> = [],
+}
+  claim @open.total == @amount - @reductions.sum(reduction => reduction.amount)
+
+pub fn Invoice.new(entry: Entry, due: Day) -> Invoice {
+  Invoice {
+    number: entry.invoice,
+    recorded: entry.recorded,
+    due,
+    amount: entry.amount,
+    open: Debt { total: entry.amount },
+  }
+}
+
+// Takes as much of `amount` as is still open, and returns the part that it settled.
+pub fn Invoice.settle(edit self, amount: Cents, entry: Entry) -> Debt {
+  part = if entry.kind is :credit_note { @open.credited_by(amount) } else { @open.paid_by(amount) }
+  @open = @open.without(part)
+  @reductions.push(Reduction { recorded: entry.recorded, amount: part.total })
+  part
+}
+
+pub fn Invoice.dispute(edit self, amount: Cents) { @open = @open.with_dispute(amount) }
+
+pub fn Invoice.resolve(edit self, day: Day) { @open = @open.resolved(day) }

@@ -1,0 +1,39 @@
+// A ledger is a list of entries, and everything on the page is worked out from one.
+
+// A date, as its number of days after 1970-01-01.
+pub type Day = Int
+
+// An amount of money that can't be negative. A balance, which can, is a plain Int of cents.
+pub type Cents = Int where it >= 0
+
+pub type Kind =
+  | invoice(due: Day)
+  | payment
+  | credit_note
+  | allocation  // Unapplied credit is put toward an invoice.
+  | dispute
+  | resolution  // An invoice's dispute ends, and what's left of it is payable again.
+
+// `dated` is when the thing happened, and `recorded` is when the books heard of it, which may be
+// later. An allocation is dated by when its money arrived. `invoice` is the number of the invoice
+// that the entry is about, and is empty for money that came with none.
+pub data Entry {
+  recorded: Day,
+  dated: Day,
+  customer: Text,
+  region: Text,
+  kind: Kind,
+  invoice: Text,
+  amount: Cents,
+  note: Text = "",
+}
+
+// What the entry adds to the total owed. It's the control total that the bands have to agree with,
+// so it knows nothing of how money is matched to invoices.
+pub fn Entry.effect(self) -> Int {
+  match @kind {
+    :invoice(_) => @amount
+    :payment | :credit_note => -@amount
+    :allocation | :dispute | :resolution => 0
+  }
+}
