@@ -1,0 +1,21 @@
+import ./examples { entry }
+
+test "a backdated payment counts from the day that it was recorded" {
+  ledger = [entry(0, :invoice(30), "A", 1000), Entry { ..entry(40, :payment, "A", 400), dated: 35 }]
+  expect [35, 39, 40].map(day => rebuild(ledger, day).accounts[0].owed) == [1000, 1000, 600]
+}
+
+test "a customer isn't on the books before their first entry" {
+  ledger = [entry(5, :invoice(30), "A", 1), entry(9, :invoice(30), "B", 1, customer: "Birch")]
+  expect [4, 5, 9].map(day => rebuild(ledger, day).accounts.size) == [0, 1, 2]
+}
+
+test "a ledger needn't be in order, even within a day" {
+  ledger = [
+    entry(9, :payment, "A", 300),
+    entry(5, :dispute, "A", 200),
+    entry(5, :invoice(30), "A", 1000),
+  ]
+  open = rebuild(ledger, 9).accounts[0].invoices[0].open
+  expect (open.total, open.disputed) == (700, 200)
+}
