@@ -20,6 +20,7 @@ pub fn Account.new(customer: Str, region: Str) -> Account { Account { customer, 
 
 pub fn Account.record(edit self, entry: Entry) {
   claim @owed == old @owed + entry.effect()
+  claim if entry.kind is :dispute { @is_more_disputed_than(old self) }
 
   match entry.kind {
     :invoice(due) => {
@@ -51,4 +52,16 @@ fn Account.allocate(edit self, entry: Entry) {
 // The search starts from the end, since most entries are about recent invoices.
 fn Account.find(self, number: Str) -> Size? {
   @invoices.find_last_where(invoice => invoice.number == number)
+}
+
+// Whether this is the same account as `other`, but with as much or more of each invoice in dispute.
+pub spec fn Account.is_more_disputed_than(self, other: Account) -> Bool {
+  @customer == other.customer
+    and @unapplied == other.unapplied
+    and identical(@payments, other.payments)
+    and @invoices.size == other.invoices.size
+    and every at in 0..@invoices.size {
+      @invoices[at].due == other.invoices[at].due
+        and @invoices[at].open.is_more_disputed_than(other.invoices[at].open)
+    }
 }

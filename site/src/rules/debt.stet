@@ -56,3 +56,11 @@ pub fn Debt.resolved(self, day: Day) -> Debt {
   if @disputed == 0 { return self }
   Debt { total: @total, released: @released + @disputed, released_on: day }
 }
+
+// Whether this is the same debt as `other`, but with as much or more of it in dispute.
+pub spec fn Debt.is_more_disputed_than(self, other: Debt) -> Bool {
+  @total == other.total
+    and @released_on == other.released_on
+    and @released <= other.released
+    and @unquestioned() <= other.unquestioned()
+}

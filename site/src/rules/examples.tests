@@ -11,3 +11,14 @@ pub fn account_of(entries: [Entry]) -> Account {
   for next in entries { account.record(next) }
   account
 }
+
+// Five invoices that were each paid `late` days after they were due, all by about day 50.
+pub fn history(late: Int, customer: Str = "Ash") -> List<Entry> {
+  var entries = List<Entry>()
+  for day in 0..5 {
+    entries.push(entry(day, :invoice(day + 30), "H{day}", 1000, customer: customer))
+    entries.push(entry(day + 30 + late, :payment, "H{day}", 1000, customer: customer))
+  }
+
+  entries
+}

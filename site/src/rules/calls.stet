@@ -1,0 +1,48 @@
+// Whom to call, and in what order.
+import ./account { Account }
+import ./habit { Habit, habit_of }
+import ./ledger { Day }
+
+// A slip of under a week is no more than one missed payment run.
+pub const least_slip = 7
+
+pub data Call { key customer: Text, region: Text, habit: Habit, to_chase: Int }
+
+// What's overdue and undisputed, less the customer's money that we hold and haven't applied.
+pub fn to_chase(account: Account, day: Day) -> Int {
+  overdue =
+    account.invoices.sum(invoice => if invoice.due < day { invoice.open.undisputed() } else { 0 })
+  max(overdue - account.unapplied, 0)
+}
+
+pub fn call_for(account: Account, day: Day) -> Call? {
+  // Nobody is called unless something is overdue that they don't dispute.
+  claim if result is not none {
+    any invoice in account.invoices {
+      invoice.due < day and invoice.open.disputed < invoice.open.total
+    }
+  }
+
+  // Nobody is called who owes nothing.
+  claim if result is not none { account.owed > 0 }
+
+  found = try habit_of(account, day)
+  amount = to_chase(account, day)
+  if found.slip < least_slip or amount == 0 { return none }
+  Call { customer: account.customer, region: account.region, habit: found, to_chase: amount }
+}
+
+// The furthest slip comes first. Ties go to the larger amount, and then by name.
+pub fn call_list(accounts: [Account], day: Day) -> List<Call> {
+  claim is_permutation(result, accounts.filter_map(account => call_for(account, day)))
+  claim every at in 1..result.size { ranks_no_higher(result[at], result[at - 1]) }
+
+  var calls = accounts.filter_map(account => call_for(account, day))
+  calls.sort_by(call => (-call.habit.slip, -call.to_chase, call.customer[..]))
+  calls
+}
+
+spec fn ranks_no_higher(call: Call, other: Call) -> Bool {
+  call.habit.slip < other.habit.slip
+    or (call.habit.slip == other.habit.slip and call.to_chase <= other.to_chase)
+}

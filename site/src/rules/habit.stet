@@ -1,0 +1,57 @@
+// How late a customer usually pays, and how far they've slipped from that.
+import ./account { Account, Payment }
+import ./debt { Debt }
+import ./disputes { defined_overrun, defined_slip }
+import ./invoice { Invoice }
+import ./ledger { Day }
+
+// Payments in this many days up to the chosen one are recent. The earlier ones set the habit.
+pub const recent_days = 60
+
+// With fewer earlier payments than this, a customer has no habit to slip from.
+pub const least_payments = 5
+
+// Both are in days. `usual` is negative for someone who pays early.
+pub data Habit { usual: Int, slip: Int }
+
+pub fn habit_of(account: Account, day: Day) -> Habit? {
+  usual = try usual_delay(account.payments, day)
+  Habit { usual, slip: slip(account, day, usual) }
+}
+
+// It's the median, so that one invoice that dragged on doesn't set the standard.
+pub fn usual_delay(payments: [Payment], day: Day) -> Int? {
+  earlier = payments.filter(payment => payment.paid_on <= day - recent_days)
+  if earlier.size < least_payments { return none }
+  earlier.map(payment => payment.paid_on - payment.due).sorted()[earlier.size / 2]
+}
+
+// The days by which the average cent has run past the usual delay, rounded down. That's over the
+// money that was paid recently, and the money that by habit should have been paid by now.
+//
+// Disputed money stays in the average, as if it came on time. Leaving it out would be wrong, since
+// disputing the least late invoice would then raise the average of the rest.
+pub fn slip(account: Account, day: Day, usual: Int) -> Int {
+  claim result == defined_slip(account, day, usual)
+
+  recent = account.payments.filter(payment => payment.paid_on > day - recent_days)
+  cents = recent.sum(payment => payment.part.total)
+    + account.invoices.sum(invoice => awaited(invoice, day, usual))
+  cent_days = recent.sum(payment => overrun(payment.part, payment.due + usual, payment.paid_on))
+    + account.invoices.sum(invoice => overrun(invoice.open, invoice.due + usual, day))
+  if cents > 0 { cent_days / cents } else { 0 }
+}
+
+fn awaited(invoice: Invoice, day: Day, usual: Int) -> Int {
+  if day > invoice.due + usual { invoice.open.total } else { 0 }
+}
+
+// Each cent of a debt, times the days from when it was expected until `day`. Disputed money counts
+// for nothing, and the clock for released money starts no earlier than the end of its dispute.
+fn overrun(debt: Debt, expected: Day, day: Day) -> Int {
+  claim result == defined_overrun(debt, expected, day)
+  claim 0 <= result <= debt.undisputed() * max(day - expected, 0)
+
+  debt.unquestioned() * max(day - expected, 0)
+    + debt.released * max(day - max(expected, debt.released_on), 0)
+}

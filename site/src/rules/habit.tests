@@ -1,0 +1,71 @@
+import ./examples { account_of, entry, history }
+import ./ledger { Entry }
+
+// The slip on day 200 of a customer who usually pays 10 days late.
+fn slip_after(entries: List<Entry>) -> Int? {
+  habit_of(account_of(history(10) + entries), 200)?.slip
+}
+
+fn paid(late: Int, paid_on: Day = 100) -> Payment {
+  Payment { invoice: "A", due: paid_on - late, paid_on, part: Debt { total: 1 } }
+}
+
+test "the usual delay is the median, whatever the order" {
+  expect usual_delay([300, 2, 9, -4, 5].map(late => paid(late)), 200) == 5
+  expect usual_delay([300, 2, 9, -4, 5, 7].map(late => paid(late)), 200) == 7
+}
+
+test "it takes five payments from before the last 60 days to make a habit" {
+  payments = [paid(1), paid(2), paid(3), paid(4), paid(5, paid_on: 140)]
+  expect usual_delay(payments, 199) is none
+  expect usual_delay(payments, 200) == 3
+  expect usual_delay([], 200) is none
+}
+
+test "someone who's as late as ever hasn't slipped" {
+  expect slip_after([]) == 0
+  expect slip_after([entry(160, :invoice(190), "A", 5000)]) == 0
+}
+
+test "an early payer slips by paying on time" {
+  late = [entry(160, :invoice(190), "A", 5000), entry(190, :payment, "A", 5000)]
+  expect habit_of(account_of(history(-9) + late), 200) == Habit { usual: -9, slip: 9 }
+}
+
+test "slip is weighted by amount, over recent payments and what's still awaited" {
+  entries: List<Entry> = [
+    entry(120, :invoice(150), "open, 40 days over", 1000),
+    entry(130, :invoice(160), "paid, 20 days over", 3000),
+    entry(190, :payment, "paid, 20 days over", 3000),
+    entry(160, :invoice(190), "not yet awaited", 9000),
+  ]
+  expect slip_after(entries) == (1000 * 40 + 3000 * 20) / 4000
+}
+
+test "disputing the least late invoice lowers the slip too" {
+  entries: List<Entry> = [
+    entry(120, :invoice(150), "A", 1000), entry(150, :invoice(186), "B", 1000),
+  ]
+  expect slip_after(entries) == 22
+  expect slip_after(entries + [entry(195, :dispute, "B", 1000)]) == 20
+  expect slip_after(entries + [entry(195, :dispute, "A", 500)]) == 12
+}
+
+test "the days spent in dispute don't count once it's over, whether or not it's then paid" {
+  entries: List<Entry> = [
+    entry(70, :invoice(100), "A", 1000),
+    entry(90, :dispute, "A", 1000),
+    entry(192, :resolution, "A", 0),
+  ]
+  expect slip_after(entries) == 8
+  expect slip_after(entries + [entry(195, :payment, "A", 1000)]) == 3
+}
+
+test "a small dispute doesn't excuse the rest of its invoice" {
+  entries: List<Entry> = [
+    entry(60, :invoice(90), "A", 1000),
+    entry(90, :dispute, "A", 10),
+    entry(200, :resolution, "A", 0),
+  ]
+  expect slip_after(entries) == 99
+}
