@@ -50,11 +50,12 @@ pub fn Debt.with_dispute(self, amount: Cents) -> Debt {
   Debt { ..self, disputed: @disputed + added, released: max(@released - added, 0) }
 }
 
+// A backdated resolution mustn't wind back the clock for money that was released before.
 pub fn Debt.resolved(self, day: Day) -> Debt {
   claim result.total == @total and result.disputed == 0
 
   if @disputed == 0 { return self }
-  Debt { total: @total, released: @released + @disputed, released_on: day }
+  Debt { total: @total, released: @released + @disputed, released_on: max(day, @released_on) }
 }
 
 // Whether this is the same debt as `other`, but with as much or more of it in dispute.

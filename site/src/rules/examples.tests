@@ -22,3 +22,37 @@ pub fn history(late: Int, customer: Str = "Ash") -> List<Entry> {
 
   entries
 }
+
+// A generated entry. There are few customers, invoices and days, so that entries often meet.
+pub data Step { day: Tens, lag: Small, customer: Bool, invoice: Small, kind: Verb, amount: u8 }
+pub type Tens = Int where 0 <= it <= 15
+pub type Small = Int where 0 <= it <= 2
+pub type Verb = invoice | payment | credit_note | allocation | dispute | resolution
+
+// Two customers with a habit and open invoices, and then the steps, between days 100 and 250.
+pub fn ledger_of(steps: [Step]) -> List<Entry> {
+  var entries = history(10) + history(-3, customer: "Birch")
+  for customer in ["Ash", "Birch"] {
+    entries.push(entry(90, :invoice(105), "0", 200, customer: customer))
+    entries.push(entry(90, :invoice(150), "1", 150, customer: customer))
+  }
+
+  for step in steps { entries.push(entry_for(step)) }
+  entries
+}
+
+fn entry_for(step: Step) -> Entry {
+  day = 100 + step.day * 10
+  dated = day - step.lag * 25
+  kind: Kind = match step.kind {
+    :invoice => :invoice(dated + 14)
+    :payment => :payment
+    :credit_note => :credit_note
+    :allocation => :allocation
+    :dispute => :dispute
+    :resolution => :resolution
+  }
+
+  customer = if step.customer { "Birch" } else { "Ash" }
+  Entry { ..entry(day, kind, "{step.invoice}", step.amount, customer: customer), dated }
+}

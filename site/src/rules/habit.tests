@@ -69,3 +69,14 @@ test "a small dispute doesn't excuse the rest of its invoice" {
   ]
   expect slip_after(entries) == 99
 }
+
+test "a backdated resolution doesn't bring back the days of an earlier dispute" {
+  entries: List<Entry> = [
+    entry(70, :invoice(100), "A", 1000),
+    entry(90, :dispute, "A", 1000),
+    entry(192, :resolution, "A", 0),
+    entry(193, :dispute, "A", 1),
+    Entry { ..entry(199, :resolution, "A", 0), dated: 150 },
+  ]
+  expect slip_after(entries) == 8
+}

@@ -34,3 +34,10 @@ pub fn Invoice.settle(edit self, amount: Cents, entry: Entry) -> Debt {
 pub fn Invoice.dispute(edit self, amount: Cents) { @open = @open.with_dispute(amount) }
 
 pub fn Invoice.resolve(edit self, day: Day) { @open = @open.resolved(day) }
+
+// What was open at the end of an earlier day, going by what had been recorded by then.
+pub fn Invoice.open_on(self, day: Day) -> Cents {
+  if day < @recorded { return 0 }
+  @amount
+    - @reductions.sum(reduction => if reduction.recorded <= day { reduction.amount } else { 0 })
+}
