@@ -1,0 +1,147 @@
+// A ledger as a CSV file, with a row for each entry.
+import csv
+import time { Date }
+import ./ledger { Day, Entry, Kind }
+
+type Dollars = Decimal(2)
+
+// These two limits keep cents times days, which a slip is worked out from, within an Int.
+const most_cents = 10_000_000_000_000
+const years = (1970, 2169)
+
+type KindName = invoice | payment | credit_note | allocation | dispute | resolution
+
+data Row {
+  recorded: Date,
+  dated: Date?,
+  customer: Text,
+  region: Text,
+  kind: KindName,
+  invoice: Text?,
+  amount: Dollars?,
+  due: Date?,
+  note: Text?,
+}
+
+Row is csv.Csv
+
+pub data Unreadable { reason: Text }
+
+// A file is taken whole or not at all, since a ledger with a row missing would mislead.
+pub fn read(text: Str) -> List<Entry> {
+  options = csv.RecordOptions { allow_missing: ["dated", "note"], unescape_formulas: true }
+  rows = csv.decode<Row>(text, ',', options) catch error { fail Unreadable { reason: "{error}" } }
+  if rows.is_empty() { fail Unreadable { reason: "it has no entries" } }
+
+  var entries = List<Entry>(), cents = 0
+  for at, row in rows {
+    entry = to_entry(row) catch problem { fail in_entry(at, problem.reason) }
+    if entry.amount > most_cents - cents { fail in_entry(at, "takes the file past $100 billion") }
+    cents += entry.amount
+    entries.push(entry)
+  }
+
+  check_invoice_numbers(entries)
+  entries
+}
+
+fn in_entry(at: Int, reason: Str) -> Unreadable { Unreadable { reason: "entry {at + 1} {reason}" } }
+
+fn to_entry(row: Row) -> Entry {
+  entry = Entry {
+    recorded: to_day(row.recorded),
+    dated: to_day(row.dated else row.recorded),
+    customer: row.customer.trim(),
+    region: row.region.trim(),
+    kind: to_kind(row),
+    invoice: (row.invoice else "").trim(),
+    amount: to_cents(row),
+    note: row.note else "",
+  }
+
+  if entry.customer.is_empty() { fail Unreadable { reason: "has no customer" } }
+  if entry.region.is_empty() { fail Unreadable { reason: "has no region" } }
+  if entry.dated > entry.recorded { fail Unreadable { reason: "is dated after it was recorded" } }
+  if entry.invoice.is_empty() and entry.kind is not (:payment | :credit_note) {
+    fail Unreadable { reason: "has no invoice number" }
+  }
+
+  entry
+}
+
+fn to_day(date: Date) -> Day {
+  if not years.0 <= date.year <= years.1 {
+    fail Unreadable { reason: "has a date outside {years.0} to {years.1}" }
+  }
+
+  date.day_number()
+}
+
+fn to_cents(row: Row) -> Int {
+  if row.kind == :resolution { return 0 }
+  cents = row.amount?.units else 0
+  if cents <= 0 { fail Unreadable { reason: "needs an amount above zero" } }
+  cents
+}
+
+fn to_kind(row: Row) -> Kind {
+  match row.kind {
+    :invoice => :invoice(to_day(row.due else fail Unreadable { reason: "has no due date" }))
+    :payment => :payment
+    :credit_note => :credit_note
+    :allocation => :allocation
+    :dispute => :dispute
+    :resolution => :resolution
+  }
+}
+
+// Money for an unknown invoice can wait as unapplied credit, but a dispute about one would be lost.
+fn check_invoice_numbers(entries: [Entry]) {
+  var recorded = Map<(Text, Text), Day>()
+  for at, entry in entries {
+    if entry.kind is not :invoice(_) { continue }
+    id: (Text, Text) = (entry.customer, entry.invoice)
+    if recorded.has(id) { fail in_entry(at, "repeats invoice {entry.invoice}") }
+    recorded[id] = entry.recorded
+  }
+
+  for at, entry in entries {
+    if entry.kind is :payment | :credit_note { continue }
+    if recorded.get((entry.customer, entry.invoice)) is some(day) and day <= entry.recorded {
+      continue
+    }
+
+    fail in_entry(at, "is about invoice {entry.invoice}, which isn't on that account by then")
+  }
+}
+
+pub fn write(entries: [Entry]) -> Text {
+  var writer = csv.Writer.for_people(',')
+  writer.write_header<Row>()
+  for entry in entries {
+    writer.write_record(to_row(entry)) catch _ { panic("a row has the header's columns") }
+  }
+
+  writer.take_text()
+}
+
+fn to_row(entry: Entry) -> Row {
+  Row {
+    recorded: Date.from_day_number(entry.recorded),
+    dated: Date.from_day_number(entry.dated),
+    customer: entry.customer,
+    region: entry.region,
+    kind: match entry.kind {
+      :invoice(_) => :invoice
+      :payment => :payment
+      :credit_note => :credit_note
+      :allocation => :allocation
+      :dispute => :dispute
+      :resolution => :resolution
+    },
+    invoice: entry.invoice,
+    amount: Dollars.units(entry.amount),
+    due: if entry.kind is :invoice(due) { Date.from_day_number(due) } else { none },
+    note: entry.note,
+  }
+}

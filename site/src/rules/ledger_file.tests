@@ -1,0 +1,60 @@
+import ../sample/invent { invent_ledger }
+
+const header = "recorded,dated,customer,region,kind,invoice,amount,due,note\n"
+const first = "2026-01-05,,Ash,North,invoice,A,10.05,2026-02-04,\n"
+
+fn problem_with(row: Str) -> Text {
+  _ = read("{header}{first}{row}\n") catch problem { return problem.reason }
+  "none"
+}
+
+test "an invented ledger reads back as it was written" {
+  entries = invent_ledger(1, 20_878)
+  expect read(write(entries)) == entries
+}
+
+test "an entry with no date of its own is dated when it was recorded" {
+  entry = read("{header}{first}")[0]
+  expect (entry.recorded, entry.dated, entry.amount) == (20_458, 20_458, 1005)
+  expect entry.kind == :invoice(20_488)
+}
+
+test "a row that would mislead is refused, with the reason" {
+  (row, reason) = each(
+    ("2026-01-06,, ,North,payment,A,1,,", "has no customer"),
+    ("2026-01-06,,Ash, ,payment,A,1,,", "has no region"),
+    ("2026-01-06,,Ash,North,payment,A,-1,,", "needs an amount above zero"),
+    ("2026-01-06,,Ash,North,dispute,A,,,", "needs an amount above zero"),
+    ("2026-01-06,,Ash,North,invoice,B,1,,", "has no due date"),
+    ("2026-01-06,,Ash,North,dispute,,1,,", "has no invoice number"),
+    ("2026-01-06,2026-01-07,Ash,North,payment,A,1,,", "is dated after it was recorded"),
+    ("2026-01-06,,Ash,North,invoice,B,1,9999-01-01,", "has a date outside 1970 to 2169"),
+    ("2026-01-06,,Ash,North,invoice,A,1,2026-03-01,", "repeats invoice A"),
+    ("2026-01-06,,Ash,North,payment,A,99999999999,,", "takes the file past $100 billion"),
+    (
+      "2026-01-04,,Ash,North,dispute,A,1,,",
+      "is about invoice A, which isn't on that account by then",
+    ),
+    (
+      "2026-01-06,,Yew,North,dispute,A,1,,",
+      "is about invoice A, which isn't on that account by then",
+    ),
+  )
+  expect problem_with(row) == "entry 2 {reason}"
+}
+
+test "money needn't name a known invoice" {
+  expect problem_with("2026-01-06,,Ash,North,payment,,1,,") == "none"
+  expect problem_with("2026-01-06,,Ash,North,credit_note,Z,1,,") == "none"
+}
+
+test "fractions of a cent, other tables and empty files are refused" {
+  expect problem_with("2026-01-06,,Ash,North,payment,A,1.005,,").contains("amount")
+  expect read(each("", header, "name,age\nAda,36")) fails Unreadable { .. }
+}
+
+test "a name that a spreadsheet would run is written safely, and reads back" {
+  entries = read(header + first.replace("Ash", "=Ash"))
+  expect write(entries).contains("'=Ash")
+  expect read(write(entries)) == entries
+}
