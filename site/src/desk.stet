@@ -1,0 +1,37 @@
+// The page's state: which ledger is open, and the day that it's seen on.
+import locale
+import ./rules/books { rebuild }
+import ./rules/ledger { Day, Entry }
+import ./sample/invent { invent_ledger }
+
+pub type Source = invented(seed: Int) | file(name: Text)
+
+var today: Day = locale.local_date(Clock.now())?.day_number() else panic("today is a date")
+
+// This is private, so that a view can only see the entries that `known` has.
+var entries = invent_ledger(1, @today)
+
+pub var source = Source.invented(1)
+pub var day = @today
+
+pub live first_day = @entries.map(entry => entry.recorded).min() else @today
+pub live last_day = max(last_recorded(@entries), @today)
+pub live known = rebuild(@entries, @day)
+
+fn last_recorded(opened: [Entry]) -> Day { opened.map(entry => entry.recorded).max() else @today }
+
+pub fn go_to(wanted: Day) { @day = wanted.clamp(@first_day, @last_day) }
+
+pub fn invent_another() {
+  seed = 2 + Random.below(9998)
+  @entries = invent_ledger(seed, @today)
+  @source = :invented(seed)
+  go_to(@today)
+}
+
+pub fn open(name: Str, take opened: List<Entry>) {
+  latest = last_recorded(opened)
+  @entries = opened
+  @source = :file(name)
+  go_to(latest)
+}

@@ -1,0 +1,45 @@
+.sum { display: grid; grid-template-columns: repeat(6, 1fr) 1.15fr; gap: 10px 22px }
+
+.tile {
+  position: relative;
+  display: grid;
+  justify-content: stretch;
+  gap: 1px;
+  padding: 10px 14px;
+  border: 1px solid var(--border);
+  border-radius: 12px;
+  background: var(--card);
+  text-align: start;
+}
+
+.tile + .tile::before {
+  content: "+";
+  position: absolute;
+  top: 50%;
+  right: 100%;
+  width: 24px;
+  translate: 0 -50%;
+  color: var(--muted-foreground);
+  font-size: 17px;
+  text-align: center;
+}
+
+.tile.minus::before { content: "−" }
+.tile.total::before { content: "=" }
+.minus { border: 1px dashed var(--input); background: none }
+.total { border-color: transparent; background: #1c4756; color: white }
+
+.name { display: flex; align-items: center; gap: 6px; font-size: 13px }
+strong { font-size: 19px; letter-spacing: -0.02em }
+small { color: var(--muted-foreground); font-size: 12px }
+.total small { color: #cfe3ea }
+
+@media (width < 1240px) {
+  .sum { grid-template-columns: repeat(4, 1fr); padding-left: 18px }
+  .total { grid-column: span 2 }
+}
+
+@media (width < 760px) {
+  .sum { grid-template-columns: 1fr 1fr }
+  strong { font-size: 17px }
+}
