@@ -2,10 +2,12 @@ import widgets/toasts
 import widgets/tooltips
 import ./views/band_sum { BandSum }
 import ./views/masthead { Masthead }
+import ./views/timeline { Timeline }
 
 view Page() {
   <main class="dashboard">
     <Masthead/>
+    <Timeline/>
     <BandSum/>
     <tooltips.Tooltips delay={100ms}/>
     <toasts.ToastList/>

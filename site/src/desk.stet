@@ -4,6 +4,9 @@ import ./rules/books { rebuild }
 import ./rules/ledger { Day, Entry }
 import ./sample/invent { invent_ledger }
 
+// Playing takes about this many frames to get through a ledger, however long that is.
+const frames_to_play = 300
+
 pub type Source = invented(seed: Int) | file(name: Text)
 
 var today: Day = locale.local_date(Clock.now())?.day_number() else panic("today is a date")
@@ -13,6 +16,7 @@ var entries = invent_ledger(1, @today)
 
 pub var source = Source.invented(1)
 pub var day = @today
+pub var is_playing = false
 
 pub live first_day = @entries.map(entry => entry.recorded).min() else @today
 pub live last_day = max(last_recorded(@entries), @today)
@@ -20,7 +24,26 @@ pub live known = rebuild(@entries, @day)
 
 fn last_recorded(opened: [Entry]) -> Day { opened.map(entry => entry.recorded).max() else @today }
 
-pub fn go_to(wanted: Day) { @day = wanted.clamp(@first_day, @last_day) }
+pub fn go_to(wanted: Day) {
+  @is_playing = false
+  @day = wanted.clamp(@first_day, @last_day)
+}
+
+pub fn play_or_pause() {
+  if @day == @last_day { @day = @first_day }
+  @is_playing = not @is_playing
+}
+
+task play {
+  run while @is_playing
+
+  while @day < @last_day {
+    await sleep(100ms)
+    @day = min(@day + (@last_day - @first_day).ceil_div(frames_to_play), @last_day)
+  }
+
+  @is_playing = false
+}
 
 pub fn invent_another() {
   seed = 2 + Random.below(9998)

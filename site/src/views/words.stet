@@ -14,3 +14,22 @@ pub fn date(day: Day, style: DateStyle = :medium) -> Text {
 pub fn percent(part: Int, whole: Int) -> F64 {
   if whole == 0 { 0.0 } else { F64(part) * 100.0 / F64(whole) }
 }
+
+// An amount to about three figures, for where a chart has no room for the cents.
+pub fn rough_money(cents: Int) -> Text {
+  dollars = F64(cents.abs()) / 100.0
+  figure = if dollars < 999.5 {
+    dollars.to_fixed(0)
+  } else if dollars < 99_950.0 {
+    "{(dollars / 1e3).to_fixed(1)}k"
+  } else if dollars < 999_500.0 {
+    "{(dollars / 1e3).to_fixed(0)}k"
+  } else {
+    "{(dollars / 1e6).to_fixed(2)}M"
+  }
+
+  if cents < 0 { "-${figure}" } else { "${figure}" }
+}
+
+expect [999_49, 999_50, 99_950_00, -123_456_78, 999_500_00].map(rough_money)
+  == ["$999", "$1.0k", "$100k", "-$123k", "$1.00M"]

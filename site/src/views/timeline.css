@@ -1,0 +1,64 @@
+.timeline { flex-direction: row; gap: 12px 28px; padding: 12px 30px 10px 18px }
+
+.controls { display: grid; flex: none; align-content: center; gap: 10px }
+.controls hgroup { gap: 0 }
+.controls h2 { font-size: 26px }
+.controls .row { --gap: 6px; flex-wrap: nowrap }
+.controls input { width: 9.5rem }
+
+.track { position: relative; flex: auto; height: 92px; margin: 6px 0 20px; border-top: 1px dashed var(--border) }
+.track > svg { display: block; width: 100%; height: 100% }
+polygon { fill: var(--band) }
+polygon.band-current { fill-opacity: 0.55 }
+
+.peak, .month { position: absolute; color: var(--muted-foreground); font-size: 11px }
+.peak { top: -9px; left: 0; padding-right: 6px; background: var(--card) }
+.month { top: 100%; padding-top: 3px; translate: -50% }
+
+.future {
+  position: absolute;
+  inset: 0;
+  container-type: inline-size;
+  display: grid;
+  place-items: center;
+  background: repeating-linear-gradient(135deg, var(--border) 0 1px, transparent 1px 8px);
+  color: var(--muted-foreground);
+  font-size: 12px;
+}
+
+.future span { padding: 2px 8px; border-radius: 6px; background: var(--card); white-space: nowrap }
+@container (width < 150px) { .future span { display: none } }
+
+/* The slider overhangs by half a thumb, so that the thumb's center reaches both ends. */
+.track input { position: absolute; inset: 0 -16px; width: calc(100% + 32px); max-width: none; height: 100%; margin: 0; appearance: none; opacity: 0; cursor: ew-resize }
+.track input::-webkit-slider-thumb { width: 32px; height: 92px; appearance: none }
+.track input::-moz-range-thumb { width: 32px; height: 92px; border: 0 }
+
+.handle { position: absolute; top: -4px; bottom: 0; width: 2px; margin-left: -1px; background: var(--foreground); pointer-events: none }
+
+.handle span {
+  position: absolute;
+  top: 50%;
+  left: 50%;
+  display: grid;
+  place-items: center;
+  width: 30px;
+  height: 30px;
+  border: 2px solid var(--card);
+  border-radius: 50%;
+  translate: -50% -50%;
+  background: var(--foreground);
+  color: var(--card);
+}
+
+input:focus-visible + .handle span { outline: 2px solid var(--ring) }
+
+/* Where there's room, the handle stays in reach while the rest of the page scrolls. */
+@media screen and (width >= 900px) and (height >= 760px) {
+  .timeline { position: sticky; top: 0; z-index: 5; box-shadow: 0 4px 14px -8px rgb(0 0 0 / 0.25) }
+}
+
+@media (width < 900px) {
+  .timeline { flex-direction: column; padding-inline: 18px 22px }
+  .month.minor { display: none }
+}

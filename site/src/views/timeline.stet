@@ -1,0 +1,141 @@
+import icons { Icon }
+import time { Date }
+import ../desk
+import ../rules/bands { Band }
+import ../rules/history { Snapshot, snapshots }
+import ../rules/ledger { Day }
+import ../scope
+import ./axis { month_label, month_starts }
+import ./words { date, percent, rough_money }
+
+const most_snapshots = 80
+
+live span = max(desk.last_day - desk.first_day, 1)
+
+// How far along the timeline a day is, in percent.
+fn position(day: Day) -> F64 { percent(day - desk.first_day, @span) }
+
+pub view Timeline() {
+  <section class="panel timeline" aria-label="Timeline">
+    <DateControls/>
+    <div class="track">
+      <Balances/>
+      <Months/>
+      <div class="future" style.left="{position(desk.day)}%"><span>"Not recorded yet"</span></div>
+      // The browser's slider is see-through, and lies over the handle that's drawn for it.
+      <input
+        type="range"
+        aria-label="Date handle"
+        aria-valuetext={date(desk.day, :long)}
+        min={desk.first_day}
+        max={desk.last_day}
+        value={desk.day}
+        on.pointerdown={desk.go_to(desk.day)}
+        on.input={desk.go_to(value)}
+      />
+      <div class="handle" style.left="{position(desk.day)}%">
+        <span><Icon name={icons.chevrons_left_right}/></span>
+      </div>
+    </div>
+  </section>
+}
+
+view DateControls() {
+  <div class="controls">
+    <hgroup>
+      <p>"The books as they stood on"</p>
+      <h2>"{date(desk.day, :short_weekday)}, {date(desk.day)}"</h2>
+    </hgroup>
+    <div class="row">
+      <button
+        class="primary icon"
+        aria-label={if desk.is_playing { "Pause" } else { "Play" }}
+        on.click={desk.play_or_pause()}
+      >
+        if desk.is_playing { <Icon name={icons.pause}/> } else { <Icon name={icons.play}/> }
+      </button>
+      <button
+        class="icon"
+        aria-label="A week earlier"
+        data-tip="A week earlier"
+        disabled={desk.day == desk.first_day}
+        on.click={desk.go_to(desk.day - 7)}
+      >
+        <Icon name={icons.chevron_left}/>
+      </button>
+      <DateField/>
+      <button
+        class="icon"
+        aria-label="A week later"
+        data-tip="A week later"
+        disabled={desk.day == desk.last_day}
+        on.click={desk.go_to(desk.day + 7)}
+      >
+        <Icon name={icons.chevron_right}/>
+      </button>
+    </div>
+  </div>
+}
+
+// A half-typed year is a date too. So one outside the ledger is left alone until the typing is
+// over, and only then goes to the nearer end.
+view DateField() {
+  var typed: Date? = Date.from_day_number(desk.day)
+
+  task follow_handle {
+    restart on desk.day
+
+    @typed = Date.from_day_number(desk.day)
+  }
+
+  fn preview() {
+    day = @typed?.day_number() else return
+    if desk.first_day <= day <= desk.last_day { desk.go_to(day) }
+  }
+
+  fn finish() {
+    desk.go_to(@typed?.day_number() else desk.day)
+    @typed = Date.from_day_number(desk.day)
+  }
+
+  <input
+    type="date"
+    aria-label="Date"
+    value={edit @typed}
+    on.focus={desk.go_to(desk.day)}
+    on.input={preview()}
+    on.blur={finish()}
+    on.keydown.enter={finish()}
+  />
+}
+
+// The scale comes from the past alone, so that not even that hints at what comes later.
+view Balances() {
+  live past = snapshots(scope.invoices, desk.first_day, desk.day, @span.ceil_div(most_snapshots))
+  live peak = @past.map(snapshot => snapshot.from_band(:current)).max() else 0
+
+  <svg viewBox="0 0 100 100" preserveAspectRatio="none" role="img" aria-label="The bands over time">
+    for band in Band.all {
+      <polygon class="band-{band.name}" points={outline(@past, band, @peak)}/>
+    }
+  </svg>
+  <span class="peak">"{rough_money(@peak)} open"</span>
+}
+
+fn outline(past: [Snapshot], band: Band, peak: Int) -> Text {
+  corners = past.map(snapshot => {
+    y = 100.0 - percent(snapshot.from_band(band), peak)
+    "{position(snapshot.day).to_fixed(2)},{y.to_fixed(1)}"
+  })
+
+  "0,100 {corners.join(" ")} {position(desk.day).to_fixed(2)},100"
+}
+
+view Months() {
+  for month in month_starts(desk.first_day, desk.last_day, 20) key month.day_number() {
+    day = month.day_number()
+    <span class="month" class.minor={month.month % 3 != 1} style.left="{position(day)}%">
+      {month_label(month)}
+    </span>
+  }
+}
