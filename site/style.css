@@ -37,6 +37,8 @@ body { background: var(--paper); font-variant-numeric: tabular-nums }
 .panel hgroup p { margin: 2px 0 0; font-size: 13px }
 
 .swatch { display: inline-block; flex: none; width: 10px; height: 10px; border-radius: 3px; background: var(--band) }
+.legend { display: flex; flex-wrap: wrap; gap: 4px 18px; margin: 0; padding: 0; color: var(--muted-foreground); font-size: 12px }
+.legend li { display: flex; align-items: center; gap: 6px; margin: 0 }
 
 @media (width < 700px) {
   .dashboard { padding: 12px 10px 32px }

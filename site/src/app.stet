@@ -2,6 +2,7 @@ import widgets/toasts
 import widgets/tooltips
 import ./views/band_sum { BandSum }
 import ./views/masthead { Masthead }
+import ./views/roll_panel { RollPanel }
 import ./views/timeline { Timeline }
 
 view Page() {
@@ -9,6 +10,7 @@ view Page() {
     <Masthead/>
     <Timeline/>
     <BandSum/>
+    <RollPanel/>
     <tooltips.Tooltips delay={100ms}/>
     <toasts.ToastList/>
   </main>

@@ -55,3 +55,6 @@ pub fn choose_file(tab: BrowserTab, name: Str, bytes: [u8]) {
 
 // The five bands, the unapplied credits and the total.
 pub fn shown_sum(tab: BrowserTab) -> Text { tab.texts(css(".sum strong")).join(" ") }
+
+// The amounts over the roll chart's bars, down each column in turn, with the columns' dates.
+pub fn shown_bars(tab: BrowserTab) -> Text { tab.texts(css("#rolls .column text")).join(" ") }

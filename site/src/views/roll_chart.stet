@@ -1,0 +1,78 @@
+import ./roll_layout { Column, Layout, Ribbon, bar_width, height }
+import ./words { date, money, rough_money }
+
+pub view RollChart(layout: Layout, width: F64) {
+  <svg viewBox="0 0 {width} {height}" role="group" aria-label="How balances rolled">
+    <Fades/>
+    for lane in layout.lanes {
+      <g class="lane band-{lane.band.name}">
+        <rect y={lane.top + 1.0} width={width} height={lane.height - 2.0} rx="6"/>
+        <text x="8" y={lane.top + 17.0}>{lane.band.label}</text>
+      </g>
+    }
+    for at, ribbon in layout.ribbons key at {
+      <path
+        class="ribbon {ribbon.flow.name} band-{ribbon.roll.band.name}"
+        d={ribbon.path()}
+        role="img"
+        aria-label={describe(ribbon)}
+        data-tip={describe(ribbon)}
+      />
+    }
+    for at, column in layout.columns key at { <Bars column={column}/> }
+    for at, ribbon in layout.ribbons key at {
+      if ribbon.flow == :rolled { <Rate ribbon={ribbon}/> }
+    }
+  </svg>
+}
+
+view Fades() {
+  <defs>
+    <linearGradient id="fade-out">
+      <stop class="cleared" offset="0" stop-opacity="0.7"/>
+      <stop class="cleared" offset="1" stop-opacity="0"/>
+    </linearGradient>
+    <linearGradient id="fade-in">
+      <stop class="added" offset="0" stop-opacity="0"/>
+      <stop class="added" offset="1" stop-opacity="0.4"/>
+    </linearGradient>
+  </defs>
+}
+
+view Bars(column: Column) {
+  <g class="column">
+    <text class="day" x={column.x} y="13">{date(column.day, :month_and_day)}</text>
+    for bar in column.bars {
+      <rect
+        class="bar band-{bar.band.name}"
+        x={column.x}
+        y={bar.y}
+        width={bar_width}
+        height={max(bar.height, 1.5)}
+        rx="1.5"
+        data-tip="{bar.band.label} on {date(column.day)}: {money(bar.cents)}"
+      />
+      <text class="amount" x={column.x} y={bar.y - 5.0}>{rough_money(bar.cents)}</text>
+    }
+  </g>
+}
+
+view Rate(ribbon: Ribbon) {
+  if ribbon.roll.rate() is some(rate) {
+    middle = ribbon.middle()
+    <g class="rate band-{ribbon.roll.band.name}">
+      <rect x={middle.x - 19.0} y={middle.y - 9.0} width="38" height="18" rx="9"/>
+      <text x={middle.x} y={middle.y + 4.0}>"{rate}%"</text>
+    </g>
+  }
+}
+
+fn describe(ribbon: Ribbon) -> Text {
+  (band, amount) = (ribbon.roll.band.label, money(ribbon.cents))
+  match ribbon.flow {
+    :cleared => "{band}: {amount} was paid or credited"
+    :stayed => "{band}: {amount} stayed"
+    :rolled => "{band}: {amount} of {money(ribbon.roll.opening)} rolled on"
+    :added => "{band}: {amount} is on new invoices"
+  }
+}

@@ -1,0 +1,32 @@
+import test_tabs { css }
+import ../small_ledger { open_small, shown_bars }
+
+with test_tabs
+
+test "the chart has each band's balance on five dates, and the rates between them" {
+  tab = open_small()
+  expect shown_bars(tab)
+    == [
+      "Nov 1 $2.0k $50",
+      "Dec 1 $9.0k $2.0k",
+      "Dec 31 $4.0k $9.0k $2.0k",
+      "Jan 30 $6.0k $4.0k $9.0k $2.0k",
+      "Mar 1 $500 $6.7k $3.0k $9.0k $2.0k",
+    ].join(" ")
+  expect tab.texts(css(".rate.band-to_30")) == ["100%", "100%", "75%"]
+}
+
+test "each ribbon says to the cent what it stands for" {
+  tab = open_small()
+  expect tab.name_of(css(".ribbon.cleared.band-to_30"))
+    == "1–30 days: $1,000.25 was paid or credited"
+  expect tab.name_of(css(".ribbon.added.band-to_30")) == "1–30 days: $700.00 is on new invoices"
+  expect tab.name_of(css(".ribbon.rolled.band-to_90"))
+    == "61–90 days: $2,000.00 of $2,000.00 rolled on"
+}
+
+test "a phone gets the last two periods" {
+  tab = open_small()
+  tab.resize(390, 800)
+  expect tab.texts(css("#rolls .day")) == ["Dec 31", "Jan 30", "Mar 1"]
+}
