@@ -33,8 +33,17 @@ body { background: var(--paper); font-variant-numeric: tabular-nums }
 }
 
 .panel > header { display: flex; flex-wrap: wrap; align-items: start; justify-content: space-between; gap: 8px 16px }
-.panel h2 { margin: 0; font-size: 21px; line-height: 1.2 }
+.panel h2 { margin: 0; font-family: var(--font-heading); font-size: 21px; line-height: 1.2 }
 .panel hgroup p { margin: 2px 0 0; font-size: 13px }
+
+/* A button that filters the page. */
+.choice { border: 1px solid var(--border); background: var(--card); cursor: pointer }
+.choice:hover { border-color: var(--input) }
+.choice[aria-pressed="true"] {
+  border-color: var(--band, var(--ring));
+  background: color-mix(in srgb, var(--band, var(--ring)) 10%, var(--card));
+  box-shadow: 0 0 0 1px var(--band, var(--ring));
+}
 
 .swatch { display: inline-block; flex: none; width: 10px; height: 10px; border-radius: 3px; background: var(--band) }
 .legend { display: flex; flex-wrap: wrap; gap: 4px 18px; margin: 0; padding: 0; color: var(--muted-foreground); font-size: 12px }

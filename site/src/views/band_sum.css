@@ -1,4 +1,4 @@
-.sum { display: grid; grid-template-columns: repeat(6, 1fr) 1.15fr; gap: 10px 22px }
+.sum { display: grid; grid-template-columns: repeat(6, 1fr) minmax(0, 1.3fr); gap: 10px 22px }
 
 .tile {
   position: relative;
@@ -6,9 +6,7 @@
   justify-content: stretch;
   gap: 1px;
   padding: 10px 14px;
-  border: 1px solid var(--border);
   border-radius: 12px;
-  background: var(--card);
   text-align: start;
 }
 
@@ -26,12 +24,13 @@
 
 .tile.minus::before { content: "−" }
 .tile.total::before { content: "=" }
-.minus { border: 1px dashed var(--input); background: none }
-.total { border-color: transparent; background: #1c4756; color: white }
+.minus { border: 1px dashed var(--input) }
+.total { background: #1c4756; color: white }
 
 .name { display: flex; align-items: center; gap: 6px; font-size: 13px }
 strong { font-size: 19px; letter-spacing: -0.02em }
 small { color: var(--muted-foreground); font-size: 12px }
+.total .name { display: block; overflow: hidden; text-overflow: ellipsis; white-space: nowrap }
 .total small { color: #cfe3ea }
 
 @media (width < 1240px) {

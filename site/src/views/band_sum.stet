@@ -12,19 +12,29 @@ pub view BandSum() {
       <small>"Not yet on an invoice"</small>
     </div>
     <div class="tile total">
-      <span class="name">"Total owed"</span>
+      <span class="name">{total_label()}</span>
       <strong>{money(scope.aging.owed)}</strong>
       <small>"{money(scope.aging.disputed)} is disputed"</small>
     </div>
   </section>
 }
 
+fn total_label() -> Text {
+  if scope.customer is some(name) { return "Owed by {name}" }
+  if scope.region is some(name) { return "Owed in {name}" }
+  "Total owed"
+}
+
 view BandTile(band: Band) {
   live amount = scope.aging.in_band(band)
 
-  <div class="tile band-{band.name}">
+  <button
+    class="plain choice tile band-{band.name}"
+    aria-pressed={scope.band == band}
+    on.click={scope.toggle_band(band)}
+  >
     <span class="name"><span class="swatch"></span>{band.label}</span>
     <strong>{money(@amount)}</strong>
     <small>"{percent(@amount, scope.aging.open()).to_fixed(0)}% of what's open"</small>
-  </div>
+  </button>
 }

@@ -1,7 +1,10 @@
-svg { display: block; width: 100% }
+svg { display: block; overflow: visible; width: 100% }
 text { fill: var(--foreground); font-size: 12px; pointer-events: none; user-select: none }
 
 .lane rect { fill: var(--band); fill-opacity: 0.06 }
+.lane, .bar { cursor: pointer }
+.lane:hover rect { fill-opacity: 0.12 }
+.lane.chosen rect { fill-opacity: 0.12; stroke: var(--band) }
 .lane text, .day { fill: var(--muted-foreground) }
 
 .bar { fill: var(--band) }

@@ -1,3 +1,4 @@
+import ../scope
 import ./roll_layout { Column, Layout, Ribbon, bar_width, height }
 import ./words { date, money, rough_money }
 
@@ -5,7 +6,11 @@ pub view RollChart(layout: Layout, width: F64) {
   <svg viewBox="0 0 {width} {height}" role="group" aria-label="How balances rolled">
     <Fades/>
     for lane in layout.lanes {
-      <g class="lane band-{lane.band.name}">
+      <g
+        class="lane band-{lane.band.name}"
+        class.chosen={scope.band == lane.band}
+        on.click={scope.toggle_band(lane.band)}
+      >
         <rect y={lane.top + 1.0} width={width} height={lane.height - 2.0} rx="6"/>
         <text x="8" y={lane.top + 17.0}>{lane.band.label}</text>
       </g>
@@ -51,6 +56,7 @@ view Bars(column: Column) {
         height={max(bar.height, 1.5)}
         rx="1.5"
         data-tip="{bar.band.label} on {date(column.day)}: {money(bar.cents)}"
+        on.click={scope.toggle_band(bar.band)}
       />
       <text class="amount" x={column.x} y={bar.y - 5.0}>{rough_money(bar.cents)}</text>
     }

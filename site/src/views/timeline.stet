@@ -119,7 +119,7 @@ view Balances() {
       <polygon class="band-{band.name}" points={outline(@past, band, @peak)}/>
     }
   </svg>
-  <span class="peak">"{rough_money(@peak)} open"</span>
+  <span class="peak">"Peak {rough_money(@peak)}"</span>
 }
 
 fn outline(past: [Snapshot], band: Band, peak: Int) -> Text {

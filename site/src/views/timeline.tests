@@ -13,7 +13,7 @@ test "the handle rebuilds the bands, without a payment that was made but not yet
 test "the timeline stacks the bands up to the handle, and no further" {
   tab = open_small()
   tab.type("Date handle", "{day_zero + 180}")
-  expect tab.is_visible("$22.2k open")
+  expect tab.is_visible("Peak $22.2k")
   points = tab.attribute(css("polygon.band-to_60"), "points") else ""
   expect points.ends_with(" 90.00,50.5 90.00,100")
 }
