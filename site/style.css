@@ -7,6 +7,7 @@
   --font-heading: "Iowan Old Style", Charter, "Palatino Linotype", Georgia, serif;
   --paper: light-dark(#f5f2ec, #151413);
   --cleared: light-dark(#2f9469, #4fc08d);
+  --slip: light-dark(#bd3c2e, #f0806f);
   --disputed: light-dark(#6d55c9, #ab9bf5);
 }
 
@@ -52,4 +53,12 @@ body { background: var(--paper); font-variant-numeric: tabular-nums }
 @media (width < 700px) {
   .dashboard { padding: 12px 10px 32px }
   .panel { padding: 14px }
+}
+
+.workspace { display: grid; grid-template-columns: minmax(0, 1fr); gap: 14px }
+
+/* Side by side, the chart sets the height, and the call list scrolls to fit it. */
+@media screen and (width >= 1100px) {
+  .workspace { grid-template-columns: minmax(370px, 1fr) minmax(0, 2.1fr) }
+  .workspace > .calls { contain: size }
 }

@@ -1,6 +1,7 @@
 import widgets/toasts
 import widgets/tooltips
 import ./views/band_sum { BandSum }
+import ./views/call_panel { CallPanel }
 import ./views/masthead { Masthead }
 import ./views/roll_panel { RollPanel }
 import ./views/timeline { Timeline }
@@ -10,7 +11,10 @@ view Page() {
     <Masthead/>
     <Timeline/>
     <BandSum/>
-    <RollPanel/>
+    <div class="workspace">
+      <CallPanel/>
+      <RollPanel/>
+    </div>
     <tooltips.Tooltips delay={100ms}/>
     <toasts.ToastList/>
   </main>

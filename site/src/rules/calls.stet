@@ -46,3 +46,8 @@ spec fn ranks_no_higher(call: Call, other: Call) -> Bool {
   call.habit.slip < other.habit.slip
     or (call.habit.slip == other.habit.slip and call.to_chase <= other.to_chase)
 }
+
+// Such a customer can't be ranked, but shouldn't go unnoticed for never having paid.
+pub fn is_overdue_with_no_habit(account: Account, day: Day) -> Bool {
+  to_chase(account, day) > 0 and habit_of(account, day) is none
+}

@@ -6,6 +6,9 @@ pub type Day = Int
 // An amount of money that can't be negative. A balance, which can, is a plain Int of cents.
 pub type Cents = Int where it >= 0
 
+// The same money, as a file has it.
+pub type Dollars = Decimal(2)
+
 pub type Kind =
   | invoice(due: Day)
   | payment

@@ -1,9 +1,7 @@
 // A ledger as a CSV file, with a row for each entry.
 import csv
 import time { Date }
-import ./ledger { Day, Entry, Kind }
-
-type Dollars = Decimal(2)
+import ./ledger { Day, Dollars, Entry, Kind }
 
 // These two limits keep cents times days, which a slip is worked out from, within an Int.
 const most_cents = 10_000_000_000_000

@@ -18,7 +18,6 @@ polygon.band-current { fill-opacity: 0.55 }
 .future {
   position: absolute;
   inset: 0;
-  container-type: inline-size;
   display: grid;
   place-items: center;
   background: repeating-linear-gradient(135deg, var(--border) 0 1px, transparent 1px 8px);
@@ -27,7 +26,6 @@ polygon.band-current { fill-opacity: 0.55 }
 }
 
 .future span { padding: 2px 8px; border-radius: 6px; background: var(--card); white-space: nowrap }
-@container (width < 150px) { .future span { display: none } }
 
 /* The slider overhangs by half a thumb, so that the thumb's center reaches both ends. */
 .track input { position: absolute; inset: 0 -16px; width: calc(100% + 32px); max-width: none; height: 100%; margin: 0; appearance: none; opacity: 0; cursor: ew-resize }

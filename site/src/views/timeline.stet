@@ -21,7 +21,9 @@ pub view Timeline() {
     <div class="track">
       <Balances/>
       <Months/>
-      <div class="future" style.left="{position(desk.day)}%"><span>"Not recorded yet"</span></div>
+      <div class="future" style.left="{position(desk.day)}%">
+        if position(desk.day) < 60.0 { <span>"Not recorded yet"</span> }
+      </div>
       // The browser's slider is see-through, and lies over the handle that's drawn for it.
       <input
         type="range"

@@ -33,3 +33,12 @@ pub fn rough_money(cents: Int) -> Text {
 
 expect [999_49, 999_50, 99_950_00, -123_456_78, 999_500_00].map(rough_money)
   == ["$999", "$1.0k", "$100k", "-$123k", "$1.00M"]
+
+pub fn days(count: Int) -> Text { count.with_noun("day", "days") }
+
+pub fn lateness(days_late: Int) -> Text {
+  if days_late == 0 { return "on time" }
+  if days_late < 0 { "{days(-days_late)} early" } else { "{days(days_late)} late" }
+}
+
+expect [-1, 0, 2].map(lateness) == ["1 day early", "on time", "2 days late"]

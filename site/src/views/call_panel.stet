@@ -1,0 +1,106 @@
+import browser
+import csv
+import icons { Icon }
+import time { Date }
+import ../desk
+import ../rules/books { rebuild }
+import ../rules/calls { Call, call_list, is_overdue_with_no_habit, least_slip }
+import ../rules/ledger { Dollars }
+import ../scope
+import ./words { days, lateness, money, percent }
+
+live listed =
+  call_list(desk.known.accounts, desk.day).filter(call => scope.includes_region(call.region))
+
+live a_week_ago = rebuild(desk.known.entries, desk.day - 7)
+live listed_a_week_ago = call_list(@a_week_ago.accounts, @a_week_ago.day).map(call => call.customer)
+
+// The bars share one scale, so that they can be compared.
+live longest = @listed.map(call => max(call.habit.usual, 0) + call.habit.slip).max() else 0
+
+pub view CallPanel() {
+  <section class="panel calls">
+    <header>
+      <hgroup>
+        <h2>"Call this week"</h2>
+        <p>"Ranked by slip from their own usual delay."</p>
+      </hgroup>
+      <button
+        class="ghost icon"
+        aria-label="Save the call list"
+        data-tip="Save the call list"
+        disabled={@listed.is_empty()}
+        on.click={save()}
+      >
+        <Icon name={icons.download}/>
+      </button>
+    </header>
+    if @listed.is_empty() {
+      <p class="empty">"Nobody with money to chase has slipped by {days(least_slip)} or more."</p>
+    } else {
+      <ol>
+        for at, call in @listed { <CallRow call={call} rank={at + 1}/> }
+      </ol>
+    }
+    <Footnotes/>
+  </section>
+}
+
+view CallRow(call: Call, rank: Int) {
+  <li>
+    <button
+      class="plain choice call"
+      aria-pressed={scope.customer == call.customer}
+      on.click={scope.toggle_customer(call.customer)}
+    >
+      <span class="rank">"{rank}"</span>
+      <span class="who">
+        <strong>{call.customer}</strong>
+        if not @listed_a_week_ago.has(call.customer) {
+          <span class="badge warning">"New this week"</span>
+        }
+      </span>
+      <span class="slip">"+{days(call.habit.slip)}"</span>
+      <small class="usual">"{call.region} · usually {lateness(call.habit.usual)}"</small>
+      <small class="chase">"{money(call.to_chase)} to chase"</small>
+      <span class="delay" aria-hidden="true">
+        <span style.width="{percent(max(call.habit.usual, 0), @longest)}%"></span>
+        <span style.width="{percent(call.habit.slip, @longest)}%"></span>
+      </span>
+    </button>
+  </li>
+}
+
+view Footnotes() {
+  live unranked = desk.known.accounts
+    .filter(it => scope.includes_region(it.region) and is_overdue_with_no_habit(it, desk.day))
+    .map(it => it.customer)
+
+  <footer>
+    <p>
+      <strong>
+        "{@listed.size.with_noun("call", "calls")} for {money(@listed.sum(call => call.to_chase))}."
+      </strong>
+      " Disputed money never counts."
+    </p>
+    if not @unranked.is_empty() {
+      <p class="unranked">
+        "Overdue, but too new to rank:"
+        for name in @unranked {
+          <button class="link" on.click={scope.toggle_customer(name)}>{name}</button>
+        }
+      </p>
+    }
+  </footer>
+}
+
+fn save() {
+  var sheet = csv.Writer.for_people(',')
+  sheet.write_row(["Customer", "Region", "Usual delay in days", "Slip in days", "To chase"])
+  for call in @listed {
+    (usual, slip, amount) = (call.habit.usual, call.habit.slip, Dollars.units(call.to_chase))
+    sheet.write_row([call.customer, call.region, "{usual}", "{slip}", "{amount}"])
+  }
+
+  Files.download(File([sheet.take_text()], "calls-{Date.from_day_number(desk.day)}.csv"))
+}

@@ -1,0 +1,55 @@
+import test_tabs { BrowserTab, css }
+import ../small_ledger { open_small, shown_bars }
+
+with test_tabs
+
+fn shown_calls(tab: BrowserTab) -> Text {
+  tab.texts(css(".call :is(.rank, strong, .badge, .slip, .chase)")).join(", ")
+}
+
+test "those who've slipped are listed, but not one who's always slow, or a dispute" {
+  tab = open_small()
+  expect shown_calls(tab)
+    == "1, Ash, +34 days, $2,999.75 to chase, 2, Cedar, +15 days, $6,000.00 to chase"
+  expect tab.texts(css(".call .usual"))
+    == ["North · usually 10 days late", "South · usually on time"]
+  expect tab.is_visible("2 calls for $8,999.75.")
+  expect tab.texts(css(".unranked button")) == ["Damson"]
+}
+
+test "the bars show the usual delay and then the slip, on one scale" {
+  boxes = open_small().bounding_boxes(css(".delay :last-child"))
+  day = boxes[0].width / 34.0
+  expect (boxes[1].width / day).round() == 15.0
+  expect ((boxes[0].x - boxes[1].x) / day).round() == 10.0
+}
+
+test "the list follows the date, and marks who wasn't on it a week before" {
+  tab = open_small()
+  tab.type("Date", "2027-02-26")
+  expect tab.count(css(".call .badge")) == 0
+  tab.type("Date", "2027-02-25")
+  expect shown_calls(tab).ends_with("2, Cedar, New this week, +12 days, $6,000.00 to chase")
+  tab.type("Date", "2027-01-20")
+  expect tab.is_visible("Nobody with money to chase has slipped by 7 days or more.")
+  expect tab.is_disabled("Save the call list")
+}
+
+test "a customer filters the chart, and a region takes their place and filters the list" {
+  tab = open_small()
+  tab.click(css(".call strong", text: "Cedar"))
+  expect shown_bars(tab)
+    == "Nov 1 $2.0k Dec 1 $2.0k Dec 31 $2.0k Jan 30 $6.0k $2.0k Mar 1 $6.0k $2.0k"
+  expect tab.count(css(".call")) == 2 and tab.is_visible("Owed by Cedar")
+  tab.click(css(".regions .name", text: "North"))
+  expect tab.texts(css(".call strong")) == ["Ash"] and tab.is_visible("Owed in North")
+  expect tab.count(css(".unranked")) == 0
+}
+
+test "the list can be saved" {
+  tab = open_small()
+  tab.click("Save the call list")
+  file = tab.downloads()[0]
+  expect file.name == "calls-2027-03-01.csv"
+  expect file.text().lines()[1..] == ["Ash,North,10,34,2999.75", "Cedar,South,0,15,6000.00"]
+}
