@@ -15,6 +15,9 @@ pub live aging =
 pub live invoices =
   desk.known.accounts.filter(it => includes(it.customer, it.region)).flat_map(it => it.invoices)
 
+// It's none for a customer who wasn't on the books yet.
+pub live chosen_account = desk.known.accounts.first_where(it => @customer == it.customer)
+
 pub fn includes_region(name: Str) -> Bool { @region is none or @region == name }
 
 fn includes(name: Str, region_name: Str) -> Bool {

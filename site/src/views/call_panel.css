@@ -15,6 +15,8 @@ li { margin: 0 }
 .delay :first-child { background: var(--input); opacity: 0.4 }
 .delay :last-child { border-radius: 0 3px 3px 0; background: var(--slip) }
 
+.evidence { display: grid; gap: 6px; padding: 8px 10px 12px }
+
 footer { display: grid; gap: 4px; padding-top: 10px; border-top: 1px solid var(--border); color: var(--muted-foreground); font-size: 12px }
 footer p { margin: 0 }
 footer strong { color: var(--foreground) }

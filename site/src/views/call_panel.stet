@@ -7,6 +7,7 @@ import ../rules/books { rebuild }
 import ../rules/calls { Call, call_list, is_overdue_with_no_habit, least_slip }
 import ../rules/ledger { Dollars }
 import ../scope
+import ./habit_chart { HabitChart }
 import ./words { days, lateness, money, percent }
 
 live listed =
@@ -68,6 +69,12 @@ view CallRow(call: Call, rank: Int) {
         <span style.width="{percent(call.habit.slip, @longest)}%"></span>
       </span>
     </button>
+    if scope.chosen_account is some(own) and own.customer == call.customer {
+      <div class="evidence">
+        <small class="muted">"Days late, by due date"</small>
+        <HabitChart own={own} day={desk.day} height={96}/>
+      </div>
+    }
   </li>
 }
 
