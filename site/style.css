@@ -46,6 +46,7 @@ body { background: var(--paper); font-variant-numeric: tabular-nums }
   box-shadow: 0 0 0 1px var(--band, var(--ring));
 }
 
+.in-dispute { color: var(--disputed) }
 .swatch { display: inline-block; flex: none; width: 10px; height: 10px; border-radius: 3px; background: var(--band) }
 .legend { display: flex; flex-wrap: wrap; gap: 4px 18px; margin: 0; padding: 0; color: var(--muted-foreground); font-size: 12px }
 .legend li { display: flex; align-items: center; gap: 6px; margin: 0 }
@@ -61,4 +62,10 @@ body { background: var(--paper); font-variant-numeric: tabular-nums }
 @media screen and (width >= 1100px) {
   .workspace { grid-template-columns: minmax(370px, 1fr) minmax(0, 2.1fr) }
   .workspace > .calls { contain: size }
+}
+
+/* Where there's room, the handle stays in reach while the rest of the page scrolls. */
+@media screen and (width >= 900px) and (height >= 700px) {
+  .timeline { position: sticky; top: 0; z-index: 5; box-shadow: 0 4px 14px -8px rgb(0 0 0 / 0.25) }
+  .timeline ~ *, .timeline ~ * :is(.panel, button) { scroll-margin-top: 156px }
 }

@@ -1,5 +1,7 @@
 import widgets/toasts
 import widgets/tooltips
+import ./scope
+import ./views/account_panel { AccountPanel }
 import ./views/band_sum { BandSum }
 import ./views/call_panel { CallPanel }
 import ./views/masthead { Masthead }
@@ -15,6 +17,7 @@ view Page() {
       <CallPanel/>
       <RollPanel/>
     </div>
+    if scope.customer is some(name) { <AccountPanel name={name}/> }
     <tooltips.Tooltips delay={100ms}/>
     <toasts.ToastList/>
   </main>

@@ -58,3 +58,9 @@ pub fn shown_sum(tab: BrowserTab) -> Text { tab.texts(css(".sum strong")).join("
 
 // The amounts over the roll chart's bars, down each column in turn, with the columns' dates.
 pub fn shown_bars(tab: BrowserTab) -> Text { tab.texts(css("#rolls .column text")).join(" ") }
+
+// The rows of the table in the element with this id, with a bar between each two cells.
+pub fn shown_rows(tab: BrowserTab, id: Str) -> List<Text> {
+  cells = tab.texts(css("#{id} tbody :is(td, th)"))
+  cells.chunks(tab.count(css("#{id} thead th"))).map(row => row.join(" | "))
+}

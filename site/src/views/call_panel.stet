@@ -73,6 +73,9 @@ view CallRow(call: Call, rank: Int) {
       <div class="evidence">
         <small class="muted">"Days late, by due date"</small>
         <HabitChart own={own} day={desk.day} height={96}/>
+        <button class="small" on.click={go_to_account()}>
+          "See their invoices"<Icon name={icons.arrow_down}/>
+        </button>
       </div>
     }
   </li>
@@ -99,6 +102,11 @@ view Footnotes() {
       </p>
     }
   </footer>
+}
+
+fn go_to_account() {
+  Window.focus("account")
+  Window.scroll_to("account")
 }
 
 fn save() {

@@ -51,11 +51,6 @@ polygon.band-current { fill-opacity: 0.55 }
 
 input:focus-visible + .handle span { outline: 2px solid var(--ring) }
 
-/* Where there's room, the handle stays in reach while the rest of the page scrolls. */
-@media screen and (width >= 900px) and (height >= 760px) {
-  .timeline { position: sticky; top: 0; z-index: 5; box-shadow: 0 4px 14px -8px rgb(0 0 0 / 0.25) }
-}
-
 @media (width < 900px) {
   .timeline { flex-direction: column; padding-inline: 18px 22px }
   .month.minor { display: none }

@@ -6,6 +6,10 @@ import ../rules/ledger { Day }
 
 pub fn money(cents: Int) -> Text { locale.money_minor(cents, "USD") }
 
+pub fn money_or_dash(cents: Int) -> Text {
+  if cents == 0 { "–" } else { money(cents) }
+}
+
 pub fn date(day: Day, style: DateStyle = :medium) -> Text {
   locale.date(Date.from_day_number(day), style)
 }

@@ -1,0 +1,73 @@
+import widgets/tabs
+import ../desk
+import ../rules/account { Account }
+import ../rules/calls { call_for, least_slip, to_chase }
+import ../rules/habit { habit_of, least_payments, recent_days }
+import ../scope
+import ./account_tables { Entries, OpenInvoices }
+import ./habit_chart { HabitChart }
+import ./words { date, days, lateness, money }
+
+table Sheet | label: Str {
+  invoices  | "Open invoices"
+  entries   | "All entries"
+}
+
+pub view AccountPanel(name: Str) {
+  var sheet = Sheet.invoices
+
+  <section class="panel" id="account" tabindex="-1">
+    <hgroup>
+      <h2>{name}</h2>
+      <p class="verdict">
+        if scope.chosen_account is some(own) {
+          {verdict(own)}
+        } else {
+          "They weren't on the books yet on {date(desk.day)}."
+        }
+      </p>
+    </hgroup>
+    if scope.chosen_account is some(own) {
+      <div class="halves">
+        <div>
+          <h3>"Days late, by due date"</h3>
+          <HabitChart own={own} day={desk.day} height={270}/>
+        </div>
+        <div>
+          <tabs.Tabs
+            id="sheets"
+            aria-label="Account"
+            items={Sheet.all}
+            selected={@sheet}
+            on.select={@sheet = value}
+          >
+            view label(tab) { {tab.label} }
+          </tabs.Tabs>
+          <tabs.Panel id="sheets">
+            match @sheet {
+              :invoices => <OpenInvoices own={own}/>
+              :entries => <Entries customer={name}/>
+            }
+          </tabs.Panel>
+        </div>
+      </div>
+    }
+  </section>
+}
+
+// Says why the customer is on the call list, or why not.
+fn verdict(own: Account) -> Text {
+  found = habit_of(own, desk.day)
+    else return "Too new to rank: that takes {least_payments} payments from before the last {recent_days} days."
+
+  advice = if call_for(own, desk.day) is some(call) {
+    "Call about {money(call.to_chase)}."
+  } else if to_chase(own, desk.day) == 0 {
+    "No call: nothing is overdue once disputes and unapplied credits are set aside."
+  } else {
+    "No call: that's under {days(least_slip)}."
+  }
+
+  slipped = if found.slip == 0 { "hasn't slipped" } else { "has slipped by {days(found.slip)}" }
+  "Usually pays {lateness(found.usual)}, and {slipped}. {advice}"
+}

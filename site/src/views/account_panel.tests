@@ -1,0 +1,49 @@
+import test_tabs { css, role }
+import ../small_ledger { open_small, shown_rows }
+
+with test_tabs
+
+test "a customer's open invoices are listed oldest first, with what's disputed" {
+  tab = open_small()
+  tab.click(css(".call strong", text: "Cedar"))
+  tab.click("See their invoices")
+  expect tab.is_focused(css("#account"))
+  expect shown_rows(tab, "account") == [
+    "C1 | Nov 21, 2026 | 100 days late | $2,000.00 | $2,000.00 | $2,000.00",
+    "C2 | Feb 9, 2027 | 20 days late | $6,000.00 | $6,000.00 | –",
+  ]
+  tab.click(css(".call strong", text: "Ash"))
+  expect shown_rows(tab, "account") == [
+    "A1 | Jan 10, 2027 | 50 days late | $4,000.00 | $2,999.75 | –",
+    "A2 | Mar 11, 2027 | Not yet due | $500.10 | $500.10 | –",
+  ]
+}
+
+test "their entries are listed newest first, as far as the chosen date" {
+  tab = open_small()
+  tab.click(css(".call strong", text: "Ash"))
+  tab.click(role(:tab, "All entries"))
+  expect shown_rows(tab, "account")[0] == "Payment | A1 | Feb 7, 2027 | Feb 11, 2027 | $1,000.25"
+  tab.type("Date", "2027-02-10")
+  expect shown_rows(tab, "account")[0] == "Invoice | A2 | Feb 9, 2027 | Feb 9, 2027 | $500.10"
+}
+
+test "the account says why its customer is on the call list, or why not" {
+  (day, words) = each(
+    ("2027-03-01", "Usually pays on time, and has slipped by 15 days. Call about $6,000.00."),
+    ("2027-02-13", "has slipped by 3 days. No call: that's under 7 days."),
+    ("2027-02-01", "hasn't slipped. No call: nothing is overdue once disputes"),
+    ("2026-11-01", "Too new to rank"),
+  )
+  tab = open_small()
+  tab.click(css(".call strong", text: "Cedar"))
+  tab.type("Date", day)
+  expect tab.has_text(css(".verdict"), words)
+}
+
+test "a customer can be followed back to before their first invoice" {
+  tab = open_small()
+  tab.click(css(".unranked button"))
+  tab.type("Date", "2027-01-01")
+  expect tab.is_visible("They weren't on the books yet on Jan 1, 2027.")
+}

@@ -1,0 +1,114 @@
+import fields
+import extra/data_table { column }
+import ../desk
+import ../rules/account { Account }
+import ../rules/bands { band_on }
+import ../rules/invoice { Invoice }
+import ../rules/ledger { Day, Entry, Kind }
+import ./words { date, lateness, money_or_dash }
+
+data InvoiceRow { number: Text, due: Day, late: Int, amount: Int, open: Int, disputed: Int }
+pub InvoiceRow is fields.Fields
+
+fn invoice_row(it: Invoice) -> InvoiceRow {
+  InvoiceRow {
+    number: it.number,
+    due: it.due,
+    late: desk.day - it.due,
+    amount: it.amount,
+    open: it.open.total,
+    disputed: it.open.disputed,
+  }
+}
+
+pub view OpenInvoices(own: Account) {
+  live columns = [
+    column("number", "Invoice"), column("due", "Due"), column("late", "Age"),
+    column("amount", "Invoiced"), column("open", "Open"), column("disputed", "Disputed"),
+  ]
+  live rows = own.invoices.filter(it => it.open.total > 0).map(it => invoice_row(it))
+  live table =
+    data_table.table(@rows, row => row.number, @columns, default_sort: "due", is_paged: false)
+
+  <data_table.Table
+    table={@table}
+    label="Open invoices"
+    empty="No invoices are open."
+    style.max-height="320px"
+  >
+    view cell(row, field) {
+      match field {
+        "number" => "{row.number}"
+        "due" => "{date(row.due)}"
+        "late" => {
+          if row.late > 0 { "{lateness(row.late)} " } else { "Not yet due " }
+          <span class="swatch band-{band_on(desk.day, row.due).name}"></span>
+        }
+        "amount" => "{money_or_dash(row.amount)}"
+        "open" => <strong>{money_or_dash(row.open)}</strong>
+        else => <span class.in-dispute={row.disputed > 0}>{money_or_dash(row.disputed)}</span>
+      }
+    }
+  </data_table.Table>
+}
+
+// `order` is the entry's place on the account, which sorts the entries of a single day too.
+data EntryRow {
+  order: Int,
+  recorded: Day,
+  dated: Day,
+  kind: Text,
+  note: Text,
+  number: Text,
+  amount: Int,
+}
+
+pub EntryRow is fields.Fields
+
+table kind_label(kind: Kind) -> Str {
+  :invoice(_)  => "Invoice"
+  :payment     => "Payment"
+  :credit_note => "Credit note"
+  :allocation  => "Credit applied"
+  :dispute     => "Dispute raised"
+  :resolution  => "Dispute ended"
+}
+
+fn entry_rows(entries: [Entry]) -> List<EntryRow> {
+  var rows = List<EntryRow>()
+  for order, it in entries {
+    rows.push(EntryRow {
+      order,
+      recorded: it.recorded,
+      dated: it.dated,
+      kind: kind_label(it.kind),
+      note: it.note,
+      number: it.invoice,
+      amount: it.amount,
+    })
+  }
+
+  rows
+}
+
+pub view Entries(customer: Str) {
+  live columns = [
+    column("kind", "Entry"), column("number", "Invoice"), column("dated", "Dated"),
+    column("order", "Recorded"), column("amount", "Amount"),
+  ]
+  live rows = entry_rows(desk.known.entries.filter(it => it.customer == customer))
+  live table =
+    data_table.table(@rows, row => "{row.order}", @columns, default_sort: "-order", is_paged: false)
+
+  <data_table.Table table={@table} label="All entries" style.max-height="320px">
+    view cell(row, field) {
+      match field {
+        "kind" => <span>"{row.kind} "<small class="muted">{row.note}</small></span>
+        "number" => "{row.number}"
+        "dated" => "{date(row.dated)}"
+        "order" => "{date(row.recorded)}"
+        else => "{money_or_dash(row.amount)}"
+      }
+    }
+  </data_table.Table>
+}
