@@ -23,6 +23,7 @@ body { background: var(--paper); font-variant-numeric: tabular-nums }
 .dashboard { display: grid; grid-template-columns: minmax(0, 1fr); gap: 14px; max-width: 1500px; margin: 0 auto; padding: 18px 24px 48px }
 
 .panel {
+  --background: var(--card);
   display: flex;
   flex-direction: column;
   gap: 12px;
@@ -30,6 +31,7 @@ body { background: var(--paper); font-variant-numeric: tabular-nums }
   padding: 16px 18px;
   border: 1px solid var(--border);
   border-radius: 12px;
+  outline: none;
   background: var(--card);
 }
 

@@ -4,6 +4,7 @@ import ./scope
 import ./views/account_panel { AccountPanel }
 import ./views/band_sum { BandSum }
 import ./views/call_panel { CallPanel }
+import ./views/customer_panel { CustomerPanel }
 import ./views/masthead { Masthead }
 import ./views/roll_panel { RollPanel }
 import ./views/timeline { Timeline }
@@ -18,6 +19,7 @@ view Page() {
       <RollPanel/>
     </div>
     if scope.customer is some(name) { <AccountPanel name={name}/> }
+    <CustomerPanel/>
     <tooltips.Tooltips delay={100ms}/>
     <toasts.ToastList/>
   </main>

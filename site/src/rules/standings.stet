@@ -1,8 +1,9 @@
 // Who owes what, by customer and by region.
 import ./bands { Aging, age, combine }
 import ./books { Books }
+import ./habit { Habit, habit_of }
 
-pub data Standing { customer: Text, region: Text, aging: Aging }
+pub data Standing { customer: Text, region: Text, aging: Aging, habit: Habit? }
 pub data Region { key name: Text, aging: Aging }
 
 pub fn by_customer(known: Books) -> List<Standing> {
@@ -12,6 +13,7 @@ pub fn by_customer(known: Books) -> List<Standing> {
     customer: account.customer,
     region: account.region,
     aging: age(account, known.day),
+    habit: habit_of(account, known.day),
   })
 }
 
