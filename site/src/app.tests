@@ -30,3 +30,11 @@ test "a file that can't be read says why, and leaves the ledger as it was" {
   expect tab.is_visible("picture.csv wasn't opened: it isn't UTF-8 text.")
   expect shown_sum(tab) == before
 }
+
+test "the explanation opens and closes" {
+  tab = open_tab("/")
+  tab.click("How it works")
+  expect tab.has_text(css("dialog"), "before the last 60 days")
+  tab.press("escape")
+  expect tab.count(css("dialog")) == 0
+}

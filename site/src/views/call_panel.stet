@@ -23,7 +23,9 @@ pub view CallPanel() {
   <section class="panel calls">
     <header>
       <hgroup>
-        <h2>"Call this week"</h2>
+        <h2>
+          "Call this week" if scope.region is some(name) { " in {name}" }
+        </h2>
         <p>"Ranked by slip from their own usual delay."</p>
       </hgroup>
       <button

@@ -43,7 +43,7 @@ test "a customer filters the chart, and a region takes their place and filters t
   expect tab.count(css(".call")) == 2 and tab.is_visible("Owed by Cedar")
   tab.click(css(".regions .name", text: "North"))
   expect tab.texts(css(".call strong")) == ["Ash"] and tab.is_visible("Owed in North")
-  expect tab.count(css(".unranked")) == 0
+  expect tab.is_visible("Call this week in North") and tab.count(css(".unranked")) == 0
 }
 
 test "the list can be saved" {

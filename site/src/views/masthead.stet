@@ -3,6 +3,7 @@ import icons { Icon }
 import widgets/toasts
 import ../desk
 import ../rules/ledger_file
+import ./help { HelpButton }
 
 pub view Masthead() {
   <header>
@@ -24,6 +25,7 @@ pub view Masthead() {
       <button class="ghost" data-tip="Every entry recorded up to the chosen date" on.click={save()}>
         <Icon name={icons.download}/>"Save CSV"
       </button>
+      <HelpButton/>
     </div>
   </header>
 }

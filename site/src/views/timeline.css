@@ -6,13 +6,14 @@
 .controls .row { --gap: 6px; flex-wrap: nowrap }
 .controls input { width: 9.5rem }
 
-.track { position: relative; flex: auto; height: 92px; margin: 6px 0 20px; border-top: 1px dashed var(--border) }
+.track { position: relative; flex: auto; height: 92px; margin: 10px 0 18px; border-top: 1px dashed var(--border) }
 .track > svg { display: block; width: 100%; height: 100% }
 polygon { fill: var(--band) }
 polygon.band-current { fill-opacity: 0.55 }
 
-.peak, .month { position: absolute; color: var(--muted-foreground); font-size: 11px }
+.peak, .hint, .month { position: absolute; color: var(--muted-foreground); font-size: 11px }
 .peak { top: -9px; left: 0; padding-right: 6px; background: var(--card) }
+.hint { top: -17px; right: 8px }
 .month { top: 100%; padding-top: 3px; translate: -50% }
 
 .future {

@@ -21,6 +21,9 @@ pub view Timeline() {
     <div class="track">
       <Balances/>
       <Months/>
+      if desk.day == desk.last_day {
+        <span class="hint">"Drag the handle to go back in time"</span>
+      }
       <div class="future" style.left="{position(desk.day)}%">
         if position(desk.day) < 60.0 { <span>"Not recorded yet"</span> }
       </div>
