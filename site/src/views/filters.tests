@@ -31,6 +31,7 @@ test "a band filters the chart, from its tile or its lane, and leaves the sum wh
   expect shown_bars(tab)
     == "Nov 1 $2.0k Dec 1 $9.0k $2.0k Dec 31 $9.0k $2.0k Jan 30 $9.0k $2.0k Mar 1 $9.0k $2.0k"
   expect shown_sum(tab) == before
+  expect tab.count(css(".rate")) == 1 and tab.texts(css(".rate.band-to_90")) == ["100%"]
 }
 
 test "filters combine, can match nothing, and come off one at a time or together" {

@@ -63,8 +63,9 @@ view Bars(column: Column) {
   </g>
 }
 
+// A chosen band's invoices aren't a fair sample of the other bands, so those get no rates.
 view Rate(ribbon: Ribbon) {
-  if ribbon.roll.rate() is some(rate) {
+  if (scope.band is none or scope.band == ribbon.roll.band) and ribbon.roll.rate() is some(rate) {
     middle = ribbon.middle()
     <g class="rate band-{ribbon.roll.band.name}">
       <rect x={middle.x - 19.0} y={middle.y - 9.0} width="38" height="18" rx="9"/>
