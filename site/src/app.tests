@@ -1,5 +1,6 @@
 import test_tabs { css, open_tab }
-import ./small_ledger { choose_file, open_small, shown_sum }
+import ./rules/ledger { Entry }
+import ./small_ledger { choose_file, day_zero, entries, open_ledger, open_small, shown_sum }
 
 with test_tabs
 
@@ -37,4 +38,52 @@ test "the explanation opens and closes" {
   expect tab.has_text(css("dialog"), "before the last 60 days")
   tab.press("escape")
   expect tab.count(css("dialog")) == 0
+}
+
+test "the figures on screen add up to the cent, on any date of an invented ledger" {
+  tab = open_tab("/")
+  for day in [-340, -200, -61, 0, 133, 200] {
+    tab.type("Date handle", "{day_zero + day}")
+    cents = tab.texts(css(".sum strong")).map(text => {
+      text.replace("$", "").replace(",", "").replace(".", "").to_int() else panic("it's money")
+    })
+
+    expect cents[..5].sum() - cents[5] == cents[6] and cents[6] > 0
+  }
+}
+
+// The page's words, with a customer's account open, and the shape of its timeline.
+fn seen_on(day: Int, ledger: [Entry]) -> (Text, Text?) {
+  tab = open_ledger(ledger)
+  tab.type("Date handle", "{day}")
+  tab.click(css("#customers button", text: "Ash"))
+  (tab.screen(), tab.attribute(css("polygon.band-current"), "points"))
+}
+
+test "the page is the same with or without what was recorded after the chosen date" {
+  set_time_limit(120s)
+  day = day_zero + each(160, 180)
+  expect seen_on(day, entries()) == seen_on(day, entries().filter(entry => entry.recorded <= day))
+}
+
+test "a ledger can be a single credit, on a single day" {
+  tab = open_ledger(entries().filter(entry => entry.invoice.is_empty()))
+  tab.click("Play")
+  tab.click(css("#customers button", text: "Birch"))
+  expect shown_sum(tab) == "$0.00 $0.00 $0.00 $0.00 $0.00 $250.50 -$250.50"
+  expect tab.is_visible("No invoices are open.") and tab.is_visible("Play")
+}
+
+test "the page fits a phone, a tablet and a laptop" {
+  tab = open_tab("/")
+  tab.click(css("li:first-child > .call"))
+  for width in [360, 768, 1100, 1280] {
+    tab.resize(width, 800)
+    expect not tab.overflows_horizontally(css("html"))
+  }
+}
+
+test "clicking and typing at random breaks nothing" {
+  set_time_limit(120s)
+  open_tab("/").run_random_steps(60)
 }

@@ -16,6 +16,12 @@ pub fn to_chase(account: Account, day: Day) -> Int {
 }
 
 pub fn call_for(account: Account, day: Day) -> Call? {
+  claim (result is not none)
+    == (habit_of(account, day) is some(it) and it.slip >= least_slip and to_chase(account, day) > 0)
+  claim if result is some(call) {
+    habit_of(account, day) == call.habit and call.to_chase == to_chase(account, day)
+  }
+
   // Nobody is called unless something is overdue that they don't dispute.
   claim if result is not none {
     any invoice in account.invoices {

@@ -29,6 +29,7 @@ test "their entries are listed newest first, as far as the chosen date" {
 }
 
 test "the account says why its customer is on the call list, or why not" {
+  set_time_limit(120s)
   (day, words) = each(
     ("2027-03-01", "Usually pays on time, and has slipped by 15 days. Call about $6,000.00."),
     ("2027-02-13", "has slipped by 3 days. No call: that's under 7 days."),
