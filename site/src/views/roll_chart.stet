@@ -2,6 +2,7 @@ import ../scope
 import ./roll_layout { Column, Layout, Ribbon, bar_width, height }
 import ./words { date, money, rough_money }
 
+// A click on a lane or a bar is a shortcut for the band's tile, which the keyboard can reach.
 pub view RollChart(layout: Layout, width: F64) {
   <svg viewBox="0 0 {width} {height}" role="group" aria-label="How balances rolled">
     <Fades/>
@@ -9,6 +10,7 @@ pub view RollChart(layout: Layout, width: F64) {
       <g
         class="lane band-{lane.band.name}"
         class.chosen={scope.band == lane.band}
+        role="presentation"
         on.click={scope.toggle_band(lane.band)}
       >
         <rect y={lane.top + 1.0} width={width} height={lane.height - 2.0} rx="6"/>
@@ -56,6 +58,7 @@ view Bars(column: Column) {
         height={max(bar.height, 1.5)}
         rx="1.5"
         data-tip="{bar.band.label} on {date(column.day)}: {money(bar.cents)}"
+        role="presentation"
         on.click={scope.toggle_band(bar.band)}
       />
       <text class="amount" x={column.x} y={bar.y - 5.0}>{rough_money(bar.cents)}</text>
