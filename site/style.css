@@ -23,7 +23,6 @@ body { background: var(--paper); font-variant-numeric: tabular-nums }
 .dashboard { display: grid; grid-template-columns: minmax(0, 1fr); gap: 14px; max-width: 1500px; margin: 0 auto; padding: 18px 24px 48px }
 
 .panel {
-  --background: var(--card);
   display: flex;
   flex-direction: column;
   gap: 12px;

@@ -16,7 +16,7 @@ table Sheet | label: Str {
 pub view AccountPanel(name: Str) {
   var sheet = Sheet.invoices
 
-  <section class="panel" id="account" tabindex="-1">
+  <section class="card panel" id="account" tabindex="-1">
     <hgroup>
       <h2>{name}</h2>
       <p class="verdict">

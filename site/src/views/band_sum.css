@@ -25,7 +25,7 @@
 .tile.minus::before { content: "−" }
 .tile.total::before { content: "=" }
 .minus { border: 1px dashed var(--input) }
-.total { background: #1c4756; color: white }
+.total { border: 1px solid transparent; background: #1c4756; color: white }
 
 .name { display: flex; align-items: center; gap: 6px; font-size: 13px }
 strong { font-size: 19px; letter-spacing: -0.02em }
@@ -35,7 +35,7 @@ small { color: var(--muted-foreground); font-size: 12px }
 
 @media (width < 1240px) {
   .sum { grid-template-columns: repeat(4, 1fr); padding-left: 18px }
-  .total { grid-column: span 2 }
+  .total { border: 1px solid transparent; grid-column: span 2 }
 }
 
 @media (width < 760px) {

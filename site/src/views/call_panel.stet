@@ -20,7 +20,7 @@ live listed_a_week_ago = call_list(@a_week_ago.accounts, @a_week_ago.day).map(ca
 live longest = @listed.map(call => max(call.habit.usual, 0) + call.habit.slip).max() else 0
 
 pub view CallPanel() {
-  <section class="panel calls">
+  <section class="card panel calls">
     <header>
       <hgroup>
         <h2>
@@ -90,9 +90,11 @@ view Footnotes() {
 
   <footer>
     <p>
-      <strong>
-        "{@listed.size.with_noun("call", "calls")} for {money(@listed.sum(call => call.to_chase))}."
-      </strong>
+      if not @listed.is_empty() {
+        <strong>
+          "{@listed.size.with_noun("call", "calls")} for {money(@listed.sum(call => call.to_chase))}."
+        </strong>
+      }
       " Disputed money never counts."
     </p>
     if not @unranked.is_empty() {

@@ -60,7 +60,7 @@ pub view CustomerPanel() {
   live rows = scope.everyone.filter(it => is_listed(it)).map(row_for)
   live table = data_table.table(@rows, row => row.customer, @columns, default_sort: "-owed")
 
-  <section class="panel" id="customers">
+  <section class="card panel" id="customers">
     <header>
       <hgroup><h2>"Who owed what"</h2><p>{caption()}</p></hgroup>
       <data_table.Search table={@table}/>

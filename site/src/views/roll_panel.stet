@@ -21,7 +21,7 @@ pub view RollPanel() {
     }
   }
 
-  <section class="panel" id="rolls" tabindex="-1">
+  <section class="card panel" id="rolls" tabindex="-1">
     <header>
       <hgroup>
         <h2>"How balances rolled"</h2>

@@ -12,7 +12,7 @@ polygon { fill: var(--band) }
 polygon.band-current { fill-opacity: 0.55 }
 
 .peak, .hint, .month { position: absolute; color: var(--muted-foreground); font-size: 11px }
-.peak { top: -9px; left: 0; padding-right: 6px; background: var(--card) }
+.peak { top: -17px; left: 0 }
 .hint { top: -17px; right: 8px }
 .month { top: 100%; padding-top: 3px; translate: -50% }
 
@@ -33,7 +33,7 @@ polygon.band-current { fill-opacity: 0.55 }
 .track input::-webkit-slider-thumb { width: 32px; height: 92px; appearance: none }
 .track input::-moz-range-thumb { width: 32px; height: 92px; border: 0 }
 
-.handle { position: absolute; top: -4px; bottom: 0; width: 2px; margin-left: -1px; background: var(--foreground); pointer-events: none }
+.handle { position: absolute; top: 0; bottom: 0; width: 2px; margin-left: -1px; background: var(--foreground); pointer-events: none }
 
 .handle span {
   position: absolute;

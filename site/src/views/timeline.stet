@@ -16,7 +16,7 @@ live span = max(desk.last_day - desk.first_day, 1)
 fn position(day: Day) -> F64 { percent(day - desk.first_day, @span) }
 
 pub view Timeline() {
-  <section class="panel timeline" aria-label="Timeline">
+  <section class="card panel timeline" aria-label="Timeline">
     <DateControls/>
     <div class="track">
       <Balances/>
