@@ -34,7 +34,7 @@ body { background: var(--paper); font-variant-numeric: tabular-nums }
   background: var(--card);
 }
 
-.panel > header { display: flex; flex-wrap: wrap; align-items: start; justify-content: space-between; gap: 8px 16px }
+.panel > header { display: flex; flex-wrap: wrap; align-items: start; justify-content: space-between; gap: 8px 16px; margin: 0 }
 .panel h2 { margin: 0; font-family: var(--font-heading); font-size: 21px; line-height: 1.2 }
 .panel hgroup p { margin: 2px 0 0; font-size: 13px }
 

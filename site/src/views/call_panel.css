@@ -17,7 +17,7 @@ li { margin: 0 }
 
 .evidence { display: grid; gap: 6px; padding: 8px 10px 12px }
 
-footer { display: grid; gap: 4px; padding-top: 10px; border-top: 1px solid var(--border); color: var(--muted-foreground); font-size: 12px }
+footer { display: grid; justify-content: stretch; gap: 4px; margin: 0; padding-top: 10px; border-top: 1px solid var(--border); color: var(--muted-foreground); font-size: 12px }
 footer p { margin: 0 }
 footer strong { color: var(--foreground) }
 .unranked { display: flex; flex-wrap: wrap; gap: 0 10px; overflow-y: auto; max-height: 7.5em }
