@@ -80,3 +80,9 @@ test "a backdated resolution doesn't bring back the days of an earlier dispute" 
   ]
   expect slip_after(entries) == 8
 }
+
+test "a payment stops being recent when it's 60 days old" {
+  billed = entry(70, :invoice(100), "A", 1000)
+  expect slip_after([billed, entry(141, :payment, "A", 1000)]) == 31
+  expect slip_after([billed, entry(140, :payment, "A", 1000)]) == 0
+}

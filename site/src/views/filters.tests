@@ -11,6 +11,8 @@ test "each region shows what it owes, and how that's shared among the bands" {
     == "East $700 North $3.5k South $16.7k"
   style = tab.attribute(css(".regions button:last-child .band-to_90"), "style") else ""
   expect style.contains("52.94")
+  expect tab.attribute(css(".regions button:nth-child(2)"), "data-tip")
+    == "$3,499.85 owed, with $2,999.75 overdue"
 }
 
 test "a region filters the chart, the bands and the timeline, until it's clicked again" {

@@ -30,3 +30,10 @@ test "a phone gets the last two periods" {
   tab.resize(390, 800)
   expect tab.texts(css("#rolls .day")) == ["Dec 31", "Jan 30", "Mar 1"]
 }
+
+test "the bars of different bands are drawn to one scale" {
+  boxes = open_small().bounding_boxes(css("#rolls .bar"))
+  latest = boxes[boxes.size - 5..].map(box => box.height)
+  hundreds_of_dollars = latest.map(size => (size / latest[3] * 90.0).round())
+  expect hundreds_of_dollars == [5.0, 67.0, 30.0, 90.0, 20.0]
+}
