@@ -61,9 +61,8 @@ Each move of the handle replays the ledger. With no GPU, a move took about 50 ms
 | desk.stet, scope.stet | The state: the ledger and the date, and the filters |
 | views/ | The panels and charts, each beside its styles and tests |
 
-The page uses Stet's look, data tables, tabs, dialog, tooltips, toasts and icons. Stet has no charts, so those are SVG. These parts were left out:
+The page uses Stet's look, data tables, tabs, dialog, tooltips, toasts, file button and icons. Stet has no charts, so those are SVG. These parts were left out:
 - range_slider has two thumbs, so the handle is the browser's own slider.
-- uploads is for sending files to a server, so Open CSV is a plain file field.
 - combobox would repeat the customer table's search.
 - shortcuts isn't needed, since the controls have their own keys.
 - data_table isn't used for the call list, whose order is its point and shouldn't be changed.

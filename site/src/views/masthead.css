@@ -3,4 +3,3 @@ hgroup { display: flex; flex-flow: row wrap; align-items: baseline; gap: 0 14px 
 h1 { margin: 0; font-size: 28px; letter-spacing: -0.01em }
 .source { margin: 0; overflow-wrap: anywhere }
 .row { --gap: 0px }
-label:has(:focus-visible) { outline: 2px solid var(--ring) }

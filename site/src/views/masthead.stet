@@ -1,5 +1,6 @@
 import browser
 import icons { Icon }
+import uploads
 import widgets/toasts
 import ../desk
 import ../rules/ledger_file
@@ -21,7 +22,15 @@ pub view Masthead() {
       <button class="ghost" on.click={desk.invent_another()}>
         <Icon name={icons.dices}/>"Invent another"
       </button>
-      <OpenButton/>
+      <uploads.FileButton
+        class="ghost"
+        accept=".csv,text/csv"
+        multiple={false}
+        data-tip="A ledger of your own, with the columns that Save CSV writes"
+        on.files={for file in value { open_file(file) }}
+      >
+        <Icon name={icons.folder_open}/>"Open CSV"
+      </uploads.FileButton>
       <button class="ghost" data-tip="Every entry recorded up to the chosen date" on.click={save()}>
         <Icon name={icons.download}/>"Save CSV"
       </button>
@@ -34,40 +43,13 @@ fn save() {
   Files.download(File([ledger_file.write(desk.known.entries)], "ledger.csv"))
 }
 
-view OpenButton() {
-  var files_read = 0
+action open_file(file: File) {
+  queue if running
 
-  action open_file(file: File) {
-    queue if running
-
-    name = Files.name(file)
-    text = await Files.read_text(file)
-
-    // A new key replaces the field, so that the same file can be chosen again.
-    @files_read += 1
-    Window.focus("open")
-    entries = ledger_file.read(text else return refuse(name, "it isn't UTF-8 text")) catch problem {
-      return refuse(name, problem.reason)
-    }
-
-    desk.open(name, entries)
-  }
-
-  <label
-    class="button ghost"
-    data-tip="A ledger of your own, with the columns that Save CSV writes"
-  >
-    <Icon name={icons.folder_open}/>
-    "Open CSV"
-    <input
-      class="sr-only"
-      type="file"
-      id="open"
-      accept=".csv,text/csv"
-      key={@files_read}
-      on.change={for file in event.files { open_file(file) }}
-    />
-  </label>
+  name = Files.name(file)
+  text = await Files.read_text(file) else return refuse(name, "it isn't UTF-8 text")
+  entries = ledger_file.read(text) catch problem { return refuse(name, problem.reason) }
+  desk.open(name, entries)
 }
 
 fn refuse(name: Str, reason: Str) {
