@@ -19,6 +19,7 @@ pub type Account {
 pub fn Account.new(customer: Str, region: Str) -> Account { Account { customer, region } }
 
 pub fn Account.record(edit self, entry: Entry) {
+  claim @customer == old @customer and @region == old @region
   claim @owed == old @owed + entry.effect()
   claim if entry.kind is :dispute { @is_more_disputed_than(old self) }
 

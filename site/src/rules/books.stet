@@ -11,6 +11,23 @@ pub type Books {
   claim every entry in @entries { entry.recorded <= @day }
   // The total owed is all that was invoiced, less all that was paid or credited.
   claim @accounts.sum(account => account.owed) == @entries.sum(entry => entry.effect())
+  // The entries are in the order in which they were recorded.
+  claim every at in 1..@entries.size { @entries[at - 1].recorded <= @entries[at].recorded }
+  // Each customer who has an entry has an account, and only one.
+  claim every entry in @entries {
+    any account in @accounts { account.customer == entry.customer }
+  }
+  claim @accounts.all_distinct(account => account.customer)
+  claim every account in @accounts { agrees_with(account, entries_of(@entries, account.customer)) }
+
+pub spec fn entries_of(entries: [Entry], customer: Str) -> [Entry] {
+  entries.filter(entry => entry.customer == customer)
+}
+
+// An account has the region of its customer's earliest entry, and owes what their entries come to.
+spec fn agrees_with(account: Account, own: [Entry]) -> Bool {
+  own.size > 0 and account.region == own[0].region and account.owed == own.sum(it => it.effect())
+}
 
 pub fn rebuild(ledger: [Entry], day: Day) -> Books {
   claim result.day == day
@@ -25,7 +42,22 @@ fn replay(take entries: List<Entry>, day: Day) -> Books {
   // A day's invoices go first, so that its other entries can find them.
   entries.sort_by(entry => (entry.recorded, entry.kind is not :invoice(_)))
   var accounts = Map<Text, Account>()
-  for entry in entries {
+  for at, entry in entries {
+    invariant accounts.values().sum(it => it.owed) == entries[..at].sum(it => it.effect())
+    invariant every done in entries[..at] { accounts.has(done.customer) }
+    invariant every name, account in accounts { account.customer == name }
+    invariant every name, account in accounts {
+      agrees_with(account, entries_of(entries[..at], name))
+    }
+
+    prove every name: Text {
+      identical(
+        entries_of(entries[..at + 1], name),
+        entries_of(entries[..at], name) + if name == entry.customer { [entry] } else { [] },
+      )
+    }
+
+    prove accounts.has(entry.customer) or entries_of(entries[..at], entry.customer).size == 0
     accounts.get_or_insert(entry.customer, Account(entry.customer, entry.region)).record(entry)
   }
 

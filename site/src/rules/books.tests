@@ -19,3 +19,14 @@ test "a ledger needn't be in order, even within a day" {
   open = rebuild(ledger, 9).accounts[0].invoices[0].open
   expect (open.total, open.disputed) == (700, 200)
 }
+
+test "a customer who moves keeps one account, in the region of their earliest entry" {
+  ledger = [
+    Entry { ..entry(9, :payment, "A", 300), region: "South", dated: 1 },
+    entry(5, :invoice(30), "A", 1000),
+    Entry { ..entry(7, :invoice(30), "A", 50, customer: "Birch"), region: "South" },
+  ]
+  accounts = rebuild(ledger, 9).accounts
+  expect accounts.map(it => "{it.customer} {it.region} {it.owed} {it.invoices[0].open.total}")
+    == ["Ash North 700 700", "Birch South 50 50"]
+}
