@@ -22,6 +22,7 @@ pub fn Account.record(edit self, entry: Entry) {
   claim @customer == old @customer and @region == old @region
   claim @owed == old @owed + entry.effect()
   claim if entry.kind is :dispute { @is_more_disputed_than(old self) }
+  claim @follows(old self, entry)
 
   match entry.kind {
     :invoice(due) => {
@@ -53,6 +54,58 @@ fn Account.allocate(edit self, entry: Entry) {
 // The search starts from the end, since most entries are about recent invoices.
 fn Account.find(self, number: Str) -> Size? {
   @invoices.find_last_where(invoice => invoice.number == number)
+}
+
+// Whether this is what `entry` should make of the account `before`.
+pub spec fn Account.follows(self, before: Account, entry: Entry) -> Bool {
+  if entry.kind is :invoice(due) {
+    return @invoices.size == before.invoices.size + 1
+      and identical(@invoices[..before.invoices.size], before.invoices)
+      and @invoices[before.invoices.size].is_raised_by(entry, due)
+      and identical(@payments, before.payments)
+      and @unapplied == before.unapplied
+  }
+
+  // An entry that names none of the invoices leaves them all alone, and its money waits.
+  at = before.invoices.find_last_where(invoice => invoice.number == entry.invoice)
+    else return identical(@invoices, before.invoices)
+      and identical(@payments, before.payments)
+      and @unapplied == before.unapplied - entry.effect()
+
+  // Any other changes just the invoice that it names, which takes as much of its money as it can.
+  named = before.invoices[at]
+  taken = min(offered(entry, before.unapplied), named.open.total)
+  @invoices.size == before.invoices.size
+    and identical(@invoices, before.invoices.with_item_at(at, @invoices[at]))
+    and @invoices[at].follows(named, entry, taken)
+    and @unapplied == before.unapplied - entry.effect() - taken
+    and if taken > 0 and entry.kind is not :credit_note {
+      @payments.size == before.payments.size + 1
+        and identical(@payments[..before.payments.size], before.payments)
+        and @payments[before.payments.size].is_made_by(entry, named, @invoices[at])
+    } else {
+      identical(@payments, before.payments)
+    }
+}
+
+// The most that an entry can take off an invoice.
+spec fn offered(entry: Entry, unapplied: Int) -> Int {
+  match entry.kind {
+    :payment | :credit_note => entry.amount
+    :allocation => min(entry.amount, unapplied)
+    :invoice(_) | :dispute | :resolution => 0
+  }
+}
+
+// A payment is just what came off its invoice, and is timed by when it was made.
+spec fn Payment.is_made_by(self, entry: Entry, before: Invoice, after: Invoice) -> Bool {
+  @invoice == before.number
+    and @due == before.due
+    and @paid_on == entry.dated
+    and @part.total == before.open.total - after.open.total
+    and @part.disputed == before.open.disputed - after.open.disputed
+    and @part.released == before.open.released - after.open.released
+    and @part.released_on == before.open.released_on
 }
 
 // Whether this is the same account as `other`, but with as much or more of each invoice in dispute.

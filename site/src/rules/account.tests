@@ -48,3 +48,23 @@ test "a resolution releases the disputed part, and a second one changes nothing"
   ])
   expect account.invoices[0].open == Debt { total: 1000, released: 400, released_on: 60 }
 }
+
+test "an entry goes to the invoice that it names, and leaves those on either side alone" {
+  (kind, total, disputed) = each(
+    (Kind.payment, 700, 400),
+    (Kind.credit_note, 700, 100),
+    (Kind.allocation, 950, 400),
+    (Kind.dispute, 1000, 700),
+    (Kind.resolution, 1000, 0),
+  )
+  before = account_of(
+    ["A1", "A", "A2"].flat_map(it => [
+      entry(0, :invoice(30), it, 1000),
+      entry(5, :dispute, it, 400),
+    ]) + [entry(6, :payment, "", 50)]
+  )
+  var after = copy before
+  after.record(entry(9, kind, "A", 300))
+  expect (after.invoices[1].open.total, after.invoices[1].open.disputed) == (total, disputed)
+  expect after.invoices[0] == before.invoices[0] and after.invoices[2] == before.invoices[2]
+}

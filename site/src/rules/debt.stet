@@ -1,4 +1,4 @@
-import ./ledger { Cents, Day }
+import ./ledger { Cents, Day, Entry }
 
 // An amount on an invoice, in up to three parts. One is in dispute, one was released from a dispute
 // on `released_on`, and the rest has never been questioned.
@@ -56,6 +56,28 @@ pub fn Debt.resolved(self, day: Day) -> Debt {
 
   if @disputed == 0 { return self }
   Debt { total: @total, released: @released + @disputed, released_on: max(day, @released_on) }
+}
+
+// Whether this is what `entry` should make of the debt `before`, as it takes `taken` off it.
+pub spec fn Debt.follows(self, before: Debt, entry: Entry, taken: Int) -> Bool {
+  disputed = match entry.kind {
+    :credit_note => max(before.disputed - taken, 0)
+    :dispute => min(before.disputed + entry.amount, @total)
+    :resolution => 0
+    else => min(before.disputed, @total)
+  }
+
+  unquestioned = match entry.kind {
+    :payment | :allocation => max(before.unquestioned() - taken, 0)
+    else => min(before.unquestioned(), @undisputed())
+  }
+
+  is_released = entry.kind is :resolution and before.disputed > 0
+  @total == before.total - taken
+    and @disputed == disputed
+    and @unquestioned() == unquestioned
+    and @released_on
+      == if is_released { max(before.released_on, entry.dated) } else { before.released_on }
 }
 
 // Whether this is the same debt as `other`, but with as much or more of it in dispute.

@@ -41,3 +41,15 @@ pub fn Invoice.open_on(self, day: Day) -> Cents {
   @amount
     - @reductions.sum(reduction => if reduction.recorded <= day { reduction.amount } else { 0 })
 }
+
+// Whether this is the new invoice that `entry` raises.
+pub spec fn Invoice.is_raised_by(self, entry: Entry, due: Day) -> Bool {
+  (@number, @recorded, @due, @amount) == (entry.invoice, entry.recorded, due, entry.amount)
+    and (@open.total, @open.disputed, @open.released, @open.released_on) == (entry.amount, 0, 0, 0)
+}
+
+// Whether this is what `entry` should make of the invoice `before`, as it takes `taken` off it.
+pub spec fn Invoice.follows(self, before: Invoice, entry: Entry, taken: Int) -> Bool {
+  (@number, @recorded, @due, @amount) == (before.number, before.recorded, before.due, before.amount)
+    and @open.follows(before.open, entry, taken)
+}
