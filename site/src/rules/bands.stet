@@ -12,6 +12,8 @@ pub table Band | label: Str {
 
 // An invoice isn't overdue until the day after it's due.
 pub fn band_on(day: Day, due: Day) -> Band {
+  claim is_in_band(day - due, result)
+
   late = day - due
   if late <= 0 { return :current }
   match late {
@@ -19,6 +21,17 @@ pub fn band_on(day: Day, due: Day) -> Band {
     31..=60 => :to_60
     61..=90 => :to_90
     else => :over_90
+  }
+}
+
+// Whether something that's this many days late belongs in the band, going by the band's label.
+pub spec fn is_in_band(late: Int, band: Band) -> Bool {
+  match band {
+    :current => late <= 0
+    :to_30 => 1 <= late <= 30
+    :to_60 => 31 <= late <= 60
+    :to_90 => 61 <= late <= 90
+    :over_90 => late > 90
   }
 }
 
@@ -38,12 +51,13 @@ pub fn Aging.overdue(self) -> Int { @bands[1..].sum() }
 
 pub fn Aging.open(self) -> Int { @bands.sum() }
 
-spec fn open_in(invoices: [Invoice], day: Day, band: Band) -> Int {
-  invoices.sum(invoice => if band_on(day, invoice.due) == band { invoice.open.total } else { 0 })
+pub spec fn open_in(invoices: [Invoice], day: Day, band: Band) -> Int {
+  invoices.sum(invoice => if is_in_band(day - invoice.due, band) { invoice.open.total } else { 0 })
 }
 
 pub fn age(account: Account, day: Day) -> Aging {
   claim result.owed == account.owed and result.unapplied == account.unapplied
+  claim result.disputed == account.invoices.sum(invoice => invoice.open.disputed)
 
   // Each band has all that's open on its invoices, whether or not that's disputed.
   claim every band: Band { result.in_band(band) == open_in(account.invoices, day, band) }
@@ -59,6 +73,8 @@ pub fn age(account: Account, day: Day) -> Aging {
 
 pub fn combine(agings: [Aging]) -> Aging {
   claim result.owed == agings.sum(aging => aging.owed)
+  claim result.unapplied == agings.sum(aging => aging.unapplied)
+  claim result.disputed == agings.sum(aging => aging.disputed)
   claim every band: Band {
     result.in_band(band) == agings.sum(aging => aging.in_band(band))
   }
