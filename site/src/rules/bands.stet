@@ -55,6 +55,11 @@ pub spec fn open_in(invoices: [Invoice], day: Day, band: Band) -> Int {
   invoices.sum(invoice => if is_in_band(day - invoice.due, band) { invoice.open.total } else { 0 })
 }
 
+// What an invoice had in a band at the end of an earlier day.
+pub spec fn held_in(invoice: Invoice, day: Int, band: Band) -> Int {
+  if is_in_band(day - invoice.due, band) { invoice.was_open(day) } else { 0 }
+}
+
 pub fn age(account: Account, day: Day) -> Aging {
   claim result.owed == account.owed and result.unapplied == account.unapplied
   claim result.disputed == account.invoices.sum(invoice => invoice.open.disputed)

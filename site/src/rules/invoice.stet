@@ -37,9 +37,27 @@ pub fn Invoice.resolve(edit self, day: Day) { @open = @open.resolved(day) }
 
 // What was open at the end of an earlier day, going by what had been recorded by then.
 pub fn Invoice.open_on(self, day: Day) -> Cents {
+  claim result == @was_open(day)
+
   if day < @recorded { return 0 }
   @amount
     - @reductions.sum(reduction => if reduction.recorded <= day { reduction.amount } else { 0 })
+}
+
+// These say the same in a proof's numbers, which can't overflow.
+pub spec fn Invoice.was_open(self, day: Int) -> Int {
+  if day < @recorded { 0 } else { @amount - @reduced_by(day) }
+}
+
+pub spec fn Invoice.reduced_by(self, day: Int) -> Int {
+  claim 0 <= result <= @amount - @open.total
+
+  @reductions.sum(it => if it.recorded <= day { it.amount } else { 0 })
+}
+
+pub proof fn an_invoice_only_shrinks(invoice: Invoice, earlier: Int, later: Int) {
+  require earlier <= later
+  claim invoice.reduced_by(earlier) <= invoice.reduced_by(later)
 }
 
 // Whether this is the new invoice that `entry` raises.

@@ -46,10 +46,11 @@ test "the chart agrees with the books as they stood on each of its dates" (steps
   ledger = ledger_of(steps)
   known = rebuild(ledger, 230).accounts.flat_map(account => account.invoices)
   for found in periods(known, 230, 4, none) {
-    then = rebuild(ledger, found.start)
-    aging = combine(then.accounts.map(account => age(account, then.day)))
+    agings = [found.start, found.end].map(
+      day => combine(rebuild(ledger, day).accounts.map(account => age(account, day)))
+    )
     for at, it in found.rolls {
-      expect it.opening == aging.in_band(it.band)
+      expect [it.opening, it.closing] == agings.map(aging => aging.in_band(it.band))
       expect it.arrived == if at == 0 { 0 } else { found.rolls[at - 1].rolled }
       expect figures(it).all(amount => amount >= 0)
     }
