@@ -56,6 +56,14 @@ fn Account.find(self, number: Str) -> Size? {
   @invoices.find_last_where(invoice => invoice.number == number)
 }
 
+// Whether this is what these entries, one after another, should make of an empty account.
+pub spec fn Account.comes_from(self, entries: [Entry]) -> Bool {
+  last = entries.last() else return @invoices.size == 0 and @payments.size == 0 and @unapplied == 0
+  any before: Account {
+    before.comes_from(entries[..entries.size - 1]) and @follows(before, last)
+  }
+}
+
 // Whether this is what `entry` should make of the account `before`.
 pub spec fn Account.follows(self, before: Account, entry: Entry) -> Bool {
   if entry.kind is :invoice(due) {

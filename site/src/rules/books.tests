@@ -30,3 +30,10 @@ test "a customer who moves keeps one account, in the region of their earliest en
   expect accounts.map(it => "{it.customer} {it.region} {it.owed} {it.invoices[0].open.total}")
     == ["Ash North 700 700", "Birch South 50 50"]
 }
+
+test "a day's other entries keep the order that the ledger has them in" {
+  (billed, raised, ended) =
+    (entry(5, :invoice(30), "A", 1000), entry(9, :dispute, "A", 200), entry(9, :resolution, "A", 0))
+  expect rebuild([raised, ended, billed], 9).accounts[0].invoices[0].open.disputed == 0
+  expect rebuild([ended, raised, billed], 9).accounts[0].invoices[0].open.disputed == 200
+}
