@@ -116,14 +116,19 @@ spec fn Payment.is_made_by(self, entry: Entry, before: Invoice, after: Invoice) 
     and @part.released_on == before.open.released_on
 }
 
-// Whether this is the same account as `other`, but with as much or more of each invoice in dispute.
+// Whether this has the same invoices and payments as `other`, but each as disputed or more so.
 pub spec fn Account.is_more_disputed_than(self, other: Account) -> Bool {
-  @customer == other.customer
-    and @unapplied == other.unapplied
-    and identical(@payments, other.payments)
+  @unapplied == other.unapplied
     and @invoices.size == other.invoices.size
-    and every at in 0..@invoices.size {
-      @invoices[at].due == other.invoices[at].due
-        and @invoices[at].open.is_more_disputed_than(other.invoices[at].open)
+    and @payments.size == other.payments.size
+    and (every at, it in other.invoices {
+      @invoices[at].number == it.number
+        and @invoices[at].due == it.due
+        and @invoices[at].open.is_more_disputed_than(it.open)
+    })
+    and every at, it in other.payments {
+      @payments[at].due == it.due
+        and @payments[at].paid_on == it.paid_on
+        and @payments[at].part.is_more_disputed_than(it.part)
     }
 }

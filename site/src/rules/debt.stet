@@ -80,10 +80,11 @@ pub spec fn Debt.follows(self, before: Debt, entry: Entry, taken: Int) -> Bool {
       == if is_released { max(before.released_on, entry.dated) } else { before.released_on }
 }
 
-// Whether this is the same debt as `other`, but with as much or more of it in dispute.
+// Whether this is the same debt as `other`, but with as much or more of it in dispute, as much or
+// more of it ever questioned, and released no sooner.
 pub spec fn Debt.is_more_disputed_than(self, other: Debt) -> Bool {
   @total == other.total
-    and @released_on == other.released_on
-    and @released <= other.released
+    and @disputed >= other.disputed
     and @unquestioned() <= other.unquestioned()
+    and @released_on >= other.released_on
 }

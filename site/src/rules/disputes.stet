@@ -1,9 +1,11 @@
 // The proof that disputed amounts stay in the balance, but never raise a customer on the call list.
-import ./account { Account }
+import ./account { Account, Payment }
 import ./calls { call_for, to_chase }
 import ./debt { Debt }
-import ./habit { recent_days, usual_delay }
+import ./habit { earlier_delays, is_median, recent_days, usual_delay }
 import ./ledger { Day }
+
+part proofs/disputes
 
 // If the customer is on the list after a dispute, then they were on it before, with at least as
 // much slip and as much to chase. Those two and their name are all that the list is ordered by.
@@ -18,18 +20,10 @@ pub proof fn a_dispute_never_raises(before: Account, after: Account, day: Day) {
 
   prove to_chase(after, day) <= to_chase(before, day)
 
+  disputes_keep_the_usual_delay(before, after, day)
   if usual_delay(before.payments, day) is some(usual) {
     disputes_lower_slip(before, after, day, usual)
   }
-}
-
-// A dispute leaves the average's cents as they were, and can only lower its cent-days.
-proof fn disputes_lower_slip(before: Account, after: Account, day: Day, usual: Int) {
-  require after.is_more_disputed_than(before)
-  claim defined_slip(after, day, usual) <= defined_slip(before, day, usual)
-
-  prove cents(after, day, usual) == cents(before, day, usual)
-  prove cent_days(after, day, usual) <= cent_days(before, day, usual)
 }
 
 // These say what `habit.slip` works out, in a proof's numbers, which can't overflow.
@@ -44,9 +38,16 @@ spec fn cents(account: Account, day: Day, usual: Int) -> Int {
 }
 
 spec fn cent_days(account: Account, day: Day, usual: Int) -> Int {
+  paid_cent_days(account, day, usual) + open_cent_days(account, day, usual)
+}
+
+spec fn paid_cent_days(account: Account, day: Day, usual: Int) -> Int {
   recent = account.payments.filter(it => it.paid_on > day - recent_days)
   recent.sum(it => defined_overrun(it.part, it.due + usual, it.paid_on))
-    + account.invoices.sum(it => defined_overrun(it.open, it.due + usual, day))
+}
+
+spec fn open_cent_days(account: Account, day: Day, usual: Int) -> Int {
+  account.invoices.sum(it => defined_overrun(it.open, it.due + usual, day))
 }
 
 pub spec fn defined_overrun(debt: Debt, expected: Int, day: Int) -> Int {

@@ -21,9 +21,25 @@ pub fn habit_of(account: Account, day: Day) -> Habit? {
 
 // It's the median, so that one invoice that dragged on doesn't set the standard.
 pub fn usual_delay(payments: [Payment], day: Day) -> Int? {
+  spec delays = earlier_delays(payments, day)
+  claim (result is none) == (delays.size < 5)
+  claim if result is some(usual) { is_median(usual, delays) }
+
   earlier = payments.filter(payment => payment.paid_on <= day - recent_days)
   if earlier.size < least_payments { return none }
-  earlier.map(payment => payment.paid_on - payment.due).sorted()[earlier.size / 2]
+  sorted = earlier.map(payment => payment.paid_on - payment.due).sorted()
+  proof the_middle_is_the_median(sorted, earlier_delays(payments, day))
+  sorted[earlier.size / 2]
+}
+
+// How late each payment was, up to 60 days ago, whether or not its money was disputed.
+pub spec fn earlier_delays(payments: [Payment], day: Int) -> [Int] {
+  payments.filter(it => it.paid_on <= day - 60).map(it => it.paid_on - it.due)
+}
+
+// Of two in the middle, it's the larger.
+pub spec fn is_median(middle: Int, all: [Int]) -> Bool {
+  all.count(it => it < middle) <= all.size / 2 < all.count(it => it <= middle)
 }
 
 // The days by which the average cent has run past the usual delay, rounded down. That's over the
@@ -54,4 +70,18 @@ fn overrun(debt: Debt, expected: Day, day: Day) -> Int {
 
   debt.unquestioned() * max(day - expected, 0)
     + debt.released * max(day - max(expected, debt.released_on), 0)
+}
+
+proof fn the_middle_is_the_median(sorted: [Int], all: [Int]) {
+  require is_permutation(sorted, all)
+  require sorted.size > 0 and every later in 0..sorted.size {
+    every at in 0..later { sorted[at] <= sorted[later] }
+  }
+
+  claim is_median(sorted[sorted.size / 2], all)
+
+  half = sorted.size / 2
+  prove sorted[half..].count(it => it < sorted[half]) == 0
+  prove sorted[..half + 1].count(it => it <= sorted[half]) == half + 1
+  prove is_median(sorted[half], sorted)
 }

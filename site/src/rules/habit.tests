@@ -86,3 +86,9 @@ test "a payment stops being recent when it's 60 days old" {
   expect slip_after([billed, entry(141, :payment, "A", 1000)]) == 31
   expect slip_after([billed, entry(140, :payment, "A", 1000)]) == 0
 }
+
+test "payments of disputed money count toward the usual delay, so a dispute can't shorten it" {
+  part = each(Debt { total: 1, disputed: 1 }, Debt { total: 1, released: 1 })
+  slow = Payment { ..paid(40), part }
+  expect usual_delay(List.filled(5, paid(0)) + List.filled(5, slow), 200) == 40
+}

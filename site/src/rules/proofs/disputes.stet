@@ -1,0 +1,78 @@
+// The steps that the claims in disputes.stet rest on.
+part of disputes
+
+proof fn disputes_keep_the_usual_delay(before: Account, after: Account, day: Day) {
+  require after.is_more_disputed_than(before)
+  claim usual_delay(after.payments, day) == usual_delay(before.payments, day)
+
+  prove every count in 0..=before.payments.size {
+    earlier_delays(after.payments[..count], day) == earlier_delays(before.payments[..count], day)
+  }
+
+  prove earlier_delays(after.payments[..before.payments.size], day)
+    == earlier_delays(before.payments[..before.payments.size], day)
+  prove earlier_delays(after.payments, day) == earlier_delays(before.payments, day)
+
+  if usual_delay(before.payments, day) is some(one)
+      and usual_delay(after.payments, day) is some(other) {
+    there_is_one_median(earlier_delays(before.payments, day), one, other)
+  }
+}
+
+proof fn there_is_one_median(all: [Int], one: Int, other: Int) {
+  require is_median(one, all) and is_median(other, all)
+  claim one == other
+}
+
+// A dispute leaves the average's cents as they were, and can only lower its cent-days.
+proof fn disputes_lower_slip(before: Account, after: Account, day: Day, usual: Int) {
+  require after.is_more_disputed_than(before)
+  claim defined_slip(after, day, usual) <= defined_slip(before, day, usual)
+
+  prove cents(after, day, usual) == cents(before, day, usual)
+
+  disputes_lower_open_cent_days(before, after, day, usual)
+  disputes_lower_paid_cent_days(before, after, day, usual)
+  prove cent_days(after, day, usual) <= cent_days(before, day, usual)
+}
+
+proof fn disputes_lower_open_cent_days(before: Account, after: Account, day: Day, usual: Int) {
+  require after.is_more_disputed_than(before)
+  claim open_cent_days(after, day, usual) <= open_cent_days(before, day, usual)
+
+  prove every at, it in before.invoices {
+    defined_overrun(after.invoices[at].open, after.invoices[at].due + usual, day)
+      <= defined_overrun(it.open, it.due + usual, day)
+  } by {
+    disputes_lower_overrun(it.open, after.invoices[at].open, it.due + usual, day)
+  }
+}
+
+proof fn disputes_lower_paid_cent_days(before: Account, after: Account, day: Day, usual: Int) {
+  require after.is_more_disputed_than(before)
+  claim paid_cent_days(after, day, usual) <= paid_cent_days(before, day, usual)
+
+  prove every at, it in before.payments {
+    recent_overrun(after.payments[at], day, usual) <= recent_overrun(it, day, usual)
+  } by {
+    disputes_lower_overrun(it.part, after.payments[at].part, it.due + usual, it.paid_on)
+  }
+
+  prove paid_cent_days(after, day, usual)
+    == after.payments.sum(it => recent_overrun(it, day, usual))
+  prove paid_cent_days(before, day, usual)
+    == before.payments.sum(it => recent_overrun(it, day, usual))
+}
+
+spec fn recent_overrun(it: Payment, day: Day, usual: Int) -> Int {
+  if it.paid_on > day - recent_days {
+    defined_overrun(it.part, it.due + usual, it.paid_on)
+  } else {
+    0
+  }
+}
+
+proof fn disputes_lower_overrun(before: Debt, after: Debt, expected: Int, day: Int) {
+  require after.is_more_disputed_than(before)
+  claim defined_overrun(after, expected, day) <= defined_overrun(before, expected, day)
+}
