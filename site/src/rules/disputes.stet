@@ -1,11 +1,56 @@
 // The proof that disputed amounts stay in the balance, but never raise a customer on the call list.
 import ./account { Account, Payment }
+import ./bands { Band, open_in }
+import ./books { Books, agrees_with, entries_of, rebuild }
 import ./calls { call_for, to_chase }
 import ./debt { Debt }
 import ./habit { earlier_delays, is_median, recent_days, usual_delay }
-import ./ledger { Day }
+import ./ledger { Day, Entry }
+import ./order { goes_before, in_order, in_order_sorts, is_in_order, with_entry }
 
-part proofs/disputes
+part proofs/disputed_ledgers, proofs/disputed_slip
+
+// Whether `ledger` is `plain` with any number of this customer's disputes put in, anywhere.
+pub spec fn adds_disputes(ledger: [Entry], plain: [Entry], customer: Str) -> Bool {
+  last = ledger.last() else return plain.size == 0
+  rest = ledger[..ledger.size - 1]
+  (last.kind is :dispute and last.customer == customer and adds_disputes(rest, plain, customer))
+    or (plain.size > 0
+      and identical(plain[plain.size - 1], last)
+      and adds_disputes(rest, plain[..plain.size - 1], customer))
+}
+
+// That takes in the plainest case, of one dispute between any entries at all.
+pub proof fn a_dispute_can_go_anywhere(earlier: [Entry], dispute: Entry, later: [Entry]) {
+  require dispute.kind is :dispute
+  claim adds_disputes(earlier + [dispute] + later, earlier + later, dispute.customer)
+
+  if later.size == 0 {
+    adding_none_counts(earlier, dispute.customer)
+  } else {
+    a_dispute_can_go_anywhere(earlier, dispute, later[..later.size - 1])
+  }
+}
+
+// On any day, everyone owes the same with the disputes as without them, and in the same bands.
+pub proof fn disputes_stay_in_the_balance(
+  ledger: [Entry],
+  plain: [Entry],
+  customer: Str,
+  day: Day,
+) {
+  require adds_disputes(ledger, plain, customer)
+  claim every one in rebuild(ledger, day).accounts, other in rebuild(plain, day).accounts {
+    if one.customer == other.customer {
+      one.owed == other.owed and every band: Band {
+        open_in(one.invoices, day, band) == open_in(other.invoices, day, band)
+      }
+    }
+  } by {
+    rebuilding_keeps_disputes(ledger, plain, customer, day)
+    accounts_compare(rebuild(ledger, day), rebuild(plain, day), customer, one, other)
+  }
+}
 
 // If the customer is on the list after a dispute, then they were on it before, with at least as
 // much slip and as much to chase. Those two and their name are all that the list is ordered by.

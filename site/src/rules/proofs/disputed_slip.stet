@@ -1,4 +1,4 @@
-// The steps that the claims in disputes.stet rest on.
+// The steps that show a more disputed account to have the same usual delay, and no more slip.
 part of disputes
 
 proof fn disputes_keep_the_usual_delay(before: Account, after: Account, day: Day) {

@@ -1,0 +1,188 @@
+// The steps that follow added disputes through `rebuild`: its filter, its sort and each entry.
+part of disputes
+
+proof fn adding_none_counts(ledger: [Entry], customer: Str) {
+  claim adds_disputes(ledger, ledger, customer)
+
+  if ledger.size > 0 { adding_none_counts(ledger[..ledger.size - 1], customer) }
+}
+
+proof fn rebuilding_keeps_disputes(ledger: [Entry], plain: [Entry], customer: Str, day: Day) {
+  require adds_disputes(ledger, plain, customer)
+  claim adds_disputes(rebuild(ledger, day).entries, rebuild(plain, day).entries, customer)
+
+  filtering_keeps_disputes(ledger, plain, customer, it => it.recorded <= day)
+  sorting_keeps_disputes(
+    ledger.filter(it => it.recorded <= day),
+    plain.filter(it => it.recorded <= day),
+    customer,
+  )
+}
+
+proof fn filtering_keeps_disputes(
+  ledger: [Entry],
+  plain: [Entry],
+  customer: Str,
+  keep: fn(Entry) -> Bool,
+) {
+  require adds_disputes(ledger, plain, customer)
+  claim adds_disputes(ledger.filter(keep), plain.filter(keep), customer)
+
+  if ledger.size == 0 { return }
+  rest = ledger[..ledger.size - 1]
+  filtering_keeps_disputes(rest, plain_rest(ledger, plain, customer), customer, keep)
+}
+
+// What's left of `plain` when the ledger's last entry is taken off.
+spec fn plain_rest(ledger: [Entry], plain: [Entry], customer: Str) -> [Entry] {
+  require ledger.size > 0 and adds_disputes(ledger, plain, customer)
+  claim adds_disputes(ledger[..ledger.size - 1], result, customer)
+
+  last = ledger[ledger.size - 1]
+  is_added = last.kind is :dispute
+    and last.customer == customer
+    and adds_disputes(ledger[..ledger.size - 1], plain, customer)
+  if is_added { plain } else { plain[..plain.size - 1] }
+}
+
+proof fn sorting_keeps_disputes(ledger: [Entry], plain: [Entry], customer: Str) {
+  require adds_disputes(ledger, plain, customer)
+  claim adds_disputes(in_order(ledger), in_order(plain), customer)
+
+  if ledger.size == 0 { return }
+  rest = ledger[..ledger.size - 1]
+  fewer = plain_rest(ledger, plain, customer)
+  sorting_keeps_disputes(rest, fewer, customer)
+  in_order_sorts(rest)
+  inserting_keeps_disputes(in_order(rest), in_order(fewer), customer, ledger[ledger.size - 1])
+}
+
+proof fn inserting_keeps_disputes(ledger: [Entry], plain: [Entry], customer: Str, entry: Entry) {
+  require adds_disputes(ledger, plain, customer) and is_in_order(ledger)
+  claim adds_disputes(with_entry(ledger, entry), with_entry(plain, entry), customer)
+  claim if entry.kind is :dispute and entry.customer == customer {
+    adds_disputes(with_entry(ledger, entry), plain, customer)
+  }
+
+  if ledger.size == 0 { return }
+  if goes_before(entry, ledger[ledger.size - 1]) {
+    inserting_keeps_disputes(
+      ledger[..ledger.size - 1],
+      plain_rest(ledger, plain, customer),
+      customer,
+      entry,
+    )
+  } else {
+    nothing_is_taken_out(ledger, plain, customer)
+    prove identical(with_entry(plain, entry), plain + [entry])
+  }
+}
+
+proof fn nothing_is_taken_out(ledger: [Entry], plain: [Entry], customer: Str) {
+  require adds_disputes(ledger, plain, customer)
+  claim every entry in plain {
+    any it in ledger { identical(it, entry) }
+  }
+
+  if ledger.size > 0 {
+    nothing_is_taken_out(ledger[..ledger.size - 1], plain_rest(ledger, plain, customer), customer)
+  }
+}
+
+proof fn others_have_the_same_entries(ledger: [Entry], plain: [Entry], customer: Str, other: Str) {
+  require adds_disputes(ledger, plain, customer) and other != customer
+  claim identical(entries_of(ledger, other), entries_of(plain, other))
+
+  if ledger.size > 0 {
+    others_have_the_same_entries(
+      ledger[..ledger.size - 1],
+      plain_rest(ledger, plain, customer),
+      customer,
+      other,
+    )
+  }
+}
+
+proof fn accounts_compare(books: Books, plain: Books, customer: Str, one: Account, other: Account) {
+  require adds_disputes(books.entries, plain.entries, customer)
+  require agrees_with(one, entries_of(books.entries, one.customer))
+  require agrees_with(other, entries_of(plain.entries, one.customer))
+  claim one.is_more_disputed_than(other)
+  claim one.customer == customer or other.is_more_disputed_than(one)
+
+  own = entries_of(books.entries, one.customer)
+  filtering_keeps_disputes(
+    books.entries,
+    plain.entries,
+    customer,
+    it => it.customer == one.customer,
+  )
+  replaying_keeps_disputes(own, entries_of(plain.entries, one.customer), customer, one, other)
+  if one.customer != customer {
+    others_have_the_same_entries(books.entries, plain.entries, customer, one.customer)
+    adding_none_counts(own, customer)
+    replaying_keeps_disputes(own, own, customer, other, one)
+  }
+}
+
+proof fn replaying_keeps_disputes(
+  ledger: [Entry],
+  plain: [Entry],
+  customer: Str,
+  one: Account,
+  other: Account,
+) {
+  require adds_disputes(ledger, plain, customer)
+    and one.comes_from(ledger)
+    and other.comes_from(plain)
+  decreases ledger.size
+  claim one.is_more_disputed_than(other)
+
+  if ledger.size == 0 { return }
+  last = ledger[ledger.size - 1]
+  rest = ledger[..ledger.size - 1]
+  fewer = plain_rest(ledger, plain, customer)
+  if fewer.size == plain.size {
+    prove every before: Account {
+      if before.comes_from(rest) and one.follows(before, last) { one.is_more_disputed_than(other) }
+    } by {
+      replaying_keeps_disputes(rest, fewer, customer, before, other)
+      a_dispute_adds_more(before, one, other, last)
+    }
+  } else {
+    prove every before: Account, other_before: Account {
+      if before.comes_from(rest)
+          and one.follows(before, last)
+          and other_before.comes_from(fewer)
+          and other.follows(other_before, last) {
+        one.is_more_disputed_than(other)
+      }
+    } by {
+      replaying_keeps_disputes(rest, fewer, customer, before, other_before)
+      an_entry_keeps_disputes(before, one, other_before, other, last)
+    }
+  }
+}
+
+proof fn a_dispute_adds_more(before: Account, after: Account, other: Account, entry: Entry) {
+  require entry.kind is :dispute
+    and after.follows(before, entry)
+    and before.is_more_disputed_than(other)
+  claim after.is_more_disputed_than(other)
+}
+
+// This is the heart of it. Whatever is recorded on two accounts, the more disputed one stays so.
+proof fn an_entry_keeps_disputes(
+  before: Account,
+  after: Account,
+  other_before: Account,
+  other_after: Account,
+  entry: Entry,
+) {
+  require after.follows(before, entry) and other_after.follows(other_before, entry)
+  require before.is_more_disputed_than(other_before)
+  claim after.is_more_disputed_than(other_after)
+
+  prove before.invoices.find_last_where(it => it.number == entry.invoice)
+    == other_before.invoices.find_last_where(it => it.number == entry.invoice)
+}
