@@ -19,6 +19,10 @@ pub fn call_for(account: Account, day: Day) -> Call? {
   claim (result is not none)
     == (habit_of(account, day) is some(it) and it.slip >= least_slip and to_chase(account, day) > 0)
   claim if result is some(call) {
+    call.customer == account.customer and call.region == account.region
+  }
+
+  claim if result is some(call) {
     habit_of(account, day) == call.habit and call.to_chase == to_chase(account, day)
   }
 
@@ -41,16 +45,22 @@ pub fn call_for(account: Account, day: Day) -> Call? {
 // The furthest slip comes first. Ties go to the larger amount, and then by name.
 pub fn call_list(accounts: [Account], day: Day) -> List<Call> {
   claim is_permutation(result, accounts.filter_map(account => call_for(account, day)))
-  claim every at in 1..result.size { ranks_no_higher(result[at], result[at - 1]) }
+  claim every later in 0..result.size {
+    every earlier in 0..later { ranks_no_higher(result[later], result[earlier]) }
+  }
+
+  // Nobody is left off because their figures overflowed.
+  claim every account in accounts { call_for(account, day) returns _ }
 
   var calls = accounts.filter_map(account => call_for(account, day))
   calls.sort_by(call => (-call.habit.slip, -call.to_chase, call.customer[..]))
   calls
 }
 
-spec fn ranks_no_higher(call: Call, other: Call) -> Bool {
-  call.habit.slip < other.habit.slip
-    or (call.habit.slip == other.habit.slip and call.to_chase <= other.to_chase)
+pub spec fn ranks_no_higher(call: Call, other: Call) -> Bool {
+  if call.habit.slip != other.habit.slip { return call.habit.slip < other.habit.slip }
+  if call.to_chase != other.to_chase { return call.to_chase < other.to_chase }
+  call.customer >= other.customer
 }
 
 // Such a customer can't be ranked, but shouldn't go unnoticed for never having paid.

@@ -2,13 +2,13 @@
 import ./account { Account, Payment }
 import ./bands { Band, open_in }
 import ./books { Books, agrees_with, entries_of, rebuild }
-import ./calls { call_for, to_chase }
+import ./calls { Call, call_for, call_list, ranks_no_higher, to_chase }
 import ./debt { Debt }
 import ./habit { earlier_delays, is_median, recent_days, usual_delay }
 import ./ledger { Day, Entry }
 import ./order { goes_before, in_order, in_order_sorts, is_in_order, with_entry }
 
-part proofs/disputed_ledgers, proofs/disputed_slip
+part proofs/disputed_ledgers, proofs/disputed_places, proofs/disputed_slip
 
 // Whether `ledger` is `plain` with any number of this customer's disputes put in, anywhere.
 pub spec fn adds_disputes(ledger: [Entry], plain: [Entry], customer: Str) -> Bool {
@@ -50,6 +50,38 @@ pub proof fn disputes_stay_in_the_balance(
     rebuilding_keeps_disputes(ledger, plain, customer, day)
     accounts_compare(rebuild(ledger, day), rebuild(plain, day), customer, one, other)
   }
+}
+
+// If the customer is on any day's list, they'd have been on it without their disputes too, at that
+// place or a higher one, with at least as much slip and as much to chase.
+pub proof fn disputes_never_raise_a_customer(
+  ledger: [Entry],
+  plain: [Entry],
+  customer: Str,
+  day: Day,
+) {
+  spec calls = call_list(rebuild(ledger, day).accounts, day)
+  spec plain_calls = call_list(rebuild(plain, day).accounts, day)
+
+  require adds_disputes(ledger, plain, customer)
+
+  claim every place, call in calls {
+    if call.customer == customer { is_listed_as_high(call, place, plain_calls) }
+  } by {
+    rebuilding_keeps_disputes(ledger, plain, customer, day)
+    lists_compare(rebuild(ledger, day), rebuild(plain, day), calls, plain_calls, customer, day)
+    the_place_is_no_higher(calls, plain_calls, place)
+  }
+}
+
+spec fn is_listed_as_high(call: Call, place: Int, calls: [Call]) -> Bool {
+  any at, other in calls { at <= place and is_no_worse(call, other) }
+}
+
+spec fn is_no_worse(call: Call, other: Call) -> Bool {
+  call.customer == other.customer
+    and call.habit.slip <= other.habit.slip
+    and call.to_chase <= other.to_chase
 }
 
 // If the customer is on the list after a dispute, then they were on it before, with at least as

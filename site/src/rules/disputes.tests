@@ -1,20 +1,36 @@
-import ./books { rebuild }
-import ./examples { Step, ledger_of }
+import ./examples { Step, entry, history, ledger_of }
 
-// The proof is about the moment when a dispute is recorded. This covers all that may come after it.
+// Steps and the end of what's recent fall on every tenth day, so this sees the books after each.
 test "a customer is never worse off than if a dispute hadn't been raised" (steps: List<Step>) {
+  set_time_limit(120s)
   entries = ledger_of(steps)
-  for at, entry in entries {
-    if entry.kind is not :dispute { continue }
-    for day in [170, 260] {
+  for day in 100..=320 by 10 {
+    accounts = rebuild(entries, day).accounts
+    for at, raised in entries {
+      if raised.kind is not :dispute { continue }
       undisputed = rebuild(entries[..at] + entries[at + 1..], day).accounts
-      for place, account in rebuild(entries, day).accounts {
-        expect account.owed == undisputed[place].owed
-        call = call_for(account, day) else continue
-        expect call_for(undisputed[place], day) is some(other)
-          and call.habit.slip <= other.habit.slip
-          and call.to_chase <= other.to_chase
+      expect accounts.map(it => it.owed) == undisputed.map(it => it.owed)
+      plain_calls = call_list(undisputed, day)
+      for place, call in call_list(accounts, day) {
+        was = plain_calls.find_where(it => it.customer == call.customer)
+          else panic("a dispute put {call.customer} on the list")
+        expect call.habit.slip <= plain_calls[was].habit.slip
+        expect call.to_chase <= plain_calls[was].to_chase
+        expect if call.customer == raised.customer {
+          place >= was
+        } else {
+          call == plain_calls[was]
+        }
       }
     }
   }
+}
+
+test "disputed money that was paid long ago doesn't put a slow payer on the list" {
+  plain = history(0)
+    + history(40).map(it => Entry { ..it, invoice: "slow {it.invoice}" })
+    + [entry(100, :invoice(160), "A", 1000)]
+  disputes = List.filled_by(5, at => entry(20, :dispute, "slow H{at}", 1000))
+  ledger = each(plain, plain + disputes)
+  expect [200, 206, 207].map(day => call_list(rebuild(ledger, day).accounts, day).size) == [0, 0, 1]
 }
