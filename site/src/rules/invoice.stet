@@ -70,4 +70,7 @@ pub spec fn Invoice.is_raised_by(self, entry: Entry, due: Day) -> Bool {
 pub spec fn Invoice.follows(self, before: Invoice, entry: Entry, taken: Int) -> Bool {
   (@number, @recorded, @due, @amount) == (before.number, before.recorded, before.due, before.amount)
     and @open.follows(before.open, entry, taken)
+    and every day: Day {
+      @reduced_by(day) == before.reduced_by(day) + if entry.recorded <= day { taken } else { 0 }
+    }
 }

@@ -1,7 +1,7 @@
 // The steps that follow added disputes through `rebuild`: its filter, its sort and each entry.
 part of disputes
 
-proof fn adding_none_counts(ledger: [Entry], customer: Str) {
+pub proof fn adding_none_counts(ledger: [Entry], customer: Str) {
   claim adds_disputes(ledger, ledger, customer)
 
   if ledger.size > 0 { adding_none_counts(ledger[..ledger.size - 1], customer) }
@@ -125,7 +125,7 @@ proof fn accounts_compare(books: Books, plain: Books, customer: Str, one: Accoun
   }
 }
 
-proof fn replaying_keeps_disputes(
+pub proof fn replaying_keeps_disputes(
   ledger: [Entry],
   plain: [Entry],
   customer: Str,
