@@ -1,6 +1,6 @@
 // The bands over time, for the timeline.
-import ./bands { Band, band_on }
-import ./invoice { Invoice }
+import ./bands { Band, band_on, held_in }
+import ./invoice { Invoice, an_invoice_only_shrinks }
 import ./ledger { Day }
 
 pub data Snapshot { day: Day, bands: [Int; 5] = [0; 5] }
@@ -11,17 +11,61 @@ pub fn Snapshot.from_band(self, band: Band) -> Int { @bands[Int(band)..].sum() }
 // Returns one for every `step` days from `first`, and then one for `last`.
 pub fn snapshots(invoices: [Invoice], first: Day, last: Day, step: Int) -> List<Snapshot> {
   require first <= last and step >= 1
+  claim result.size > 0 and result[result.size - 1].day == last
+  claim are_spaced(result, first, last, step)
+  claim every found in result, band: Band {
+    found.bands[Int(band)] == invoices.sum(it => held_in(it, found.day, band))
+  }
 
   count = (last - first).ceil_div(step) + 1
   var found = List.filled_by(count, at => Snapshot { day: min(first + at * step, last) })
-  for invoice in invoices {
-    for at in max(invoice.recorded - first, 0).ceil_div(step)..count {
-      day = found[at].day
-      open = invoice.open_on(day)
-      if open == 0 { break }
-      found[at].bands[Int(band_on(day, invoice.due))] += open
+  for done, invoice in invoices {
+    invariant found.size == count and are_spaced(found, first, last, step)
+    invariant every it in found, band: Band {
+      it.bands[Int(band)] == invoices[..done].sum(own => held_in(own, it.day, band))
     }
+
+    add_invoice(edit found, invoice, first, last, step)
   }
 
   found
+}
+
+// It visits just the snapshots from when the invoice was recorded until it was settled.
+fn add_invoice(edit found: List<Snapshot>, invoice: Invoice, first: Day, last: Day, step: Int) {
+  proved require step >= 1 and are_spaced(found, first, last, step)
+  claim found.size == old found.size
+  claim every at in 0..found.size { found[at].adds(invoice, (old found)[at]) }
+
+  start = min(max(invoice.recorded - first, 0).ceil_div(step), found.size)
+  prove every at in 0..start { found[at].day < invoice.recorded }
+  for at in start..found.size {
+    invariant found.size == old found.size
+    invariant every done in 0..at { found[done].adds(invoice, (old found)[done]) }
+    invariant every left in at..found.size { identical(found[left], (old found)[left]) }
+
+    day = found[at].day
+    open = invoice.open_on(day)
+    if open == 0 {
+      prove day >= invoice.recorded or day == last
+      prove every left in at..found.size { day <= found[left].day <= last }
+      prove every left in at..found.size { invoice.was_open(found[left].day) == 0 } by {
+        an_invoice_only_shrinks(invoice, day, found[left].day)
+      }
+
+      break
+    }
+
+    found[at].bands[Int(band_on(day, invoice.due))] += open
+  }
+}
+
+spec fn are_spaced(found: [Snapshot], first: Day, last: Day, step: Int) -> Bool {
+  every at, it in found { it.day == min(first + at * step, last) }
+}
+
+spec fn Snapshot.adds(self, invoice: Invoice, before: Snapshot) -> Bool {
+  @day == before.day and every band: Band {
+    @bands[Int(band)] == before.bands[Int(band)] + held_in(invoice, @day, band)
+  }
 }
