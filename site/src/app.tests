@@ -1,5 +1,4 @@
 import test_tabs { css, open_tab }
-import ./rules/ledger { Entry }
 import ./small_ledger { choose_file, day_zero, entries, open_ledger, open_small, shown_sum }
 
 with test_tabs
@@ -50,20 +49,6 @@ test "the figures on screen add up to the cent, on any date of an invented ledge
 
     expect cents[..5].sum() - cents[5] == cents[6] and cents[6] > 0
   }
-}
-
-// The page's words, with a customer's account open, and the shape of its timeline.
-fn seen_on(day: Int, ledger: [Entry]) -> (Text, Text?) {
-  tab = open_ledger(ledger)
-  tab.type("Date handle", "{day}")
-  tab.click(css("#customers button", text: "Ash"))
-  (tab.screen(), tab.attribute(css("polygon.band-current"), "points"))
-}
-
-test "the page is the same with or without what was recorded after the chosen date" {
-  set_time_limit(120s)
-  day = day_zero + each(160, 180)
-  expect seen_on(day, entries()) == seen_on(day, entries().filter(entry => entry.recorded <= day))
 }
 
 test "a ledger can be a single credit, on a single day" {

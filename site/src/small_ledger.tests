@@ -26,7 +26,8 @@ pub fn entries() -> List<Entry> {
   ).map(placed)
 }
 
-fn placed(it: Entry) -> Entry {
+// Moves an entry to the small ledger's dates, and to its customer's region.
+pub fn placed(it: Entry) -> Entry {
   Entry {
     ..it,
     recorded: day_zero + it.recorded,
