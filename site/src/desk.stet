@@ -9,7 +9,7 @@ const frames_to_play = 300
 
 pub type Source = invented(seed: Int) | file(name: Text)
 
-var today: Day = locale.local_date(Clock.now())?.day_number() else panic("today is a date")
+pub var today: Day = locale.local_date(Clock.now())?.day_number() else panic("today is a date")
 
 // This is private, so that a view can only see the entries that `known` has.
 var entries = invent_ledger(1, @today)

@@ -94,3 +94,19 @@ test "the page and its files are the same with or without what was recorded afte
   expect seen.bar_widths == wanted.bar_widths
   expect seen.files == wanted.files and seen.files.size == files
 }
+
+// Such an entry stretches the handle's range, and so the timeline's width, but nothing else.
+test "an entry from after today doesn't change the timeline's heights or its peak" {
+  brief = [entry(101, :invoice(130), "A8", 90_000_00), entry(104, :payment, "A8", 90_000_00)]
+  ledger = small_ledger.entries() + brief.map(placed)
+  var outlines = List<List<Text>>()
+  for opened in [ledger, ledger + late_news(2000)] {
+    tab = open_ledger(opened)
+    tab.type("Date handle", "{day_zero + 180}")
+    expect tab.texts(css(".peak")) == ["Peak $92.0k"]
+    points = tab.attribute(css("polygon.band-current"), "points") else panic("it has points")
+    outlines.push(points.split(' ').list().map(point => "{point.cut(',').1 else ""}"))
+  }
+
+  expect outlines[0] == outlines[1]
+}

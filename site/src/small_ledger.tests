@@ -44,6 +44,7 @@ pub fn placed(it: Entry) -> Entry {
 pub fn open_ledger(opened: [Entry]) -> BrowserTab {
   tab = open_tab("/")
   choose_file(tab, "small.csv", ledger_file.write(opened).bytes)
+  expect tab.has_text(css(".source"), "small.csv")  // A refused file leaves the invented ledger.
   tab
 }
 

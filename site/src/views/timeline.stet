@@ -114,9 +114,11 @@ view DateField() {
   />
 }
 
-// The scale comes from the past alone, so that not even that hints at what comes later.
+// The scale comes from the past alone, so that not even that hints at what comes later. The
+// step doesn't go by `span` either, since an entry from after today would stretch it.
 view Balances() {
-  live past = snapshots(scope.invoices, desk.first_day, desk.day, @span.ceil_div(most_snapshots))
+  live step = max(max(desk.day, desk.today) - desk.first_day, 1).ceil_div(most_snapshots)
+  live past = snapshots(scope.invoices, desk.first_day, desk.day, @step)
   live peak = @past.map(snapshot => snapshot.from_band(:current)).max() else 0
 
   <svg viewBox="0 0 100 100" preserveAspectRatio="none" role="img" aria-label="The bands over time">
