@@ -68,7 +68,11 @@ pub fn age(account: Account, day: Day) -> Aging {
   claim every band: Band { result.in_band(band) == open_in(account.invoices, day, band) }
 
   var bands = [0; 5], disputed = 0
-  for invoice in account.invoices {
+  for at, invoice in account.invoices {
+    // Without this, the claim on Aging takes a long search.
+    invariant bands[0] + bands[1] + bands[2] + bands[3] + bands[4]
+      == account.invoices[..at].sum(it => it.open.total)
+
     bands[Int(band_on(day, invoice.due))] += invoice.open.total
     disputed += invoice.open.disputed
   }

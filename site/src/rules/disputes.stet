@@ -118,12 +118,12 @@ spec fn cent_days(account: Account, day: Day, usual: Int) -> Int {
   paid_cent_days(account, day, usual) + open_cent_days(account, day, usual)
 }
 
-spec fn paid_cent_days(account: Account, day: Day, usual: Int) -> Int {
+pub spec fn paid_cent_days(account: Account, day: Day, usual: Int) -> Int {
   recent = account.payments.filter(it => it.paid_on > day - recent_days)
   recent.sum(it => defined_overrun(it.part, it.due + usual, it.paid_on))
 }
 
-spec fn open_cent_days(account: Account, day: Day, usual: Int) -> Int {
+pub spec fn open_cent_days(account: Account, day: Day, usual: Int) -> Int {
   account.invoices.sum(it => defined_overrun(it.open, it.due + usual, day))
 }
 

@@ -1,7 +1,7 @@
 // How late a customer usually pays, and how far they've slipped from that.
 import ./account { Account, Payment }
 import ./debt { Debt }
-import ./disputes { defined_overrun, defined_slip }
+import ./disputes { defined_overrun, defined_slip, open_cent_days, paid_cent_days }
 import ./invoice { Invoice }
 import ./ledger { Day }
 
@@ -53,9 +53,14 @@ pub fn slip(account: Account, day: Day, usual: Int) -> Int {
   recent = account.payments.filter(payment => payment.paid_on > day - recent_days)
   cents = recent.sum(payment => payment.part.total)
     + account.invoices.sum(invoice => awaited(invoice, day, usual))
-  cent_days = recent.sum(payment => overrun(payment.part, payment.due + usual, payment.paid_on))
-    + account.invoices.sum(invoice => overrun(invoice.open, invoice.due + usual, day))
-  if cents > 0 { cent_days / cents } else { 0 }
+  paid = recent.sum(payment => overrun(payment.part, payment.due + usual, payment.paid_on))
+  open = account.invoices.sum(invoice => overrun(invoice.open, invoice.due + usual, day))
+
+  // Without these, only the longest search proves the claim.
+  prove paid == recent.sum(it => defined_overrun(it.part, it.due + usual, it.paid_on))
+  prove paid == paid_cent_days(account, day, usual)
+  prove open == open_cent_days(account, day, usual)
+  if cents > 0 { (paid + open) / cents } else { 0 }
 }
 
 fn awaited(invoice: Invoice, day: Day, usual: Int) -> Int {
