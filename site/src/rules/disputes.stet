@@ -4,7 +4,7 @@ import ./bands { Band, open_in }
 import ./books { Books, agrees_with, entries_of, rebuild }
 import ./calls { Call, call_for, call_list, ranks_no_higher, to_chase }
 import ./debt { Debt }
-import ./habit { earlier_delays, is_median, recent_days, usual_delay }
+import ./habit { earlier_delays, recent_days, usual_delay }
 import ./ledger { Day, Entry }
 import ./order { goes_before, in_order, in_order_sorts, is_in_order, with_entry }
 

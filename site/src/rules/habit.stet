@@ -56,10 +56,8 @@ pub fn slip(account: Account, day: Day, usual: Int) -> Int {
   paid = recent.sum(payment => overrun(payment.part, payment.due + usual, payment.paid_on))
   open = account.invoices.sum(invoice => overrun(invoice.open, invoice.due + usual, day))
 
-  // Without these, only the longest search proves the claim.
+  // Without this, only the longest search proves the claim.
   prove paid == recent.sum(it => defined_overrun(it.part, it.due + usual, it.paid_on))
-  prove paid == paid_cent_days(account, day, usual)
-  prove open == open_cent_days(account, day, usual)
   if cents > 0 { (paid + open) / cents } else { 0 }
 }
 
@@ -84,9 +82,4 @@ proof fn the_middle_is_the_median(sorted: [Int], all: [Int]) {
   }
 
   claim is_median(sorted[sorted.size / 2], all)
-
-  half = sorted.size / 2
-  prove sorted[half..].count(it => it < sorted[half]) == 0
-  prove sorted[..half + 1].count(it => it <= sorted[half]) == half + 1
-  prove is_median(sorted[half], sorted)
 }

@@ -1,6 +1,6 @@
 // The bands over time, for the timeline.
 import ./bands { Band, band_on, held_in }
-import ./invoice { Invoice, an_invoice_only_shrinks }
+import ./invoice { Invoice }
 import ./ledger { Day }
 
 pub data Snapshot { day: Day, bands: [Int; 5] = [0; 5] }
@@ -20,7 +20,6 @@ pub fn snapshots(invoices: [Invoice], first: Day, last: Day, step: Int) -> List<
   count = (last - first).ceil_div(step) + 1
   var found = List.filled_by(count, at => Snapshot { day: min(first + at * step, last) })
   for done, invoice in invoices {
-    invariant found.size == count and are_spaced(found, first, last, step)
     invariant every it in found, band: Band {
       it.bands[Int(band)] == invoices[..done].sum(own => held_in(own, it.day, band))
     }
@@ -38,23 +37,10 @@ fn add_invoice(edit found: List<Snapshot>, invoice: Invoice, first: Day, last: D
   claim every at in 0..found.size { found[at].adds(invoice, (old found)[at]) }
 
   start = min(max(invoice.recorded - first, 0).ceil_div(step), found.size)
-  prove every at in 0..start { found[at].day < invoice.recorded }
   for at in start..found.size {
-    invariant found.size == old found.size
-    invariant every done in 0..at { found[done].adds(invoice, (old found)[done]) }
-    invariant every left in at..found.size { identical(found[left], (old found)[left]) }
-
     day = found[at].day
     open = invoice.open_on(day)
-    if open == 0 {
-      prove day >= invoice.recorded or day == last
-      prove every left in at..found.size { day <= found[left].day <= last }
-      prove every left in at..found.size { invoice.was_open(found[left].day) == 0 } by {
-        an_invoice_only_shrinks(invoice, day, found[left].day)
-      }
-
-      break
-    }
+    if open == 0 { break }
 
     found[at].bands[Int(band_on(day, invoice.due))] += open
   }

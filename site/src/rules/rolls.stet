@@ -55,12 +55,8 @@ pub fn periods(invoices: [Invoice], day: Day, count: Size, band: Band?) -> List<
   claim every it in result { it.has_all_of(invoices, band) }
 
   days = List.filled_by(count + 1, at => day - (count - at) * period_days)
-  prove days == chart_days(day, count)
   followed = follow(invoices, days, band)
   found = List.filled_by(count, at => period(followed, days[at]))
-  prove every at, it in found {
-    it.start == days[at] and it.end == days[at + 1] and it.is_about(followed)
-  }
 
   prove every at, it in found { it.has_all_of(invoices, band) } by {
     following_loses_nothing(it, invoices, days, at, band)
@@ -94,8 +90,11 @@ fn period(invoices: [Invoice], start: Day) -> Period {
 
   rolls = Band.all.map(band => roll(moves, band))
   proof {
-    prove are_moves_of(moves, invoices, start, end)
-    prove every at, it in rolls { Int(it.band) == at and it.adds_up(moves) }
+    // All that leaves a band arrives in the next, since it can't get any further.
+    prove every at, it in moves { 0 <= Int(it.to) - Int(it.from) <= 1 } by {
+      no_band_is_skipped(invoices[at].due, start, end)
+    }
+
     what_rolls_arrives(rolls, moves)
     prove every it in rolls { it.is_about(invoices, start, end) } by {
       moves_give_figures(it, moves, invoices, start, end)
@@ -165,7 +164,7 @@ spec fn cleared_from(invoice: Invoice, start: Int, end: Int, band: Band) -> Int 
   }
 }
 
-// This is why a Period's claims hold. No invoice can get further than the next band.
+// In one period, no invoice gets further than the next band.
 pub proof fn no_band_is_skipped(due: Day, start: Day, end: Day) {
   require end == start + period_days
   claim 0 <= Int(band_on(end, due)) - Int(band_on(start, due)) <= 1

@@ -26,8 +26,6 @@ spec fn is_next(before: Account?, after: Account, entry: Entry) -> Bool {
 proof fn one_more_entry(before: Account, after: Account, own: [Entry], entry: Entry) {
   require agrees_with(before, own) and is_next(before, after, entry)
   claim agrees_with(after, own + [entry])
-
-  prove identical((own + [entry])[..own.size], own)
 }
 
 proof fn posting_keeps_accounts(
@@ -51,8 +49,5 @@ proof fn posting_keeps_accounts(
 
   if before.get(entry.customer) is some(known) {
     one_more_entry(known, after[entry.customer], own, entry)
-  } else {
-    prove own.size == 0
-    prove identical(own + [entry], [entry])
   }
 }

@@ -74,7 +74,6 @@ proof fn inserting_keeps_disputes(ledger: [Entry], plain: [Entry], customer: Str
     )
   } else {
     nothing_is_taken_out(ledger, plain, customer)
-    prove identical(with_entry(plain, entry), plain + [entry])
   }
 }
 
@@ -121,6 +120,8 @@ proof fn accounts_compare(books: Books, plain: Books, customer: Str, one: Accoun
   if one.customer != customer {
     others_have_the_same_entries(books.entries, plain.entries, customer, one.customer)
     adding_none_counts(own, customer)
+
+    // Anyone else's two accounts compare the other way too, so their figures are equal.
     replaying_keeps_disputes(own, own, customer, other, one)
   }
 }
@@ -147,6 +148,8 @@ pub proof fn replaying_keeps_disputes(
       if before.comes_from(rest) and one.follows(before, last) { one.is_more_disputed_than(other) }
     } by {
       replaying_keeps_disputes(rest, fewer, customer, before, other)
+
+      // The last entry is a dispute that only this ledger has.
       a_dispute_adds_more(before, one, other, last)
     }
   } else {
@@ -159,6 +162,8 @@ pub proof fn replaying_keeps_disputes(
       }
     } by {
       replaying_keeps_disputes(rest, fewer, customer, before, other_before)
+
+      // The last entry is in both ledgers.
       an_entry_keeps_disputes(before, one, other_before, other, last)
     }
   }

@@ -69,7 +69,6 @@ proof fn who_is_listed(calls: [Call], accounts: [Account], day: Day) {
   }
 
   nobody_is_called_twice(accounts, day)
-  permutation_distinct(calls, accounts.filter_map(it => call_for(it, day)), it => it.customer)
 }
 
 proof fn nobody_is_called_twice(accounts: [Account], day: Day) {
@@ -108,7 +107,6 @@ proof fn is_called_without_disputes(
     // An account that has nothing but disputes owes nothing, so it isn't called.
     prove entries_of(plain.entries, one.customer).size == 0
     disputes_add_nothing(books.entries, plain.entries, customer, one.customer)
-    prove one.owed == 0
   }
 }
 
@@ -157,13 +155,6 @@ proof fn the_place_is_no_higher(calls: [Call], plain: [Call], place: Int) {
 
   if plain.find_where(it => is_no_worse(calls[place], it)) is some(was) {
     ahead = calls[..place].map(it => it.customer)
-    prove every at in 0..was { ahead.has(plain[at].customer) } by {
-      if calls.find_where(it => is_no_worse(plain[at], it)) is some(now) {
-        prove is_no_worse(calls[now], plain[at])
-        prove now < place
-        prove ahead[now] == plain[at].customer
-      }
-    }
 
     pigeonhole(plain[..was], it => it.customer, ahead)
   }

@@ -12,16 +12,6 @@ proof fn disputes_keep_the_usual_delay(before: Account, after: Account, day: Day
   prove earlier_delays(after.payments[..before.payments.size], day)
     == earlier_delays(before.payments[..before.payments.size], day)
   prove earlier_delays(after.payments, day) == earlier_delays(before.payments, day)
-
-  if usual_delay(before.payments, day) is some(one)
-      and usual_delay(after.payments, day) is some(other) {
-    there_is_one_median(earlier_delays(before.payments, day), one, other)
-  }
-}
-
-proof fn there_is_one_median(all: [Int], one: Int, other: Int) {
-  require is_median(one, all) and is_median(other, all)
-  claim one == other
 }
 
 // A dispute leaves the average's cents as they were, and can only lower its cent-days.
@@ -57,11 +47,6 @@ proof fn disputes_lower_paid_cent_days(before: Account, after: Account, day: Day
   } by {
     disputes_lower_overrun(it.part, after.payments[at].part, it.due + usual, it.paid_on)
   }
-
-  prove paid_cent_days(after, day, usual)
-    == after.payments.sum(it => recent_overrun(it, day, usual))
-  prove paid_cent_days(before, day, usual)
-    == before.payments.sum(it => recent_overrun(it, day, usual))
 }
 
 spec fn recent_overrun(it: Payment, day: Day, usual: Int) -> Int {

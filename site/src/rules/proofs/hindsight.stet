@@ -53,9 +53,7 @@ proof fn books_look_back(now: Books, past: Books, then: Day, band: Band) {
     an_account_looks_back(now, past, at, then, band)
   }
 
-  claim every account in past.accounts { is_still_on(account, now) } by {
-    prove entries_of(past.entries, account.customer).size > 0
-  }
+  claim every account in past.accounts { is_still_on(account, now) }
 }
 
 proof fn an_account_looks_back(now: Books, past: Books, at: Int, then: Day, band: Band) {
@@ -70,7 +68,6 @@ proof fn an_account_looks_back(now: Books, past: Books, at: Int, then: Day, band
   if past.accounts.first_where(it => it.customer == account.customer) is some(earlier) {
     prove agrees_with(earlier, up_to(own, then))
     prove own[0].recorded <= then
-    prove identical(up_to(own, then)[0], own[0])
     later_entries_hold_nothing(own, account, earlier, then, band)
   } else {
     prove up_to(own, then).size == 0
@@ -96,7 +93,6 @@ proof fn later_entries_hold_nothing(
 
   if own.last() is some(last) and last.recorded > then {
     rest = own[..own.size - 1]
-    prove identical(up_to(own, then), up_to(rest, then))
     prove every before: Account {
       if before.comes_from(rest) and account.follows(before, last) {
         held_by(account, then, band) == open_in(earlier.invoices, then, band)
@@ -106,7 +102,6 @@ proof fn later_entries_hold_nothing(
       a_later_entry_holds_nothing(before, account, last, then, band)
     }
   } else {
-    prove identical(up_to(own, then), own)
     all_is_known_by(own, account, then)
 
     // The same entries give the same invoices, as two ledgers do that differ by no disputes.
