@@ -15,7 +15,7 @@ A receivables dashboard that rebuilds who owed what on any date, and finds the c
 
 ## Decisions where the brief was silent
 
-- An entry has the day that it's *dated* and the day that it was *recorded*. It appears on the second, and a payment's lateness goes by the first.
+- An entry has the day that it's *dated* and the day that it was *recorded*. It appears on the second, and a payment's lateness goes by the first. A day's invoices are taken first, and its other entries in the ledger's order.
 - **Usual delay** is the median lateness of a customer's payments before the last 60 days, disputed or not. With fewer than five, they aren't ranked, but are named under the list if they have money to chase.
 - **Slip** is how many days past that the average cent has run, over what they paid in the last 60 days and what they'd usually have paid by now. Paying one invoice early doesn't make up for another.
 - A customer is **called** at a slip of 7 days, if their undisputed overdue money is more than their unapplied credits. Ties go to the larger amount.
@@ -24,23 +24,28 @@ A receivables dashboard that rebuilds who owed what on any date, and finds the c
 
 ## The rules, and how they're kept
 
-The proofs are about the functions in site/src/rules, for calls that don't overflow. What the page draws from them is only tested, mostly against a small ledger that was worked out by hand.
+The proofs are about the functions in site/src/rules, for calls that don't overflow. What the page does with them is only tested, mostly against a small ledger that was worked out by hand. That includes what it draws, which customers a filter picks, and reading and saving files. Overflow, and that a debt's disputed and released parts fit within it, are checked at run time.
 
 **The bands, less unapplied credits, equal the total owed to the cent.**
-- Proved: the sum holds for one customer or any group of them, and each band holds just what's open on its invoices. The total for all customers is everything invoiced, less everything paid or credited.
-- Only tested: the days on which each band ends, and which customer and invoice an entry goes to.
+- Proved: the sum holds for one customer or any group of them. Each band holds just what's open on the invoices that are as late as its name says.
+- Proved: each customer has one account, in the region of their earliest entry, and nobody else's entries touch it. They owe what they were invoiced, less what they paid or were credited. Each region has just what its customers owe, and the regions add up to the total.
+- Proved: an entry changes only the invoice that it names, which takes as much of its money as it can, in the order given above. The rest is unapplied credit.
 
 **Nothing recorded after the chosen date affects the view.**
 - Proved: the books for a day have exactly the entries that were recorded by then, and two ledgers that differ only in later entries give identical books.
-- Only tested: that the page is the same with or without the later entries. The handle's range is outside this rule. It runs from the first entry to today, or to a file's last entry if that's later.
+- Only tested, on two dates of one ledger: that the page's words, the shapes of its charts and both saved files are the same with or without the later entries.
+- The handle's range is outside this rule. It runs from the first entry to today, or to a file's last entry if that's later. So an entry from after today squeezes the timeline sideways, but doesn't change its heights or its peak.
 
 **Disputed amounts stay in the balance, but never raise a customer on the call list.**
-- Proved: recording a dispute leaves the customer's balance alone, can't put them on the list, and can't increase their slip or their amount to chase, by which the list is ordered. Nobody is listed who owes nothing, or who disputes all that's overdue.
-- Only tested, on generated ledgers: that after later payments, credits and resolutions, they're still no worse off than if the dispute had never been raised. The usual delay is only tested too.
+- Proved, of any ledger with and without any of one customer's disputes, on every day, whatever was paid, credited or resolved since: everyone owes the same, in the same bands. If that customer is on the list, they'd be on it without the disputes too, at that place or a higher one, with at least as much slip and as much to chase. Others can move up as they move down.
+- Proved: the usual delay is the median described above, and the list goes by slip, then amount, then name. Nobody is listed who owes nothing, or who disputes all that's overdue.
+- Only tested: the list for one region, and "New this week". So is whether the slip and the amount to chase follow the decisions above, since their claims share the code's formulas.
 
 **The roll chart loses no money.**
-- Proved: in each period, a band's opening balance is what was cleared, stayed or rolled on, and its closing balance is what stayed, arrived or was added. No invoice skips a band.
-- Only tested, on generated ledgers: that the chart and the timeline agree with the books as they stood on each of their dates, and that what leaves one band arrives in the next.
+- Proved: in each period, a band opens and closes with what its invoices had open on those two dates. What it opens with was cleared, stayed or rolled on, and what it closes with stayed, arrived or was added by new invoices. All that rolls out of a band arrives in the next.
+- Proved: choosing a band follows just the invoices that were in it on one of the chart's dates, and leaves that band's own balances as they were.
+- Proved: the chart and the timeline look back from the chosen day's invoices, and for each customer that gives the bands that the books had on the earlier date.
+- Only tested: the roll rates, and how the bars and ribbons are laid out.
 
 ## A ledger of your own
 
@@ -57,6 +62,8 @@ Each move of the handle replays the ledger. With no GPU, a move took about 50 ms
 | In site/src | |
 |-|-|
 | rules/ | Plain functions and their claims. Start with ledger.stet and books.stet |
+| rules/disputes.stet, rules/hindsight.stet | The claims that compare two ledgers, or two days |
+| rules/proofs/ | The steps of the longer proofs, which you needn't read to know what's claimed |
 | sample/ | Invents the customers and their entries |
 | desk.stet, scope.stet | The state: the ledger and the date, and the filters |
 | views/ | The panels and charts, each beside its styles and tests |
