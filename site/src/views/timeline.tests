@@ -1,5 +1,5 @@
-import test_tabs { css, wait }
-import ../small_ledger { day_zero, open_small, shown_sum }
+import test_tabs { BrowserTab, css, open_tab, wait }
+import ../small_ledger { choose_file, day_zero, open_small, shown_sum }
 
 with test_tabs
 
@@ -70,4 +70,78 @@ test "a longer ledger puts the handle at its own end" {
   tab.click("Invent another")
   wait(1s)
   expect tab.value("Date handle") == "{day_zero + 200}"
+}
+
+// A2 is open for one night, B2 for two and A3 for none. The timeline spans 420 days from January 5.
+const brief_debts = """
+  recorded,dated,customer,region,kind,invoice,amount,due,note
+  2026-01-05,,Ash,North,invoice,A1,2000.00,2026-02-04,
+  2026-01-05,,Birch,South,invoice,B1,5000.00,2026-02-04,
+  2026-03-03,,Ash,North,invoice,A2,90000.00,2026-04-02,
+  2026-03-04,2026-03-03,Ash,North,payment,A2,90000.00,,
+  2026-04-07,,Birch,South,payment,,3000.00,,
+  2026-04-07,2026-03-01,Birch,South,invoice,B2,40000.00,2026-05-07,
+  2026-04-07,,Birch,South,dispute,B2,40000.00,,
+  2026-04-09,,Birch,South,credit_note,B2,40000.00,,
+  2026-05-12,,Ash,North,invoice,A3,200000.00,2026-06-11,
+  2026-05-12,,Ash,North,payment,A3,200000.00,,
+  """
+
+fn open_brief_debts() -> BrowserTab {
+  tab = open_tab("/")
+  choose_file(tab, "brief.csv", brief_debts.bytes)
+  tab
+}
+
+fn peak_on(tab: BrowserTab, chosen: Str) -> Text {
+  tab.type("Date", chosen)
+  tab.texts(css(".peak")).join(" ")
+}
+
+// The corners of the outline that are at the top or past it.
+fn top_corners(tab: BrowserTab) -> List<Text> {
+  points = tab.attribute(css("polygon.band-current"), "points") else panic("it has points")
+  corners = points.split(' ').list().map(it => "{it}")
+  corners.filter(it => it.ends_with(",0.0") or it.contains(",-"))
+}
+
+test "the peak counts a debt that was open for one night, from the day that it was recorded" {
+  tab = open_brief_debts()
+  expect peak_on(tab, "2026-03-02") == "Peak $7.0k"
+  expect peak_on(tab, "2026-03-03") == "Peak $97.0k"
+  expect peak_on(tab, "2026-03-04") == "Peak $97.0k"
+  expect shown_sum(tab).ends_with(" $7,000.00")
+}
+
+test "the outline tops out on the peak's day, and a debt that's paid the same day is no peak" {
+  tab = open_brief_debts()
+  for chosen in ["2026-05-12", "2026-06-01"] {
+    expect peak_on(tab, chosen) == "Peak $97.0k"
+    expect top_corners(tab) == ["13.57,0.0"]  // March 3 is 57 days along.
+  }
+}
+
+test "a customer narrows the peak" {
+  tab = open_brief_debts()
+  tab.click(css("#customers button", text: "Ash"))
+  expect peak_on(tab, "2026-06-01") == "Peak $92.0k"
+}
+
+test "a region narrows the peak, which counts disputed money and ignores unapplied credit" {
+  tab = open_brief_debts()
+  tab.click(css(".regions .name", text: "South"))
+  expect peak_on(tab, "2026-04-06") == "Peak $5.0k"
+  expect peak_on(tab, "2026-06-01") == "Peak $45.0k"
+  expect top_corners(tab) == ["21.90,0.0"]  // April 7 is 92 days along, and ties with April 8.
+}
+
+test "a band doesn't narrow the peak" {
+  tab = open_brief_debts()
+  tab.click(css(".tile.band-over_90"))
+  expect tab.is_visible("Remove the filter Over 90 days")
+  expect peak_on(tab, "2026-06-01") == "Peak $97.0k"
+}
+
+test "the first invented ledger's peak is what its bands came to on February 25" {
+  expect open_tab("/").texts(css(".peak")) == ["Peak $975k"]
 }
