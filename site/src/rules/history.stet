@@ -2,14 +2,48 @@
 import ./bands { Band, band_on, held_in }
 import ./invoice { Invoice }
 import ./ledger { Day }
+import ./peak { is_peak_day, total_open }
 
 pub data Snapshot { day: Day, bands: [Int; 5] = [0; 5] }
 
 // What's open in this band and all the later ones.
 pub fn Snapshot.from_band(self, band: Band) -> Int { @bands[Int(band)..].sum() }
 
+// All that the timeline draws. Its heights are shares of the peak.
+pub data History { snapshots: List<Snapshot>, peak: Snapshot }
+
+pub fn history_of(invoices: [Invoice], first: Day, last: Day, step: Int) -> History {
+  require first <= last and step >= 1
+
+  // The peak is what was open on its day, and the step has no say in which day that is.
+  claim is_peak_day(result.peak.day, invoices, first, last)
+  claim result.peak.from_band(:current) == total_open(invoices, result.peak.day)
+
+  // The outline reaches the peak, and no band is drawn past it.
+  claim result.snapshots.has(result.peak)
+  claim every found in result.snapshots, band: Band {
+    found.from_band(band) <= result.peak.from_band(:current)
+  }
+
+  // It runs from `first` to `last` without turning back, and has the true bands at each corner.
+  claim runs_between(result.snapshots, first, last)
+  claim every found in result.snapshots, band: Band {
+    found.bands[Int(band)] == invoices.sum(it => held_in(it, found.day, band))
+  }
+
+  spaced = snapshots(invoices, first, last, step)
+  peak = spaced.max_by(it => it.from_band(:current)) else panic("`last` has a snapshot")
+  History { snapshots: spaced, peak }
+}
+
+spec fn runs_between(found: [Snapshot], first: Day, last: Day) -> Bool {
+  found.first()?.day == first
+    and found.last()?.day == last
+    and every at in 1..found.size { found[at - 1].day < found[at].day }
+}
+
 // Returns one for every `step` days from `first`, and then one for `last`.
-pub fn snapshots(invoices: [Invoice], first: Day, last: Day, step: Int) -> List<Snapshot> {
+fn snapshots(invoices: [Invoice], first: Day, last: Day, step: Int) -> List<Snapshot> {
   require first <= last and step >= 1
   claim result.size > 0 and result[result.size - 1].day == last
   claim are_spaced(result, first, last, step)

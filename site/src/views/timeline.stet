@@ -2,7 +2,7 @@ import icons { Icon }
 import time { Date }
 import ../desk
 import ../rules/bands { Band }
-import ../rules/history { Snapshot, snapshots }
+import ../rules/history { Snapshot, history_of }
 import ../rules/ledger { Day }
 import ../scope
 import ./axis { month_label, month_starts }
@@ -118,12 +118,12 @@ view DateField() {
 // step doesn't go by `span` either, since an entry from after today would stretch it.
 view Balances() {
   live step = max(max(desk.day, desk.today) - desk.first_day, 1).ceil_div(most_snapshots)
-  live past = snapshots(scope.invoices, desk.first_day, desk.day, @step)
-  live peak = @past.map(snapshot => snapshot.from_band(:current)).max() else 0
+  live past = history_of(scope.invoices, desk.first_day, desk.day, @step)
+  live peak = @past.peak.from_band(:current)
 
   <svg viewBox="0 0 100 100" preserveAspectRatio="none" role="img" aria-label="The bands over time">
     for band in Band.all {
-      <polygon class="band-{band.name}" points={outline(@past, band, @peak)}/>
+      <polygon class="band-{band.name}" points={outline(@past.snapshots, band, @peak)}/>
     }
   </svg>
   <span class="peak">"Peak {rough_money(@peak)}"</span>
