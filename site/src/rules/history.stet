@@ -2,7 +2,9 @@
 import ./bands { Band, band_on, held_in }
 import ./invoice { Invoice }
 import ./ledger { Day }
-import ./peak { is_peak_day, total_open }
+import ./peak { is_peak_day, peak_day, total_open }
+
+part proofs/history
 
 pub data Snapshot { day: Day, bands: [Int; 5] = [0; 5] }
 
@@ -31,15 +33,29 @@ pub fn history_of(invoices: [Invoice], first: Day, last: Day, step: Int) -> Hist
     found.bands[Int(band)] == invoices.sum(it => held_in(it, found.day, band))
   }
 
+  day = peak_day(invoices, first, last)
+  peak = snapshots(invoices, day, day, 1)[0]
   spaced = snapshots(invoices, first, last, step)
-  peak = spaced.max_by(it => it.from_band(:current)) else panic("`last` has a snapshot")
-  History { snapshots: spaced, peak }
+  drawn = with_snapshot(spaced, peak)
+  prove every found in drawn { adds_up(found, invoices) } by { the_bands_add_up(found, invoices) }
+  History { snapshots: drawn, peak }
+}
+
+// Puts it in its place by date, instead of any that the day already has.
+fn with_snapshot(found: [Snapshot], extra: Snapshot) -> List<Snapshot> {
+  claim every first: Day, last: Day {
+    if runs_between(found, first, last) and first <= extra.day <= last {
+      runs_between(result, first, last)
+    }
+  }
+
+  found.filter(it => it.day < extra.day) + [extra] + found.filter(it => it.day > extra.day)
 }
 
 spec fn runs_between(found: [Snapshot], first: Day, last: Day) -> Bool {
-  found.first()?.day == first
-    and found.last()?.day == last
-    and every at in 1..found.size { found[at - 1].day < found[at].day }
+  found.first()?.day == first and found.last()?.day == last and every later in 0..found.size {
+    every earlier in 0..later { found[earlier].day < found[later].day }
+  }
 }
 
 // Returns one for every `step` days from `first`, and then one for `last`.
@@ -47,6 +63,7 @@ fn snapshots(invoices: [Invoice], first: Day, last: Day, step: Int) -> List<Snap
   require first <= last and step >= 1
   claim result.size > 0 and result[result.size - 1].day == last
   claim are_spaced(result, first, last, step)
+  claim runs_between(result, first, last)
   claim every found in result, band: Band {
     found.bands[Int(band)] == invoices.sum(it => held_in(it, found.day, band))
   }

@@ -1,7 +1,7 @@
 import ./debt { Debt }
 import ./ledger { Cents, Day, Entry }
 
-data Reduction { recorded: Day, amount: Cents }
+pub data Reduction { recorded: Day, amount: Cents }
 
 pub type Invoice {
   pub readonly number: Text,
@@ -9,7 +9,7 @@ pub type Invoice {
   pub readonly due: Day,
   pub readonly amount: Cents,
   pub readonly open: Debt,
-  reductions: List<Reduction> = [],
+  pub readonly reductions: List<Reduction> = [],
 }
   claim @open.total == @amount - @reductions.sum(reduction => reduction.amount)
 

@@ -15,3 +15,61 @@ pub spec fn is_peak_day(day: Int, invoices: [Invoice], first: Int, last: Int) ->
     and (every other in first..=last { total_open(invoices, other) <= most })
     and every earlier in first..day { total_open(invoices, earlier) < most }
 }
+
+// It keeps a running total of each day's change, since asking every invoice about every day would
+// be too slow for the handle.
+pub fn peak_day(invoices: [Invoice], first: Day, last: Day) -> Day {
+  require first <= last
+  claim is_peak_day(result, invoices, first, last)
+
+  var changes = List.filled(last - first + 1, 0)
+  for done, invoice in invoices {
+    invariant every at in 0..changes.size {
+      changes[..at + 1].sum() == total_open(invoices[..done], first + at)
+    }
+
+    add_changes(edit changes, invoice, first)
+  }
+
+  var peak = first, most = changes[0], open = 0
+  for at, change in changes {
+    invariant open == changes[..at].sum() and most == total_open(invoices, peak)
+    invariant is_peak_day(peak, invoices, first, first + max(at - 1, 0))
+
+    open += change
+    prove open == total_open(invoices, first + at)
+    if open > most { (peak, most) = (first + at, open) }
+  }
+
+  peak
+}
+
+// `changes` has an item for each day from `first`, which also takes in all that happened earlier.
+fn add_changes(edit changes: List<Int>, invoice: Invoice, first: Day) {
+  claim changes.size == old changes.size
+  claim every at in 0..changes.size {
+    changes[..at + 1].sum() == (old changes)[..at + 1].sum() + invoice.was_open(first + at)
+  }
+
+  start = max(invoice.recorded - first, 0)
+  add_change(edit changes, start, invoice.amount)
+  for done, reduction in invoice.reductions {
+    invariant every at in 0..changes.size {
+      reduced =
+        invoice.reductions[..done].sum(it => if it.recorded <= first + at { it.amount } else { 0 })
+      changes[..at + 1].sum()
+        == (old changes)[..at + 1].sum() + if at < start { 0 } else { invoice.amount - reduced }
+    }
+
+    add_change(edit changes, max(reduction.recorded - first, start), -reduction.amount)
+  }
+}
+
+fn add_change(edit changes: List<Int>, from: Int, cents: Int) {
+  claim changes.size == old changes.size
+  claim every at in 0..changes.size {
+    changes[..at + 1].sum() == (old changes)[..at + 1].sum() + if at < from { 0 } else { cents }
+  }
+
+  if from < changes.size { changes[from] += cents }
+}
