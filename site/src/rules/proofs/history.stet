@@ -23,7 +23,7 @@ spec fn held_by(invoices: [Invoice], day: Day, band: Band) -> Int {
   invoices.sum(it => held_in(it, day, band))
 }
 
-proof fn each_cent_is_in_one_band(invoices: [Invoice], day: Day) {
+pub proof fn each_cent_is_in_one_band(invoices: [Invoice], day: Day) {
   claim total_open(invoices, day)
     == held_by(invoices, day, :current)
       + held_by(invoices, day, :to_30)
