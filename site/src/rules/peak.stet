@@ -53,14 +53,7 @@ fn add_changes(edit changes: List<Int>, invoice: Invoice, first: Day) {
 
   start = max(invoice.recorded - first, 0)
   add_change(edit changes, start, invoice.amount)
-  for done, reduction in invoice.reductions {
-    invariant every at in 0..changes.size {
-      reduced =
-        invoice.reductions[..done].sum(it => if it.recorded <= first + at { it.amount } else { 0 })
-      changes[..at + 1].sum()
-        == (old changes)[..at + 1].sum() + if at < start { 0 } else { invoice.amount - reduced }
-    }
-
+  for reduction in invoice.reductions {
     add_change(edit changes, max(reduction.recorded - first, start), -reduction.amount)
   }
 }

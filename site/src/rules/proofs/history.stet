@@ -14,7 +14,6 @@ proof fn the_bands_add_up(found: Snapshot, invoices: [Invoice]) {
   claim adds_up(found, invoices)
 
   each_cent_is_in_one_band(invoices, found.day)
-  prove every band: Band { found.bands[Int(band)] == held_by(invoices, found.day, band) }
 }
 
 spec fn held_by(invoices: [Invoice], day: Day, band: Band) -> Int {

@@ -25,10 +25,6 @@ proof fn totals_look_back(now: Books, past: Books, then: Day, chosen: Choice) {
     a_total_looks_back(now, past, at, then, chosen)
   }
 
-  prove every account in past.accounts { is_still_on(account, now) } by {
-    books_look_back(now, past, then, :current)
-  }
-
   shares_add_up(now.accounts, past.accounts, then, chosen)
   totals_go_by_account(now.accounts, then, chosen)
   totals_go_by_account(past.accounts, then, chosen)
