@@ -1,5 +1,6 @@
 import test_tabs { BrowserTab, css, open_tab, wait }
-import ../small_ledger { choose_file, day_zero, open_small, shown_sum }
+import ../rules/examples { entry }
+import ../small_ledger { choose_file, day_zero, open_ledger, open_small, shown_sum }
 
 with test_tabs
 
@@ -144,4 +145,21 @@ test "a band doesn't narrow the peak" {
 
 test "the first invented ledger's peak is what its bands came to on February 25" {
   expect open_tab("/").texts(css(".peak")) == ["Peak $975k"]
+}
+
+test "the peak finds one night in the longest and largest ledger that a file can have" {
+  tab = open_ledger([
+    entry(0, :invoice(30), "A1", 1),
+    entry(40_001, :invoice(40_031), "A2", 4_999_999_999_999),
+    entry(40_002, :payment, "A2", 4_999_999_999_999),
+    entry(73_048, :payment, "A1", 1),
+  ])
+  expect peak_on(tab, "2169-12-31") == "Peak $50000.00M"
+  expect top_corners(tab) == ["54.76,0.0"]
+}
+
+test "the timeline is flat until something has been open" {
+  tab = open_ledger([entry(day_zero, :payment, "", 250_00)])
+  expect peak_on(tab, "2027-03-01") == "Peak $0"
+  expect top_corners(tab).is_empty()
 }
