@@ -9,6 +9,7 @@ A receivables dashboard that rebuilds who owed what on any date, and finds the c
 ## Using it
 
 - **Drag the handle,** type a date or press Play, and everything is rebuilt as it stood at the end of that day.
+- **Peak,** over the timeline, is the most that the five bands came to at the end of any day, up to and including the chosen date, rounded to about three figures. It counts disputed money, and doesn't take off unapplied credits. A chosen region or customer narrows it, and a chosen band doesn't.
 - **Call this week** ranks customers by how far they've slipped from their own usual delay. Click one to see their payments plotted, their invoices, and why they're listed. The list can be saved as CSV.
 - **Click a band, region or customer** to filter the chart of how balances rolled. A band follows the invoices that were in it on any of the chart's dates. A region or a customer also narrows the bands and the timeline.
 - **Invent another** makes up a new ledger, and **Open CSV** reads yours. Nothing is kept after a reload.
@@ -16,11 +17,12 @@ A receivables dashboard that rebuilds who owed what on any date, and finds the c
 ## Decisions where the brief was silent
 
 - An entry has the day that it's *dated* and the day that it was *recorded*. It appears on the second, and a payment's lateness goes by the first. A day's invoices are taken first, and its other entries in the ledger's order.
-- **Usual delay** is the median lateness of a customer's payments before the last 60 days, disputed or not. With fewer than five, they aren't ranked, but are named under the list if they have money to chase.
-- **Slip** is how many days past that the average cent has run, over what they paid in the last 60 days and what they'd usually have paid by now. Paying one invoice early doesn't make up for another.
+- **Usual delay** is the median lateness of a customer's payments before the last 60 days, disputed or not. Of two middle values, it takes the larger. With fewer than five payments, they aren't ranked, but are named under the list if they have money to chase.
+- **Slip** is how many days past that the average cent has run, over what they paid in the last 60 days and what they'd usually have paid by now. It's rounded down to whole days. Paying one invoice early doesn't make up for another.
 - A customer is **called** at a slip of 7 days, if their undisputed overdue money is more than their unapplied credits. Ties go to the larger amount.
 - **Disputed money** stays in that average with no slip, since leaving it out could raise the average of the rest. So a large dispute can hide a real slip. When a dispute ends, the clock for that money starts no earlier than that day.
 - A payment goes to an invoice's undisputed part first, and a credit note to its disputed part. Any excess is **unapplied credit,** which lowers what's to chase, but not the slip until it's applied.
+- **The timeline** is drawn through up to about 80 evenly spaced days, the chosen date, and the day of the peak (the earliest, in a tie), where it reaches the top. So a lower spike between those days isn't drawn. While Peak is $0, it lies flat.
 
 ## The rules, and how they're kept
 
@@ -40,6 +42,11 @@ The proofs are about the functions in site/src/rules, for calls that don't overf
 - Proved, of any ledger with and without any of one customer's disputes, on every day, whatever was paid, credited or resolved since: everyone owes the same, in the same bands. If that customer is on the list, they'd be on it without the disputes too, at that place or a higher one, with at least as much slip and as much to chase. Others can move up as they move down.
 - Proved: the usual delay is the median described above, and the list goes by slip, then amount, then name. Nobody is listed who owes nothing, or who disputes all that's overdue.
 - Only tested: the list for one region, and "New this week". So is whether the slip and the amount to chase follow the decisions above, since their claims share the code's formulas.
+
+**Peak is what the bands came to on some day up to the chosen date, and no such day had more.**
+- Proved: that holds over every day from the timeline's first, going by the books as they stood on each, for everyone or for any region or customer. So Peak never falls as the date moves on.
+- Proved: the days that are drawn are in order and include the peak's, which is the earliest in a tie. None of them stacks higher than the peak.
+- Only tested: that the page starts from the ledger's first day and passes the chosen customers' invoices, how Peak is rounded, and how amounts become heights.
 
 **The roll chart loses no money.**
 - Proved: in each period, a band opens and closes with what its invoices had open on those two dates. What it opens with was cleared, stayed or rolled on, and what it closes with stayed, arrived or was added by new invoices. All that rolls out of a band arrives in the next.
