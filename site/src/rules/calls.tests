@@ -30,6 +30,14 @@ test "a dispute moves a customer down, and off the list if it covers all that's 
   expect listed(ledger + [entry(190, :dispute, "A", 1000)]) == ["Birch +30 1000"]
 }
 
+test "a second dispute, of one cent, doesn't excuse the money that the first one released" {
+  ledger = customer("Ash", 0, 100, 10_000_00)
+    + [entry(100, :dispute, "A", 10_000_00), entry(110, :resolution, "A", 0)]
+  expect listed(ledger) == ["Ash +90 1000000"]
+  again = [entry(198, :dispute, "A", 1), entry(199, :resolution, "A", 0)]
+  expect listed(ledger + again) == ["Ash +89 1000000"]
+}
+
 test "nobody is chased for money that we already hold" {
   ledger = customer("Ash", 0, 40, 1000)
   expect listed(ledger + [entry(190, :payment, "", 300)]) == ["Ash +40 700"]
