@@ -1,0 +1,99 @@
+// README.md's decisions about the usual delay, the slip and what's to chase, worked out a cent at a
+// time. It shares no code with the rules, so that a mistake in one shows up against the other.
+import ./books { rebuild }
+import ./calls { to_chase }
+import ./examples { entry, history }
+import ./habit { Habit, habit_of }
+import ./ledger { Day, Entry, Kind }
+
+data Cent { invoice: Text, due: Day, is_disputed: Bool = false, released_on: Day = 0 }
+data Paid { on: Day, cents: List<Cent> }
+type Model { open: List<Cent> = [], paid: List<Paid> = [], unapplied: Int = 0 }
+
+fn Cent.slip(self, usual: Int, day: Day) -> Int {
+  if @is_disputed { 0 } else { max(day - max(@due + usual, @released_on), 0) }
+}
+
+fn Model.record(edit self, next: Entry) {
+  @open.sort_by(cent => (cent.is_disputed, cent.released_on))
+  match next.kind {
+    :invoice(due) => @open += List.filled(next.amount, Cent { invoice: next.invoice, due })
+    :payment | :credit_note => {
+      @unapplied += next.amount
+      @apply(next)
+    }
+    :allocation => @apply(next)
+    :dispute => for _ in 0..next.amount {
+      at = @open.find_last_where(it => it.invoice == next.invoice and not it.is_disputed) else break
+      @open[at].is_disputed = true
+    }
+    :resolution => for edit cent in @open {
+      if cent.invoice != next.invoice or not cent.is_disputed { continue }
+      cent.is_disputed = false
+      cent.released_on = max(cent.released_on, next.dated)
+    }
+  }
+}
+
+fn Model.apply(edit self, next: Entry) {
+  var cents = List<Cent>()
+  for _ in 0..min(next.amount, @unapplied) {
+    if next.kind is :credit_note {
+      _ = @open.remove(@open.find_last_where(it => it.invoice == next.invoice) else break)
+    } else {
+      cents.push(@open.remove(@open.find_where(it => it.invoice == next.invoice) else break))
+    }
+
+    @unapplied -= 1
+  }
+
+  if not cents.is_empty() { @paid.push(Paid { on: next.dated, cents }) }
+}
+
+fn Model.habit(self, day: Day) -> Habit? {
+  delays = @paid.filter(it => day - it.on >= 60).map(it => it.on - it.cents[0].due).sorted()
+  if delays.size < 5 { return none }
+  usual = delays[delays.size / 2]
+  recent = @paid.filter(it => day - it.on < 60)
+  slips = recent.flat_map(it => it.cents.map(cent => cent.slip(usual, it.on)))
+    + @open.filter(cent => cent.due + usual < day).map(cent => cent.slip(usual, day))
+  Habit { usual, slip: if slips.is_empty() { 0 } else { slips.sum() / slips.size } }
+}
+
+fn Model.to_chase(self, day: Day) -> Int {
+  max(@open.count(cent => cent.due < day and not cent.is_disputed) - @unapplied, 0)
+}
+
+// A generated entry, about one of two small invoices or about none, so that each has a long story.
+data Event { wait: Weeks, lag: Weeks, verb: Verb, invoice: Named, amount: Amount }
+type Weeks = Int where 0 <= it <= 3
+type Amount = Int where 1 <= it <= 12
+type Named = older | newer | unknown
+
+table Verb    | kind: Kind {
+  payment     | :payment
+  credit_note | :credit_note
+  allocation  | :allocation
+  dispute     | :dispute
+  resolution  | :resolution
+}
+
+test "the usual delay, the slip and what's to chase match the model" (events: List<Event>) {
+  set_time_limit(120s)
+  var ledger = history(each(-3, 10)).map(it => Entry { ..it, amount: 1 })
+    + [entry(90, :invoice(105), "older", 20), entry(90, :invoice(150), "newer", 30)]
+  var day = 100
+  for event in events {
+    day += event.wait * 7
+    next = entry(day, event.verb.kind, event.invoice.name, event.amount)
+    ledger.push(Entry { ..next, dated: day - event.lag * 7 })
+  }
+
+  for chosen in [(100 + day) / 2, day, day + 25, day + 60] {
+    var model = Model {}
+    for next in ledger.filter(it => it.recorded <= chosen) { model.record(next) }
+    account = rebuild(ledger, chosen).accounts[0]
+    expect habit_of(account, chosen) == model.habit(chosen)
+    expect to_chase(account, chosen) == model.to_chase(chosen)
+  }
+}
