@@ -111,9 +111,7 @@ spec fn Payment.is_made_by(self, entry: Entry, before: Invoice, after: Invoice) 
     and @due == before.due
     and @paid_on == entry.dated
     and @part.total == before.open.total - after.open.total
-    and @part.disputed == before.open.disputed - after.open.disputed
-    and @part.released == before.open.released - after.open.released
-    and @part.released_on == before.open.released_on
+    and @part.is_part_of(before.open, after.open.total)
 }
 
 // Whether this has the same invoices and payments as `other`, but each as disputed or more so.

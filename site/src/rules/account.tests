@@ -1,3 +1,4 @@
+import ./debt { Release }
 import ./examples { account_of, entry }
 import ./ledger { Kind }
 
@@ -46,7 +47,8 @@ test "a resolution releases the disputed part, and a second one changes nothing"
     entry(60, :resolution, "A", 0),
     entry(70, :resolution, "A", 0),
   ])
-  expect account.invoices[0].open == Debt { total: 1000, released: 400, released_on: 60 }
+  expect account.invoices[0].open
+    == Debt { total: 1000, releases: [Release { cents: 400, on: 60 }] }
 }
 
 test "an entry goes to the invoice that it names, and leaves those on either side alone" {

@@ -1,90 +1,118 @@
 import ./ledger { Cents, Day, Entry }
 
-// An amount on an invoice, in up to three parts. One is in dispute, one was released from a dispute
-// on `released_on`, and the rest has never been questioned.
-pub data Debt { total: Cents, disputed: Cents = 0, released: Cents = 0, released_on: Day = 0 }
-  where disputed <= total - released
+// A dispute that's over. It was about a debt's first `cents`, and ended on that day.
+pub data Release { cents: Cents, on: Day }
+
+// An amount on an invoice, as a row of cents. A dispute is always about the front of the row, so a
+// second one is about the same money as the first, as far as that goes.
+pub data Debt { total: Cents, disputed: Cents = 0, releases: List<Release> = [] }
+  where disputed <= total and releases.all(release => release.cents <= total)
 
 pub fn Debt.undisputed(self) -> Cents { @total - @disputed }
 
-pub fn Debt.unquestioned(self) -> Cents { @total - @disputed - @released }
+pub fn Debt.was_questioned(self) -> Bool { @disputed > 0 or @releases.any(it => it.cents > 0) }
 
-// Returns the part that a payment covers. People pay what they agree with first.
-pub fn Debt.paid_by(self, amount: Cents) -> Debt {
-  claim result.total == min(amount, @total)
-  claim if amount <= @undisputed() { result.disputed == 0 }
+// Returns the cents between two places in the row.
+pub fn Debt.part(self, from: Cents, to: Cents) -> Debt {
+  require from <= to <= @total
+  claim result.total == to - from and result.is_part_of(self, from)
 
-  total = min(amount, @total)
-  disputed = max(total - @undisputed(), 0)
-  Debt { ..self, total, disputed, released: max(total - disputed - @unquestioned(), 0) }
-}
-
-// Returns the part that a credit note covers. It concedes what's in dispute first.
-pub fn Debt.credited_by(self, amount: Cents) -> Debt {
-  claim result.total == min(amount, @total)
-  claim result.disputed == min(amount, @disputed)
-
-  total = min(amount, @total)
-  disputed = min(total, @disputed)
-  Debt { ..self, total, disputed, released: min(total - disputed, @released) }
-}
-
-pub fn Debt.without(self, part: Debt) -> Debt {
-  require part.disputed <= @disputed and part.released <= @released
-  require part.unquestioned() <= @unquestioned()
-
+  total = to - from
   Debt {
-    ..self,
-    total: @total - part.total,
-    disputed: @disputed - part.disputed,
-    released: @released - part.released,
+    total,
+    disputed: (@disputed - from).clamp(0, total),
+    releases: @releases.map(it => Release { ..it, cents: (it.cents - from).clamp(0, total) }),
   }
 }
 
-// A second dispute is taken to be about the same money as the first, as far as that goes.
-pub fn Debt.with_dispute(self, amount: Cents) -> Debt {
+pub fn Debt.with_dispute(take self, amount: Cents) -> Debt {
   claim result.total == @total
   claim result.disputed == min(@disputed + amount, @total)
 
-  added = min(amount, @undisputed())
-  Debt { ..self, disputed: @disputed + added, released: max(@released - added, 0) }
+  Debt { ..self, disputed: @disputed + min(amount, @undisputed()) }
 }
 
-// A backdated resolution mustn't wind back the clock for money that was released before.
-pub fn Debt.resolved(self, day: Day) -> Debt {
+pub fn Debt.resolved(take self, day: Day) -> Debt {
   claim result.total == @total and result.disputed == 0
 
   if @disputed == 0 { return self }
-  Debt { total: @total, released: @released + @disputed, released_on: max(day, @released_on) }
+  Debt { total: @total, releases: @releases + [Release { cents: @disputed, on: day }] }
+}
+
+// Each cent, times the days from when it was expected until `day`. Disputed money counts for
+// nothing, and the clock for released money starts no earlier than the end of its own dispute.
+pub fn Debt.overrun(self, expected: Day, day: Day) -> Int {
+  claim result == @day_by_day(expected, day)
+  claim 0 <= result <= @undisputed() * max(day - expected, 0)
+
+  var done = expected, cent_days = 0
+  while done < day {
+    invariant expected <= done <= max(day, expected) and cent_days == @day_by_day(expected, done)
+
+    // The same cents are excused on each day until the next release.
+    var until = day, excused = @disputed
+    for release in @releases {
+      if release.on <= done { continue }
+      until = min(until, release.on)
+      excused = max(excused, release.cents)
+    }
+
+    proof equal_days_multiply(self, expected, done, until, excused)
+    cent_days += (@total - excused) * (until - done)
+    done = until
+  }
+
+  cent_days
+}
+
+// Adds up, for each day after `expected`, the cents that no dispute excuses on that day.
+pub spec fn Debt.day_by_day(self, expected: Int, day: Int) -> Int {
+  decreases day - expected
+
+  if day <= expected { return 0 }
+  @day_by_day(expected, day - 1) + @total - max(@disputed, @released_since(day))
+}
+
+proof fn equal_days_multiply(debt: Debt, expected: Int, from: Int, to: Int, excused: Int) {
+  require expected <= from <= to
+  require every day in from + 1..=to { max(debt.disputed, debt.released_since(day)) == excused }
+  decreases to - from
+  claim debt.day_by_day(expected, to)
+    == debt.day_by_day(expected, from) + (debt.total - excused) * (to - from)
+
+  if from < to { equal_days_multiply(debt, expected, from, to - 1, excused) }
+}
+
+// How many of the cents were in a dispute that ended on this day or later.
+pub spec fn Debt.released_since(self, day: Int) -> Int {
+  @releases.map(it => if it.on >= day { it.cents } else { 0 }).max() else 0
+}
+
+// Whether these are the cents of `whole` from this place on, each with the disputes that it had.
+pub spec fn Debt.is_part_of(self, whole: Debt, from: Int) -> Bool {
+  @disputed == min(max(whole.disputed - from, 0), @total) and every day: Int {
+    @released_since(day) == min(max(whole.released_since(day) - from, 0), @total)
+  }
 }
 
 // Whether this is what `entry` should make of the debt `before`, as it takes `taken` off it.
 pub spec fn Debt.follows(self, before: Debt, entry: Entry, taken: Int) -> Bool {
-  disputed = match entry.kind {
-    :credit_note => max(before.disputed - taken, 0)
-    :dispute => min(before.disputed + entry.amount, @total)
-    :resolution => 0
-    else => min(before.disputed, @total)
+  @total == before.total - taken and match entry.kind {
+    :credit_note => @is_part_of(before, taken)
+    :dispute => @disputed == min(before.disputed + entry.amount, @total)
+      and every day: Int { @released_since(day) == before.released_since(day) }
+    :resolution => @disputed == 0 and every day: Int {
+      @released_since(day)
+        == max(before.released_since(day), if day <= entry.dated { before.disputed } else { 0 })
+    }
+    else => @is_part_of(before, 0)
   }
-
-  unquestioned = match entry.kind {
-    :payment | :allocation => max(before.unquestioned() - taken, 0)
-    else => min(before.unquestioned(), @undisputed())
-  }
-
-  is_released = entry.kind is :resolution and before.disputed > 0
-  @total == before.total - taken
-    and @disputed == disputed
-    and @unquestioned() == unquestioned
-    and @released_on
-      == if is_released { max(before.released_on, entry.dated) } else { before.released_on }
 }
 
-// Whether this is the same debt as `other`, but with as much or more of it in dispute, as much or
-// more of it ever questioned, and released no sooner.
+// Whether this is the same debt as `other`, but with as much or more of it in dispute, and no cent
+// released sooner.
 pub spec fn Debt.is_more_disputed_than(self, other: Debt) -> Bool {
   @total == other.total
     and @disputed >= other.disputed
-    and @unquestioned() <= other.unquestioned()
-    and @released_on >= other.released_on
+    and every day: Int { @released_since(day) >= other.released_since(day) }
 }

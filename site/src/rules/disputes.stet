@@ -120,14 +120,9 @@ spec fn cent_days(account: Account, day: Day, usual: Int) -> Int {
 
 pub spec fn paid_cent_days(account: Account, day: Day, usual: Int) -> Int {
   recent = account.payments.filter(it => it.paid_on > day - recent_days)
-  recent.sum(it => defined_overrun(it.part, it.due + usual, it.paid_on))
+  recent.sum(it => it.part.day_by_day(it.due + usual, it.paid_on))
 }
 
 pub spec fn open_cent_days(account: Account, day: Day, usual: Int) -> Int {
-  account.invoices.sum(it => defined_overrun(it.open, it.due + usual, day))
-}
-
-pub spec fn defined_overrun(debt: Debt, expected: Int, day: Int) -> Int {
-  debt.unquestioned() * max(day - expected, 0)
-    + debt.released * max(day - max(expected, debt.released_on), 0)
+  account.invoices.sum(it => it.open.day_by_day(it.due + usual, day))
 }

@@ -1,7 +1,6 @@
 // How late a customer usually pays, and how far they've slipped from that.
 import ./account { Account, Payment }
-import ./debt { Debt }
-import ./disputes { defined_overrun, defined_slip, open_cent_days, paid_cent_days }
+import ./disputes { defined_slip, open_cent_days, paid_cent_days }
 import ./invoice { Invoice }
 import ./ledger { Day }
 
@@ -53,26 +52,16 @@ pub fn slip(account: Account, day: Day, usual: Int) -> Int {
   recent = account.payments.filter(payment => payment.paid_on > day - recent_days)
   cents = recent.sum(payment => payment.part.total)
     + account.invoices.sum(invoice => awaited(invoice, day, usual))
-  paid = recent.sum(payment => overrun(payment.part, payment.due + usual, payment.paid_on))
-  open = account.invoices.sum(invoice => overrun(invoice.open, invoice.due + usual, day))
+  paid = recent.sum(payment => payment.part.overrun(payment.due + usual, payment.paid_on))
+  open = account.invoices.sum(invoice => invoice.open.overrun(invoice.due + usual, day))
 
   // Without this, only the longest search proves the claim.
-  prove paid == recent.sum(it => defined_overrun(it.part, it.due + usual, it.paid_on))
+  prove paid == recent.sum(it => it.part.day_by_day(it.due + usual, it.paid_on))
   if cents > 0 { (paid + open) / cents } else { 0 }
 }
 
 fn awaited(invoice: Invoice, day: Day, usual: Int) -> Int {
   if day > invoice.due + usual { invoice.open.total } else { 0 }
-}
-
-// Each cent of a debt, times the days from when it was expected until `day`. Disputed money counts
-// for nothing, and the clock for released money starts no earlier than the end of its dispute.
-fn overrun(debt: Debt, expected: Day, day: Day) -> Int {
-  claim result == defined_overrun(debt, expected, day)
-  claim 0 <= result <= debt.undisputed() * max(day - expected, 0)
-
-  debt.unquestioned() * max(day - expected, 0)
-    + debt.released * max(day - max(expected, debt.released_on), 0)
 }
 
 proof fn the_middle_is_the_median(sorted: [Int], all: [Int]) {

@@ -1,3 +1,4 @@
+import ./debt { Debt, Release }
 import ./examples { account_of, entry, history }
 import ./ledger { Entry }
 
@@ -88,7 +89,8 @@ test "a payment stops being recent when it's 60 days old" {
 }
 
 test "payments of disputed money count toward the usual delay, so a dispute can't shorten it" {
-  part = each(Debt { total: 1, disputed: 1 }, Debt { total: 1, released: 1 })
+  part =
+    each(Debt { total: 1, disputed: 1 }, Debt { total: 1, releases: [Release { cents: 1, on: 0 }] })
   slow = Payment { ..paid(40), part }
   expect usual_delay(List.filled(5, paid(0)) + List.filled(5, slow), 200) == 40
 }

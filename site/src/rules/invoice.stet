@@ -23,10 +23,18 @@ pub fn Invoice.new(entry: Entry, due: Day) -> Invoice {
   }
 }
 
-// Takes as much of `amount` as is still open, and returns the part that it settled.
+// Takes as much of `amount` as is still open, and returns the part that it settled. A credit note
+// concedes what's in dispute first, and people pay what they agree with first.
 pub fn Invoice.settle(edit self, amount: Cents, entry: Entry) -> Debt {
-  part = if entry.kind is :credit_note { @open.credited_by(amount) } else { @open.paid_by(amount) }
-  @open = @open.without(part)
+  taken = min(amount, @open.total)
+  left = @open.total - taken
+  (part, rest) = if entry.kind is :credit_note {
+    (@open.part(0, taken), @open.part(taken, @open.total))
+  } else {
+    (@open.part(left, @open.total), @open.part(0, left))
+  }
+
+  @open = rest
   @reductions.push(Reduction { recorded: entry.recorded, amount: part.total })
   part
 }
@@ -63,7 +71,7 @@ pub proof fn an_invoice_only_shrinks(invoice: Invoice, earlier: Int, later: Int)
 // Whether this is the new invoice that `entry` raises.
 pub spec fn Invoice.is_raised_by(self, entry: Entry, due: Day) -> Bool {
   (@number, @recorded, @due, @amount) == (entry.invoice, entry.recorded, due, entry.amount)
-    and (@open.total, @open.disputed, @open.released, @open.released_on) == (entry.amount, 0, 0, 0)
+    and (@open.total, @open.disputed, @open.releases.size) == (entry.amount, 0, 0)
 }
 
 // Whether this is what `entry` should make of the invoice `before`, as it takes `taken` off it.

@@ -56,7 +56,7 @@ pub view HabitChart(own: Account, day: Day, height: Int) {
       for at, dot in @dots key at {
         <circle
           class.open={dot.is_open}
-          class.disputed={dot.part.unquestioned() < dot.part.total}
+          class.disputed={dot.part.was_questioned()}
           cx="{@frame.x(dot.due).to_fixed(1)}%"
           cy="{@frame.y(dot.late).to_fixed(1)}%"
           r={if height > 150 { 4 } else { 3 }}

@@ -31,8 +31,8 @@ proof fn disputes_lower_open_cent_days(before: Account, after: Account, day: Day
   claim open_cent_days(after, day, usual) <= open_cent_days(before, day, usual)
 
   prove every at, it in before.invoices {
-    defined_overrun(after.invoices[at].open, after.invoices[at].due + usual, day)
-      <= defined_overrun(it.open, it.due + usual, day)
+    after.invoices[at].open.day_by_day(after.invoices[at].due + usual, day)
+      <= it.open.day_by_day(it.due + usual, day)
   } by {
     disputes_lower_overrun(it.open, after.invoices[at].open, it.due + usual, day)
   }
@@ -50,14 +50,20 @@ proof fn disputes_lower_paid_cent_days(before: Account, after: Account, day: Day
 }
 
 spec fn recent_overrun(it: Payment, day: Day, usual: Int) -> Int {
-  if it.paid_on > day - recent_days {
-    defined_overrun(it.part, it.due + usual, it.paid_on)
-  } else {
-    0
-  }
+  if it.paid_on > day - recent_days { it.part.day_by_day(it.due + usual, it.paid_on) } else { 0 }
 }
 
 proof fn disputes_lower_overrun(before: Debt, after: Debt, expected: Int, day: Int) {
   require after.is_more_disputed_than(before)
-  claim defined_overrun(after, expected, day) <= defined_overrun(before, expected, day)
+
+  // The two debts compare on each day that fits an Int, and `expected` may be earlier than those.
+  require day <= Int.max_value() and every it in before.releases { it.on >= Int.min_value() }
+  decreases day - expected
+  claim after.day_by_day(expected, day) <= before.day_by_day(expected, day)
+
+  if day <= expected { return }
+  nearest = max(day, Int.min_value())
+  prove before.released_since(day) <= before.released_since(nearest)
+  prove after.released_since(nearest) <= after.released_since(day)
+  disputes_lower_overrun(before, after, expected, day - 1)
 }
