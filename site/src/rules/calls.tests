@@ -44,6 +44,24 @@ test "nobody is chased for money that we already hold" {
   expect listed(ledger + [entry(190, :payment, "", 1000)]).is_empty()
 }
 
+test "nobody is called because we were slow to match their payment to its invoice" {
+  ledger = customer("Ash", 0, 50, 10_000_00) + [
+    entry(150, :payment, "", 10_000_00),
+    entry(169, :invoice(199), "B", 100_00),
+    entry(195, :allocation, "A", 10_000_00),
+  ]
+  expect listed(ledger) == []
+}
+
+test "a credit note isn't a late payment, even if it waited to be applied" {
+  ledger = customer("Ash", 0, 50, 10_000_00) + [
+    entry(169, :invoice(199), "B", 100_00),
+    entry(195, :credit_note, "", 10_000_00),
+    entry(195, :allocation, "A", 10_000_00),
+  ]
+  expect listed(ledger) == []
+}
+
 test "an early payer who has slipped isn't called before anything is overdue" {
   expect listed(customer("Ash", -10, 0, 1000)).is_empty()
   expect listed(customer("Ash", -10, 1, 1000)) == ["Ash +11 1000"]
