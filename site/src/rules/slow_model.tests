@@ -8,7 +8,15 @@ import ./ledger { Day, Entry, Kind }
 
 data Cent { invoice: Text, due: Day, is_disputed: Bool = false, released_on: Day = 0 }
 data Paid { on: Day, cents: List<Cent> }
-type Model { open: List<Cent> = [], paid: List<Paid> = [], unapplied: Int = 0 }
+
+// `unapplied` has an item for each cent, which is the place in `received` of the entry it came
+// with.
+type Model {
+  open: List<Cent> = [],
+  paid: List<Paid> = [],
+  received: List<Entry> = [],
+  unapplied: List<Int> = [],
+}
 
 fn Cent.slip(self, usual: Int, day: Day) -> Int {
   if @is_disputed { 0 } else { max(day - max(@due + usual, @released_on), 0) }
@@ -19,10 +27,17 @@ fn Model.record(edit self, next: Entry) {
   match next.kind {
     :invoice(due) => @open += List.filled(next.amount, Cent { invoice: next.invoice, due })
     :payment | :credit_note => {
-      @unapplied += next.amount
-      @apply(next)
+      @unapplied += List.filled(next.amount, @received.size)
+      @received.push(next)
+      _ = @apply(@received.size - 1, next.invoice, next.amount)
     }
-    :allocation => @apply(next)
+    :allocation => {
+      var left = Int(next.amount)
+      sources = List.filled_by(@received.size, at => at)
+      for source in sources.sorted_by(at => @received[at].dated != next.dated) {
+        left -= @apply(source, next.invoice, left)
+      }
+    }
     :dispute => for _ in 0..next.amount {
       at = @open.find_last_where(it => it.invoice == next.invoice and not it.is_disputed) else break
       @open[at].is_disputed = true
@@ -35,19 +50,24 @@ fn Model.record(edit self, next: Entry) {
   }
 }
 
-fn Model.apply(edit self, next: Entry) {
+// Puts up to `most` of one entry's unapplied cents toward an invoice, and returns how many went.
+fn Model.apply(edit self, source: Int, invoice: Str, most: Int) -> Int {
+  (kind, dated) = (@received[source].kind, @received[source].dated)
   var cents = List<Cent>()
-  for _ in 0..min(next.amount, @unapplied) {
-    if next.kind is :credit_note {
-      _ = @open.remove(@open.find_last_where(it => it.invoice == next.invoice) else break)
+  for _ in 0..most {
+    waiting = @unapplied.find(source) else break
+    owing = if kind is :credit_note {
+      @open.find_last_where(it => it.invoice == invoice)
     } else {
-      cents.push(@open.remove(@open.find_where(it => it.invoice == next.invoice) else break))
+      @open.find_where(it => it.invoice == invoice)
     }
 
-    @unapplied -= 1
+    cents.push(@open.remove(owing else break))
+    _ = @unapplied.remove(waiting)
   }
 
-  if not cents.is_empty() { @paid.push(Paid { on: next.dated, cents }) }
+  if kind is :payment and not cents.is_empty() { @paid.push(Paid { on: dated, cents }) }
+  cents.size
 }
 
 fn Model.habit(self, day: Day) -> Habit? {
@@ -61,7 +81,7 @@ fn Model.habit(self, day: Day) -> Habit? {
 }
 
 fn Model.to_chase(self, day: Day) -> Int {
-  max(@open.count(cent => cent.due < day and not cent.is_disputed) - @unapplied, 0)
+  max(@open.count(cent => cent.due < day and not cent.is_disputed) - @unapplied.size, 0)
 }
 
 // A generated entry, about one of two small invoices or about none, so that each has a long story.
