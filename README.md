@@ -22,6 +22,7 @@ A receivables dashboard that rebuilds who owed what on any date, and finds the c
 - A customer is **called** at a slip of 7 days, if their undisputed overdue money is more than their unapplied credits. Ties go to the larger amount.
 - **Disputed money** stays in that average with no slip, since leaving it out could raise the average of the rest. So a large dispute can hide a real slip. When a dispute ends, the clock for that money starts no earlier than that day, and the rest of the invoice keeps its own. A later dispute is taken to be about the money that was last released, as far as that goes.
 - A payment goes to an invoice's undisputed part first, and a credit note to its disputed part. Any excess is **unapplied credit,** which lowers what's to chase, but not the slip until it's applied.
+- An **allocation** takes unapplied credit by preferring one with the same *dated* day, then one of just the amount that it needs, and then the one that has waited longest. That money is still the payment or the credit note that it came as, so a payment is timed by when it was made, and not by when it was matched.
 - **The timeline** is drawn through up to about 80 evenly spaced days, the chosen date, and the day of the peak (the earliest, in a tie), where it reaches the top. So a lower spike between those days isn't drawn. While Peak is $0, it lies flat.
 
 ## The rules, and how they're kept

@@ -5,16 +5,23 @@ import ./ledger { Cents, Day, Entry }
 // Money that went toward one invoice. A customer's habits are read from these.
 pub data Payment { invoice: Text, due: Day, paid_on: Day, part: Debt }
 
+// The money of one payment or credit note. It's still that, and keeps its date, however long it
+// waits to be applied.
+pub data Credit { is_payment: Bool, dated: Day, amount: Cents }
+
 // Where one customer stands. `owed` is a running total that's kept apart from the invoices.
 pub type Account {
   pub readonly customer: Text,
   pub readonly region: Text,
   pub readonly invoices: List<Invoice> = [],
   pub readonly payments: List<Payment> = [],
+  pub readonly credits: List<Credit> = [],
   pub readonly unapplied: Cents = 0,
   pub readonly owed: Int = 0,
 }
   claim @invoices.sum(invoice => invoice.open.total) - @unapplied == @owed
+  claim @unapplied == @credits.sum(credit => credit.amount)
+  claim every credit in @credits { credit.amount > 0 }
 
 pub fn Account.new(customer: Str, region: Str) -> Account { Account { customer, region } }
 
@@ -29,26 +36,95 @@ pub fn Account.record(edit self, entry: Entry) {
       @invoices.push(Invoice(entry, due))
       @owed += entry.amount
     }
-    :payment | :credit_note => {
-      @owed -= entry.amount
-      @unapplied += entry.amount
-      @allocate(entry)
-    }
+    :payment | :credit_note => @receive(entry)
     :allocation => @allocate(entry)
     :dispute => if @find(entry.invoice) is some(at) { @invoices[at].dispute(entry.amount) }
     :resolution => if @find(entry.invoice) is some(at) { @invoices[at].resolve(entry.dated) }
   }
 }
 
-// Moves unapplied credit to the entry's invoice. Whatever that can't take stays unapplied.
-fn Account.allocate(edit self, entry: Entry) {
-  at = @find(entry.invoice) else return
-  part = @invoices[at].settle(min(entry.amount, @unapplied), entry)
-  @unapplied -= part.total
-  if entry.kind is :credit_note or part.total == 0 { return }
+// Whatever the entry's invoice can't take is left unapplied.
+fn Account.receive(edit self, entry: Entry) {
+  proved require entry.kind is :payment | :credit_note
+  claim @follows(old self, entry)
 
-  due = @invoices[at].due
-  @payments.push(Payment { invoice: entry.invoice, due, paid_on: entry.dated, part })
+  var credit = Credit {
+    is_payment: entry.kind is :payment,
+    dated: entry.dated,
+    amount: entry.amount,
+  }
+
+  if @find(entry.invoice) is some(at) {
+    credit.amount -= apply(credit, edit @invoices[at], edit @payments, entry.recorded)
+  }
+
+  if credit.amount > 0 { @credits.push(credit) }
+  @unapplied += credit.amount
+  @owed -= entry.amount
+}
+
+// Moves unapplied credit to the entry's invoice, as far as that can take it.
+fn Account.allocate(edit self, entry: Entry) {
+  proved require entry.kind is :allocation
+  claim (@customer, @region, @owed) == (old @customer, old @region, old @owed)
+  claim @follows(old self, entry)
+
+  at = @find(entry.invoice) else return
+  var left = min(min(entry.amount, @unapplied), @invoices[at].open.total)
+  spec taken = left
+  while left > 0 {
+    invariant 0 <= left and @unapplied == old @unapplied - (taken - left)
+    invariant identical(@invoices, (old @invoices).with_item_at(at, @invoices[at]))
+    invariant @invoices[at].follows((old @invoices)[at], entry, taken - left)
+    invariant every end: Account {
+      if end.allocates(self, at, entry.dated, left) {
+        end.allocates(old self, at, entry.dated, taken)
+      }
+    }
+
+    left -= @draw(at, entry, left)
+  }
+}
+
+// Puts up to `most` of the next credit toward an invoice, and returns how much that was.
+fn Account.draw(edit self, at: Size, entry: Entry, most: Cents) -> Cents {
+  proved require entry.kind is :allocation
+  proved require at < @invoices.size and 0 < most <= min(@unapplied, @invoices[at].open.total)
+  claim 0 < result <= most and result == old @unapplied - @unapplied
+  claim @draws(old self, at, entry.dated, most)
+  claim @invoices[at].follows((old @invoices)[at], entry, result)
+
+  from = next_credit(@credits, entry.dated, most)
+  share = Credit { ..@credits[from], amount: min(most, @credits[from].amount) }
+  taken = apply(share, edit @invoices[at], edit @payments, entry.recorded)
+  @credits[from].amount -= taken
+  if @credits[from].amount == 0 { _ = @credits.remove(from) }
+  @unapplied -= taken
+  taken
+}
+
+// A file doesn't say which credit an allocation means. The likeliest has its date, or failing that
+// its amount, and a tie goes to the one that has waited longest.
+fn next_credit(credits: [Credit], dated: Day, amount: Cents) -> Size {
+  credits.find_where(it => it.dated == dated and it.amount == amount)
+    else credits.find_where(it => it.dated == dated)
+    else credits.find_where(it => it.amount == amount)
+    else 0
+}
+
+// Returns how much of the credit the invoice took.
+fn apply(credit: Credit, edit invoice: Invoice, edit payments: List<Payment>, day: Day) -> Cents {
+  part = invoice.settle(credit.amount, credit.is_payment, day)
+  if credit.is_payment and part.total > 0 {
+    payments.push(Payment {
+      invoice: invoice.number,
+      due: invoice.due,
+      paid_on: credit.dated,
+      part,
+    })
+  }
+
+  part.total
 }
 
 // The search starts from the end, since most entries are about recent invoices.
@@ -58,7 +134,8 @@ fn Account.find(self, number: Str) -> Size? {
 
 // Whether this is what these entries, one after another, should make of an empty account.
 pub spec fn Account.comes_from(self, entries: [Entry]) -> Bool {
-  last = entries.last() else return @invoices.size == 0 and @payments.size == 0 and @unapplied == 0
+  last =
+    entries.last() else return @invoices.size == 0 and @payments.size == 0 and @credits.size == 0
   any before: Account {
     before.comes_from(entries[..entries.size - 1]) and @follows(before, last)
   }
@@ -71,6 +148,7 @@ pub spec fn Account.follows(self, before: Account, entry: Entry) -> Bool {
       and identical(@invoices[..before.invoices.size], before.invoices)
       and @invoices[before.invoices.size].is_raised_by(entry, due)
       and identical(@payments, before.payments)
+      and identical(@credits, before.credits)
       and @unapplied == before.unapplied
   }
 
@@ -78,6 +156,7 @@ pub spec fn Account.follows(self, before: Account, entry: Entry) -> Bool {
   at = before.invoices.find_last_where(invoice => invoice.number == entry.invoice)
     else return identical(@invoices, before.invoices)
       and identical(@payments, before.payments)
+      and @keeps(before, entry, -entry.effect())
       and @unapplied == before.unapplied - entry.effect()
 
   // Any other changes just the invoice that it names, which takes as much of its money as it can.
@@ -87,12 +166,74 @@ pub spec fn Account.follows(self, before: Account, entry: Entry) -> Bool {
     and identical(@invoices, before.invoices.with_item_at(at, @invoices[at]))
     and @invoices[at].follows(named, entry, taken)
     and @unapplied == before.unapplied - entry.effect() - taken
-    and if taken > 0 and entry.kind is not :credit_note {
+    and match entry.kind {
+      :payment | :credit_note => @settles(before, at, entry.kind is :payment, entry.dated, taken)
+        and @keeps(before, entry, entry.amount - taken)
+      :allocation => @allocates(before, at, entry.dated, taken)
+      else => identical(@payments, before.payments) and identical(@credits, before.credits)
+    }
+}
+
+// Whether `taken` came off an invoice. A credit note concedes what's in dispute first. A payment
+// goes to that last, and is timed by when it was made.
+pub spec fn Account.settles(
+  self,
+  before: Account,
+  at: Int,
+  is_payment: Bool,
+  dated: Day,
+  taken: Int,
+) -> Bool {
+  named = before.invoices.get(at) else return false
+  after = @invoices.get(at) else return false
+  (after.number, after.due, after.open.total) == (named.number, named.due, named.open.total - taken)
+    and after.open.is_part_of(named.open, if is_payment { 0 } else { taken })
+    and if is_payment and taken > 0 {
       @payments.size == before.payments.size + 1
         and identical(@payments[..before.payments.size], before.payments)
-        and @payments[before.payments.size].is_made_by(entry, named, @invoices[at])
+        and @payments[before.payments.size].is_made_on(dated, named, after)
     } else {
       identical(@payments, before.payments)
+    }
+}
+
+// Whether this much of the entry's money was put by, as the latest of the credits.
+spec fn Account.keeps(self, before: Account, entry: Entry, left: Int) -> Bool {
+  if left == 0 { return identical(@credits, before.credits) }
+  last = @credits.last() else return false
+  identical(@credits, before.credits + [last])
+    and (last.is_payment, last.dated, last.amount) == (entry.kind is :payment, entry.dated, left)
+}
+
+// Whether `left` was put toward an invoice, from one credit after another.
+pub spec fn Account.allocates(self, before: Account, at: Int, dated: Day, left: Int) -> Bool {
+  decreases left
+
+  if left <= 0 { return identical(self, before) }
+  any next: Account {
+    taken = before.unapplied - next.unapplied
+    taken > 0 and next.draws(before, at, dated, left) and @allocates(next, at, dated, left - taken)
+  }
+}
+
+// Whether up to `most` of the next credit went to an invoice, as what it was when it arrived.
+pub spec fn Account.draws(self, before: Account, at: Int, dated: Day, most: Int) -> Bool {
+  from = before.credits.find_where(it => it.dated == dated and it.amount == most)
+    else before.credits.find_where(it => it.dated == dated)
+    else before.credits.find_where(it => it.amount == most)
+    else 0
+  credit = before.credits.get(from) else return false
+  taken = min(most, credit.amount)
+  @settles(before, at, credit.is_payment, credit.dated, taken)
+    and identical(@invoices, before.invoices.with_item_at(at, @invoices[at]))
+    and @unapplied == before.unapplied - taken
+    and if taken == credit.amount {
+      identical(@credits, before.credits[..from] + before.credits[from + 1..])
+    } else {
+      @credits.get(from) is some(rest)
+        and identical(@credits, before.credits.with_item_at(from, rest))
+        and (rest.is_payment, rest.dated, rest.amount)
+          == (credit.is_payment, credit.dated, credit.amount - taken)
     }
 }
 
@@ -105,11 +246,11 @@ spec fn offered(entry: Entry, unapplied: Int) -> Int {
   }
 }
 
-// A payment is just what came off its invoice, and is timed by when it was made.
-spec fn Payment.is_made_by(self, entry: Entry, before: Invoice, after: Invoice) -> Bool {
+// A payment is just what came off its invoice.
+spec fn Payment.is_made_on(self, dated: Day, before: Invoice, after: Invoice) -> Bool {
   @invoice == before.number
     and @due == before.due
-    and @paid_on == entry.dated
+    and @paid_on == dated
     and @part.total == before.open.total - after.open.total
     and @part.is_part_of(before.open, after.open.total)
 }
@@ -117,6 +258,7 @@ spec fn Payment.is_made_by(self, entry: Entry, before: Invoice, after: Invoice) 
 // Whether this has the same invoices and payments as `other`, but each as disputed or more so.
 pub spec fn Account.is_more_disputed_than(self, other: Account) -> Bool {
   @unapplied == other.unapplied
+    and identical(@credits, other.credits)
     and @invoices.size == other.invoices.size
     and @payments.size == other.payments.size
     and (every at, it in other.invoices {

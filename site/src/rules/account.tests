@@ -22,6 +22,21 @@ test "money for no known invoice waits, and only as much as came can be allocate
   expect (account.owed, account.invoices[0].open.total, account.unapplied) == (400, 400, 0)
 }
 
+test "an allocation takes the credit that has its date, and then what has waited longest" {
+  waiting = [31, 32, 33].map(day => entry(day, :payment, "", 100))
+  allocation = Entry { ..entry(50, :allocation, "A", 150), dated: 33 }
+  account = account_of([billed] + waiting + [allocation])
+  expect account.payments.map(it => (it.paid_on, it.part.total)) == [(33, 100), (31, 50)]
+  expect account.credits.map(it => (it.dated, it.amount)) == [(31, 50), (32, 100)]
+}
+
+test "an allocation takes a payment of its own amount whole, though another has waited longer" {
+  waiting = [entry(each(31, 33), :payment, "", 5), entry(33, :payment, "", 100)]
+  allocation = Entry { ..entry(50, :allocation, "A", 100), dated: each(33, 50) }
+  account = account_of([billed] + waiting + [allocation])
+  expect account.payments.map(it => (it.paid_on, it.part.total)) == [(33, 100)]
+}
+
 test "a dispute stays in the balance, and can't be for more than is open" {
   account = account_of([billed, entry(5, :payment, "A", 100), entry(9, :dispute, "A", 5000)])
   expect account.owed == 900

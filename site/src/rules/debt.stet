@@ -98,14 +98,13 @@ pub spec fn Debt.is_part_of(self, whole: Debt, from: Int) -> Bool {
 // Whether this is what `entry` should make of the debt `before`, as it takes `taken` off it.
 pub spec fn Debt.follows(self, before: Debt, entry: Entry, taken: Int) -> Bool {
   @total == before.total - taken and match entry.kind {
-    :credit_note => @is_part_of(before, taken)
     :dispute => @disputed == min(before.disputed + entry.amount, @total)
       and every day: Int { @released_since(day) == before.released_since(day) }
     :resolution => @disputed == 0 and every day: Int {
       @released_since(day)
         == max(before.released_since(day), if day <= entry.dated { before.disputed } else { 0 })
     }
-    else => @is_part_of(before, 0)
+    else => true  // Account.settles says which cents money takes.
   }
 }
 

@@ -25,17 +25,17 @@ pub fn Invoice.new(entry: Entry, due: Day) -> Invoice {
 
 // Takes as much of `amount` as is still open, and returns the part that it settled. A credit note
 // concedes what's in dispute first, and people pay what they agree with first.
-pub fn Invoice.settle(edit self, amount: Cents, entry: Entry) -> Debt {
+pub fn Invoice.settle(edit self, amount: Cents, is_payment: Bool, recorded: Day) -> Debt {
   taken = min(amount, @open.total)
   left = @open.total - taken
-  (part, rest) = if entry.kind is :credit_note {
-    (@open.part(0, taken), @open.part(taken, @open.total))
-  } else {
+  (part, rest) = if is_payment {
     (@open.part(left, @open.total), @open.part(0, left))
+  } else {
+    (@open.part(0, taken), @open.part(taken, @open.total))
   }
 
   @open = rest
-  @reductions.push(Reduction { recorded: entry.recorded, amount: part.total })
+  @reductions.push(Reduction { recorded, amount: taken })
   part
 }
 

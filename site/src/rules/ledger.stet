@@ -18,8 +18,8 @@ pub type Kind =
   | resolution  // An invoice's dispute ends, and what's left of it is payable again.
 
 // `dated` is when the thing happened, and `recorded` is when the books heard of it, which may be
-// later. An allocation is dated by when its money arrived. `invoice` is the number of the invoice
-// that the entry is about, and is empty for money that came with none.
+// later. `invoice` is the number of the invoice that the entry is about, and is empty for money
+// that came with none.
 pub data Entry {
   recorded: Day,
   dated: Day,

@@ -31,13 +31,7 @@ fn Model.record(edit self, next: Entry) {
       @received.push(next)
       _ = @apply(@received.size - 1, next.invoice, next.amount)
     }
-    :allocation => {
-      var left = Int(next.amount)
-      sources = List.filled_by(@received.size, at => at)
-      for source in sources.sorted_by(at => @received[at].dated != next.dated) {
-        left -= @apply(source, next.invoice, left)
-      }
-    }
+    :allocation => @allocate(next)
     :dispute => for _ in 0..next.amount {
       at = @open.find_last_where(it => it.invoice == next.invoice and not it.is_disputed) else break
       @open[at].is_disputed = true
@@ -47,6 +41,16 @@ fn Model.record(edit self, next: Entry) {
       cent.is_disputed = false
       cent.released_on = max(cent.released_on, next.dated)
     }
+  }
+}
+
+fn Model.allocate(edit self, next: Entry) {
+  var left = min(next.amount, min(@unapplied.size, @open.count(it => it.invoice == next.invoice)))
+  while left > 0 {
+    likeliest = @unapplied.sorted_by(
+      at => (@received[at].dated != next.dated, @unapplied.count(it => it == at) != left, at)
+    )
+    left -= @apply(likeliest[0], next.invoice, left)
   }
 }
 

@@ -190,4 +190,61 @@ proof fn an_entry_keeps_disputes(
 
   prove before.invoices.find_last_where(it => it.number == entry.invoice)
     == other_before.invoices.find_last_where(it => it.number == entry.invoice)
+
+  at = before.invoices.find_last_where(it => it.number == entry.invoice) else return
+  taken = before.unapplied - entry.effect() - after.unapplied
+  if entry.kind is :allocation {
+    allocating_keeps_disputes(before, after, other_before, other_after, at, entry.dated, taken)
+  }
+}
+
+proof fn allocating_keeps_disputes(
+  before: Account,
+  after: Account,
+  other_before: Account,
+  other_after: Account,
+  at: Int,
+  dated: Day,
+  left: Int,
+) {
+  require after.allocates(before, at, dated, left)
+  require other_after.allocates(other_before, at, dated, left)
+  require before.is_more_disputed_than(other_before)
+  decreases left
+  claim after.is_more_disputed_than(other_after)
+
+  if left <= 0 { return }
+  prove every next: Account, other_next: Account {
+    taken = before.unapplied - next.unapplied
+    if taken > 0
+        and next.draws(before, at, dated, left)
+        and other_next.draws(other_before, at, dated, left)
+        and after.allocates(next, at, dated, left - taken)
+        and other_after.allocates(
+          other_next,
+          at,
+          dated,
+          left - (other_before.unapplied - other_next.unapplied),
+        ) {
+      after.is_more_disputed_than(other_after)
+    }
+  } by {
+    drawing_keeps_disputes(before, next, other_before, other_next, at, dated, left)
+    rest = left - (before.unapplied - next.unapplied)
+    allocating_keeps_disputes(next, after, other_next, other_after, at, dated, rest)
+  }
+}
+
+proof fn drawing_keeps_disputes(
+  before: Account,
+  after: Account,
+  other_before: Account,
+  other_after: Account,
+  at: Int,
+  dated: Day,
+  most: Int,
+) {
+  require after.draws(before, at, dated, most) and other_after.draws(other_before, at, dated, most)
+  require before.is_more_disputed_than(other_before)
+  claim after.is_more_disputed_than(other_after)
 }
