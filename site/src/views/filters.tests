@@ -1,5 +1,6 @@
 import test_tabs { css }
-import ../small_ledger { open_small, shown_bars, shown_sum }
+import ../rules/ledger_file
+import ../small_ledger { choose_file, entries, open_small, shown_bars, shown_sum }
 
 with test_tabs
 
@@ -55,4 +56,15 @@ test "a filter lasts through a change of date, but not of ledger" {
   expect tab.texts(css(".total :is(.name, strong)")) == ["Owed in East", "$0.00"]
   tab.click("Invent another")
   expect tab.is_visible("Total owed")
+}
+
+test "a filter doesn't last into another file of the same name" {
+  tab = open_small()
+  tab.click(region("East"))
+  choose_file(
+    tab,
+    "small.csv",
+    ledger_file.write(entries().filter(it => it.customer == "Ash")).bytes,
+  )
+  expect tab.texts(css(".total :is(.name, strong)")) == ["Total owed", "$3,499.85"]
 }
