@@ -1,4 +1,4 @@
-import test_tabs { css }
+import test_tabs { css, open_tab }
 import ../rules/ledger_file
 import ../small_ledger { choose_file, entries, open_small, shown_bars, shown_sum }
 
@@ -67,4 +67,22 @@ test "a filter doesn't last into another file of the same name" {
     ledger_file.write(entries().filter(it => it.customer == "Ash")).bytes,
   )
   expect tab.texts(css(".total :is(.name, strong)")) == ["Total owed", "$3,499.85"]
+}
+
+test "a file opens to the same page, whatever was chosen or searched for before" {
+  set_time_limit(120s)
+  name = each("small.csv", "other.csv")
+  file = ledger_file.write(entries())
+  fresh = open_tab("/")
+  choose_file(fresh, name, file.bytes)
+
+  used = open_small()
+  used.type("Date", "2027-02-20")
+  used.click(css(".tile.band-to_30"))
+  used.click(region("South"))
+  used.click(css("#customers button", text: "Cedar"))
+  used.type(css("#customers input"), "bir")
+  used.press("enter")
+  choose_file(used, name, file.bytes)
+  expect used.texts(css("main")) == fresh.texts(css("main"))
 }
