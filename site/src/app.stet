@@ -1,5 +1,6 @@
 import widgets/toasts
 import widgets/tooltips
+import ./desk
 import ./scope
 import ./views/account_panel { AccountPanel }
 import ./views/band_sum { BandSum }
@@ -19,7 +20,7 @@ view Page() {
       <RollPanel/>
     </div>
     if scope.customer is some(name) { <AccountPanel name={name}/> }
-    <CustomerPanel/>
+    <CustomerPanel key={desk.ledgers_opened}/>
     <tooltips.Tooltips delay={100ms}/>
     <toasts.ToastList/>
   </main>

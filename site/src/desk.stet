@@ -18,6 +18,9 @@ pub var source = Source.invented(1)
 pub var day = @today
 pub var is_playing = false
 
+// This tells one ledger from the next, which `source` can't if two files have the same name.
+pub var ledgers_opened = 0
+
 pub live first_day = @entries.map(entry => entry.recorded).min() else @today
 pub live last_day = max(last_recorded(@entries), @today)
 pub live known = rebuild(@entries, @day)
@@ -47,14 +50,17 @@ task play {
 
 pub fn invent_another() {
   seed = 2 + Random.below(9998)
-  @entries = invent_ledger(seed, @today)
-  @source = :invented(seed)
-  go_to(@today)
+  switch_to(invent_ledger(seed, @today), :invented(seed), @today)
 }
 
 pub fn open(name: Str, take opened: List<Entry>) {
   latest = last_recorded(opened)
+  switch_to(opened, :file(name), latest)
+}
+
+fn switch_to(take opened: List<Entry>, take from: Source, wanted: Day) {
   @entries = opened
-  @source = :file(name)
-  go_to(latest)
+  @source = from
+  @ledgers_opened += 1
+  go_to(wanted)
 }

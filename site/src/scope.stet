@@ -44,7 +44,7 @@ pub fn clear() {
 }
 
 task clear_for_each_ledger {
-  restart on desk.source
+  restart on desk.ledgers_opened
 
   clear()
 }
