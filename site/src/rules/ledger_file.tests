@@ -58,3 +58,8 @@ test "a name that a spreadsheet would run is written safely, and reads back" {
   expect write(entries).contains("'=Ash")
   expect read(write(entries)) == entries
 }
+
+test "a column headed Dated isn't passed over" {
+  late_news = "2026-03-20,2026-02-04,Ash,North,payment,A,10.05,,\n"
+  expect read(header.replace("dated", "Dated") + first + late_news) fails Unreadable { .. }
+}
