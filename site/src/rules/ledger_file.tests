@@ -3,10 +3,12 @@ import ../sample/invent { invent_ledger }
 const header = "recorded,dated,customer,region,kind,invoice,amount,due,note\n"
 const first = "2026-01-05,,Ash,North,invoice,A,10.05,2026-02-04,\n"
 
-fn problem_with(row: Str) -> Text {
-  _ = read("{header}{first}{row}\n") catch problem { return problem.reason }
+fn reason_for(file: Str) -> Text {
+  _ = read(file) catch problem { return problem.reason }
   "none"
 }
+
+fn problem_with(row: Str) -> Text { reason_for("{header}{first}{row}\n") }
 
 test "an invented ledger reads back as it was written" {
   entries = invent_ledger(1, 20_878)
@@ -62,4 +64,14 @@ test "a name that a spreadsheet would run is written safely, and reads back" {
 test "a column headed Dated isn't passed over" {
   late_news = "2026-03-20,2026-02-04,Ash,North,payment,A,10.05,,\n"
   expect read(header.replace("dated", "Dated") + first + late_news) fails Unreadable { .. }
+}
+
+test "a heading with other capitals or stray spaces is refused by name, in any column" {
+  (start, line_end) = (each("", "\u{feff}"), each("\n", "\r\n", "\r"))
+  for name in csv.column_names<Row>() {
+    for typed in [name.upper_ascii(), " {name}", "{name}\u{a0}"] {
+      file = start + header.replace(name, typed) + first
+      expect reason_for(file.replace("\n", line_end)).contains(name)
+    }
+  }
 }
