@@ -61,7 +61,7 @@ The proofs are about the functions in site/src/rules, for calls that don't overf
     2026-01-05,,Ash Ltd,North,invoice,A1,1200.00,2026-02-04,
     2026-02-16,2026-02-13,Ash Ltd,North,payment,A1,700.00,,Part payment
 
-`kind` is `invoice`, `payment`, `credit_note`, `allocation` (unapplied credit put toward an invoice), `dispute` or `resolution`. Amounts are in dollars and above zero, and a resolution needs none. A payment or a credit note may leave `invoice` blank. A customer's region is that of their earliest entry. Dates run from 1970 to 2169, and a file's amounts may come to $100 billion. A file with a bad row is refused whole, with the reason.
+The headings have to be just those, in any order. `dated` and `note` may be left out, and other columns are ignored. `kind` is `invoice`, `payment`, `credit_note`, `allocation` (unapplied credit put toward an invoice), `dispute` or `resolution`. Amounts are in dollars and above zero, and a resolution needs none. A payment or a credit note may leave `invoice` blank. A customer's region is that of their earliest entry. Dates run from 1970 to 2169, and a file's amounts may come to $100 billion. A file with a bad row is refused whole, with the reason.
 
 Each move of the handle replays the ledger. With no GPU, a move took about 50 ms for an invented ledger of 3,500 entries, and 180 ms for ten times that.
 

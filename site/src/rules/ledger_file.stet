@@ -1,6 +1,7 @@
 // A ledger as a CSV file, with a row for each entry.
 import csv
 import time { Date }
+import unicode
 import ./ledger { Day, Dollars, Entry, Kind }
 
 // These two limits keep cents times days, which a slip is worked out from, within an Int.
@@ -27,8 +28,7 @@ pub data Unreadable { reason: Text }
 
 // A file is taken whole or not at all, since a ledger with a row missing would mislead.
 pub fn read(text: Str) -> List<Entry> {
-  options = csv.RecordOptions { allow_missing: ["dated", "note"], unescape_formulas: true }
-  rows = csv.decode<Row>(text, ',', options) catch error { fail Unreadable { reason: "{error}" } }
+  rows = read_rows(text) catch error { fail Unreadable { reason: "{error}" } }
   if rows.is_empty() { fail Unreadable { reason: "it has no entries" } }
 
   var entries = List<Entry>(), cents = 0
@@ -41,6 +41,18 @@ pub fn read(text: Str) -> List<Entry> {
 
   check_invoice_numbers(entries)
   entries
+}
+
+// A file may lack the optional columns. But one that it has, as "Dated" say, mustn't be passed
+// over.
+fn read_rows(text: Str) -> List<Row> {
+  repaired = csv.repair(text, ',')
+  var header = csv.reader(repaired, ',')
+  _ = header.next()
+  headings = header.row.map(heading => unicode.trim(heading).lower_ascii())
+  optional: List<Str> = ["dated", "note"]
+  lacking = optional.filter(name => not headings.has(name))
+  csv.decode<Row>(text, ',', csv.RecordOptions { allow_missing: lacking, unescape_formulas: true })
 }
 
 fn in_entry(at: Int, reason: Str) -> Unreadable { Unreadable { reason: "entry {at + 1} {reason}" } }

@@ -75,3 +75,8 @@ test "a heading with other capitals or stray spaces is refused by name, in any c
     }
   }
 }
+
+test "a file may leave out `dated` and `note`, and have columns of its own" {
+  plain = "recorded,customer,region,kind,invoice,amount,due,Rep\n2026-01-05,Ash,North,invoice,A,10.05,2026-02-04,Jo\n"
+  expect read(plain.replace("\n", each("\n", "\r\n", "\r"))) == read(header + first)
+}
