@@ -80,3 +80,10 @@ test "a file may leave out `dated` and `note`, and have columns of its own" {
   plain = "recorded,customer,region,kind,invoice,amount,due,Rep\n2026-01-05,Ash,North,invoice,A,10.05,2026-02-04,Jo\n"
   expect read(plain.replace("\n", each("\n", "\r\n", "\r"))) == read(header + first)
 }
+
+test "a space that can't be seen doesn't make another customer, region or invoice" {
+  space = each(" ", "\t", "\u{a0}", "\u{3000}", "\u{feff}")
+  row = "2026-02-04,,Ash{space},{space}North,payment,A{space},10.05,,\n"
+  payment = read(header + first + row)[1]
+  expect (payment.customer, payment.region, payment.invoice) == ("Ash", "North", "A")
+}
