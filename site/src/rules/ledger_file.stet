@@ -61,10 +61,10 @@ fn to_entry(row: Row) -> Entry {
   entry = Entry {
     recorded: to_day(row.recorded),
     dated: to_day(row.dated else row.recorded),
-    customer: row.customer.trim(),
-    region: row.region.trim(),
+    customer: unicode.trim(row.customer),
+    region: unicode.trim(row.region),
     kind: to_kind(row),
-    invoice: (row.invoice else "").trim(),
+    invoice: unicode.trim(row.invoice else ""),
     amount: to_cents(row),
     note: row.note else "",
   }
