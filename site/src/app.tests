@@ -21,6 +21,13 @@ test "an invented ledger can be saved, replaced and opened again" {
   expect shown_sum(tab) == before
 }
 
+test "a saved file tells a spreadsheet that it's UTF-8" {
+  tab = open_small()
+  tab.click("Save CSV")
+  tab.click("Save the call list")
+  expect tab.downloads().map(file => file.body.starts_with("\u{feff}")) == [true, true]
+}
+
 test "a file that can't be read says why, and leaves the ledger as it was" {
   tab = open_small()
   before = shown_sum(tab)
