@@ -1,4 +1,3 @@
-import browser
 import csv
 import icons { Icon }
 import time { Date }
@@ -8,6 +7,7 @@ import ../rules/calls { Call, call_list, is_overdue_with_no_habit, least_slip }
 import ../rules/ledger { Dollars }
 import ../scope
 import ./habit_chart { HabitChart }
+import ./saving { save_csv }
 import ./words { days, lateness, money, percent }
 
 live listed =
@@ -121,5 +121,5 @@ fn save() {
     sheet.write_row([call.customer, call.region, "{usual}", "{slip}", "{amount}"])
   }
 
-  Files.download(File([sheet.take_text()], "calls-{Date.from_day_number(desk.day)}.csv"))
+  save_csv("calls-{Date.from_day_number(desk.day)}.csv", sheet.take_text())
 }

@@ -1,10 +1,10 @@
-import browser
 import icons { Icon }
 import uploads
 import widgets/toasts
 import ../desk
 import ../rules/ledger_file
 import ./help { HelpButton }
+import ./saving { save_csv }
 
 pub view Masthead() {
   <header>
@@ -40,7 +40,7 @@ pub view Masthead() {
 }
 
 fn save() {
-  Files.download(File([ledger_file.write(desk.known.entries)], "ledger.csv"))
+  save_csv("ledger.csv", ledger_file.write(desk.known.entries))
 }
 
 action open_file(file: File) {
