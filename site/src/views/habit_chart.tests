@@ -1,4 +1,4 @@
-import test_tabs { css }
+import test_tabs { css, role }
 import ../small_ledger { open_small }
 
 with test_tabs
@@ -23,4 +23,12 @@ test "a disputed invoice is marked" {
   tab.click(css(".call strong", text: "Cedar"))
   expect tab.attribute(css(".evidence circle.disputed"), "data-tip")
     == "C1: $2,000.00 unpaid, 100 days late"
+}
+
+test "the keyboard can find out which invoice a dot is, and how late it was paid" {
+  tab = open_small()
+  tab.press_in(css("li:first-child > .call"), "enter")
+  tab.press("tab")
+  expect tab.count(css(".evidence svg :focus")) == 1
+  expect tab.texts(role(:tooltip)) == ["H0: $10.00 paid, 10 days late"]
 }

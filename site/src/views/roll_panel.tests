@@ -1,4 +1,4 @@
-import test_tabs { css }
+import test_tabs { css, role }
 import ../small_ledger { open_small, shown_bars }
 
 with test_tabs
@@ -36,4 +36,13 @@ test "the bars of different bands are drawn to one scale" {
   latest = boxes[boxes.size - 5..].map(box => box.height)
   hundreds_of_dollars = latest.map(size => (size / latest[3] * 90.0).round())
   expect hundreds_of_dollars == [5.0, 67.0, 30.0, 90.0, 20.0]
+}
+
+test "the keyboard can find out what a ribbon stands for" {
+  tab = open_small()
+  tab.press_in(css(".regions button:last-child"), "tab")
+  expect tab.count(css("#rolls > svg :focus")) == 1
+  tab.press("right")
+  tab.press("right")
+  expect tab.texts(role(:tooltip)) == ["Not yet due: $2,000.00 of $2,000.00 rolled on"]
 }
