@@ -75,6 +75,30 @@ test "the page fits a phone, a tablet and a laptop" {
   }
 }
 
+test "the keyboard reaches all that has a tooltip, and each chart is one stop for Tab" {
+  set_time_limit(120s)
+  tab = open_small()
+  tab.click(css(".call strong", text: "Cedar"))
+  expect tab.count(css("[data-tip]:not(button, [tabindex])")) == 0
+  for chart in ["#rolls > svg", ".evidence .habit > svg", "#account .habit > svg"] {
+    marks = tab.count(css("{chart} [data-tip]"))
+    var reached = Set<List<Text?>>()
+    tab.focus(css("{chart} [tabindex='0']"))
+    for _ in 0..marks {
+      _ = reached.add(
+        ["data-tip", "d", "x"].map(name => tab.attribute(css("{chart} :focus"), name))
+      )
+      tab.press("right")
+    }
+
+    expect reached.size == marks
+  }
+
+  // Each was left at its last mark, and has fewer on this date.
+  tab.type("Date", "2026-11-01")
+  expect tab.count(css("svg [tabindex='0']")) == 2
+}
+
 test "clicking and typing at random breaks nothing" {
   set_time_limit(120s)
   open_tab("/").run_random_steps(60)
