@@ -12,6 +12,7 @@ A receivables dashboard that rebuilds who owed what on any date, and finds the c
 - **Peak,** over the timeline, is the most that the five bands came to at the end of any day, up to and including the chosen date, rounded to about three figures. It counts disputed money, and doesn't take off unapplied credits. A chosen region or customer narrows it, and a chosen band doesn't.
 - **Call this week** ranks customers by how far they've slipped from their own usual delay. Click one to see their payments plotted, their invoices, and why they're listed. The list can be saved as CSV.
 - **Click a band, region or customer** to filter the chart of how balances rolled. A band follows the invoices that were in it on any of the chart's dates. A region or a customer also narrows the bands and the timeline.
+- **Point at a ribbon, a bar or a dot** for its figures, or Tab to its chart and use Left, Right, Home and End.
 - **Invent another** makes up a new ledger, and **Open CSV** reads yours. Both clear the filters and the search. Nothing is kept after a reload.
 
 ## Decisions where the brief was silent

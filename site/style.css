@@ -47,6 +47,10 @@ body { background: var(--paper); font-variant-numeric: tabular-nums }
   box-shadow: 0 0 0 1px var(--band, var(--ring));
 }
 
+/* A chart's mark shows the focus along its own edge, since a box would take in its neighbors. */
+.panel svg [tabindex] { outline: none }
+.panel svg [tabindex]:focus-visible { stroke: var(--foreground); stroke-width: 2.5 }
+
 .in-dispute { color: var(--disputed) }
 .swatch { display: inline-block; flex: none; width: 10px; height: 10px; border-radius: 3px; background: var(--band) }
 .legend { display: flex; flex-wrap: wrap; gap: 4px 18px; margin: 0; padding: 0; color: var(--muted-foreground); font-size: 12px }
@@ -68,5 +72,5 @@ body { background: var(--paper); font-variant-numeric: tabular-nums }
 /* Where there's room, the handle stays in reach while the rest of the page scrolls. */
 @media screen and (width >= 900px) and (height >= 700px) {
   .timeline { position: sticky; top: 0; z-index: 5; box-shadow: 0 4px 14px -8px rgb(0 0 0 / 0.25) }
-  .timeline ~ *, .timeline ~ * :is(.panel, button) { scroll-margin-top: 156px }
+  .timeline ~ *, .timeline ~ * :is(.panel, button, svg [tabindex]) { scroll-margin-top: 156px }
 }

@@ -4,6 +4,7 @@ import ../rules/debt { Debt }
 import ../rules/habit { usual_delay }
 import ../rules/ledger { Day }
 import ./axis { month_label, month_starts }
+import ./chart_keys { Cursor }
 import ./words { lateness, money, percent }
 
 data Dot { invoice: Text, due: Day, late: Int, part: Debt, is_open: Bool }
@@ -44,11 +45,12 @@ fn frame_for(dots: [Dot], day: Day) -> Frame {
 }
 
 pub view HabitChart(own: Account, day: Day, height: Int) {
+  var cursor = Cursor()
   live dots = dots_for(own, day)
   live frame = frame_for(@dots, day)
 
   <figure class="habit">
-    <svg height={height} role="img" aria-label="How late {own.customer} paid each invoice">
+    <svg height={height} role="group" aria-label="How late {own.customer} paid each invoice">
       <Axes frame={@frame}/>
       if usual_delay(own.payments, day) is some(usual) {
         <line class="norm" x2="100%" y1="{@frame.y(usual)}%" y2="{@frame.y(usual)}%"/>
@@ -60,7 +62,13 @@ pub view HabitChart(own: Account, day: Day, height: Int) {
           cx="{@frame.x(dot.due).to_fixed(1)}%"
           cy="{@frame.y(dot.late).to_fixed(1)}%"
           r={if height > 150 { 4 } else { 3 }}
+          role="img"
+          aria-label={describe(dot)}
           data-tip={describe(dot)}
+          id="mark-{@cursor.id(at)}"
+          tabindex={@cursor.tab_index(at, @dots.size)}
+          on.focus={@cursor.go_to(at)}
+          on.keydown={@cursor.follow_key(event, at, @dots.size)}
         />
       }
     </svg>

@@ -1,9 +1,13 @@
 import ../scope
+import ./chart_keys { Cursor }
 import ./roll_layout { Column, Layout, Ribbon, bar_width, height }
 import ./words { date, money, rough_money }
 
-// A click on a lane or a bar is a shortcut for the band's tile, which the keyboard can reach.
+// A click on a lane is a shortcut for the band's tile, which the keyboard can reach.
 pub view RollChart(layout: Layout, width: F64) {
+  var cursor = Cursor()
+  live marks = marks_before(layout, layout.columns.size)
+
   <svg viewBox="0 0 {width} {height}" role="group" aria-label="How balances rolled">
     <Fades/>
     for lane in layout.lanes {
@@ -24,13 +28,24 @@ pub view RollChart(layout: Layout, width: F64) {
         role="img"
         aria-label={describe(ribbon)}
         data-tip={describe(ribbon)}
+        id="mark-{@cursor.id(at)}"
+        tabindex={@cursor.tab_index(at, @marks)}
+        on.focus={@cursor.go_to(at)}
+        on.keydown={@cursor.follow_key(event, at, @marks)}
       />
     }
-    for at, column in layout.columns key at { <Bars column={column}/> }
+    for at, column in layout.columns key at {
+      <Bars column={column} first_mark={marks_before(layout, at)} marks={@marks} cursor={edit @cursor}/>
+    }
     for at, ribbon in layout.ribbons key at {
       if ribbon.flow == :rolled { <Rate ribbon={ribbon}/> }
     }
   </svg>
+}
+
+// The arrow keys go through the ribbons, and then each column's bars.
+fn marks_before(layout: Layout, column: Size) -> Size {
+  layout.ribbons.size + layout.columns[..column].sum(it => it.bars.size)
 }
 
 view Fades() {
@@ -46,10 +61,12 @@ view Fades() {
   </defs>
 }
 
-view Bars(column: Column) {
+view Bars(column: Column, first_mark: Size, marks: Size, edit cursor: Cursor) {
   <g class="column">
     <text class="day" x={column.x} y="13">{date(column.day, :month_and_day)}</text>
-    for bar in column.bars {
+    for at, bar in column.bars {
+      mark = first_mark + at
+      tip = "{bar.band.label} on {date(column.day)}: {money(bar.cents)}"
       <rect
         class="bar band-{bar.band.name}"
         x={column.x}
@@ -57,8 +74,15 @@ view Bars(column: Column) {
         width={bar_width}
         height={max(bar.height, 1.5)}
         rx="1.5"
-        data-tip="{bar.band.label} on {date(column.day)}: {money(bar.cents)}"
-        role="presentation"
+        role="button"
+        aria-label={tip}
+        data-tip={tip}
+        id="mark-{@cursor.id(mark)}"
+        tabindex={@cursor.tab_index(mark, marks)}
+        on.focus={@cursor.go_to(mark)}
+        on.keydown={@cursor.follow_key(event, mark, marks)}
+        on.keydown.enter={scope.toggle_band(bar.band)}
+        on.keydown.space.prevent={scope.toggle_band(bar.band)}
         on.click={scope.toggle_band(bar.band)}
       />
       <text class="amount" x={column.x} y={bar.y - 5.0}>{rough_money(bar.cents)}</text>

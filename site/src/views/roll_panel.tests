@@ -42,7 +42,24 @@ test "the keyboard can find out what a ribbon stands for" {
   tab = open_small()
   tab.press_in(css(".regions button:last-child"), "tab")
   expect tab.count(css("#rolls > svg :focus")) == 1
-  tab.press("right")
-  tab.press("right")
   expect tab.texts(role(:tooltip)) == ["Not yet due: $2,000.00 of $2,000.00 rolled on"]
+  tab.press("right")
+  tab.press("right")
+  expect tab.texts(role(:tooltip)) == ["31–60 days: $50.00 was paid or credited"]
+}
+
+test "a bar has its amount to the cent, and Enter on it chooses its band" {
+  tab = open_small()
+  tab.press_in(css("#rolls [tabindex='0']"), "end")
+  expect tab.texts(role(:tooltip)) == ["Over 90 days on Mar 1, 2027: $2,000.00"]
+  tab.press("enter")
+  expect tab.is_visible("Remove the filter Over 90 days")
+  tab.press("enter")
+  tab.press("left")
+  expect tab.texts(role(:tooltip)) == ["61–90 days on Mar 1, 2027: $9,000.00"]
+
+  // The filter takes marks away, and the arrows still go on from the one with the focus.
+  tab.press("enter")
+  tab.press("left")
+  expect tab.texts(role(:tooltip)) == ["61–90 days on Jan 30, 2027: $2,000.00"]
 }
