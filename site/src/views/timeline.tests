@@ -42,6 +42,13 @@ test "a year outside the ledger waits for Enter, and a blank date is put back" {
   expect tab.value("Date") == "2026-08-13"
 }
 
+test "a click after a mistyped year acts on the books that were showing" {
+  tab = open_small()
+  tab.type("Date", "1999-03-01")
+  tab.click("Save CSV")
+  expect tab.downloads()[0].text().lines().size == 1 + 39
+}
+
 test "playing starts over from the end, gives way to the handle, and stops at the end" {
   tab = open_small()
   tab.click("Play")
