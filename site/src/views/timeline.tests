@@ -49,6 +49,17 @@ test "a click after a mistyped year acts on the books that were showing" {
   expect tab.downloads()[0].text().lines().size == 1 + 39
 }
 
+test "leaving the date field never moves the books, and it then has their date" {
+  tab = open_small()
+  for typed in ["", "0202-02-09", "2026-08-12", "2027-02-09", "2027-03-02", "9999-12-31"] {
+    tab.type("Date", "2027-02-09")
+    tab.type("Date", typed)
+    tab.focus("Play")
+    expect tab.texts(css(".controls h2")) == ["Tue, Feb 9, 2027"]
+    expect tab.value("Date") == "2027-02-09"
+  }
+}
+
 test "playing starts over from the end, gives way to the handle, and stops at the end" {
   tab = open_small()
   tab.click("Play")
