@@ -8,7 +8,7 @@ A receivables dashboard that rebuilds who owed what on any date, and finds the c
 
 ## Using it
 
-- **Drag the handle,** type a date or press Play, and everything is rebuilt as it stood at the end of that day.
+- **Drag the handle,** type a date or press Play, and everything is rebuilt as it stood at the end of that day. A typed date that's outside the ledger goes to the nearer end on Enter, and is dropped if you leave the field.
 - **Peak,** over the timeline, is the most that the five bands came to at the end of any day, up to and including the chosen date, rounded to about three figures. It counts disputed money, and doesn't take off unapplied credits. A chosen region or customer narrows it, and a chosen band doesn't.
 - **Call this week** ranks customers by how far they've slipped from their own usual delay. Click one to see their payments plotted, their invoices, and why they're listed. The list can be saved as CSV.
 - **Click a band, region or customer** to filter the chart of how balances rolled. A band follows the invoices that were in it on any of the chart's dates. A region or a customer also narrows the bands and the timeline.

@@ -82,16 +82,18 @@ view DateControls() {
   </div>
 }
 
-// A half-typed year is a date too. So one outside the ledger is left alone until the typing is
-// over, and only then goes to the nearer end.
+// A half-typed year is a date too. So one outside the ledger is left alone until Enter, which
+// goes to the nearer end. Leaving the field mustn't, since that happens in the middle of a click.
 view DateField() {
   var typed: Date? = Date.from_day_number(desk.day)
 
   task follow_handle {
     restart on desk.day
 
-    @typed = Date.from_day_number(desk.day)
+    show_day()
   }
+
+  fn show_day() { @typed = Date.from_day_number(desk.day) }
 
   fn preview() {
     day = @typed?.day_number() else return
@@ -100,7 +102,7 @@ view DateField() {
 
   fn finish() {
     desk.go_to(@typed?.day_number() else desk.day)
-    @typed = Date.from_day_number(desk.day)
+    show_day()
   }
 
   <input
@@ -109,7 +111,7 @@ view DateField() {
     value={edit @typed}
     on.focus={desk.go_to(desk.day)}
     on.input={preview()}
-    on.blur={finish()}
+    on.blur={show_day()}
     on.keydown.enter={finish()}
   />
 }
