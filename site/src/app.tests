@@ -1,5 +1,6 @@
 import test_tabs { css, open_tab }
-import ./small_ledger { choose_file, day_zero, entries, open_ledger, open_small, shown_sum }
+import ./rules/examples { entry }
+import ./small_ledger { choose_file, day_zero, entries, open_ledger, open_small, placed, shown_sum }
 
 with test_tabs
 
@@ -72,6 +73,17 @@ test "the page fits a phone, a tablet and a laptop" {
   for width in [360, 768, 1100, 1280] {
     tab.resize(width, 800)
     expect not tab.overflows_horizontally(css("html"))
+  }
+}
+
+test "the sum can be read to the cent with the most that a file can have" {
+  bills =
+    [210, 190, 160, 130, 100].map(due => entry(200, :invoice(due), "A{due}", 18_000_000_000_00))
+  tab = open_ledger((bills + [entry(200, :payment, "", 10_000_000_000_00)]).map(placed))
+  for width in [1240, 1280, 1100, 760, 360] {
+    tab.resize(width, 800)
+    expect not tab.overflows_horizontally(css(".total"))
+    expect not tab.overflows_horizontally(css(".sum"))
   }
 }
 
