@@ -92,6 +92,7 @@ fn period(invoices: [Invoice], start: Day) -> Period {
   proof {
     // All that leaves a band arrives in the next, since it can't get any further.
     prove every at, it in moves { 0 <= Int(it.to) - Int(it.from) <= 1 } by {
+      // A period is no longer than a band is wide.
       no_band_is_skipped(invoices[at].due, start, end)
     }
 

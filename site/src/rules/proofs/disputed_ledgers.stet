@@ -119,7 +119,6 @@ proof fn accounts_compare(books: Books, plain: Books, customer: Str, one: Accoun
   replaying_keeps_disputes(own, entries_of(plain.entries, one.customer), customer, one, other)
   if one.customer != customer {
     others_have_the_same_entries(books.entries, plain.entries, customer, one.customer)
-    adding_none_counts(own, customer)
 
     // Anyone else's two accounts compare the other way too, so their figures are equal.
     replaying_keeps_disputes(own, own, customer, other, one)

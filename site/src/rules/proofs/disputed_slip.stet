@@ -63,7 +63,6 @@ proof fn disputes_lower_overrun(before: Debt, after: Debt, expected: Int, day: I
 
   if day <= expected { return }
   nearest = max(day, Int.min_value())
-  prove before.released_since(day) <= before.released_since(nearest)
   prove after.released_since(nearest) <= after.released_since(day)
   disputes_lower_overrun(before, after, expected, day - 1)
 }
