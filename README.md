@@ -6,6 +6,16 @@ A receivables dashboard that rebuilds who owed what on any date, and finds the c
     stet prove --thorough             # proves the claims
     stet test --thorough --scripts    # runs the tests, some of them in Chromium
 
+## Questions for the owner
+
+The brief doesn't settle these. The first four can put the wrong customer on the call list, and only arise in a ledger of your own.
+
+1. **Should a resolution be able to end part of a dispute?** It ends all that's disputed on its invoice, whatever its amount or date. So resolving $1,000 of $10,000 has the other $9,000 chased, and a backdated resolution ends a dispute that was raised after its date. It could release only its amount, or such a file could be refused.
+2. **Should money that names an invoice go to it when that's recorded later?** It stays unapplied until an allocation, and the invoice ages. So a customer who paid $10,000 in advance is called with a slip of 54 days once another $100 is a day late.
+3. **Should an allocation that finds too little credit be refused?** It moves what there is, but is listed for its whole amount. One that comes before its payment on the same day, as in a file that's newest first, moves nothing. A day's allocations could instead be taken last.
+4. **Are "Ash" and "ASH" one customer?** Names, regions and invoice numbers have to match exactly, apart from spaces at their ends. So Ash is chased for what ASH paid.
+5. **Should the timeline draw every brief spike?** It may miss any but the peak's, as described below. It could draw the highest day of each stretch.
+
 ## Using it
 
 - **Drag the handle,** type a date or press Play, and everything is rebuilt as it stood at the end of that day. A typed date that's outside the ledger goes to the nearer end on Enter, and is dropped if you leave the field.
@@ -33,7 +43,7 @@ The proofs are about the functions in site/src/rules, for calls that don't overf
 **The bands, less unapplied credits, equal the total owed to the cent.**
 - Proved: the sum holds for one customer or any group of them. Each band holds just what's open on the invoices that are as late as its name says.
 - Proved: each customer has one account, in the region of their earliest entry, and nobody else's entries touch it. They owe what they were invoiced, less what they paid or were credited. Each region has just what its customers owe, and the regions add up to the total.
-- Proved: an entry changes only the invoice that it names, which takes as much of its money as it can, in the order given above. The rest is unapplied credit.
+- Proved: an entry changes only the invoice that it names, which takes as much of its money as it can, in the order given above. The rest is unapplied credit, which keeps its date, and whether it was a payment, when it's applied.
 
 **Nothing recorded after the chosen date affects the view.**
 - Proved: the books for a day have exactly the entries that were recorded by then, and two ledgers that differ only in later entries give identical books.
@@ -43,7 +53,8 @@ The proofs are about the functions in site/src/rules, for calls that don't overf
 **Disputed amounts stay in the balance, but never raise a customer on the call list.**
 - Proved, of any ledger with and without any of one customer's disputes, on every day, whatever was paid, credited or resolved since: everyone owes the same, in the same bands. If that customer is on the list, they'd be on it without the disputes too, at that place or a higher one, with at least as much slip and as much to chase. Others can move up as they move down.
 - Proved: the usual delay is the median described above, and the list goes by slip, then amount, then name. Nobody is listed who owes nothing, or who disputes all that's overdue.
-- Only tested: the list for one region, and "New this week". So is whether the slip and the amount to chase follow the decisions above, since their claims share the code's formulas.
+- Proved: the slip counts each cent for each day past the usual delay, unless it's disputed, or its own dispute ended on that day or later.
+- Only tested: the list for one region, and "New this week". So are which money the slip averages over and the amount to chase, since their claims share the code's formulas. Those are compared with a model that follows the decisions above a cent at a time.
 
 **Peak is what the bands came to on some day up to the chosen date, and no such day had more.**
 - Proved: that holds over every day from the timeline's first, going by the books as they stood on each, for everyone or for any region or customer. So Peak never falls as the date moves on.
@@ -64,7 +75,7 @@ The proofs are about the functions in site/src/rules, for calls that don't overf
 
 The headings have to be just those, in any order. `dated` and `note` may be left out, and other columns are ignored. `kind` is `invoice`, `payment`, `credit_note`, `allocation` (unapplied credit put toward an invoice), `dispute` or `resolution`. Amounts are in dollars and above zero, and a resolution needs none. A payment or a credit note may leave `invoice` blank. A customer's region is that of their earliest entry. Dates run from 1970 to 2169, and a file's amounts may come to $100 billion. A file with a bad row is refused whole, with the reason.
 
-Each move of the handle replays the ledger. With no GPU, a move took about 50 ms for an invented ledger of 3,500 entries, and 180 ms for ten times that.
+Each move of the handle replays the ledger. With no GPU, a move took 70 to 100 ms for an invented ledger of 3,500 entries. Ten times that took about 320 ms among 400 customers, and 550 to 950 ms if one customer had them all.
 
 ## The code
 
