@@ -35,7 +35,12 @@ pub view RollChart(layout: Layout, width: F64) {
       />
     }
     for at, column in layout.columns key at {
-      <Bars column={column} first_mark={marks_before(layout, at)} marks={@marks} cursor={edit @cursor}/>
+      <Bars
+        column={column}
+        first_mark={marks_before(layout, at)}
+        marks={@marks}
+        cursor={edit @cursor}
+      />
     }
     for at, ribbon in layout.ribbons key at {
       if ribbon.flow == :rolled { <Rate ribbon={ribbon}/> }
