@@ -1,0 +1,94 @@
+// What a controller is told to chase, from files as they'd write them.
+import test_tabs { BrowserTab, css, open_tab, role }
+import ./small_ledger { choose_file, shown_rows, shown_sum }
+
+with test_tabs
+
+// Ash usually pays on time, and has $10,000 due on October 1.
+const opening = """
+  recorded,dated,customer,region,kind,invoice,amount,due,note
+  2026-01-05,,Ash,North,invoice,H,500.00,2026-02-04,
+  2026-02-04,,Ash,North,payment,H,100.00,,
+  2026-02-04,,Ash,North,payment,H,100.00,,
+  2026-02-04,,Ash,North,payment,H,100.00,,
+  2026-02-04,,Ash,North,payment,H,100.00,,
+  2026-02-04,,Ash,North,payment,H,100.00,,
+  2026-09-01,,Ash,North,invoice,A1,10000.00,2026-10-01,
+  """
+
+fn file_with(rows: [Text]) -> Text { "{opening}\n{rows.join("\n")}\n" }
+
+fn choose_ash(tab: BrowserTab, name: Str, file: [u8]) {
+  choose_file(tab, name, file)
+  expect tab.has_text(css(".source"), name)
+  tab.click(css("#customers button", text: "Ash"))
+}
+
+fn open_with(rows: [Text]) -> BrowserTab {
+  tab = open_tab("/")
+  choose_ash(tab, "ash.csv", file_with(rows).bytes)
+  tab
+}
+
+// Returns what the page says, having checked that the ledger that was open is as it was.
+fn refusal_of(rows: [Text]) -> Text {
+  tab = open_with([])
+  before = (tab.texts(css(".source")), shown_sum(tab), shown_rows(tab, "account"))
+  choose_file(tab, "bad.csv", file_with(rows).bytes)
+  screen = tab.screen()
+  reason = screen.cut_text("bad.csv wasn't opened: ").1 else return "It opened."
+  expect (tab.texts(css(".source")), shown_sum(tab), shown_rows(tab, "account")) == before
+  reason.lines()[0]
+}
+
+fn calls_on(tab: BrowserTab, date: Str) -> Text {
+  tab.type("Date", date)
+  tab.texts(css(".call :is(strong, .slip, .chase)")).join(", ")
+}
+
+// The amounts of Ash's entries of this kind, newest first.
+fn listed_amounts(tab: BrowserTab, kind: Str) -> List<Text> {
+  tab.click(role(:tab, "All entries"))
+  rows = shown_rows(tab, "account").filter(row => row.starts_with(kind))
+  rows.map(row => "{row.cut_last('|').1?.trim() else panic("it has cells")}")
+}
+
+const partly_resolved: List<Text> = [
+  "2026-09-10,,Ash,North,dispute,A1,10000.00,,",
+  "2026-11-01,,Ash,North,resolution,A1,1000.00,,",
+]
+
+test "resolving $1,000 of $10,000 has only that chased, even once it's saved and opened again" {
+  tab = open_with(partly_resolved)
+  if each(false, true) {
+    tab.type("Date", "2027-01-20")
+    tab.click("Save CSV")
+    choose_ash(tab, "saved.csv", tab.downloads()[0].body)
+  }
+
+  expect calls_on(tab, "2026-12-01") == ""
+  expect shown_sum(tab) == "$0.00 $0.00 $0.00 $10,000.00 $0.00 $0.00 $10,000.00"
+  expect tab.is_visible("$9,000.00 is disputed")
+  expect tab.has_text(css(".verdict"), "has slipped by 3 days. No call")
+  expect calls_on(tab, "2027-01-20") == "Ash, +8 days, $1,000.00 to chase"
+}
+
+test "each part of a dispute has its own clock, and a resolution keeps the file's amount" {
+  (amount, listed, saved) = each(
+    ("", "–", "0.00"),
+    ("0.00", "–", "0.00"),
+    ("9000.00", "$9,000.00", "9000.00"),
+    ("20000.00", "$20,000.00", "20000.00"),
+  )
+  tab = open_with(partly_resolved + ["2026-12-01,,Ash,North,resolution,A1,{amount},,"])
+  expect calls_on(tab, "2026-12-11") == "Ash, +13 days, $10,000.00 to chase"
+  expect tab.is_visible("$0.00 is disputed")
+  expect listed_amounts(tab, "Dispute ended") == [listed, "$1,000.00"]
+  tab.click("Save CSV")
+  expect tab.downloads()[0].text().contains("2026-12-01,Ash,North,resolution,A1,{saved},,")
+}
+
+test "a resolution with a negative amount is refused" {
+  expect refusal_of(partly_resolved + ["2026-12-01,,Ash,North,resolution,A1,-5.00,,"])
+    == "entry 10 has an amount below zero."
+}
