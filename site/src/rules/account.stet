@@ -31,6 +31,11 @@ pub fn Account.record(edit self, entry: Entry) {
   claim if entry.kind is :dispute { @is_more_disputed_than(old self) }
   claim @follows(old self, entry)
 
+  // A resolution that has an amount ends no more than that, over all the invoices.
+  claim if entry.kind is :resolution and entry.amount > 0 {
+    @in_dispute() >= old @in_dispute() - entry.amount
+  }
+
   match entry.kind {
     :invoice(due) => {
       @invoices.push(Invoice(entry, due))
@@ -131,6 +136,8 @@ fn apply(credit: Credit, edit invoice: Invoice, edit payments: List<Payment>, da
 fn Account.find(self, number: Str) -> Size? {
   @invoices.find_last_where(invoice => invoice.number == number)
 }
+
+pub spec fn Account.in_dispute(self) -> Int { @invoices.sum(invoice => invoice.open.disputed) }
 
 // Whether this is what these entries, one after another, should make of an empty account.
 pub spec fn Account.comes_from(self, entries: [Entry]) -> Bool {

@@ -10,6 +10,9 @@ pub data Call { key customer: Text, region: Text, habit: Habit, to_chase: Int }
 
 // What's overdue and undisputed, less the customer's money that we hold and haven't applied.
 pub fn to_chase(account: Account, day: Day) -> Int {
+  // What's still disputed is never chased.
+  claim result <= max(account.owed - account.in_dispute(), 0)
+
   overdue =
     account.invoices.sum(invoice => if invoice.due < day { invoice.open.undisputed() } else { 0 })
   max(overdue - account.unapplied, 0)

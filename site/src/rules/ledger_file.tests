@@ -1,4 +1,5 @@
 import ../sample/invent { invent_ledger }
+import ./examples { entry }
 
 const header = "recorded,dated,customer,region,kind,invoice,amount,due,note\n"
 const first = "2026-01-05,,Ash,North,invoice,A,10.05,2026-02-04,\n"
@@ -12,6 +13,13 @@ fn problem_with(row: Str) -> Text { reason_for("{header}{first}{row}\n") }
 
 test "an invented ledger reads back as it was written" {
   entries = invent_ledger(1, 20_878)
+  expect read(write(entries)) == entries
+}
+
+test "every kind of entry keeps its amount through a file" (cents: u32) {
+  kind = each(Kind.invoice(30), :payment, :credit_note, :allocation, :dispute, :resolution)
+  number = if kind is :invoice(_) { "B" } else { "A" }
+  entries = [entry(0, :invoice(30), "A", 1000), entry(5, kind, number, Int(cents) + 1)]
   expect read(write(entries)) == entries
 }
 

@@ -36,10 +36,19 @@ fn Model.record(edit self, next: Entry) {
       at = @open.find_last_where(it => it.invoice == next.invoice and not it.is_disputed) else break
       @open[at].is_disputed = true
     }
-    :resolution => for edit cent in @open {
-      if cent.invoice != next.invoice or not cent.is_disputed { continue }
+    :resolution => @resolve(next)
+  }
+}
+
+// Each disputed cent was in dispute until the resolution's date, whether or not it ends there.
+fn Model.resolve(edit self, next: Entry) {
+  var ended = 0
+  for edit cent in @open {
+    if cent.invoice != next.invoice or not cent.is_disputed { continue }
+    cent.released_on = max(cent.released_on, next.dated)
+    if next.amount == 0 or ended < next.amount {
       cent.is_disputed = false
-      cent.released_on = max(cent.released_on, next.dated)
+      ended += 1
     }
   }
 }
@@ -91,7 +100,7 @@ fn Model.to_chase(self, day: Day) -> Int {
 // A generated entry, about one of two small invoices or about none, so that each has a long story.
 data Event { wait: Weeks, lag: Weeks, verb: Verb, invoice: Named, amount: Amount }
 type Weeks = Int where 0 <= it <= 3
-type Amount = Int where 1 <= it <= 12
+type Amount = Int where 0 <= it <= 12
 type Named = older | newer | unknown
 
 table Verb    | kind: Kind {
