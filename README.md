@@ -10,7 +10,6 @@ A receivables dashboard that rebuilds who owed what on any date, and finds the c
 
 The brief doesn't settle these. The first four can put the wrong customer on the call list, and only arise in a ledger of your own.
 
-1. **Should a resolution be able to end part of a dispute?** It ends all that's disputed on its invoice, whatever its amount or date. So resolving $1,000 of $10,000 has the other $9,000 chased, and a backdated resolution ends a dispute that was raised after its date. It could release only its amount, or such a file could be refused.
 2. **Should money that names an invoice go to it when that's recorded later?** It stays unapplied until an allocation, and the invoice ages. So a customer who paid $10,000 in advance is called with a slip of 54 days once another $100 is a day late.
 3. **Should an allocation that finds too little credit be refused?** It moves what there is, but is listed for its whole amount. One that comes before its payment on the same day, as in a file that's newest first, moves nothing. A day's allocations could instead be taken last.
 4. **Are "Ash" and "ASH" one customer?** Names, regions and invoice numbers have to match exactly, apart from spaces at their ends. So Ash is chased for what ASH paid.
@@ -25,13 +24,14 @@ The brief doesn't settle these. The first four can put the wrong customer on the
 - **Point at a ribbon, a bar or a dot** for its figures, or Tab to its chart and use Left, Right, Home and End.
 - **Invent another** makes up a new ledger, and **Open CSV** reads yours. Both clear the filters and the search. Nothing is kept after a reload.
 
-## Decisions where the brief was silent
+## How the figures are worked out
 
 - An entry has the day that it's *dated* and the day that it was *recorded*. It appears on the second, and a payment's lateness goes by the first. A day's invoices are taken first, and its other entries in the ledger's order.
 - **Usual delay** is the median lateness of a customer's payments before the last 60 days, disputed or not. Of two middle values, it takes the larger. With fewer than five payments, they aren't ranked, but are named under the list if they have money to chase.
 - **Slip** is how many days past that the average cent has run, over what they paid in the last 60 days and what they'd usually have paid by now. It's rounded down to whole days. Paying one invoice early doesn't make up for another.
 - A customer is **called** at a slip of 7 days, if their undisputed overdue money is more than their unapplied credits. Ties go to the larger amount.
-- **Disputed money** stays in that average with no slip, since leaving it out could raise the average of the rest. So a large dispute can hide a real slip. When a dispute ends, the clock for that money starts no earlier than that day, and the rest of the invoice keeps its own. A later dispute is taken to be about the money that was last released, as far as that goes.
+- **Disputed money** stays in that average with no slip, since leaving it out could raise the average of the rest. So a large dispute can hide a real slip. A later dispute is taken to be about the money that was last released, as far as that goes.
+- A **resolution** ends as much of what's disputed on its invoice as its amount, or all of it if that's less, or if the amount is blank or 0.00. The rest stays disputed. Each part's clock starts no earlier than the date of the resolution that ended it, nor than that of one that left it disputed, since a dispute could otherwise raise a customer. The rest of the invoice keeps its own clock. "All entries" and Save CSV give the file's amount, and a blank is saved as 0.00.
 - A payment goes to an invoice's undisputed part first, and a credit note to its disputed part. Any excess is **unapplied credit,** which lowers what's to chase, but not the slip until it's applied.
 - An **allocation** takes unapplied credit by preferring one with the same *dated* day, then one of just the amount that it needs, and then the one that has waited longest. That money is still the payment or the credit note that it came as, so a payment is timed by when it was made, and not by when it was matched.
 - **The timeline** is drawn through up to about 80 evenly spaced days, the chosen date, and the day of the peak (the earliest, in a tie), where it reaches the top. So a lower spike between those days isn't drawn. While Peak is $0, it lies flat.
@@ -73,7 +73,7 @@ The proofs are about the functions in site/src/rules, for calls that don't overf
     2026-01-05,,Ash Ltd,North,invoice,A1,1200.00,2026-02-04,
     2026-02-16,2026-02-13,Ash Ltd,North,payment,A1,700.00,,Part payment
 
-The headings have to be just those, in any order. `dated` and `note` may be left out, and other columns are ignored. `kind` is `invoice`, `payment`, `credit_note`, `allocation` (unapplied credit put toward an invoice), `dispute` or `resolution`. Amounts are in dollars and above zero, and a resolution needs none. A payment or a credit note may leave `invoice` blank. A customer's region is that of their earliest entry. Dates run from 1970 to 2169, and a file's amounts may come to $100 billion. A file with a bad row is refused whole, with the reason.
+The headings have to be just those, in any order. `dated` and `note` may be left out, and other columns are ignored. `kind` is `invoice`, `payment`, `credit_note`, `allocation` (unapplied credit put toward an invoice), `dispute` or `resolution`. Amounts are in dollars and above zero, though a resolution's may be blank or 0.00. A payment or a credit note may leave `invoice` blank. A customer's region is that of their earliest entry. Dates run from 1970 to 2169, and a file's amounts, apart from resolutions', may come to $100 billion. A file with a bad row is refused whole, with the reason.
 
 Each move of the handle replays the ledger. With no GPU, a move took 70 to 100 ms for an invented ledger of 3,500 entries. Ten times that took about 320 ms among 400 customers, and 550 to 950 ms if one customer had them all.
 

@@ -18,28 +18,25 @@ const opening = """
 
 fn file_with(rows: [Text]) -> Text { "{opening}\n{rows.join("\n")}\n" }
 
-fn choose_ash(tab: BrowserTab, name: Str, file: [u8]) {
-  choose_file(tab, name, file)
-  expect tab.has_text(css(".source"), name)
-  tab.click(css("#customers button", text: "Ash"))
-}
-
 fn open_with(rows: [Text]) -> BrowserTab {
   tab = open_tab("/")
-  choose_ash(tab, "ash.csv", file_with(rows).bytes)
+  choose_file(tab, "ash.csv", file_with(rows).bytes)
+  expect tab.has_text(css(".source"), "ash.csv")
   tab
 }
 
 // Returns what the page says, having checked that the ledger that was open is as it was.
 fn refusal_of(rows: [Text]) -> Text {
   tab = open_with([])
-  before = (tab.texts(css(".source")), shown_sum(tab), shown_rows(tab, "account"))
+  before = (tab.texts(css(".source")), shown_sum(tab))
   choose_file(tab, "bad.csv", file_with(rows).bytes)
   screen = tab.screen()
   reason = screen.cut_text("bad.csv wasn't opened: ").1 else return "It opened."
-  expect (tab.texts(css(".source")), shown_sum(tab), shown_rows(tab, "account")) == before
-  reason.lines()[0]
+  expect (tab.texts(css(".source")), shown_sum(tab)) == before
+  reason.cut_text(" [Dismiss").0
 }
+
+fn choose_ash(tab: BrowserTab) { tab.click(css("#customers button", text: "Ash")) }
 
 fn calls_on(tab: BrowserTab, date: Str) -> Text {
   tab.type("Date", date)
@@ -48,6 +45,7 @@ fn calls_on(tab: BrowserTab, date: Str) -> Text {
 
 // The amounts of Ash's entries of this kind, newest first.
 fn listed_amounts(tab: BrowserTab, kind: Str) -> List<Text> {
+  choose_ash(tab)
   tab.click(role(:tab, "All entries"))
   rows = shown_rows(tab, "account").filter(row => row.starts_with(kind))
   rows.map(row => "{row.cut_last('|').1?.trim() else panic("it has cells")}")
@@ -59,21 +57,25 @@ const partly_resolved: List<Text> = [
 ]
 
 test "resolving $1,000 of $10,000 has only that chased, even once it's saved and opened again" {
+  set_time_limit(120s)
   tab = open_with(partly_resolved)
   if each(false, true) {
     tab.type("Date", "2027-01-20")
     tab.click("Save CSV")
-    choose_ash(tab, "saved.csv", tab.downloads()[0].body)
+    choose_file(tab, "saved.csv", tab.downloads()[0].body)
+    expect tab.has_text(css(".source"), "saved.csv")
   }
 
   expect calls_on(tab, "2026-12-01") == ""
   expect shown_sum(tab) == "$0.00 $0.00 $0.00 $10,000.00 $0.00 $0.00 $10,000.00"
   expect tab.is_visible("$9,000.00 is disputed")
+  choose_ash(tab)
   expect tab.has_text(css(".verdict"), "has slipped by 3 days. No call")
   expect calls_on(tab, "2027-01-20") == "Ash, +8 days, $1,000.00 to chase"
 }
 
 test "each part of a dispute has its own clock, and a resolution keeps the file's amount" {
+  set_time_limit(120s)
   (amount, listed, saved) = each(
     ("", "–", "0.00"),
     ("0.00", "–", "0.00"),

@@ -44,7 +44,9 @@ pub fn Account.record(edit self, entry: Entry) {
     :payment | :credit_note => @receive(entry)
     :allocation => @allocate(entry)
     :dispute => if @find(entry.invoice) is some(at) { @invoices[at].dispute(entry.amount) }
-    :resolution => if @find(entry.invoice) is some(at) { @invoices[at].resolve(entry.dated) }
+    :resolution => if @find(entry.invoice) is some(at) {
+      @invoices[at].resolve(entry.amount, entry.dated)
+    }
   }
 }
 

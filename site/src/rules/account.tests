@@ -72,7 +72,7 @@ test "an entry goes to the invoice that it names, and leaves those on either sid
     (Kind.credit_note, 700, 100),
     (Kind.allocation, 950, 400),
     (Kind.dispute, 1000, 700),
-    (Kind.resolution, 1000, 0),
+    (Kind.resolution, 1000, 100),
   )
   before = account_of(
     ["A1", "A", "A2"].flat_map(it => [

@@ -1,6 +1,6 @@
 import ./ledger { Cents, Day, Entry }
 
-// A dispute that's over. It was about a debt's first `cents`, and ended on that day.
+// A debt's first `cents` were in dispute until this day, when some or all of them were released.
 pub data Release { cents: Cents, on: Day }
 
 // An amount on an invoice, as a row of cents. A dispute is always about the front of the row, so a
@@ -32,11 +32,19 @@ pub fn Debt.with_dispute(take self, amount: Cents) -> Debt {
   Debt { ..self, disputed: @disputed + min(amount, @undisputed()) }
 }
 
-pub fn Debt.resolved(take self, day: Day) -> Debt {
-  claim result.total == @total and result.disputed == 0
+// An amount of 0 ends the whole dispute. The release covers the cents that stay disputed too, so a
+// later resolution can't start their clock on a day when this one says that they were in dispute.
+pub fn Debt.resolved(take self, amount: Cents, day: Day) -> Debt {
+  claim result.total == @total
+  claim result.disputed == if amount == 0 { 0 } else { max(@disputed - amount, 0) }
 
   if @disputed == 0 { return self }
-  Debt { total: @total, releases: @releases + [Release { cents: @disputed, on: day }] }
+  left = if amount == 0 { 0 } else { max(@disputed - amount, 0) }
+  Debt {
+    total: @total,
+    disputed: left,
+    releases: @releases + [Release { cents: @disputed, on: day }],
+  }
 }
 
 // Each cent, times the days from when it was expected until `day`. Disputed money counts for
@@ -83,7 +91,7 @@ proof fn equal_days_multiply(debt: Debt, expected: Int, from: Int, to: Int, excu
   if from < to { equal_days_multiply(debt, expected, from, to - 1, excused) }
 }
 
-// How many of the cents were in a dispute that ended on this day or later.
+// How many of the cents were in dispute at a resolution that's dated on this day or later.
 pub spec fn Debt.released_since(self, day: Int) -> Int {
   @releases.map(it => if it.on >= day { it.cents } else { 0 }).max() else 0
 }
@@ -100,10 +108,12 @@ pub spec fn Debt.follows(self, before: Debt, entry: Entry, taken: Int) -> Bool {
   @total == before.total - taken and match entry.kind {
     :dispute => @disputed == min(before.disputed + entry.amount, @total)
       and every day: Int { @released_since(day) == before.released_since(day) }
-    :resolution => @disputed == 0 and every day: Int {
-      @released_since(day)
-        == max(before.released_since(day), if day <= entry.dated { before.disputed } else { 0 })
-    }
+    :resolution => @disputed
+        == (if entry.amount == 0 { 0 } else { max(before.disputed - entry.amount, 0) })
+      and every day: Int {
+        @released_since(day)
+          == max(before.released_since(day), if day <= entry.dated { before.disputed } else { 0 })
+      }
     else => true  // Account.settles says which cents money takes.
   }
 }

@@ -34,3 +34,17 @@ test "disputed money that was paid long ago doesn't put a slow payer on the list
   ledger = each(plain, plain + disputes)
   expect [200, 206, 207].map(day => call_list(rebuild(ledger, day).accounts, day).size) == [0, 0, 1]
 }
+
+// Without the second dispute, the first resolution would end it all, and the clock start on
+// day 150.
+test "money that a resolution leaves disputed can't have its clock started before that date" {
+  plain = history(0) + [
+    entry(70, :invoice(100), "A", 2000),
+    entry(101, :dispute, "A", 1000),
+    entry(150, :resolution, "A", 1000),
+    entry(155, :payment, "A", 1000),
+    Entry { ..entry(160, :resolution, "A", 0), dated: 110 },
+  ]
+  ledger = each(plain, plain + [entry(102, :dispute, "A", 1000)])
+  expect call_list(rebuild(ledger, 220).accounts, 220).map(call => call.habit.slip) == [70]
+}

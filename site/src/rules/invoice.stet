@@ -41,7 +41,7 @@ pub fn Invoice.settle(edit self, amount: Cents, is_payment: Bool, recorded: Day)
 
 pub fn Invoice.dispute(edit self, amount: Cents) { @open = @open.with_dispute(amount) }
 
-pub fn Invoice.resolve(edit self, day: Day) { @open = @open.resolved(day) }
+pub fn Invoice.resolve(edit self, amount: Cents, day: Day) { @open = @open.resolved(amount, day) }
 
 // What was open at the end of an earlier day, going by what had been recorded by then.
 pub fn Invoice.open_on(self, day: Day) -> Cents {

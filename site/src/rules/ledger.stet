@@ -15,7 +15,7 @@ pub type Kind =
   | credit_note
   | allocation  // Unapplied credit is put toward an invoice.
   | dispute
-  | resolution  // An invoice's dispute ends, and what's left of it is payable again.
+  | resolution  // This much of an invoice's dispute ends, or all of it if the amount is 0.
 
 // `dated` is when the thing happened, and `recorded` is when the books heard of it, which may be
 // later. `invoice` is the number of the invoice that the entry is about, and is empty for money

@@ -34,8 +34,11 @@ pub fn read(text: Str) -> List<Entry> {
   var entries = List<Entry>(), cents = 0
   for at, row in rows {
     entry = to_entry(row) catch problem { fail in_entry(at, problem.reason) }
-    if entry.amount > most_cents - cents { fail in_entry(at, "takes the file past $100 billion") }
-    cents += entry.amount
+
+    // A resolution's amount is only a limit on what it ends, so it can't make anything overflow.
+    added = if entry.kind is :resolution { 0 } else { entry.amount }
+    if added > most_cents - cents { fail in_entry(at, "takes the file past $100 billion") }
+    cents += added
     entries.push(entry)
   }
 
@@ -88,9 +91,12 @@ fn to_day(date: Date) -> Day {
 }
 
 fn to_cents(row: Row) -> Int {
-  if row.kind == :resolution { return 0 }
   cents = row.amount?.units else 0
-  if cents <= 0 { fail Unreadable { reason: "needs an amount above zero" } }
+  if cents <= 0 and row.kind != :resolution {
+    fail Unreadable { reason: "needs an amount above zero" }
+  }
+
+  if cents < 0 { fail Unreadable { reason: "has an amount below zero" } }
   cents
 }
 

@@ -53,6 +53,10 @@ test "a row that would mislead is refused, with the reason" {
   expect problem_with(row) == "entry 2 {reason}"
 }
 
+test "a resolution's amount doesn't count toward the limit on a file" {
+  expect problem_with("2026-01-06,,Ash,North,resolution,A,999999999999,,") == "none"
+}
+
 test "money needn't name a known invoice" {
   expect problem_with("2026-01-06,,Ash,North,payment,,1,,") == "none"
   expect problem_with("2026-01-06,,Ash,North,credit_note,Z,1,,") == "none"

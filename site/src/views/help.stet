@@ -38,8 +38,9 @@ view Explanation() {
     <dd>"What's overdue and undisputed, less their unapplied credits."</dd>
     <dt>"Disputes"</dt>
     <dd>
-      "Disputed money stays in its band, but its slip is zero. When a dispute ends, the clock for "
-      "that money starts no earlier than that day."
+      "Disputed money stays in its band, but its slip is zero. A resolution ends as much of a "
+      "dispute as its amount, or all of it if it has none. The clock for that money starts no "
+      "earlier than that day."
     </dd>
     <dt>"Your own ledger"</dt>
     <dd>"Save CSV shows the columns that Open CSV reads. Your file never leaves this browser."</dd>
