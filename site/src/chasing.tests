@@ -94,3 +94,11 @@ test "a resolution with a negative amount is refused" {
   expect refusal_of(partly_resolved + ["2026-12-01,,Ash,North,resolution,A1,-5.00,,"])
     == "entry 10 has an amount below zero."
 }
+
+test "a resolution that's dated before its dispute is refused, but one of the same date isn't" {
+  raised: List<Text> = ["2026-11-05,,Ash,North,dispute,A1,10000.00,,"]
+  expect refusal_of(raised + ["2026-11-10,2026-11-01,Ash,North,resolution,A1,,,"])
+    == "entry 9 is a resolution dated before a dispute that invoice A1 already has."
+  tab = open_with(raised + ["2026-11-10,2026-11-05,Ash,North,resolution,A1,,,"])
+  expect calls_on(tab, "2026-12-01") == "Ash, +26 days, $10,000.00 to chase"
+}
