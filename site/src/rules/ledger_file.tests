@@ -1,5 +1,5 @@
 import ../sample/invent { invent_ledger }
-import ./examples { entry }
+import ./examples { Small, entry }
 
 const header = "recorded,dated,customer,region,kind,invoice,amount,due,note\n"
 const first = "2026-01-05,,Ash,North,invoice,A,10.05,2026-02-04,\n"
@@ -98,4 +98,47 @@ test "a space that can't be seen doesn't make another customer, region or invoic
   row = "2026-02-04,,Ash{space},{space}North,payment,A{space},10.05,,\n"
   payment = read(header + first + row)[1]
   expect (payment.customer, payment.region, payment.invoice) == ("Ash", "North", "A")
+}
+
+// A dispute or a resolution, with few days and invoices to choose from, so that they often meet.
+data Turn { recorded: Small, lag: Small, is_birch: Bool, is_second: Bool, is_dispute: Bool }
+
+fn Turn.entry(self) -> Entry {
+  kind: Kind = if @is_dispute { :dispute } else { :resolution }
+  (customer, number) = (if @is_birch { "Birch" } else { "Ash" }, if @is_second { "B" } else { "A" })
+  Entry {
+    ..entry(10 + @recorded, kind, number, 1, customer: customer),
+    dated: 10 + @recorded - @lag,
+  }
+}
+
+fn is_too_early(at: Int, entries: [Entry]) -> Bool {
+  ended = entries[at]
+  for place, raised in entries {
+    if ended.kind is :resolution
+        and raised.kind is :dispute
+        and (raised.customer, raised.invoice) == (ended.customer, ended.invoice)
+        and (raised.recorded < ended.recorded or (raised.recorded == ended.recorded and place < at))
+        and ended.dated < raised.dated {
+      return true
+    }
+  }
+
+  false
+}
+
+test "a file is refused just when a resolution is dated before a dispute that it could end" (
+  turns: List<Turn>,
+) {
+  bills = ["Ash", "Birch"].flat_map(
+    name => ["A", "B"].map(number => entry(0, :invoice(30), number, 1000, customer: name))
+  )
+  entries = turns.map(turn => turn.entry()) + bills
+  at_fault = List.filled_by(entries.size, at => at).filter(at => is_too_early(at, entries))
+  reason = reason_for(write(entries))
+  if at_fault.is_empty() {
+    expect reason == "none"
+  } else {
+    expect at_fault.any(at => reason.starts_with("entry {at + 1} is a resolution dated before"))
+  }
 }
