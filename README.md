@@ -73,7 +73,9 @@ The proofs are about the functions in site/src/rules, for calls that don't overf
     2026-01-05,,Ash Ltd,North,invoice,A1,1200.00,2026-02-04,
     2026-02-16,2026-02-13,Ash Ltd,North,payment,A1,700.00,,Part payment
 
-The headings have to be just those, in any order. `dated` and `note` may be left out, and other columns are ignored. `kind` is `invoice`, `payment`, `credit_note`, `allocation` (unapplied credit put toward an invoice), `dispute` or `resolution`. Amounts are in dollars and above zero, though a resolution's may be blank or 0.00. A payment or a credit note may leave `invoice` blank. A customer's region is that of their earliest entry. Dates run from 1970 to 2169, and a file's amounts, apart from resolutions', may come to $100 billion. A file with a bad row is refused whole, with the reason.
+The headings have to be just those, in any order. `dated` and `note` may be left out, and other columns are ignored. `kind` is `invoice`, `payment`, `credit_note`, `allocation` (unapplied credit put toward an invoice), `dispute` or `resolution`. Amounts are in dollars and above zero, though a resolution's may be blank or 0.00. A payment or a credit note may leave `invoice` blank. A customer's region is that of their earliest entry. Dates run from 1970 to 2169, and a file's amounts, apart from resolutions', may come to $100 billion. A file with a bad row is refused whole, with the entry at fault and the reason, and the ledger that's open stays as it was.
+
+A file is also refused if a resolution is dated before a dispute that its invoice already has, which means one that was recorded on an earlier day, or is above it on the same day, even if it has since ended. That goes by the dispute's *dated* day, and equal dates are fine.
 
 Each move of the handle replays the ledger. With no GPU, a move took 70 to 100 ms for an invented ledger of 3,500 entries. Ten times that took about 320 ms among 400 customers, and 550 to 950 ms if one customer had them all.
 

@@ -43,6 +43,7 @@ pub fn read(text: Str) -> List<Entry> {
   }
 
   check_invoice_numbers(entries)
+  check_resolution_dates(entries)
   entries
 }
 
@@ -128,6 +129,24 @@ fn check_invoice_numbers(entries: [Entry]) {
     }
 
     fail in_entry(at, "is about invoice {entry.invoice}, which isn't on that account by then")
+  }
+}
+
+// A resolution can't have ended a dispute that was raised after its date. The sort keeps a day's
+// entries in the file's order, as the books do.
+fn check_resolution_dates(entries: [Entry]) {
+  var last_disputed = Map<(Text, Text), Day>()
+  for at in List.filled_by(entries.size, at => at).sorted_by(at => entries[at].recorded) {
+    entry = entries[at]
+    id: (Text, Text) = (entry.customer, entry.invoice)
+    latest = max(last_disputed.get(id) else entry.dated, entry.dated)
+    if entry.kind is :dispute { last_disputed[id] = latest }
+    if entry.kind is :resolution and entry.dated < latest {
+      fail in_entry(
+        at,
+        "is a resolution dated before a dispute that invoice {entry.invoice} already has",
+      )
+    }
   }
 }
 
