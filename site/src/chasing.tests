@@ -102,3 +102,32 @@ test "a resolution that's dated before its dispute is refused, but one of the sa
   tab = open_with(raised + ["2026-11-10,2026-11-05,Ash,North,resolution,A1,,,"])
   expect calls_on(tab, "2026-12-01") == "Ash, +26 days, $10,000.00 to chase"
 }
+
+test "a payment in advance goes to the invoice that it names, and is timed by when it was made" {
+  set_time_limit(120s)
+  tab = open_with([
+    "2026-08-20,,Ash,North,payment,A1,10000.00,,",
+    "2026-10-25,,Ash,North,invoice,A2,100.00,2026-11-24,",
+  ])
+  expect calls_on(tab, "2026-11-25") == ""
+  expect shown_sum(tab) == "$0.00 $100.00 $0.00 $0.00 $0.00 $0.00 $100.00"
+  expect tab.texts(css(".peak")) == ["Peak $500"]
+  choose_ash(tab)
+  expect tab.has_text(css(".verdict"), "has slipped by 1 day. No call")
+  expect tab.count(css("#account circle[data-tip='A1: $10,000.00 paid, 42 days early']")) == 1
+  tab.type("Date", "2026-08-31")
+  expect shown_sum(tab) == "$0.00 $0.00 $0.00 $0.00 $0.00 $10,000.00 -$10,000.00"
+  tab.type("Date", "2026-09-01")
+  expect shown_sum(tab) == "$0.00 $0.00 $0.00 $0.00 $0.00 $0.00 $0.00"
+}
+
+test "an invoice takes what an allocation has left of its payment, and no other money" {
+  tab = open_with([
+    "2026-08-01,,Ash,North,invoice,A0,3000.00,2026-08-31,",
+    "2026-08-20,,Ash,North,payment,A1,10000.00,,",
+    "2026-08-21,,Ash,North,payment,,500.00,,",
+    "2026-08-25,2026-08-20,Ash,North,allocation,A0,3000.00,,",
+  ])
+  tab.type("Date", "2026-09-01")
+  expect shown_sum(tab) == "$3,000.00 $0.00 $0.00 $0.00 $0.00 $500.00 $2,500.00"
+}
