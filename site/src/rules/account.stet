@@ -6,8 +6,8 @@ import ./ledger { Cents, Day, Entry }
 pub data Payment { invoice: Text, due: Day, paid_on: Day, part: Debt }
 
 // The money of one payment or credit note. It's still that, and keeps its date, however long it
-// waits to be applied.
-pub data Credit { is_payment: Bool, dated: Day, amount: Cents }
+// waits to be applied. `invoice` is the number that it named, if any.
+pub data Credit { invoice: Text, is_payment: Bool, dated: Day, amount: Cents }
 
 // Where one customer stands. `owed` is a running total that's kept apart from the invoices.
 pub type Account {
@@ -22,6 +22,13 @@ pub type Account {
   claim @invoices.sum(invoice => invoice.open.total) - @unapplied == @owed
   claim @unapplied == @credits.sum(credit => credit.amount)
   claim every credit in @credits { credit.amount > 0 }
+  // Money that names an invoice is never left unapplied while that invoice is open.
+  claim every credit in @credits { not is_open(@invoices, credit.invoice) }
+
+// A file can't use a number twice on one account. If a ledger does, it means the later invoice.
+spec fn is_open(invoices: [Invoice], number: Str) -> Bool {
+  invoices.find_last_where(it => it.number == number) is some(at) and invoices[at].open.total > 0
+}
 
 pub fn Account.new(customer: Str, region: Str) -> Account { Account { customer, region } }
 
@@ -56,6 +63,7 @@ fn Account.receive(edit self, entry: Entry) {
   claim @follows(old self, entry)
 
   var credit = Credit {
+    invoice: entry.invoice,
     is_payment: entry.kind is :payment,
     dated: entry.dated,
     amount: entry.amount,
@@ -211,7 +219,8 @@ spec fn Account.keeps(self, before: Account, entry: Entry, left: Int) -> Bool {
   if left == 0 { return identical(@credits, before.credits) }
   last = @credits.last() else return false
   identical(@credits, before.credits + [last])
-    and (last.is_payment, last.dated, last.amount) == (entry.kind is :payment, entry.dated, left)
+    and (last.invoice, last.is_payment, last.dated, last.amount)
+      == (entry.invoice, entry.kind is :payment, entry.dated, left)
 }
 
 // Whether `left` was put toward an invoice, from one credit after another.
@@ -241,8 +250,8 @@ pub spec fn Account.draws(self, before: Account, at: Int, dated: Day, most: Int)
     } else {
       @credits.get(from) is some(rest)
         and identical(@credits, before.credits.with_item_at(from, rest))
-        and (rest.is_payment, rest.dated, rest.amount)
-          == (credit.is_payment, credit.dated, credit.amount - taken)
+        and (rest.invoice, rest.is_payment, rest.dated, rest.amount)
+          == (credit.invoice, credit.is_payment, credit.dated, credit.amount - taken)
     }
 }
 

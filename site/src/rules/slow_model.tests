@@ -22,10 +22,22 @@ fn Cent.slip(self, usual: Int, day: Day) -> Int {
   if @is_disputed { 0 } else { max(day - max(@due + usual, @released_on), 0) }
 }
 
+fn Model.record_day(edit self, entries: [Entry]) {
+  for next in entries.filter(it => it.kind is :invoice(_)) { @record(next) }
+  for next in entries.filter(it => it.kind is not :invoice(_)) { @record(next) }
+}
+
 fn Model.record(edit self, next: Entry) {
   @open.sort_by(cent => (cent.is_disputed, cent.released_on))
   match next.kind {
-    :invoice(due) => @open += List.filled(next.amount, Cent { invoice: next.invoice, due })
+    :invoice(due) => {
+      @open += List.filled(next.amount, Cent { invoice: next.invoice, due })
+      for source in 0..@received.size {
+        if @received[source].invoice == next.invoice {
+          _ = @apply(source, next.invoice, next.amount)
+        }
+      }
+    }
     :payment | :credit_note => {
       @unapplied += List.filled(next.amount, @received.size)
       @received.push(next)
@@ -97,11 +109,12 @@ fn Model.to_chase(self, day: Day) -> Int {
   max(@open.count(cent => cent.due < day and not cent.is_disputed) - @unapplied.size, 0)
 }
 
-// A generated entry, about one of two small invoices or about none, so that each has a long story.
+// A generated entry, about one of three small invoices or about none, so that each has a long
+// story.
 data Event { wait: Weeks, lag: Weeks, verb: Verb, invoice: Named, amount: Amount }
 type Weeks = Int where 0 <= it <= 3
 type Amount = Int where 0 <= it <= 12
-type Named = older | newer | unknown
+type Named = older | newer | awaited | unknown
 
 table Verb    | kind: Kind {
   payment     | :payment
@@ -111,7 +124,10 @@ table Verb    | kind: Kind {
   resolution  | :resolution
 }
 
-test "the usual delay, the slip and what's to chase match the model" (events: List<Event>) {
+test "the usual delay, the slip and what's to chase match the model" (
+  events: List<Event>,
+  wait_for_invoice: Weeks,
+) {
   set_time_limit(120s)
   var ledger = history(each(-3, 10)).map(it => Entry { ..it, amount: 1 })
     + [entry(90, :invoice(105), "older", 20), entry(90, :invoice(150), "newer", 30)]
@@ -122,11 +138,18 @@ test "the usual delay, the slip and what's to chase match the model" (events: Li
     ledger.push(Entry { ..next, dated: day - event.lag * 7 })
   }
 
+  // The third invoice comes partway through, so that money can name it too soon.
+  billed = 100 + (day - 100) * wait_for_invoice / 3
+  ledger.push(entry(billed, :invoice(billed + 10), "awaited", 12))
+
   for chosen in [(100 + day) / 2, day, day + 25, day + 60] {
     var model = Model {}
-    for next in ledger.filter(it => it.recorded <= chosen) { model.record(next) }
+    for today in 0..=chosen { model.record_day(ledger.filter(it => it.recorded == today)) }
     account = rebuild(ledger, chosen).accounts[0]
     expect habit_of(account, chosen) == model.habit(chosen)
     expect to_chase(account, chosen) == model.to_chase(chosen)
+    expect account.unapplied == model.unapplied.size
+    expect account.payments.map(it => (it.invoice, it.paid_on, Int(it.part.total)))
+      == model.paid.map(it => (it.cents[0].invoice, it.on, it.cents.size))
   }
 }
