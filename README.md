@@ -10,7 +10,6 @@ A receivables dashboard that rebuilds who owed what on any date, and finds the c
 
 The brief doesn't settle these. The first four can put the wrong customer on the call list, and only arise in a ledger of your own.
 
-2. **Should money that names an invoice go to it when that's recorded later?** It stays unapplied until an allocation, and the invoice ages. So a customer who paid $10,000 in advance is called with a slip of 54 days once another $100 is a day late.
 3. **Should an allocation that finds too little credit be refused?** It moves what there is, but is listed for its whole amount. One that comes before its payment on the same day, as in a file that's newest first, moves nothing. A day's allocations could instead be taken last.
 4. **Are "Ash" and "ASH" one customer?** Names, regions and invoice numbers have to match exactly, apart from spaces at their ends. So Ash is chased for what ASH paid.
 5. **Should the timeline draw every brief spike?** It may miss any but the peak's, as described below. It could draw the highest day of each stretch.
@@ -33,6 +32,7 @@ The brief doesn't settle these. The first four can put the wrong customer on the
 - **Disputed money** stays in that average with no slip, since leaving it out could raise the average of the rest. So a large dispute can hide a real slip. A later dispute is taken to be about the money that was last released, as far as that goes.
 - A **resolution** ends as much of what's disputed on its invoice as its amount, or all of it if that's less, or if the amount is blank or 0.00. The rest stays disputed. Each part's clock starts no earlier than the date of the resolution that ended it, nor than that of one that left it disputed, since a dispute could otherwise raise a customer. The rest of the invoice keeps its own clock. "All entries" and Save CSV give the file's amount, and a blank is saved as 0.00.
 - A payment goes to an invoice's undisputed part first, and a credit note to its disputed part. Any excess is **unapplied credit,** which lowers what's to chase, but not the slip until it's applied.
+- A payment or a credit note that **names an invoice that isn't recorded yet** waits as unapplied credit, and an allocation may use it meanwhile. When that customer's invoice is recorded, what's left of the money goes to it, before the day's other entries. What was recorded first goes first, and any excess stays unapplied. It keeps its kind and its date. Money that names no invoice, or another one, waits for an allocation.
 - An **allocation** takes unapplied credit by preferring one with the same *dated* day, then one of just the amount that it needs, and then the one that has waited longest. That money is still the payment or the credit note that it came as, so a payment is timed by when it was made, and not by when it was matched.
 - **The timeline** is drawn through up to about 80 evenly spaced days, the chosen date, and the day of the peak (the earliest, in a tie), where it reaches the top. So a lower spike between those days isn't drawn. While Peak is $0, it lies flat.
 

@@ -44,10 +44,7 @@ pub fn Account.record(edit self, entry: Entry) {
   }
 
   match entry.kind {
-    :invoice(due) => {
-      @invoices.push(Invoice(entry, due))
-      @owed += entry.amount
-    }
+    :invoice(due) => @raise(entry, due)
     :payment | :credit_note => @receive(entry)
     :allocation => @allocate(entry)
     :dispute => if @find(entry.invoice) is some(at) { @invoices[at].dispute(entry.amount) }
@@ -55,6 +52,24 @@ pub fn Account.record(edit self, entry: Entry) {
       @invoices[at].resolve(entry.amount, entry.dated)
     }
   }
+}
+
+// A new invoice takes the money that came ahead of it, starting with what has waited longest.
+fn Account.raise(edit self, entry: Entry, due: Day) {
+  proved require entry.kind == :invoice(due)
+  claim (@customer, @region, @owed) == (old @customer, old @region, old @owed + entry.amount)
+  claim @follows(old self, entry)
+
+  var invoice = Invoice(entry, due)
+  for edit credit in @credits {
+    if credit.invoice != entry.invoice { continue }
+    credit.amount -= apply(credit, edit invoice, edit @payments, entry.recorded)
+  }
+
+  @credits.retain(credit => credit.amount > 0)
+  @unapplied -= entry.amount - invoice.open.total
+  @owed += entry.amount
+  @invoices.push(invoice)
 }
 
 // Whatever the entry's invoice can't take is left unapplied.
@@ -163,10 +178,10 @@ pub spec fn Account.follows(self, before: Account, entry: Entry) -> Bool {
   if entry.kind is :invoice(due) {
     return @invoices.size == before.invoices.size + 1
       and identical(@invoices[..before.invoices.size], before.invoices)
-      and @invoices[before.invoices.size].is_raised_by(entry, due)
-      and identical(@payments, before.payments)
-      and identical(@credits, before.credits)
-      and @unapplied == before.unapplied
+      and @invoices[before.invoices.size].is_raised_by(entry, due, prepaid(before.credits, entry))
+      and @unapplied == before.unapplied - prepaid(before.credits, entry)
+      and @credits.map(figures) == left_by(before.credits, entry)
+      and adds_prepayments(@payments, before.payments, before.credits, entry, due)
   }
 
   // An entry that names none of the invoices leaves them all alone, and its money waits.
@@ -189,6 +204,48 @@ pub spec fn Account.follows(self, before: Account, entry: Entry) -> Bool {
       :allocation => @allocates(before, at, entry.dated, taken)
       else => identical(@payments, before.payments) and identical(@credits, before.credits)
     }
+}
+
+// How much of the invoice that `entry` raises is covered by those of these credits that name it.
+pub spec fn prepaid(credits: [Credit], entry: Entry) -> Int {
+  min(entry.amount, credits.sum(it => if it.invoice == entry.invoice { it.amount } else { 0 }))
+}
+
+// The credits that are left once it has taken that. Each gives what those before it didn't cover.
+pub spec fn left_by(credits: [Credit], entry: Entry) -> [(Text, Bool, Day, Int)] {
+  last = credits.last() else return []
+  earlier = credits[..credits.size - 1]
+  left = last.amount - (prepaid(credits, entry) - prepaid(earlier, entry))
+  left_by(earlier, entry)
+    + if left > 0 { [(last.invoice, last.is_payment, last.dated, left)] } else { [] }
+}
+
+pub spec fn figures(it: Credit) -> (Text, Bool, Day, Int) {
+  (it.invoice, it.is_payment, it.dated, it.amount)
+}
+
+// Whether `payments` is `before`, and then what each payment among the credits gave, on its own
+// date.
+pub spec fn adds_prepayments(
+  payments: [Payment],
+  before: [Payment],
+  credits: [Credit],
+  entry: Entry,
+  due: Day,
+) -> Bool {
+  decreases credits.size
+
+  last = credits.last() else return identical(payments, before)
+  earlier = credits[..credits.size - 1]
+  given = prepaid(credits, entry) - prepaid(earlier, entry)
+  if given == 0 or not last.is_payment {
+    return adds_prepayments(payments, before, earlier, entry, due)
+  }
+
+  made = payments.last() else return false
+  (made.invoice, made.due, made.paid_on) == (entry.invoice, due, last.dated)
+    and made.part.is_unquestioned(given)
+    and adds_prepayments(payments[..payments.size - 1], before, earlier, entry, due)
 }
 
 // Whether `taken` came off an invoice. A credit note concedes what's in dispute first. A payment

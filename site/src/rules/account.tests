@@ -22,6 +22,21 @@ test "money for no known invoice waits, and only as much as came can be allocate
   expect (account.owed, account.invoices[0].open.total, account.unapplied) == (400, 400, 0)
 }
 
+test "a new invoice takes what names it, longest waiting first, and each keeps its kind and date" {
+  account = account_of([
+    entry(1, :payment, "", 10),
+    entry(2, :credit_note, "A", 300),
+    entry(3, :payment, "B", 20),
+    entry(4, :payment, "A", 400),
+    Entry { ..entry(5, :payment, "A", 500), dated: 0 },
+    entry(6, :credit_note, "A", 600),
+    entry(9, :invoice(30), "A", 1000),
+  ])
+  expect (account.owed, account.invoices[0].open.total, account.unapplied) == (-830, 0, 830)
+  expect account.payments.map(it => (it.paid_on, it.part.total)) == [(4, 400), (0, 300)]
+  expect account.credits.map(it => (it.dated, it.amount)) == [(1, 10), (3, 20), (0, 200), (6, 600)]
+}
+
 test "an allocation takes the credit that has its date, and then what has waited longest" {
   waiting = [31, 32, 33].map(day => entry(day, :payment, "", 100))
   allocation = Entry { ..entry(50, :allocation, "A", 150), dated: 33 }

@@ -31,6 +31,16 @@ test "a customer who moves keeps one account, in the region of their earliest en
     == ["Ash North 700 700", "Birch South 50 50"]
 }
 
+test "money that came ahead of its invoice goes to it before the day's other entries" {
+  ledger = [
+    entry(1, :payment, "A", 600),
+    entry(5, :dispute, "A", 1000),
+    entry(5, :invoice(30), "A", 1000),
+  ]
+  account = rebuild(ledger, 5).accounts[0]
+  expect (account.payments[0].part.disputed, account.invoices[0].open.disputed) == (0, 400)
+}
+
 test "a day's other entries keep the order that the ledger has them in" {
   (billed, raised, ended) =
     (entry(5, :invoice(30), "A", 1000), entry(9, :dispute, "A", 200), entry(9, :resolution, "A", 0))

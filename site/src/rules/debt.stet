@@ -96,6 +96,11 @@ pub spec fn Debt.released_since(self, day: Int) -> Int {
   @releases.map(it => if it.on >= day { it.cents } else { 0 }).max() else 0
 }
 
+// Whether this is so many cents, none of which was ever disputed.
+pub spec fn Debt.is_unquestioned(self, cents: Int) -> Bool {
+  (@total, @disputed, @releases.size) == (cents, 0, 0)
+}
+
 // Whether these are the cents of `whole` from this place on, each with the disputes that it had.
 pub spec fn Debt.is_part_of(self, whole: Debt, from: Int) -> Bool {
   @disputed == min(max(whole.disputed - from, 0), @total) and every day: Int {

@@ -68,10 +68,11 @@ pub proof fn an_invoice_only_shrinks(invoice: Invoice, earlier: Int, later: Int)
   claim invoice.reduced_by(earlier) <= invoice.reduced_by(later)
 }
 
-// Whether this is the new invoice that `entry` raises.
-pub spec fn Invoice.is_raised_by(self, entry: Entry, due: Day) -> Bool {
+// Whether this is the new invoice that `entry` raises, with `taken` off it from its first day.
+pub spec fn Invoice.is_raised_by(self, entry: Entry, due: Day, taken: Int) -> Bool {
   (@number, @recorded, @due, @amount) == (entry.invoice, entry.recorded, due, entry.amount)
-    and (@open.total, @open.disputed, @open.releases.size) == (entry.amount, 0, 0)
+    and @open.is_unquestioned(entry.amount - taken)
+    and @reduced_by(entry.recorded) == taken
 }
 
 // Whether this is what `entry` should make of the invoice `before`, as it takes `taken` off it.
