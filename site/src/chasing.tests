@@ -131,3 +131,37 @@ test "an invoice takes what an allocation has left of its payment, and no other 
   tab.type("Date", "2026-09-01")
   expect shown_sum(tab) == "$3,000.00 $0.00 $0.00 $0.00 $0.00 $500.00 $2,500.00"
 }
+
+fn allocation_above(payment: Str) -> List<Text> {
+  ["2026-10-01,,Ash,North,allocation,A1,10000.00,,", "2026-10-01,,Ash,North,payment,,{payment},,"]
+}
+
+test "an allocation finds a payment that's below it on the same day" {
+  tab = open_with(allocation_above("10000.00"))
+  expect calls_on(tab, "2026-12-01") == ""
+  expect shown_sum(tab) == "$0.00 $0.00 $0.00 $0.00 $0.00 $0.00 $0.00"
+  expect listed_amounts(tab, "Credit applied") == ["$10,000.00"]
+}
+
+test "an allocation that finds too little credit is listed with what it moved, and saved as it came" {
+  tab = open_with(allocation_above("4000.00"))
+  expect calls_on(tab, "2026-12-01") == "Ash, +61 days, $6,000.00 to chase"
+  expect shown_sum(tab) == "$0.00 $0.00 $0.00 $6,000.00 $0.00 $0.00 $6,000.00"
+  expect listed_amounts(tab, "Credit applied") == ["$4,000.00 of $10,000.00"]
+  tab.click("Save CSV")
+  expect tab.downloads()[0].text().contains("Ash,North,allocation,A1,10000.00,,")
+}
+
+test "each allocation is listed with its own figures, even if it moved nothing" {
+  tab = open_with([
+    "2026-10-01,,Ash,North,allocation,A1,7.00,,",
+    "2026-10-02,,Ash,North,allocation,H,8.00,,",
+    "2026-10-02,,Ash,North,allocation,A1,9000.00,,",
+    "2026-10-02,,Birch,North,invoice,A1,5.00,2026-11-01,",
+    "2026-10-02,,Birch,North,allocation,A1,5.00,,",
+    "2026-10-02,,Ash,North,allocation,A1,2000.00,,",
+    "2026-10-02,,Ash,North,payment,,20000.00,,",
+  ])
+  expect listed_amounts(tab, "Credit applied")
+    == ["$1,000.00 of $2,000.00", "$9,000.00", "$0.00 of $8.00", "$0.00 of $7.00"]
+}
