@@ -1,4 +1,4 @@
-import ./examples { entry }
+import ./examples { Step, entry, ledger_of }
 
 test "a backdated payment counts from the day that it was recorded" {
   ledger = [entry(0, :invoice(30), "A", 1000), Entry { ..entry(40, :payment, "A", 400), dated: 35 }]
@@ -46,4 +46,15 @@ test "a day's other entries keep the order that the ledger has them in" {
     (entry(5, :invoice(30), "A", 1000), entry(9, :dispute, "A", 200), entry(9, :resolution, "A", 0))
   expect rebuild([raised, ended, billed], 9).accounts[0].invoices[0].open.disputed == 0
   expect rebuild([ended, raised, billed], 9).accounts[0].invoices[0].open.disputed == 200
+}
+
+test "it makes no difference where a ledger's allocations stand among its other entries" (
+  steps: List<Step>,
+) {
+  // There are just two days, so that each has several entries.
+  ledger = ledger_of(steps.map(it => Step { ..it, day: it.day / 10 }))
+  allocations = ledger.filter(it => it.kind is :allocation)
+  others = ledger.filter(it => it.kind is not :allocation)
+  expect rebuild(allocations + others, 250).accounts == rebuild(ledger, 250).accounts
+  expect rebuild(others + allocations, 250).accounts == rebuild(ledger, 250).accounts
 }

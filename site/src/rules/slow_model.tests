@@ -24,7 +24,8 @@ fn Cent.slip(self, usual: Int, day: Day) -> Int {
 
 fn Model.record_day(edit self, entries: [Entry]) {
   for next in entries.filter(it => it.kind is :invoice(_)) { @record(next) }
-  for next in entries.filter(it => it.kind is not :invoice(_)) { @record(next) }
+  for next in entries.filter(it => it.kind is not (:invoice(_) | :allocation)) { @record(next) }
+  for next in entries.filter(it => it.kind is :allocation) { @record(next) }
 }
 
 fn Model.record(edit self, next: Entry) {
