@@ -1,14 +1,21 @@
 // The order in which entries are replayed.
-import ./ledger { Entry }
+import ./ledger { Entry, Kind }
 
 part proofs/order
 
-// A day's invoices go first, so that its other entries can find them.
+// A day's invoices go first, so that its other entries can find them, and its allocations last, so
+// that they can find its money.
+table turn_of(kind: Kind) -> Int {
+  :invoice(_) => 0
+  :allocation => 2
+  else        => 1
+}
+
 pub fn put_in_order(edit entries: List<Entry>) {
   claim is_permutation(entries, old entries) and is_in_order(entries)
   claim identical(entries, in_order(old entries))
 
-  entries.sort_by(entry => (entry.recorded, entry.kind is not :invoice(_)))
+  entries.sort_by(entry => (entry.recorded, turn_of(entry.kind)))
   proof {
     in_order_is_a_stable_sort(old entries)
     stable_sorts_agree(
@@ -27,10 +34,9 @@ pub spec fn is_in_order(entries: [Entry]) -> Bool {
 }
 
 pub spec fn goes_before(one: Entry, other: Entry) -> Bool {
-  one.recorded < other.recorded
-    or (one.recorded == other.recorded
-      and one.kind is :invoice(_)
-      and other.kind is not :invoice(_))
+  if one.recorded != other.recorded { return one.recorded < other.recorded }
+  (one.kind is :invoice(_) and other.kind is not :invoice(_))
+    or (one.kind is not :allocation and other.kind is :allocation)
 }
 
 // What the sort gives, in a form that a proof can follow an entry at a time. Ties keep their order.
