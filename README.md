@@ -10,7 +10,6 @@ A receivables dashboard that rebuilds who owed what on any date, and finds the c
 
 The brief doesn't settle these. The first four can put the wrong customer on the call list, and only arise in a ledger of your own.
 
-3. **Should an allocation that finds too little credit be refused?** It moves what there is, but is listed for its whole amount. One that comes before its payment on the same day, as in a file that's newest first, moves nothing. A day's allocations could instead be taken last.
 4. **Are "Ash" and "ASH" one customer?** Names, regions and invoice numbers have to match exactly, apart from spaces at their ends. So Ash is chased for what ASH paid.
 5. **Should the timeline draw every brief spike?** It may miss any but the peak's, as described below. It could draw the highest day of each stretch.
 
@@ -33,7 +32,7 @@ The brief doesn't settle these. The first four can put the wrong customer on the
 - A **resolution** ends as much of what's disputed on its invoice as its amount, or all of it if that's less, or if the amount is blank or 0.00. The rest stays disputed. Each part's clock starts no earlier than the date of the resolution that ended it, nor than that of one that left it disputed, since a dispute could otherwise raise a customer. The rest of the invoice keeps its own clock. "All entries" and Save CSV give the file's amount, and a blank is saved as 0.00.
 - A payment goes to an invoice's undisputed part first, and a credit note to its disputed part. Any excess is **unapplied credit,** which lowers what's to chase, but not the slip until it's applied.
 - A payment or a credit note that **names an invoice that isn't recorded yet** waits as unapplied credit, and an allocation may use it meanwhile. When that customer's invoice is recorded, what's left of the money goes to it, before the day's other entries. What was recorded first goes first, and any excess stays unapplied. It keeps its kind and its date. Money that names no invoice, or another one, waits for an allocation.
-- An **allocation** takes unapplied credit by preferring one with the same *dated* day, then one of just the amount that it needs, and then the one that has waited longest. That money is still the payment or the credit note that it came as, so a payment is timed by when it was made, and not by when it was matched.
+- An **allocation** takes unapplied credit by preferring one with the same *dated* day, then one of just the amount that it needs, and then the one that has waited longest. That money is still the payment or the credit note that it came as, so a payment is timed by when it was made, and not by when it was matched. If it finds too little credit, or too little open, it moves what it can. "All entries" then gives both figures, as in "$4,000.00 of $10,000.00", and Save CSV keeps the file's amount.
 - **The timeline** is drawn through up to about 80 evenly spaced days, the chosen date, and the day of the peak (the earliest, in a tie), where it reaches the top. So a lower spike between those days isn't drawn. While Peak is $0, it lies flat.
 
 ## The rules, and how they're kept

@@ -47,6 +47,10 @@ fn calls_on(tab: BrowserTab, date: Str) -> Text {
 fn listed_amounts(tab: BrowserTab, kind: Str) -> List<Text> {
   choose_ash(tab)
   tab.click(role(:tab, "All entries"))
+  shown_amounts(tab, kind)
+}
+
+fn shown_amounts(tab: BrowserTab, kind: Str) -> List<Text> {
   rows = shown_rows(tab, "account").filter(row => row.starts_with(kind))
   rows.map(row => "{row.cut_last('|').1?.trim() else panic("it has cells")}")
 }
@@ -162,6 +166,9 @@ test "each allocation is listed with its own figures, even if it moved nothing" 
     "2026-10-02,,Ash,North,allocation,A1,2000.00,,",
     "2026-10-02,,Ash,North,payment,,20000.00,,",
   ])
-  expect listed_amounts(tab, "Credit applied")
+  tab.type("Date", "2026-10-01")
+  expect listed_amounts(tab, "Credit applied") == ["$0.00 of $7.00"]
+  tab.type("Date", "2026-10-02")
+  expect shown_amounts(tab, "Credit applied")
     == ["$1,000.00 of $2,000.00", "$9,000.00", "$0.00 of $8.00", "$0.00 of $7.00"]
 }

@@ -10,12 +10,14 @@ pub data Payment { invoice: Text, due: Day, paid_on: Day, part: Debt }
 pub data Credit { invoice: Text, is_payment: Bool, dated: Day, amount: Cents }
 
 // Where one customer stands. `owed` is a running total that's kept apart from the invoices.
+// `allocated` is what each of their allocations moved, in the order that they were taken.
 pub type Account {
   pub readonly customer: Text,
   pub readonly region: Text,
   pub readonly invoices: List<Invoice> = [],
   pub readonly payments: List<Payment> = [],
   pub readonly credits: List<Credit> = [],
+  pub readonly allocated: List<Cents> = [],
   pub readonly unapplied: Cents = 0,
   pub readonly owed: Int = 0,
 }
@@ -38,6 +40,10 @@ pub fn Account.record(edit self, entry: Entry) {
   claim if entry.kind is :dispute { @is_more_disputed_than(old self) }
   claim @follows(old self, entry)
 
+  // An allocation is put down for just what left the unapplied credits.
+  claim @allocated
+    == old @allocated + if entry.kind is :allocation { [old @unapplied - @unapplied] } else { [] }
+
   // A resolution that has an amount ends no more than that, over all the invoices.
   claim if entry.kind is :resolution and entry.amount > 0 {
     @in_dispute() >= old @in_dispute() - entry.amount
@@ -46,7 +52,10 @@ pub fn Account.record(edit self, entry: Entry) {
   match entry.kind {
     :invoice(due) => @raise(entry, due)
     :payment | :credit_note => @receive(entry)
-    :allocation => @allocate(entry)
+    :allocation => {
+      moved = @allocate(entry)
+      @allocated.push(moved)
+    }
     :dispute => if @find(entry.invoice) is some(at) { @invoices[at].dispute(entry.amount) }
     :resolution => if @find(entry.invoice) is some(at) {
       @invoices[at].resolve(entry.amount, entry.dated)
@@ -93,15 +102,15 @@ fn Account.receive(edit self, entry: Entry) {
   @owed -= entry.amount
 }
 
-// Moves unapplied credit to the entry's invoice, as far as that can take it.
-fn Account.allocate(edit self, entry: Entry) {
+// Moves unapplied credit to the entry's invoice, as far as that can take it, and returns how much.
+fn Account.allocate(edit self, entry: Entry) -> Cents {
   proved require entry.kind is :allocation
   claim (@customer, @region, @owed) == (old @customer, old @region, old @owed)
   claim @follows(old self, entry)
 
-  at = @find(entry.invoice) else return
-  var left = min(min(entry.amount, @unapplied), @invoices[at].open.total)
-  spec taken = left
+  at = @find(entry.invoice) else return 0
+  taken = min(min(entry.amount, @unapplied), @invoices[at].open.total)
+  var left = taken
   while left > 0 {
     invariant 0 <= left and @unapplied == old @unapplied - (taken - left)
     invariant identical(@invoices, (old @invoices).with_item_at(at, @invoices[at]))
@@ -114,6 +123,8 @@ fn Account.allocate(edit self, entry: Entry) {
 
     left -= @draw(at, entry, left)
   }
+
+  taken
 }
 
 // Puts up to `most` of the next credit toward an invoice, and returns how much that was.
@@ -284,7 +295,10 @@ spec fn Account.keeps(self, before: Account, entry: Entry, left: Int) -> Bool {
 pub spec fn Account.allocates(self, before: Account, at: Int, dated: Day, left: Int) -> Bool {
   decreases left
 
-  if left <= 0 { return identical(self, before) }
+  if left <= 0 {
+    return identical(self, Account { ..before, allocated: @allocated })
+  }
+
   any next: Account {
     taken = before.unapplied - next.unapplied
     taken > 0 and next.draws(before, at, dated, left) and @allocates(next, at, dated, left - taken)

@@ -4,7 +4,7 @@ import ./books { rebuild }
 import ./calls { to_chase }
 import ./examples { entry, history }
 import ./habit { Habit, habit_of }
-import ./ledger { Day, Entry, Kind }
+import ./ledger { Cents, Day, Entry, Kind }
 
 data Cent { invoice: Text, due: Day, is_disputed: Bool = false, released_on: Day = 0 }
 data Paid { on: Day, cents: List<Cent> }
@@ -16,6 +16,7 @@ type Model {
   paid: List<Paid> = [],
   received: List<Entry> = [],
   unapplied: List<Int> = [],
+  allocated: List<Cents> = [],
 }
 
 fn Cent.slip(self, usual: Int, day: Day) -> Int {
@@ -68,6 +69,7 @@ fn Model.resolve(edit self, next: Entry) {
 
 fn Model.allocate(edit self, next: Entry) {
   var left = min(next.amount, min(@unapplied.size, @open.count(it => it.invoice == next.invoice)))
+  @allocated.push(left)
   while left > 0 {
     likeliest = @unapplied.sorted_by(
       at => (@received[at].dated != next.dated, @unapplied.count(it => it == at) != left, at)
@@ -149,7 +151,7 @@ test "the usual delay, the slip and what's to chase match the model" (
     account = rebuild(ledger, chosen).accounts[0]
     expect habit_of(account, chosen) == model.habit(chosen)
     expect to_chase(account, chosen) == model.to_chase(chosen)
-    expect account.unapplied == model.unapplied.size
+    expect account.unapplied == model.unapplied.size and account.allocated == model.allocated
     expect account.payments.map(it => (it.invoice, it.paid_on, Int(it.part.total)))
       == model.paid.map(it => (it.cents[0].invoice, it.on, it.cents.size))
   }

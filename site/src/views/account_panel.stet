@@ -46,7 +46,7 @@ pub view AccountPanel(name: Str) {
           <tabs.Panel id="sheets">
             match @sheet {
               :invoices => <OpenInvoices own={own}/>
-              :entries => <Entries customer={name}/>
+              :entries => <Entries own={own}/>
             }
           </tabs.Panel>
         </div>

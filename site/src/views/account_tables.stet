@@ -5,7 +5,7 @@ import ../rules/account { Account }
 import ../rules/bands { band_on }
 import ../rules/invoice { Invoice }
 import ../rules/ledger { Day, Entry, Kind }
-import ./words { date, lateness, money_or_dash }
+import ./words { date, lateness, money, money_or_dash }
 
 data InvoiceRow { number: Text, due: Day, late: Int, amount: Int, open: Int, disputed: Int }
 pub InvoiceRow is fields.Fields
@@ -53,6 +53,7 @@ pub view OpenInvoices(own: Account) {
 }
 
 // `order` is the entry's place on the account, which sorts the entries of a single day too.
+// `moved` is less than `amount` for an allocation that found too little credit, or too little open.
 data EntryRow {
   order: Int,
   recorded: Day,
@@ -61,6 +62,7 @@ data EntryRow {
   note: Text,
   number: Text,
   amount: Int,
+  moved: Int,
 }
 
 pub EntryRow is fields.Fields
@@ -74,8 +76,8 @@ table kind_label(kind: Kind) -> Str {
   :resolution  => "Dispute ended"
 }
 
-fn entry_rows(entries: [Entry]) -> List<EntryRow> {
-  var rows = List<EntryRow>()
+fn entry_rows(entries: [Entry], own: Account) -> List<EntryRow> {
+  var rows = List<EntryRow>(), allocations = 0
   for order, it in entries {
     rows.push(EntryRow {
       order,
@@ -85,18 +87,21 @@ fn entry_rows(entries: [Entry]) -> List<EntryRow> {
       note: it.note,
       number: it.invoice,
       amount: it.amount,
+      moved: if it.kind is :allocation { own.allocated[allocations] } else { it.amount },
     })
+
+    if it.kind is :allocation { allocations += 1 }
   }
 
   rows
 }
 
-pub view Entries(customer: Str) {
+pub view Entries(own: Account) {
   live columns = [
     column("kind", "Entry"), column("number", "Invoice"), column("dated", "Dated"),
     column("order", "Recorded"), column("amount", "Amount"),
   ]
-  live rows = entry_rows(desk.known.entries.filter(it => it.customer == customer))
+  live rows = entry_rows(desk.known.entries.filter(it => it.customer == own.customer), own)
   live table =
     data_table.table(@rows, row => "{row.order}", @columns, default_sort: "-order", is_paged: false)
 
@@ -107,7 +112,10 @@ pub view Entries(customer: Str) {
         "number" => "{row.number}"
         "dated" => "{date(row.dated)}"
         "order" => "{date(row.recorded)}"
-        else => "{money_or_dash(row.amount)}"
+        else => {
+          if row.moved < row.amount { "{money(row.moved)} of " }
+          "{money_or_dash(row.amount)}"
+        }
       }
     }
   </data_table.Table>
