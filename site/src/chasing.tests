@@ -172,3 +172,31 @@ test "each allocation is listed with its own figures, even if it moved nothing" 
   expect shown_amounts(tab, "Credit applied")
     == ["$1,000.00 of $2,000.00", "$9,000.00", "$0.00 of $8.00", "$0.00 of $7.00"]
 }
+
+test "a file that writes a name in two ways is refused, with both" {
+  (rows, reason) = each(
+    (
+      "2026-10-01,,ASH,North,payment,A1,10000.00,,",
+      `entry 8 has the customer "ASH", which entry 1 writes as "Ash".`,
+    ),
+    (
+      "2026-10-01,,Ash,NORTH,payment,A1,10000.00,,",
+      `entry 8 has the region "NORTH", which entry 1 writes as "North".`,
+    ),
+    (
+      "2026-10-01,,Ash,North,payment,a1,10000.00,,",
+      `entry 8 has the invoice "a1", which entry 7 writes as "A1".`,
+    ),
+    (
+      "2026-10-01,,Émile,North,payment,,1.00,,\n2026-10-01,,émile,North,payment,,1.00,,",
+      `entry 9 has the customer "émile", which entry 8 writes as "Émile".`,
+    ),
+  )
+  expect refusal_of([rows]) == reason
+}
+
+test "two customers may share an invoice number, however it's written" {
+  tab = open_with(["2026-09-01,,Birch,North,invoice,a1,1.00,2026-10-01,"])
+  tab.type("Date", "2026-12-01")
+  expect shown_sum(tab) == "$0.00 $0.00 $0.00 $10,001.00 $0.00 $0.00 $10,001.00"
+}
