@@ -142,3 +142,45 @@ test "a file is refused just when a resolution is dated before a dispute that it
     expect at_fault.any(at => reason.starts_with("entry {at + 1} is a resolution dated before"))
   }
 }
+
+table Word | small: Str | capitals: Str {
+  plain    | "emile"    | "EMILE"
+  accented | "émile"    | "ÉMILE"
+  greek    | "οδος"     | "ΟΔΟΣ"
+  german   | "straße"   | "STRASSE"
+  turkish  | "ılık iş"  | "ILIK İŞ"
+}
+
+data Name { word: Word, is_in_capitals: Bool }
+data Names { customer: Name, region: Name, invoice: Name }
+
+fn Name.text(self) -> Str {
+  if @is_in_capitals { @word.capitals } else { @word.small }
+}
+
+// The two spellings of each name that the rows write differently.
+fn Names.clashes(self, other: Names) -> List<(Name, Name)> {
+  var pairs: List<(Name, Name)> = [(@customer, other.customer), (@region, other.region)]
+  if @customer == other.customer { pairs.push((@invoice, other.invoice)) }
+  pairs.filter(pair => pair.0.word == pair.1.word and pair.0 != pair.1)
+}
+
+test "a file is refused just when two names differ only in capitals, at the first that does" (
+  rows: List<Names>,
+) {
+  entries = rows.map(it => Entry {
+    ..entry(5, :payment, it.invoice.text(), 1, customer: it.customer.text()),
+    region: it.region.text(),
+  })
+
+  reason = reason_for(write(entries + [entry(5, :payment, "", 1)]))
+  for at, row in rows {
+    clashes = rows[..at].flat_map(earlier => row.clashes(earlier))
+    if clashes.is_empty() { continue }
+    expect reason.starts_with("entry {at + 1} ")
+    expect clashes.any(pair => reason.contains(pair.0.text()) and reason.contains(pair.1.text()))
+    return
+  }
+
+  expect reason == "none"
+}
