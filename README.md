@@ -6,13 +6,6 @@ A receivables dashboard that rebuilds who owed what on any date, and finds the c
     stet prove --thorough             # proves the claims
     stet test --thorough --scripts    # runs the tests, some of them in Chromium
 
-## Questions for the owner
-
-The brief doesn't settle these. The first four can put the wrong customer on the call list, and only arise in a ledger of your own.
-
-4. **Are "Ash" and "ASH" one customer?** Names, regions and invoice numbers have to match exactly, apart from spaces at their ends. So Ash is chased for what ASH paid.
-5. **Should the timeline draw every brief spike?** It may miss any but the peak's, as described below. It could draw the highest day of each stretch.
-
 ## Using it
 
 - **Drag the handle,** type a date or press Play, and everything is rebuilt as it stood at the end of that day. A typed date that's outside the ledger goes to the nearer end on Enter, and is dropped if you leave the field.
@@ -74,7 +67,9 @@ The proofs are about the functions in site/src/rules, for calls that don't overf
 
 The headings have to be just those, in any order. `dated` and `note` may be left out, and other columns are ignored. `kind` is `invoice`, `payment`, `credit_note`, `allocation` (unapplied credit put toward an invoice), `dispute` or `resolution`. Amounts are in dollars and above zero, though a resolution's may be blank or 0.00. A payment or a credit note may leave `invoice` blank. A customer's region is that of their earliest entry. Dates run from 1970 to 2169, and a file's amounts, apart from resolutions', may come to $100 billion. A file with a bad row is refused whole, with the entry at fault and the reason, and the ledger that's open stays as it was.
 
-A file is also refused if a resolution is dated before a dispute that its invoice already has, which means one that was recorded on an earlier day, or is above it on the same day, even if it has since ended. That goes by the dispute's *dated* day, and equal dates are fine.
+A file is also refused if:
+- a resolution is dated before a dispute that its invoice already has, which means one that was recorded on an earlier day, or is above it on the same day, even if it has since ended. That goes by the dispute's *dated* day, and equal dates are fine.
+- two customers' names, two regions, or two invoice numbers on one customer's entries differ only in capitals, accented ones included. The reason gives both spellings. "Emile" and "Émile" are different names, but an accent is the same however it was typed, ß counts as ss, and Turkish ı as i. Different customers may share an invoice number, however it's written.
 
 Each move of the handle replays the ledger. With no GPU, a move took 70 to 100 ms for an invented ledger of 3,500 entries. Ten times that took about 320 ms among 400 customers, and 550 to 950 ms if one customer had them all.
 

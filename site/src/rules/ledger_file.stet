@@ -42,6 +42,7 @@ pub fn read(text: Str) -> List<Entry> {
     entries.push(entry)
   }
 
+  check_spellings(entries)
   check_invoice_numbers(entries)
   check_resolution_dates(entries)
   entries
@@ -110,6 +111,34 @@ fn to_kind(row: Row) -> Kind {
     :dispute => :dispute
     :resolution => :resolution
   }
+}
+
+// A file can't say whether "Ash" and "ASH" are one customer, and either guess could have the wrong
+// money chased. An invoice number only has to agree with its own customer's.
+fn check_spellings(entries: [Entry]) {
+  var first_seen = Map<(Text, Text, Text), (Int, Text)>()
+  for at, entry in entries {
+    names: List<(Str, Str, Str)> = [
+      ("customer", "", entry.customer),
+      ("region", "", entry.region),
+      ("invoice", entry.customer, entry.invoice),
+    ]
+    for (column, owner, name) in names {
+      (first, spelling) =
+        first_seen.get_or_insert((column, owner, without_capitals(name)), (at, name))
+      if spelling != name {
+        fail in_entry(
+          at,
+          "has the {column} \"{name}\", which entry {first + 1} writes as \"{spelling}\"",
+        )
+      }
+    }
+  }
+}
+
+// Turkish pairs I with ı and İ with i, which `name_key` doesn't, so all four count as one letter.
+fn without_capitals(name: Str) -> Text {
+  unicode.name_key(name).replace("ı", "i").replace("i\u{307}", "i")
 }
 
 // Money for an unknown invoice can wait as unapplied credit, but a dispute about one would be lost.

@@ -41,6 +41,7 @@ test "a row that would mislead is refused, with the reason" {
     ("2026-01-06,,Ash,North,invoice,B,1,9999-01-01,", "has a date outside 1970 to 2169"),
     ("2026-01-06,,Ash,North,invoice,A,1,2026-03-01,", "repeats invoice A"),
     ("2026-01-06,,Ash,North,payment,A,99999999999,,", "takes the file past $100 billion"),
+    ("2026-01-06,,Ash,North,dispute,a,1,,", `has the invoice "a", which entry 1 writes as "A"`),
     (
       "2026-01-04,,Ash,North,dispute,A,1,,",
       "is about invoice A, which isn't on that account by then",
