@@ -20,12 +20,21 @@ pub type Account {
   pub readonly allocated: List<Cents> = [],
   pub readonly unapplied: Cents = 0,
   pub readonly owed: Int = 0,
+  earmarked: Map<Text, Cents> = Map(),
 }
   claim @invoices.sum(invoice => invoice.open.total) - @unapplied == @owed
   claim @unapplied == @credits.sum(credit => credit.amount)
   claim every credit in @credits { credit.amount > 0 }
+  // `earmarked` saves each new invoice from searching all the credits.
+  claim every number: Text {
+    (@earmarked.get(number) else 0) == sent_for(@credits, number)
+  }
   // Money that names an invoice is never left unapplied while that invoice is open.
   claim every credit in @credits { not is_open(@invoices, credit.invoice) }
+
+spec fn sent_for(credits: [Credit], number: Str) -> Int {
+  credits.sum(it => if it.invoice == number { it.amount } else { 0 })
+}
 
 // A file can't use a number twice on one account. If a ledger does, it means the later invoice.
 spec fn is_open(invoices: [Invoice], number: Str) -> Bool {
@@ -69,14 +78,20 @@ fn Account.raise(edit self, entry: Entry, due: Day) {
   claim (@customer, @region, @owed) == (old @customer, old @region, old @owed + entry.amount)
   claim @follows(old self, entry)
 
-  var invoice = Invoice(entry, due)
-  for edit credit in @credits {
-    if credit.invoice != entry.invoice { continue }
-    credit.amount -= apply(credit, edit invoice, edit @payments, entry.recorded)
+  taken = min(entry.amount, @earmarked.get(entry.invoice) else 0)
+  var invoice = Invoice(entry, due), at = 0
+  while invoice.open.total > entry.amount - taken {
+    if @credits[at].invoice != entry.invoice {
+      at += 1
+      continue
+    }
+
+    @credits[at].amount -= apply(@credits[at], edit invoice, edit @payments, entry.recorded)
+    if @credits[at].amount == 0 { _ = @credits.remove(at) }
   }
 
-  @credits.retain(credit => credit.amount > 0)
-  @unapplied -= entry.amount - invoice.open.total
+  if taken > 0 { @earmarked[entry.invoice] -= taken }
+  @unapplied -= taken
   @owed += entry.amount
   @invoices.push(invoice)
 }
@@ -97,7 +112,11 @@ fn Account.receive(edit self, entry: Entry) {
     credit.amount -= apply(credit, edit @invoices[at], edit @payments, entry.recorded)
   }
 
-  if credit.amount > 0 { @credits.push(credit) }
+  if credit.amount > 0 {
+    @earmarked.get_or_insert(credit.invoice, 0) += credit.amount
+    @credits.push(credit)
+  }
+
   @unapplied += credit.amount
   @owed -= entry.amount
 }
@@ -138,6 +157,7 @@ fn Account.draw(edit self, at: Size, entry: Entry, most: Cents) -> Cents {
   from = next_credit(@credits, entry.dated, most)
   share = Credit { ..@credits[from], amount: min(most, @credits[from].amount) }
   taken = apply(share, edit @invoices[at], edit @payments, entry.recorded)
+  @earmarked[share.invoice] -= taken
   @credits[from].amount -= taken
   if @credits[from].amount == 0 { _ = @credits.remove(from) }
   @unapplied -= taken
@@ -219,7 +239,7 @@ pub spec fn Account.follows(self, before: Account, entry: Entry) -> Bool {
 
 // How much of the invoice that `entry` raises is covered by those of these credits that name it.
 pub spec fn prepaid(credits: [Credit], entry: Entry) -> Int {
-  min(entry.amount, credits.sum(it => if it.invoice == entry.invoice { it.amount } else { 0 }))
+  min(entry.amount, sent_for(credits, entry.invoice))
 }
 
 // The credits that are left once it has taken that. Each gives what those before it didn't cover.
