@@ -2,6 +2,8 @@ import ./debt { Debt }
 import ./invoice { Invoice }
 import ./ledger { Cents, Day, Entry }
 
+part proofs/account
+
 // Money that went toward one invoice. A customer's habits are read from these.
 pub data Payment { invoice: Text, due: Day, paid_on: Day, part: Debt }
 
@@ -80,14 +82,34 @@ fn Account.raise(edit self, entry: Entry, due: Day) {
 
   taken = min(entry.amount, @earmarked.get(entry.invoice) else 0)
   var invoice = Invoice(entry, due), at = 0
-  while invoice.open.total > entry.amount - taken {
-    if @credits[at].invoice != entry.invoice {
-      at += 1
-      continue
+  while at < @credits.size and invoice.open.total > entry.amount - taken {
+    invariant has_passed(@credits, at, old @credits, entry)
+    invariant invoice.is_raised_by(entry, due, prepaid(passed(@credits, at, old @credits), entry))
+    invariant adds_prepayments(
+      @payments,
+      old @payments,
+      passed(@credits, at, old @credits),
+      entry,
+      due,
+    )
+
+    if @credits[at].invoice == entry.invoice {
+      @credits[at].amount -= apply(@credits[at], edit invoice, edit @payments, entry.recorded)
     }
 
-    @credits[at].amount -= apply(@credits[at], edit invoice, edit @payments, entry.recorded)
-    if @credits[at].amount == 0 { _ = @credits.remove(at) }
+    if @credits[at].amount == 0 { _ = @credits.remove(at) } else { at += 1 }
+  }
+
+  proof {
+    the_rest_give_nothing(
+      @payments,
+      old @payments,
+      old @credits,
+      passed(@credits, at, old @credits).size,
+      entry,
+      due,
+    )
+    what_is_left(@credits, old @credits, entry)
   }
 
   if taken > 0 { @earmarked[entry.invoice] -= taken }
@@ -243,7 +265,7 @@ pub spec fn prepaid(credits: [Credit], entry: Entry) -> Int {
 }
 
 // The credits that are left once it has taken that. Each gives what those before it didn't cover.
-pub spec fn left_by(credits: [Credit], entry: Entry) -> [(Text, Bool, Day, Int)] {
+spec fn left_by(credits: [Credit], entry: Entry) -> [(Text, Bool, Day, Int)] {
   last = credits.last() else return []
   earlier = credits[..credits.size - 1]
   left = last.amount - (prepaid(credits, entry) - prepaid(earlier, entry))
@@ -251,7 +273,7 @@ pub spec fn left_by(credits: [Credit], entry: Entry) -> [(Text, Bool, Day, Int)]
     + if left > 0 { [(last.invoice, last.is_payment, last.dated, left)] } else { [] }
 }
 
-pub spec fn figures(it: Credit) -> (Text, Bool, Day, Int) {
+spec fn figures(it: Credit) -> (Text, Bool, Day, Int) {
   (it.invoice, it.is_payment, it.dated, it.amount)
 }
 
@@ -369,15 +391,18 @@ pub spec fn Account.is_more_disputed_than(self, other: Account) -> Bool {
   @unapplied == other.unapplied
     and identical(@credits, other.credits)
     and @invoices.size == other.invoices.size
-    and @payments.size == other.payments.size
+    and are_more_disputed(@payments, other.payments)
     and (every at, it in other.invoices {
       @invoices[at].number == it.number
         and @invoices[at].due == it.due
         and @invoices[at].open.is_more_disputed_than(it.open)
     })
-    and every at, it in other.payments {
-      @payments[at].due == it.due
-        and @payments[at].paid_on == it.paid_on
-        and @payments[at].part.is_more_disputed_than(it.part)
-    }
+}
+
+pub spec fn are_more_disputed(payments: [Payment], others: [Payment]) -> Bool {
+  payments.size == others.size and every at, it in others {
+    payments[at].due == it.due
+      and payments[at].paid_on == it.paid_on
+      and payments[at].part.is_more_disputed_than(it.part)
+  }
 }

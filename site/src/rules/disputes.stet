@@ -1,5 +1,5 @@
 // The proof that disputed amounts stay in the balance, but never raise a customer on the call list.
-import ./account { Account, Payment }
+import ./account { Account, Credit, Payment, adds_prepayments, are_more_disputed, prepaid }
 import ./bands { Band, open_in }
 import ./books { Books, agrees_with, entries_of, rebuild }
 import ./calls { Call, call_for, call_list, ranks_no_higher, to_chase }

@@ -187,6 +187,14 @@ proof fn an_entry_keeps_disputes(
   require before.is_more_disputed_than(other_before)
   claim after.is_more_disputed_than(other_after)
 
+  if entry.kind is :invoice(due) {
+    prepaying_keeps_disputes(
+      after.payments, before.payments, other_after.payments, other_before.payments, before.credits,
+      entry, due,
+    )
+    return
+  }
+
   prove before.invoices.find_last_where(it => it.number == entry.invoice)
     == other_before.invoices.find_last_where(it => it.number == entry.invoice)
 
@@ -195,6 +203,35 @@ proof fn an_entry_keeps_disputes(
   if entry.kind is :allocation {
     allocating_keeps_disputes(before, after, other_before, other_after, at, entry.dated, taken)
   }
+}
+
+proof fn prepaying_keeps_disputes(
+  after: [Payment],
+  before: [Payment],
+  other_after: [Payment],
+  other_before: [Payment],
+  credits: [Credit],
+  entry: Entry,
+  due: Day,
+) {
+  require adds_prepayments(after, before, credits, entry, due)
+  require adds_prepayments(other_after, other_before, credits, entry, due)
+  require are_more_disputed(before, other_before)
+  decreases credits.size
+  claim are_more_disputed(after, other_after)
+
+  last = credits.last() else return
+  earlier = credits[..credits.size - 1]
+  made = if last.is_payment and prepaid(credits, entry) != prepaid(earlier, entry) { 1 } else { 0 }
+  prepaying_keeps_disputes(
+    after[..after.size - made],
+    before,
+    other_after[..other_after.size - made],
+    other_before,
+    earlier,
+    entry,
+    due,
+  )
 }
 
 proof fn allocating_keeps_disputes(
