@@ -70,7 +70,6 @@ proof fn an_account_looks_back(now: Books, past: Books, at: Int, then: Day, band
     prove own[0].recorded <= then
     later_entries_hold_nothing(own, account, earlier, then, band)
   } else {
-    prove up_to(own, then).size == 0
     a_newcomer_held_nothing(own, account, then, band)
   }
 }
