@@ -156,6 +156,15 @@ test "an allocation that finds too little credit is listed with what it moved, a
   expect tab.downloads()[0].text().contains("Ash,North,allocation,A1,10000.00,,")
 }
 
+test "both of an allocation's figures can be read in full" {
+  tab = open_with(allocation_above("4000.00"))
+  _ = listed_amounts(tab, "Credit applied")
+  for width in [1280, 1100, 760, 360] {
+    tab.resize(width, 800)
+    expect not tab.overflows_horizontally(css("#account td", text: "$4,000.00 of $10,000.00"))
+  }
+}
+
 test "each allocation is listed with its own figures, even if it moved nothing" {
   tab = open_with([
     "2026-10-01,,Ash,North,allocation,A1,7.00,,",
