@@ -22,7 +22,7 @@ A receivables dashboard that rebuilds who owed what on any date, and finds the c
 - **Slip** is how many days past that the average cent has run, over what they paid in the last 60 days and what they'd usually have paid by now. It's rounded down to whole days. Paying one invoice early doesn't make up for another.
 - A customer is **called** at a slip of 7 days, if their undisputed overdue money is more than their unapplied credits. Ties go to the larger amount.
 - **Disputed money** stays in that average with no slip, since leaving it out could raise the average of the rest. So a large dispute can hide a real slip. A later dispute is taken to be about the money that was last released, as far as that goes.
-- A **resolution** ends as much of what's disputed on its invoice as its amount, or all of it if that's less, or if the amount is blank or 0.00. The rest stays disputed. Each part's clock starts no earlier than the date of the resolution that ended it, nor than that of one that left it disputed, since a dispute could otherwise raise a customer. The rest of the invoice keeps its own clock. "All entries" and Save CSV give the file's amount, and a blank is saved as 0.00.
+- A **resolution** ends as much of what's disputed on its invoice as its amount, or all of it if that's less, or if the amount is blank or 0.00. The rest stays disputed. Each part's clock starts no earlier than the date of the resolution that ended it. If that's backdated to before a resolution that left the part disputed, the later date counts, since a dispute could otherwise raise a customer. The rest of the invoice keeps its own clock. "All entries" and Save CSV give the file's amount, and a blank is saved as 0.00.
 - A payment goes to an invoice's undisputed part first, and a credit note to its disputed part. Any excess is **unapplied credit,** which lowers what's to chase, but not the slip until it's applied.
 - A payment or a credit note that **names an invoice that isn't recorded yet** waits as unapplied credit, and an allocation may use it meanwhile. When that customer's invoice is recorded, what's left of the money goes to it, before the day's other entries. What was recorded first goes first, and any excess stays unapplied. It keeps its kind and its date. Money that names no invoice, or another one, waits for an allocation.
 - An **allocation** takes unapplied credit by preferring one with the same *dated* day, then one of just the amount that it needs, and then the one that has waited longest. That money is still the payment or the credit note that it came as, so a payment is timed by when it was made, and not by when it was matched. If it finds too little credit, or too little open, it moves what it can. "All entries" then gives both figures, as in "$4,000.00 of $10,000.00", and Save CSV keeps the file's amount.
@@ -30,12 +30,14 @@ A receivables dashboard that rebuilds who owed what on any date, and finds the c
 
 ## The rules, and how they're kept
 
-The proofs are about the functions in site/src/rules, for calls that don't overflow. What the page does with them is only tested, mostly against a small ledger that was worked out by hand. That includes what it draws, which customers a filter picks, and reading and saving files. Overflow, and that a debt's disputed and released parts fit within it, are checked at run time.
+The proofs are about the functions in site/src/rules, for calls that don't overflow. What the page does with them is only tested, mostly against a small ledger that was worked out by hand. That includes what it draws, which customers a filter picks, and reading, refusing and saving files. Overflow, and that a debt's disputed and released parts fit within it, are checked at run time.
 
 **The bands, less unapplied credits, equal the total owed to the cent.**
 - Proved: the sum holds for one customer or any group of them. Each band holds just what's open on the invoices that are as late as its name says.
 - Proved: each customer has one account, in the region of their earliest entry, and nobody else's entries touch it. They owe what they were invoiced, less what they paid or were credited. Each region has just what its customers owe, and the regions add up to the total.
 - Proved: an entry changes only the invoice that it names, which takes as much of its money as it can, in the order given above. The rest is unapplied credit, which keeps its date, and whether it was a payment, when it's applied.
+- Proved: money that names an invoice is never left unapplied while that invoice is open. A new invoice takes just the money that named it, in the order that it was recorded.
+- Proved: a day's entries are taken in the order given above, and each allocation is put down for just what left the unapplied credits. Showing that figure on the right row of "All entries" is only tested.
 
 **Nothing recorded after the chosen date affects the view.**
 - Proved: the books for a day have exactly the entries that were recorded by then, and two ledgers that differ only in later entries give identical books.
@@ -45,8 +47,9 @@ The proofs are about the functions in site/src/rules, for calls that don't overf
 **Disputed amounts stay in the balance, but never raise a customer on the call list.**
 - Proved, of any ledger with and without any of one customer's disputes, on every day, whatever was paid, credited or resolved since: everyone owes the same, in the same bands. If that customer is on the list, they'd be on it without the disputes too, at that place or a higher one, with at least as much slip and as much to chase. Others can move up as they move down.
 - Proved: the usual delay is the median described above, and the list goes by slip, then amount, then name. Nobody is listed who owes nothing, or who disputes all that's overdue.
-- Proved: the slip counts each cent for each day past the usual delay, unless it's disputed, or its own dispute ended on that day or later.
-- Only tested: the list for one region, and "New this week". So are which money the slip averages over and the amount to chase, since their claims share the code's formulas. Those are compared with a model that follows the decisions above a cent at a time.
+- Proved: a resolution ends just its amount, or all that's disputed on its invoice if that's less or it has none. Nobody is chased for more than they owe, less all that they still dispute.
+- Proved: the slip counts each cent for each day past the usual delay, unless it's disputed, or was in dispute at a resolution that's dated on that day or later.
+- Only tested: the list for one region, and "New this week". So are which money the slip averages over and the exact amount to chase, since their claims share the code's formulas. Those are compared with a model that follows the rules above a cent at a time.
 
 **Peak is what the bands came to on some day up to the chosen date, and no such day had more.**
 - Proved: that holds over every day from the timeline's first, going by the books as they stood on each, for everyone or for any region or customer. So Peak never falls as the date moves on.
@@ -71,7 +74,7 @@ A file is also refused if:
 - a resolution is dated before a dispute that its invoice already has, which means one that was recorded on an earlier day, or is above it on the same day, even if it has since ended. That goes by the dispute's *dated* day, and equal dates are fine.
 - two customers' names, two regions, or two invoice numbers on one customer's entries differ only in capitals, accented ones included. The reason gives both spellings. "Emile" and "Émile" are different names, but an accent is the same however it was typed, ß counts as ss, and Turkish ı as i. Different customers may share an invoice number, however it's written.
 
-Each move of the handle replays the ledger. With no GPU, a move took 70 to 100 ms for an invented ledger of 3,500 entries. Ten times that took about 320 ms among 400 customers, and 550 to 950 ms if one customer had them all.
+Each move of the handle replays the ledger. With no GPU, a move took 70 to 100 ms for an invented ledger of 3,500 entries. Ten times that took 80 to 320 ms among 400 customers, and 400 to 950 ms if one customer had them all, or about 1.7 s if they also paid every invoice in advance.
 
 ## The code
 
