@@ -33,6 +33,12 @@ test "an early payer slips by paying on time" {
   expect habit_of(account_of(history(-9) + late), 200) == Habit { usual: -9, slip: 9 }
 }
 
+test "payments in advance can make the usual delay so early that the clock starts before day 0" {
+  entries = List.filled(5, entry(100, :payment, "B", 1))
+    + [entry(101, :invoice(105), "A", 20), entry(198, :invoice(208), "B", 5)]
+  expect habit_of(account_of(entries), 211) == Habit { usual: -108, slip: 214 }
+}
+
 test "slip is weighted by amount, over recent payments and what's still awaited" {
   entries: List<Entry> = [
     entry(120, :invoice(150), "open, 40 days over", 1000),

@@ -6,7 +6,7 @@ import ./examples { entry, history }
 import ./habit { Habit, habit_of }
 import ./ledger { Cents, Day, Entry, Kind }
 
-data Cent { invoice: Text, due: Day, is_disputed: Bool = false, released_on: Day = 0 }
+data Cent { invoice: Text, due: Day, is_disputed: Bool = false, released_on: Day = Int.min_value() }
 data Paid { on: Day, cents: List<Cent> }
 
 // `unapplied` has an item for each cent, which is the place in `received` of the entry it came
