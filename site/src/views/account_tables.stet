@@ -98,8 +98,11 @@ fn entry_rows(entries: [Entry], own: Account) -> List<EntryRow> {
 
 pub view Entries(own: Account) {
   live columns = [
-    column("kind", "Entry"), column("number", "Invoice"), column("dated", "Dated"),
-    column("order", "Recorded"), column("amount", "Amount", cell_class: "wrap"),
+    column("kind", "Entry"),
+    column("number", "Invoice"),
+    column("dated", "Dated"),
+    column("order", "Recorded"),
+    column("amount", "Amount", cell_class: "wrap"),
   ]
   live rows = entry_rows(desk.known.entries.filter(it => it.customer == own.customer), own)
   live table =
