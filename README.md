@@ -11,22 +11,54 @@ A receivables dashboard that rebuilds who owed what on any date, and finds the c
 - **Drag the handle,** type a date or press Play, and everything is rebuilt as it stood at the end of that day. A typed date that's outside the ledger goes to the nearer end on Enter, and is dropped if you leave the field.
 - **Peak,** over the timeline, is the most that the five bands came to at the end of any day, up to and including the chosen date, rounded to about three figures. It counts disputed money, and doesn't take off unapplied credits. A chosen region or customer narrows it, and a chosen band doesn't.
 - **Call this week** ranks customers by how far they've slipped from their own usual delay. Click one to see their payments plotted, their invoices, and why they're listed. The list can be saved as CSV.
+- **Log a call,** in a customer's panel, keeps a note, a date to call again and any promise to pay. The call list then follows those up (see [Calls and promises](#calls-and-promises)).
 - **Click a band, region or customer** to filter the chart of how balances rolled. A band follows the invoices that were in it on any of the chart's dates. A region or a customer also narrows the bands and the timeline.
 - **Point at a ribbon, a bar or a dot** for its figures, or Tab to its chart and use Left, Right, Home and End.
-- **Invent another** makes up a new ledger, and **Open CSV** reads yours. Both clear the filters and the search. Nothing is kept after a reload.
+- **Invent another** makes up a new ledger, and **Open CSV** reads yours. Both clear the filters and the search. Only the calls on your own ledgers are kept after a reload.
 
 ## How the figures are worked out
 
 - An entry has the day that it's *dated* and the day that it was *recorded*. It appears on the second, and a payment's lateness goes by the first. A day's invoices are taken first, and its allocations last. Otherwise a day's entries, including its disputes and resolutions, are taken in the file's order.
 - **Usual delay** is the median lateness of a customer's payments before the last 60 days, disputed or not. Of two middle values, it takes the larger. With fewer than five payments, they aren't ranked, but are named under the list if they have money to chase.
 - **Slip** is how many days past that the average cent has run, over what they paid in the last 60 days and what they'd usually have paid by now. It's rounded down to whole days. Paying one invoice early doesn't make up for another.
-- A customer is **called** at a slip of 7 days, if their undisputed overdue money is more than their unapplied credits. Ties go to the larger amount.
+- A customer is **called** at a slip of 7 days, if their undisputed overdue money is more than their unapplied credits. Ties go to the larger amount. Logged calls can change that, as the next section says.
 - **Disputed money** stays in that average with no slip, since leaving it out could raise the average of the rest. So a large dispute can hide a real slip. A later dispute is taken to be about the money that was last released, as far as that goes.
 - A **resolution** ends as much of what's disputed on its invoice as its amount, or all of it if that's less, or if the amount is blank or 0.00. The rest stays disputed. Each part's clock starts no earlier than the date of the resolution that ended it. If that's backdated to before a resolution that left the part disputed, the later date counts, since a dispute could otherwise raise a customer. The rest of the invoice keeps its own clock. "All entries" and Save CSV give the file's amount, and a blank is saved as 0.00.
 - A payment goes to an invoice's undisputed part first, and a credit note to its disputed part. Any excess is **unapplied credit,** which lowers what's to chase, but not the slip until it's applied.
 - A payment or a credit note that **names an invoice that isn't recorded yet** waits as unapplied credit, and an allocation may use it meanwhile. When that customer's invoice is recorded, what's left of the money goes to it, before the day's other entries. What was recorded first goes first, and any excess stays unapplied. It keeps its kind and its date. Money that names no invoice, or another one, waits for an allocation.
 - An **allocation** takes unapplied credit by preferring one with the same *dated* day, then one of just the amount that it needs, and then the one that has waited longest. That money is still the payment or the credit note that it came as, so a payment is timed by when it was made, and not by when it was matched. If it finds too little credit, or too little open, it moves what it can. "All entries" then gives both figures, as in "$4,000.00 of $10,000.00", and Save CSV keeps the file's amount.
 - **The timeline** is drawn through up to about 80 evenly spaced days, the chosen date, and the day of the peak (the earliest, in a tie), where it reaches the top. So a lower spike between those days isn't drawn. While Peak is $0, it lies flat.
+
+## Calls and promises
+
+**Logging.** A call is recorded today, and logging it moves the date to today. "Call again" is 1 to 60 days after the call, and starts at 7. A promise needs both an amount, in whole cents from $0.01 to $100 billion, and a "Pay by" date, 0 to 60 days after the call. The note may be blank. The panel lists calls newest first, and today's can be removed.
+
+**Promises.** A payment counts toward its customer's latest promise as of the end of the day that the payment was recorded, whatever invoice it names. That's so even if the promise is already kept or broken, so what's been paid can pass its amount. Credit notes and allocations don't count.
+
+| A promise is | When |
+|-|-|
+| Kept | Those of its payments that are dated by "Pay by" reach its amount |
+| Kept late | Its payments reach its amount, but only with one that's dated after "Pay by" |
+| Waiting | They don't reach it yet, through the third day after "Pay by" |
+| Broken | They don't reach it, from the fourth day on. A new promise leaves it broken |
+| Replaced | A new promise was made while it was waiting |
+
+**The call list,** with its total, its saved file and the customer's panel:
+- A customer whose latest promise is broken, with no call on or after the day that it broke, comes first if there's anything to chase. That's whatever their slip or their "Call again" date, and even if they're too new to rank, when the saved file leaves their usual delay and slip blank. Among those, the larger amount goes first, and then the name.
+- "Broken promise" replaces their "New this week". That mark otherwise ignores calls, so coming off hold doesn't make anyone new.
+- A waiting promise's unpaid part comes off the amount to chase. A tie in slip goes by what's left.
+- Anyone else who'd be listed, or named as too new, is **on hold** if that leaves nothing, or if their latest call's "Call again" date hasn't come. They're named under the list, with the reason, or with both.
+
+**Keeping calls.** Calls are kept apart from the ledger, and Save CSV doesn't write them.
+- Calls on your own ledgers stay in the browser, through reloads and from file to file. They go by the customer's name, ignoring capitals in the same way as a ledger's names. Those for a customer who isn't on the books on the chosen date are kept, unseen. If the browser can't keep a call, the page says so.
+- An invented ledger starts with no calls. Its calls, including any opened from a file, go when it does, and never mix with real ones.
+- **Save calls** writes those recorded by the chosen date, oldest first, including the unseen ones. A call with no promise leaves `amount` and `by` blank.
+
+      recorded,customer,again,amount,by,note
+      2027-02-01,Birch,2027-02-08,3000.00,2027-02-15,Spoke to accounts
+
+- **Open calls** adds a file's calls, and leaves the date where it is. It needs those six headings, in any order. A day's calls go in the order that they were added. A row that breaks the form's rules, or is recorded after today, has the whole file refused, with its line and the reason.
+- A row is skipped if a call with the same customer, dates, promise and note is already there. Each call that's there stands for one row, so two unanswered calls on one day are still two once they're saved and opened.
 
 ## The rules, and how they're kept
 
