@@ -1,4 +1,4 @@
-ol { display: grid; flex: auto; align-content: start; gap: 2px; overflow-y: auto; margin: -2px -10px; padding: 2px; list-style: none }
+ol { display: grid; gap: 2px; margin: 0; padding: 0; list-style: none }
 li { margin: 0 }
 .empty { display: grid; flex: auto; place-content: center }
 

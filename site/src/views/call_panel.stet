@@ -8,6 +8,7 @@ import ../rules/ledger { Dollars }
 import ../scope
 import ./habit_chart { HabitChart }
 import ./saving { save_csv }
+import ./scroller { Scroller }
 import ./words { days, lateness, money, percent }
 
 live listed =
@@ -41,9 +42,11 @@ pub view CallPanel() {
     if @listed.is_empty() {
       <p class="empty">"Nobody with money to chase has slipped by {days(least_slip)} or more."</p>
     } else {
-      <ol>
-        for at, call in @listed { <CallRow call={call} rank={at + 1}/> }
-      </ol>
+      <Scroller>
+        <ol>
+          for at, call in @listed { <CallRow call={call} rank={at + 1}/> }
+        </ol>
+      </Scroller>
     }
     <Footnotes/>
   </section>

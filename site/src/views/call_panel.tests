@@ -1,4 +1,4 @@
-import test_tabs { BrowserTab, css }
+import test_tabs { BrowserTab, css, open_tab }
 import ../small_ledger { open_small, shown_bars }
 
 with test_tabs
@@ -52,4 +52,18 @@ test "the list can be saved" {
   file = tab.downloads()[0]
   expect file.name == "calls-2027-03-01.csv"
   expect file.text().lines()[1..] == ["Ash,North,10,34,2999.75", "Cedar,South,0,15,6000.00"]
+}
+
+test "a list that's too long for its panel has a sign at its foot, which never hides the last row" {
+  tab = open_tab("/")
+  tab.resize(1280, 800)
+  (list, sign) = (tab.bounding_box(css(".scroller")), tab.bounding_box(css(".more")))
+  expect tab.count(css(".call")) == 12 and tab.has_text(css(".more"), "Scroll for more")
+  expect (sign.y + sign.height).round() == (list.y + list.height).round()
+
+  last = css("li:last-child > .call")
+  expect not tab.bounding_box(last).overlaps(list)
+  tab.focus(last)
+  expect tab.bounding_box(last).overlaps(tab.bounding_box(css(".scroller")))
+  expect not tab.bounding_box(last).overlaps(tab.bounding_box(css(".more")))
 }
