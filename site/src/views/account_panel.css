@@ -3,5 +3,5 @@
 h3 { margin: 8px 0 20px; font-size: 14px }
 
 @media (width >= 1100px) {
-  .halves { grid-template-columns: minmax(0, 2fr) minmax(0, 3fr) }
+  .halves { grid-template-columns: minmax(0, 2fr) minmax(680px, 3fr) }
 }

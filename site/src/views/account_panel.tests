@@ -1,4 +1,4 @@
-import test_tabs { css, role }
+import test_tabs { css, open_tab, role }
 import ../small_ledger { open_small, shown_rows }
 
 with test_tabs
@@ -47,4 +47,14 @@ test "a customer can be followed back to before their first invoice" {
   tab.click(css(".unranked button"))
   tab.type("Date", "2027-01-01")
   expect tab.is_visible("They weren't on the books yet on Jan 1, 2027.")
+}
+
+test "no column or figure of the open invoices is cut off" {
+  tab = open_tab("/")
+  tab.click(css("li:first-child > .call"))
+  expect tab.has_text(css("#account"), "101 days late")
+  for width in [1280, 1100, 1500, 768, 360] {
+    tab.resize(width, 800)
+    expect not tab.overflows_horizontally(css("#account :is(div:has(> table), td)"))
+  }
 }

@@ -22,9 +22,14 @@ fn invoice_row(it: Invoice) -> InvoiceRow {
 }
 
 pub view OpenInvoices(own: Account) {
+  // These leave room for a scroll bar in the 680 pixels that the panel gives the table.
   live columns = [
-    column("number", "Invoice"), column("due", "Due"), column("late", "Age"),
-    column("amount", "Invoiced"), column("open", "Open"), column("disputed", "Disputed"),
+    column("number", "Invoice", width: 100, cell_class: "wrap"),
+    column("due", "Due", width: 112),
+    column("late", "Age", width: 132, cell_class: "wrap"),
+    column("amount", "Invoiced", width: 108, cell_class: "wrap"),
+    column("open", "Open", width: 108, cell_class: "wrap"),
+    column("disputed", "Disputed", width: 100, cell_class: "wrap"),
   ]
   live rows = own.invoices.filter(it => it.open.total > 0).map(it => invoice_row(it))
   live table =
