@@ -1,9 +1,19 @@
-// Short ways for tests to write entries.
+// Short ways for tests to write entries and calls.
 import ./account { Account }
 import ./ledger { Cents, Day, Entry, Kind }
+import ./logged_call { LoggedCall, Promise }
 
 pub fn entry(day: Day, kind: Kind, invoice: Str, amount: Cents, customer: Str = "Ash") -> Entry {
   Entry { recorded: day, dated: day, customer, region: "North", kind, invoice, amount }
+}
+
+pub fn called(day: Day, again: Day, customer: Str = "Ash") -> LoggedCall {
+  LoggedCall { recorded: day, customer, again, promise: none, note: "" }
+}
+
+// The next call is due the day after.
+pub fn promised(day: Day, amount: Cents, by: Day, customer: Str = "Ash") -> LoggedCall {
+  LoggedCall { ..called(day, day + 1, customer: customer), promise: Promise { amount, by } }
 }
 
 pub fn account_of(entries: [Entry]) -> Account {
