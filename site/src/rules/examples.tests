@@ -1,5 +1,6 @@
 // Short ways for tests to write entries and calls.
 import ./account { Account }
+import ./diary { Filed }
 import ./ledger { Cents, Day, Entry, Kind }
 import ./logged_call { LoggedCall, Promise }
 
@@ -14,6 +15,10 @@ pub fn called(day: Day, again: Day, customer: Str = "Ash") -> LoggedCall {
 // The next call is due the day after.
 pub fn promised(day: Day, amount: Cents, by: Day, customer: Str = "Ash") -> LoggedCall {
   LoggedCall { ..called(day, day + 1, customer: customer), promise: Promise { amount, by } }
+}
+
+pub fn log_of(calls: [LoggedCall]) -> List<Filed> {
+  List.filled_by(calls.size, at => Filed("{at}", calls[at]))
 }
 
 pub fn account_of(entries: [Entry]) -> Account {

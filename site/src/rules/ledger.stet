@@ -1,4 +1,5 @@
 // A ledger is a list of entries, and everything on the page is worked out from one.
+import unicode
 
 // A date, as its number of days after 1970-01-01.
 pub type Day = Int
@@ -39,4 +40,9 @@ pub fn Entry.effect(self) -> Int {
     :payment | :credit_note => -@amount
     :allocation | :dispute | :resolution => 0
   }
+}
+
+// Turkish pairs I with ı and İ with i, which `name_key` doesn't, so all four count as one letter.
+pub fn without_capitals(name: Str) -> Text {
+  unicode.name_key(name).replace("ı", "i").replace("i\u{307}", "i")
 }

@@ -2,7 +2,7 @@
 import csv
 import time { Date }
 import unicode
-import ./ledger { Day, Dollars, Entry, Kind }
+import ./ledger { Day, Dollars, Entry, Kind, without_capitals }
 
 // These two limits keep cents times days, which a slip is worked out from, within an Int.
 const most_cents = 10_000_000_000_000
@@ -134,11 +134,6 @@ fn check_spellings(entries: [Entry]) {
       }
     }
   }
-}
-
-// Turkish pairs I with ı and İ with i, which `name_key` doesn't, so all four count as one letter.
-fn without_capitals(name: Str) -> Text {
-  unicode.name_key(name).replace("ı", "i").replace("i\u{307}", "i")
 }
 
 // Money for an unknown invoice can wait as unapplied credit, but a dispute about one would be lost.
