@@ -1,12 +1,20 @@
 // Whom to call, and in what order.
 import ./account { Account }
+import ./diary { Diary }
 import ./habit { Habit, habit_of }
 import ./ledger { Day }
+import ./promises { FollowUp }
 
 // A slip of under a week is no more than one missed payment run.
 pub const least_slip = 7
 
-pub data Call { key customer: Text, region: Text, habit: Habit, to_chase: Int }
+// A call to make. Only a broken promise gets someone who has no habit on the list.
+pub data Call { key customer: Text, region: Text, is_broken: Bool, habit: Habit?, to_chase: Int }
+
+pub fn Call.slip(self) -> Int { @habit?.slip else 0 }
+
+// Why someone isn't called: all that's overdue is promised, or it isn't time yet, or both.
+pub data Hold { key customer: Text, region: Text, is_promised: Bool, until: Day? }
 
 // What's overdue and undisputed, less the customer's money that we hold and haven't applied.
 pub fn to_chase(account: Account, day: Day) -> Int {
@@ -18,15 +26,20 @@ pub fn to_chase(account: Account, day: Day) -> Int {
   max(overdue - account.unapplied, 0)
 }
 
-pub fn call_for(account: Account, day: Day) -> Call? {
+pub fn call_for(account: Account, day: Day, follow_up: FollowUp) -> Call? {
+  spec left = to_chase(account, day) - follow_up.promised
+  spec has_slipped = habit_of(account, day) is some(it) and it.slip >= least_slip
+
   claim (result is not none)
-    == (habit_of(account, day) is some(it) and it.slip >= least_slip and to_chase(account, day) > 0)
+    == (left > 0 and (follow_up.is_broken or (has_slipped and follow_up.until is none)))
   claim if result is some(call) {
     call.customer == account.customer and call.region == account.region
   }
 
   claim if result is some(call) {
-    habit_of(account, day) == call.habit and call.to_chase == to_chase(account, day)
+    habit_of(account, day) == call.habit
+      and call.to_chase == left
+      and call.is_broken == follow_up.is_broken
   }
 
   // Nobody is called unless something is overdue that they don't dispute.
@@ -39,34 +52,73 @@ pub fn call_for(account: Account, day: Day) -> Call? {
   // Nobody is called who owes nothing.
   claim if result is not none { account.owed > 0 }
 
-  found = try habit_of(account, day)
-  amount = to_chase(account, day)
-  if found.slip < least_slip or amount == 0 { return none }
-  Call { customer: account.customer, region: account.region, habit: found, to_chase: amount }
+  habit = habit_of(account, day)
+  amount = to_chase(account, day) - follow_up.promised
+  is_due = habit is some(found) and found.slip >= least_slip and follow_up.until is none
+  if amount <= 0 or not (is_due or follow_up.is_broken) { return none }
+  Call {
+    customer: account.customer,
+    region: account.region,
+    is_broken: follow_up.is_broken,
+    habit,
+    to_chase: amount,
+  }
 }
 
-// The furthest slip comes first. Ties go to the larger amount, and then by name.
-pub fn call_list(accounts: [Account], day: Day) -> List<Call> {
-  claim is_permutation(result, accounts.filter_map(account => call_for(account, day)))
+// Broken promises come first, whatever their slip, and then the furthest slip. Ties go to the
+// larger amount, and then by name.
+pub fn call_list(accounts: [Account], diary: Diary) -> List<Call> {
+  claim is_permutation(result, accounts.filter_map(account => call_in(diary, account)))
   claim every later in 0..result.size {
     every earlier in 0..later { ranks_no_higher(result[later], result[earlier]) }
   }
 
   // Nobody is left off because their figures overflowed.
-  claim every account in accounts { call_for(account, day) returns _ }
+  claim every account in accounts { call_in(diary, account) returns _ }
 
-  var calls = accounts.filter_map(account => call_for(account, day))
-  calls.sort_by(call => (-call.habit.slip, -call.to_chase, call.customer[..]))
+  var calls = accounts.filter_map(account => call_in(diary, account))
+  calls.sort_by(call => {
+    (
+      not call.is_broken,
+      if call.is_broken { 0 } else { -call.slip() },
+      -call.to_chase,
+      call.customer[..],
+    )
+  })
+
   calls
 }
 
+pub fn call_in(diary: Diary, account: Account) -> Call? {
+  call_for(account, diary.day, diary.follow_up(account.customer))
+}
+
 pub spec fn ranks_no_higher(call: Call, other: Call) -> Bool {
-  if call.habit.slip != other.habit.slip { return call.habit.slip < other.habit.slip }
+  if call.is_broken != other.is_broken { return other.is_broken }
+  if not call.is_broken and call.slip() != other.slip() { return call.slip() < other.slip() }
   if call.to_chase != other.to_chase { return call.to_chase < other.to_chase }
   call.customer >= other.customer
 }
 
+pub fn hold_for(account: Account, day: Day, follow_up: FollowUp) -> Hold? {
+  amount = to_chase(account, day)
+  is_promised = amount <= follow_up.promised
+  if amount == 0 or follow_up.is_broken { return none }
+  if not is_promised and follow_up.until is none { return none }
+  if habit_of(account, day) is some(found) and found.slip < least_slip { return none }
+  Hold { customer: account.customer, region: account.region, is_promised, until: follow_up.until }
+}
+
+pub fn on_hold(accounts: [Account], diary: Diary) -> List<Hold> {
+  accounts
+    .filter_map(account => hold_for(account, diary.day, diary.follow_up(account.customer)))
+    .sorted_by(hold => hold.customer[..])
+}
+
 // Such a customer can't be ranked, but shouldn't go unnoticed for never having paid.
-pub fn is_overdue_with_no_habit(account: Account, day: Day) -> Bool {
-  to_chase(account, day) > 0 and habit_of(account, day) is none
+pub fn is_named_as_too_new(account: Account, day: Day, follow_up: FollowUp) -> Bool {
+  to_chase(account, day) > follow_up.promised
+    and not follow_up.is_broken
+    and follow_up.until is none
+    and habit_of(account, day) is none
 }

@@ -1,15 +1,23 @@
 import ./books { rebuild }
-import ./examples { entry, history }
+import ./examples { called, entry, history, log_of, promised }
 import ./ledger { Cents, Entry }
+import ./logged_call { LoggedCall }
 
 // A customer who's usually `usual` days late, with an invoice that's `late` days late on day 200.
 fn customer(name: Str, usual: Int, late: Int, amount: Cents) -> List<Entry> {
   history(usual, customer: name) + [entry(100, :invoice(200 - late), "A", amount, customer: name)]
 }
 
-fn listed(ledger: [Entry]) -> List<Text> {
-  calls = call_list(rebuild(ledger, 200).accounts, 200)
-  calls.map(call => "{call.customer} +{call.habit.slip} {call.to_chase}")
+fn listed(ledger: [Entry], log: [LoggedCall] = []) -> List<Text> {
+  books = rebuild(ledger, 200)
+  calls = call_list(books.accounts, Diary(log_of(log), books))
+  calls.map(call => "{call.customer} +{call.slip()} {call.to_chase}")
+}
+
+fn held(ledger: [Entry], log: [LoggedCall]) -> List<(Text, Bool, Day?)> {
+  books = rebuild(ledger, 200)
+  holds = on_hold(books.accounts, Diary(log_of(log), books))
+  holds.map(hold => (hold.customer, hold.is_promised, hold.until))
 }
 
 test "the list goes by slip, and not by lateness or by size" {
@@ -65,4 +73,34 @@ test "a credit note isn't a late payment, even if it waited to be applied" {
 test "an early payer who has slipped isn't called before anything is overdue" {
   expect listed(customer("Ash", -10, 0, 1000)).is_empty()
   expect listed(customer("Ash", -10, 1, 1000)) == ["Ash +11 1000"]
+}
+
+test "broken promises come first, by amount and then name, whatever their slip" {
+  ledger = customer("Ash", 0, 90, 9000)
+    + customer("Birch", 0, 50, 10)
+    + customer("Yew", 9, 1, 11)
+    + [entry(100, :invoice(199), "A", 10, customer: "Alder")]
+    + [entry(100, :invoice(200), "A", 99, customer: "Not overdue")]
+  names: List<Text> = ["Birch", "Yew", "Alder", "Not overdue"]
+  log = names.map(name => LoggedCall { ..promised(190, 5, 196, customer: name), again: 230 })
+  expect listed(ledger, log: log) == ["Yew +0 11", "Alder +0 10", "Birch +50 10", "Ash +90 9000"]
+  expect held(ledger, log).is_empty()
+}
+
+test "a waiting promise comes off the amount to chase, and a tie goes by what's left" {
+  ledger = customer("Ash", 0, 9, 100) + customer("Birch", 0, 9, 60)
+  expect listed(ledger, log: [promised(190, 50, 197)]) == ["Birch +9 60", "Ash +9 50"]
+  log = [promised(190, each(100, 101), 197)]
+  expect listed(ledger, log: log) == ["Birch +9 60"] and held(ledger, log) == [("Ash", true, none)]
+}
+
+test "only those who'd be listed, or named as too new, are on hold" {
+  ledger = customer("Ash", 0, 7, 100)
+    + customer("Birch", 0, 6, 100)
+    + [entry(100, :invoice(199), "A", 10, customer: "Alder")]
+    + [entry(100, :invoice(200), "A", 10, customer: "Not overdue")]
+  names: List<Text> = ["Ash", "Birch", "Alder", "Not overdue"]
+  log = names.map(name => called(190, 201, customer: name))
+  expect listed(ledger, log: log).is_empty()
+  expect held(ledger, log) == [("Alder", false, some(201)), ("Ash", false, some(201))]
 }

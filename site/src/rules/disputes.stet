@@ -2,11 +2,13 @@
 import ./account { Account, Credit, Payment, adds_prepayments, are_more_disputed, prepaid }
 import ./bands { Band, open_in }
 import ./books { Books, agrees_with, entries_of, rebuild }
-import ./calls { Call, call_for, call_list, ranks_no_higher, to_chase }
+import ./calls { Call, call_for, call_in, call_list, ranks_no_higher, to_chase }
 import ./debt { Debt }
+import ./diary { Diary, Filed }
 import ./habit { earlier_delays, recent_days, usual_delay }
 import ./ledger { Day, Entry }
 import ./order { goes_before, in_order, in_order_sorts, is_in_order, with_entry }
+import ./promises { FollowUp }
 
 part proofs/disputed_ledgers, proofs/disputed_places, proofs/disputed_slip
 
@@ -53,15 +55,19 @@ pub proof fn disputes_stay_in_the_balance(
 }
 
 // If the customer is on any day's list, they'd have been on it without their disputes too, at that
-// place or a higher one, with at least as much slip and as much to chase.
+// place or a higher one, with at least as much slip and as much to chase. That's so whatever calls
+// have been logged.
 pub proof fn disputes_never_raise_a_customer(
   ledger: [Entry],
   plain: [Entry],
+  log: [Filed],
   customer: Str,
   day: Day,
 ) {
-  spec calls = call_list(rebuild(ledger, day).accounts, day)
-  spec plain_calls = call_list(rebuild(plain, day).accounts, day)
+  spec books = rebuild(ledger, day)
+  spec plain_books = rebuild(plain, day)
+  spec calls = call_list(books.accounts, Diary(log, books))
+  spec plain_calls = call_list(plain_books.accounts, Diary(log, plain_books))
 
   require adds_disputes(ledger, plain, customer)
 
@@ -69,7 +75,7 @@ pub proof fn disputes_never_raise_a_customer(
     if call.customer == customer { is_listed_as_high(call, place, plain_calls) }
   } by {
     rebuilding_keeps_disputes(ledger, plain, customer, day)
-    lists_compare(rebuild(ledger, day), rebuild(plain, day), calls, plain_calls, customer, day)
+    lists_compare(books, plain_books, calls, plain_calls, customer, Diary(log, books))
     the_place_is_no_higher(calls, plain_calls, place)
   }
 }
@@ -80,18 +86,25 @@ spec fn is_listed_as_high(call: Call, place: Int, calls: [Call]) -> Bool {
 
 spec fn is_no_worse(call: Call, other: Call) -> Bool {
   call.customer == other.customer
-    and call.habit.slip <= other.habit.slip
+    and call.is_broken == other.is_broken
+    and call.slip() <= other.slip()
     and call.to_chase <= other.to_chase
 }
 
 // If the customer is on the list after a dispute, then they were on it before, with at least as
-// much slip and as much to chase. Those two and their name are all that the list is ordered by.
-pub proof fn a_dispute_never_raises(before: Account, after: Account, day: Day) {
+// much slip and as much to chase. Those two, a broken promise and their name are all that the list
+// is ordered by.
+pub proof fn a_dispute_never_raises(
+  before: Account,
+  after: Account,
+  day: Day,
+  follow_up: FollowUp,
+) {
   require after.is_more_disputed_than(before)
   claim after.owed == before.owed
-  claim if call_for(after, day) is some(call) {
-    call_for(before, day) is some(earlier)
-      and call.habit.slip <= earlier.habit.slip
+  claim if call_for(after, day, follow_up) is some(call) {
+    call_for(before, day, follow_up) is some(earlier)
+      and call.slip() <= earlier.slip()
       and call.to_chase <= earlier.to_chase
   }
 

@@ -10,11 +10,11 @@ test "a customer is never worse off than if a dispute hadn't been raised" (steps
       if raised.kind is not :dispute { continue }
       undisputed = rebuild(entries[..at] + entries[at + 1..], day).accounts
       expect accounts.map(it => it.owed) == undisputed.map(it => it.owed)
-      plain_calls = call_list(undisputed, day)
-      for place, call in call_list(accounts, day) {
+      plain_calls = call_list(undisputed, Diary.blank(day))
+      for place, call in call_list(accounts, Diary.blank(day)) {
         was = plain_calls.find_where(it => it.customer == call.customer)
           else panic("a dispute put {call.customer} on the list")
-        expect call.habit.slip <= plain_calls[was].habit.slip
+        expect call.slip() <= plain_calls[was].slip()
         expect call.to_chase <= plain_calls[was].to_chase
         expect if call.customer == raised.customer {
           place >= was
@@ -32,7 +32,8 @@ test "disputed money that was paid long ago doesn't put a slow payer on the list
     + [entry(100, :invoice(160), "A", 1000)]
   disputes = List.filled_by(5, at => entry(20, :dispute, "slow H{at}", 1000))
   ledger = each(plain, plain + disputes)
-  expect [200, 206, 207].map(day => call_list(rebuild(ledger, day).accounts, day).size) == [0, 0, 1]
+  expect [200, 206, 207].map(day => call_list(rebuild(ledger, day).accounts, Diary.blank(day)).size)
+    == [0, 0, 1]
 }
 
 // Without the second dispute, the first resolution would end it all, and the clock start on
@@ -46,5 +47,5 @@ test "money that a resolution leaves disputed can't have its clock started befor
     Entry { ..entry(160, :resolution, "A", 0), dated: 110 },
   ]
   ledger = each(plain, plain + [entry(102, :dispute, "A", 1000)])
-  expect call_list(rebuild(ledger, 220).accounts, 220).map(call => call.habit.slip) == [70]
+  expect call_list(rebuild(ledger, 220).accounts, Diary.blank(220)).map(call => call.slip()) == [70]
 }

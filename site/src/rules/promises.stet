@@ -46,6 +46,7 @@ pub fn state_of(tallies: [Tally], at: Size, day: Day) -> State {
 // `is_broken` is for a latest promise that broke after the latest call. `promised` is the unpaid
 // part of a waiting one, and `until` is a "Call again" date that hasn't come.
 pub data FollowUp { is_broken: Bool = false, promised: Cents = 0, until: Day? = none }
+  where not is_broken or promised == 0
 
 pub fn follow_up(calls: [LoggedCall], payments: [Entry], day: Day) -> FollowUp {
   last_call = calls.last() else return FollowUp {}

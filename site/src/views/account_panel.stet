@@ -3,6 +3,7 @@ import ../desk
 import ../rules/account { Account }
 import ../rules/calls { call_for, least_slip, to_chase }
 import ../rules/habit { habit_of, least_payments, recent_days }
+import ../rules/promises { FollowUp }
 import ../scope
 import ./account_tables { Entries, OpenInvoices }
 import ./habit_chart { HabitChart }
@@ -60,7 +61,7 @@ fn verdict(own: Account) -> Text {
   found = habit_of(own, desk.day)
     else return "Too new to rank: that takes {least_payments} payments from before the last {recent_days} days."
 
-  advice = if call_for(own, desk.day) is some(call) {
+  advice = if call_for(own, desk.day, FollowUp {}) is some(call) {
     "Call about {money(call.to_chase)}."
   } else if to_chase(own, desk.day) == 0 {
     "No call: nothing is overdue once disputes and unapplied credits are set aside."

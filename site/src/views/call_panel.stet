@@ -3,22 +3,27 @@ import icons { Icon }
 import time { Date }
 import ../desk
 import ../rules/books { rebuild }
-import ../rules/calls { Call, call_list, is_overdue_with_no_habit, least_slip }
+import ../rules/calls { Call, call_list, is_named_as_too_new, least_slip }
+import ../rules/diary { Diary }
 import ../rules/ledger { Dollars }
+import ../rules/promises { FollowUp }
 import ../scope
 import ./habit_chart { HabitChart }
 import ./saving { save_csv }
 import ./scroller { Scroller }
 import ./words { days, lateness, money, percent }
 
-live listed =
-  call_list(desk.known.accounts, desk.day).filter(call => scope.includes_region(call.region))
+live listed = call_list(desk.known.accounts, Diary.blank(desk.day))
+  .filter(call => scope.includes_region(call.region))
 
+// “New this week” ignores calls, so coming off hold doesn't make anyone new.
 live a_week_ago = rebuild(desk.known.entries, desk.day - 7)
-live listed_a_week_ago = call_list(@a_week_ago.accounts, @a_week_ago.day).map(call => call.customer)
+
+live listed_a_week_ago =
+  call_list(@a_week_ago.accounts, Diary.blank(@a_week_ago.day)).map(call => call.customer)
 
 // The bars share one scale, so that they can be compared.
-live longest = @listed.map(call => max(call.habit.usual, 0) + call.habit.slip).max() else 0
+live longest = @listed.map(call => max(call.habit?.usual else 0, 0) + call.slip()).max() else 0
 
 pub view CallPanel() {
   <section class="card panel calls">
@@ -62,16 +67,27 @@ view CallRow(call: Call, rank: Int) {
       <span class="rank">"{rank}"</span>
       <span class="who">
         <strong>{call.customer}</strong>
-        if not @listed_a_week_ago.has(call.customer) {
+        if call.is_broken {
+          <span class="badge danger">"Broken promise"</span>
+        } else if not @listed_a_week_ago.has(call.customer) {
           <span class="badge warning">"New this week"</span>
         }
       </span>
-      <span class="slip">"+{days(call.habit.slip)}"</span>
-      <small class="usual">"{call.region} · usually {lateness(call.habit.usual)}"</small>
+      <span class="slip">
+        if call.habit is some(habit) { "+{days(habit.slip)}" }
+      </span>
+      <small class="usual">
+        "{call.region} · "
+        if call.habit is some(habit) {
+          "usually {lateness(habit.usual)}"
+        } else {
+          "too new to rank"
+        }
+      </small>
       <small class="chase">"{money(call.to_chase)} to chase"</small>
       <span class="delay" aria-hidden="true">
-        <span style.width="{percent(max(call.habit.usual, 0), @longest)}%"></span>
-        <span style.width="{percent(call.habit.slip, @longest)}%"></span>
+        <span style.width="{percent(max(call.habit?.usual else 0, 0), @longest)}%"></span>
+        <span style.width="{percent(call.slip(), @longest)}%"></span>
       </span>
     </button>
     if scope.chosen_account is some(own) and own.customer == call.customer {
@@ -88,7 +104,9 @@ view CallRow(call: Call, rank: Int) {
 
 view Footnotes() {
   live unranked = desk.known.accounts
-    .filter(it => scope.includes_region(it.region) and is_overdue_with_no_habit(it, desk.day))
+    .filter(
+      it => scope.includes_region(it.region) and is_named_as_too_new(it, desk.day, FollowUp {})
+    )
     .map(it => it.customer)
 
   <footer>
@@ -120,8 +138,8 @@ fn save() {
   var sheet = csv.Writer.for_people(',')
   sheet.write_row(["Customer", "Region", "Usual delay in days", "Slip in days", "To chase"])
   for call in @listed {
-    (usual, slip, amount) = (call.habit.usual, call.habit.slip, Dollars.units(call.to_chase))
-    sheet.write_row([call.customer, call.region, "{usual}", "{slip}", "{amount}"])
+    (usual, slip) = call.habit.map(it => ("{it.usual}", "{it.slip}")) else ("", "")
+    sheet.write_row([call.customer, call.region, usual, slip, "{Dollars.units(call.to_chase)}"])
   }
 
   save_csv("calls-{Date.from_day_number(desk.day)}.csv", sheet.take_text())

@@ -1,9 +1,9 @@
 // The steps from two books' accounts to a customer's place on their two call lists.
 part of disputes
 
-spec fn is_list_for(calls: [Call], accounts: [Account], day: Day) -> Bool {
-  is_permutation(calls, accounts.filter_map(account => call_for(account, day)))
-    and every account in accounts { call_for(account, day) returns _ }
+spec fn is_list_for(calls: [Call], accounts: [Account], diary: Diary) -> Bool {
+  is_permutation(calls, accounts.filter_map(account => call_in(diary, account)))
+    and every account in accounts { call_in(diary, account) returns _ }
 }
 
 spec fn is_ranked(calls: [Call]) -> Bool {
@@ -30,52 +30,55 @@ proof fn lists_compare(
   calls: [Call],
   plain_calls: [Call],
   customer: Str,
-  day: Day,
+  diary: Diary,
 ) {
   require adds_disputes(books.entries, plain.entries, customer)
-  require is_list_for(calls, books.accounts, day) and is_list_for(plain_calls, plain.accounts, day)
+  require is_list_for(calls, books.accounts, diary)
+    and is_list_for(plain_calls, plain.accounts, diary)
   claim differ_only_in(calls, plain_calls, customer)
 
-  who_is_listed(calls, books.accounts, day)
-  who_is_listed(plain_calls, plain.accounts, day)
+  who_is_listed(calls, books.accounts, diary)
+  who_is_listed(plain_calls, plain.accounts, diary)
   prove every at, one in books.accounts {
-    if call_for(one, day) is some(call) { is_matched(call, plain_calls) }
+    if call_in(diary, one) is some(call) { is_matched(call, plain_calls) }
   } by {
-    is_called_without_disputes(books, plain, plain_calls, customer, day, at)
+    is_called_without_disputes(books, plain, plain_calls, customer, diary, at)
   }
 
   prove every at, other in plain.accounts {
-    if other.customer != customer and call_for(other, day) is some(call) { is_matched(call, calls) }
+    if other.customer != customer and call_in(diary, other) is some(call) {
+      is_matched(call, calls)
+    }
   } by {
-    others_are_still_called(books, plain, calls, customer, day, at)
+    others_are_still_called(books, plain, calls, customer, diary, at)
   }
 }
 
-spec fn has_all_calls(calls: [Call], accounts: [Account], day: Day) -> Bool {
+spec fn has_all_calls(calls: [Call], accounts: [Account], diary: Diary) -> Bool {
   every account in accounts {
-    call_for(account, day) returns _
-      and if call_for(account, day) is some(call) {
+    call_in(diary, account) returns _
+      and if call_in(diary, account) is some(call) {
         any it in calls { identical(it, call) }
       }
   }
 }
 
-proof fn who_is_listed(calls: [Call], accounts: [Account], day: Day) {
-  require is_list_for(calls, accounts, day) and accounts.all_distinct(it => it.customer)
+proof fn who_is_listed(calls: [Call], accounts: [Account], diary: Diary) {
+  require is_list_for(calls, accounts, diary) and accounts.all_distinct(it => it.customer)
   claim calls.all_distinct(it => it.customer)
-  claim has_all_calls(calls, accounts, day)
+  claim has_all_calls(calls, accounts, diary)
   claim every call in calls {
-    any account in accounts { identical(call_for(account, day), some(call)) }
+    any account in accounts { identical(call_in(diary, account), some(call)) }
   }
 
-  nobody_is_called_twice(accounts, day)
+  nobody_is_called_twice(accounts, diary)
 }
 
-proof fn nobody_is_called_twice(accounts: [Account], day: Day) {
-  spec calls = accounts.filter_map(it => call_for(it, day))
+proof fn nobody_is_called_twice(accounts: [Account], diary: Diary) {
+  spec calls = accounts.filter_map(it => call_in(diary, it))
 
   require accounts.all_distinct(it => it.customer)
-  require every account in accounts { call_for(account, day) returns _ }
+  require every account in accounts { call_in(diary, account) returns _ }
 
   claim every call in calls {
     any account in accounts { account.customer == call.customer }
@@ -83,7 +86,7 @@ proof fn nobody_is_called_twice(accounts: [Account], day: Day) {
 
   claim calls.all_distinct(it => it.customer)
 
-  if accounts.size > 0 { nobody_is_called_twice(accounts[..accounts.size - 1], day) }
+  if accounts.size > 0 { nobody_is_called_twice(accounts[..accounts.size - 1], diary) }
 }
 
 proof fn is_called_without_disputes(
@@ -91,18 +94,18 @@ proof fn is_called_without_disputes(
   plain: Books,
   plain_calls: [Call],
   customer: Str,
-  day: Day,
+  diary: Diary,
   at: Int,
 ) {
   require adds_disputes(books.entries, plain.entries, customer)
-    and has_all_calls(plain_calls, plain.accounts, day)
+    and has_all_calls(plain_calls, plain.accounts, diary)
   require 0 <= at < books.accounts.size
-  claim if call_for(books.accounts[at], day) is some(call) { is_matched(call, plain_calls) }
+  claim if call_in(diary, books.accounts[at]) is some(call) { is_matched(call, plain_calls) }
 
   one = books.accounts[at]
   if plain.accounts.first_where(it => it.customer == one.customer) is some(other) {
     accounts_compare(books, plain, customer, one, other)
-    a_dispute_never_raises(other, one, day)
+    a_dispute_never_raises(other, one, diary.day, diary.follow_up(one.customer))
   } else {
     // An account that has nothing but disputes owes nothing, so it isn't called.
     prove entries_of(plain.entries, one.customer).size == 0
@@ -130,20 +133,20 @@ proof fn others_are_still_called(
   plain: Books,
   calls: [Call],
   customer: Str,
-  day: Day,
+  diary: Diary,
   at: Int,
 ) {
   require adds_disputes(books.entries, plain.entries, customer)
-    and has_all_calls(calls, books.accounts, day)
+    and has_all_calls(calls, books.accounts, diary)
   require 0 <= at < plain.accounts.size and plain.accounts[at].customer != customer
-  claim if call_for(plain.accounts[at], day) is some(call) { is_matched(call, calls) }
+  claim if call_in(diary, plain.accounts[at]) is some(call) { is_matched(call, calls) }
 
   other = plain.accounts[at]
   others_have_the_same_entries(books.entries, plain.entries, customer, other.customer)
   prove entries_of(books.entries, other.customer).size > 0
   if books.accounts.first_where(it => it.customer == other.customer) is some(one) {
     accounts_compare(books, plain, customer, one, other)
-    a_dispute_never_raises(one, other, day)
+    a_dispute_never_raises(one, other, diary.day, diary.follow_up(one.customer))
   }
 }
 
