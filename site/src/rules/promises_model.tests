@@ -1,0 +1,124 @@
+// README.md's rules for promises and the call list, played out a day at a time. It takes the habit
+// and what's overdue from the rules, since slow_model.tests checks those, and nothing else.
+import ./books { rebuild }
+import ./calls { call_list, is_named_as_too_new, on_hold, to_chase }
+import ./diary { Diary }
+import ./examples { called, entry, history, log_of, promised }
+import ./habit { habit_of }
+import ./ledger { Day, Entry, Kind }
+import ./logged_call { LoggedCall }
+import ./promises { state_of, tally }
+
+data Word { amount: Int, by: Day, state: Text = "Waiting", payments: List<Entry> = [] }
+type Model { words: List<Word> = [], again: Day = 0, is_unanswered: Bool = false }
+
+fn Word.paid(self) -> Int { @payments.sum(it => it.amount) }
+
+fn Model.live_through(edit self, day: Day, calls: [LoggedCall], entries: [Entry]) {
+  for edit word in @words {
+    if word.state == "Waiting" and day == word.by + 4 {
+      word.state = "Broken"
+      @is_unanswered = true
+    }
+  }
+
+  for call in calls {
+    (@again, @is_unanswered) = (call.again, false)
+    promise = call.promise else continue
+    for edit word in @words {
+      if word.state == "Waiting" { word.state = "Replaced" }
+    }
+
+    @words.push(Word { amount: promise.amount, by: promise.by })
+  }
+
+  if @words.is_empty() { return }
+  edit latest = @words[@words.size - 1]
+  latest.payments += entries.filter(it => it.kind is :payment)
+  if latest.paid() < latest.amount { return }
+  late = latest.payments.sum(it => if it.dated > latest.by { it.amount } else { 0 })
+  latest.state = if latest.paid() - late < latest.amount { "Kept late" } else { "Kept" }
+  @is_unanswered = false
+}
+
+// A generated entry or call. They're close together, so that they often meet on a boundary.
+data Event { wait: Few, who: Who, verb: Verb, amount: Amount, days: Few }
+type Few = Int where 0 <= it <= 4
+type Amount = Int where 1 <= it <= 12
+type Who = ash | birch | cedar
+type Verb = call | promise | payment | loose_payment | credit_note | dispute
+
+// Ash has slipped, Birch does on day 108, and Cedar is too new to rank.
+fn story_of(events: [Event]) -> (List<Entry>, List<LoggedCall>) {
+  var ledger = history(0, customer: "ash") + history(0, customer: "birch")
+  ledger = ledger.map(it => Entry { ..it, amount: 1 })
+  for at, who in Who.all {
+    ledger.push(entry(60, :invoice([80, 101, 90][at]), "A", 20, customer: who.name))
+  }
+
+  var calls = List<LoggedCall>(), day = 100
+  for Event { wait, who, verb, amount, days } in events {
+    day += wait
+    name = who.name.upper_ascii()
+    next = Entry { ..entry(day, :payment, "A", amount, customer: who.name), dated: day - days }
+    match verb {
+      :call => calls.push(called(day, day + 1 + days, customer: name))
+      :promise => calls.push(promised(day, amount * 2, day + days, customer: name))
+      :payment => ledger.push(next)
+      :loose_payment => ledger.push(Entry { ..next, invoice: "" })
+      :credit_note => ledger.push(Entry { ..next, kind: :credit_note })
+      :dispute => ledger.push(Entry { ..next, kind: :dispute })
+    }
+  }
+
+  (ledger, calls)
+}
+
+test "the promises, the list and who's on hold match the model on every day" (events: List<Event>) {
+  set_time_limit(120s)
+  (ledger, calls) = story_of(events)
+  log = log_of(calls)
+  var models = Map<Text, Model>()
+  for day in 100..=110 + events.sum(it => it.wait) {
+    books = rebuild(ledger, day)
+    diary = Diary(log, books)
+    var first = List<(Int, Text)>(), rest = List<(Int, Int, Text)>(), held = List<Text>()
+    for account in books.accounts {
+      name = account.customer
+      edit model = models.get_or_insert(name, Model {})
+      model.live_through(
+        day,
+        calls.filter(it => it.recorded == day and it.customer.lower_ascii() == name),
+        ledger.filter(it => it.recorded == day and it.customer == name),
+      )
+
+      tallies = tally(diary.calls_to(name).map(it => it.call), diary.payments_from(name))
+      expect tallies.map(it => Int(it.paid)) == model.words.map(it => it.paid())
+      expect List.filled_by(tallies.size, at => "{state_of(tallies, at, day).label}")
+        == model.words.map(it => it.state)
+
+      (overdue, slip) = (to_chase(account, day), habit_of(account, day)?.slip)
+      left =
+        overdue - model.words.filter(it => it.state == "Waiting").sum(it => it.amount - it.paid())
+      var is_too_new = false
+      if overdue > 0 and model.is_unanswered {
+        first.push((-overdue, name))
+      } else if overdue > 0 and (slip else 7) >= 7 {
+        if left <= 0 or day < model.again {
+          held.push(name)
+        } else if slip is some(days) {
+          rest.push((-days, -left, name))
+        } else {
+          is_too_new = true
+        }
+      }
+
+      expect is_named_as_too_new(account, day, diary.follow_up(name)) == is_too_new
+    }
+
+    expect call_list(books.accounts, diary).map(it => (it.customer, it.to_chase, it.is_broken))
+      == first.sorted().map(it => (it.1, -it.0, true))
+        + rest.sorted().map(it => (it.2, -it.1, false))
+    expect on_hold(books.accounts, diary).map(it => it.customer) == held.sorted()
+  }
+}
