@@ -9,7 +9,7 @@ const frames_to_play = 300
 
 pub type Source = invented(seed: Int) | file(name: Text)
 
-pub var today: Day = locale.local_date(Clock.now())?.day_number() else panic("today is a date")
+pub var today = local_day()
 
 // This is private, so that a view can only see the entries that `known` has.
 var entries = invent_ledger(1, @today)
@@ -24,6 +24,11 @@ pub var ledgers_opened = 0
 pub live first_day = @entries.map(entry => entry.recorded).min() else @today
 pub live last_day = max(last_recorded(@entries), @today)
 pub live known = rebuild(@entries, @day)
+
+fn local_day() -> Day { locale.local_date(Clock.now())?.day_number() else panic("today is a date") }
+
+// The page may have been left open overnight, and a call mustn't be recorded yesterday.
+pub fn check_the_date() { @today = local_day() }
 
 fn last_recorded(opened: [Entry]) -> Day { opened.map(entry => entry.recorded).max() else @today }
 

@@ -6,6 +6,8 @@ import ../rules/habit { habit_of, least_payments, recent_days }
 import ../rules/promises { FollowUp }
 import ../scope
 import ./account_tables { Entries, OpenInvoices }
+import ./call_form { LogCallButton }
+import ./call_history { CallHistory }
 import ./habit_chart { HabitChart }
 import ./words { date, days, lateness, money }
 
@@ -18,16 +20,19 @@ pub view AccountPanel(name: Str) {
   var sheet = Sheet.invoices
 
   <section class="card panel" id="account" tabindex="-1">
-    <hgroup>
-      <h2>{name}</h2>
-      <p class="verdict">
-        if scope.chosen_account is some(own) {
-          {verdict(own)}
-        } else {
-          "They weren't on the books yet on {date(desk.day)}."
-        }
-      </p>
-    </hgroup>
+    <header>
+      <hgroup>
+        <h2>{name}</h2>
+        <p class="verdict">
+          if scope.chosen_account is some(own) {
+            {verdict(own)}
+          } else {
+            "They weren't on the books yet on {date(desk.day)}."
+          }
+        </p>
+      </hgroup>
+      <LogCallButton name={name}/>
+    </header>
     if scope.chosen_account is some(own) {
       <div class="halves">
         <div>
@@ -52,6 +57,7 @@ pub view AccountPanel(name: Str) {
           </tabs.Panel>
         </div>
       </div>
+      <CallHistory name={name}/>
     }
   </section>
 }

@@ -1,0 +1,94 @@
+import fields
+import extra/data_table { actions_column, column }
+import ../call_log
+import ../desk
+import ../rules/ledger { Day }
+import ../rules/promises { State, state_of, tally }
+import ./words { date, money }
+
+data Progress { state: State, paid: Int, amount: Int, by: Day }
+data Row { id: Text, recorded: Day, again: Day, note: Text, promise: Progress? }
+
+pub Progress is fields.Fields
+pub Row is fields.Fields
+
+// The newest comes first.
+fn rows_for(name: Str) -> List<Row> {
+  calls = call_log.diary.calls_to(name)
+  tallies = tally(calls.map(it => it.call), call_log.diary.payments_from(name))
+  var rows = List<Row>(), promises = 0
+  for it in calls {
+    promise = it.call.promise.map(made => Progress {
+      state: state_of(tallies, promises, desk.day),
+      paid: tallies[promises].paid,
+      amount: made.amount,
+      by: made.by,
+    })
+    rows.push(Row {
+      id: it.id,
+      recorded: it.call.recorded,
+      again: it.call.again,
+      note: it.call.note,
+      promise,
+    })
+
+    if promise is not none { promises += 1 }
+  }
+
+  rows.reversed()
+}
+
+table tone(state: State) -> Literal {
+  :waiting   => "primary"
+  :kept      => "success"
+  :kept_late => "warning"
+  :broken    => "danger"
+  :replaced  => "muted"
+}
+
+pub view CallHistory(name: Str) {
+  live columns = [
+    column("called", "Called", width: 112, has_data: false),
+    column("note", "Note", sortable: false, cell_class: "wrap"),
+    column("progress", "Promise", width: 250, cell_class: "wrap", has_data: false),
+    column("next", "Call again", width: 112, has_data: false),
+    actions_column("Actions", width: 84),
+  ]
+  live rows = rows_for(name)
+  live table = data_table.table(@rows, row => row.id, @columns, is_paged: false)
+
+  <div id="call-history" tabindex="-1">
+    <h3>"Calls"</h3>
+    if @rows.is_empty() {
+      <p class="muted">"None had been logged by {date(desk.day)}."</p>
+    } else {
+      <data_table.Table table={@table} label="Calls" cell={Cell} style.max-height="320px"/>
+    }
+  </div>
+}
+
+view Cell(row: Row, field: Text) {
+  match field {
+    "called" => "{date(row.recorded)}"
+    "note" => <span class="note">{row.note}</span>
+    "progress" => if row.promise is some(it) {
+      <span class="promise">
+        <span class="badge {tone(it.state)}">{it.state.label}</span>
+        " {money(it.paid)} of {money(it.amount)} paid "
+        <small class="muted">"Pay by {date(it.by)}"</small>
+      </span>
+    } else {
+      "–"
+    }
+    "next" => "{date(row.again)}"
+    else => if row.recorded == desk.today {
+      <button class="ghost small" on.click={remove(row)}>"Remove"</button>
+    }
+  }
+}
+
+fn remove(row: Row) {
+  desk.check_the_date()
+  if row.recorded == desk.today { call_log.remove(row.id) }
+  Window.focus("call-history")
+}
