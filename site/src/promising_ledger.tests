@@ -53,3 +53,9 @@ pub fn shown_notes(tab: BrowserTab) -> List<Text> { tab.texts(css("#call-history
 pub fn shown_promises(tab: BrowserTab) -> List<Text> {
   tab.texts(css("#call-history .promise")).map(it => "{it.cut_text(" paid").0}")
 }
+
+pub fn shown_list(tab: BrowserTab) -> Text {
+  tab.texts(css(".call :is(strong, .badge, .slip, .chase)")).filter(it => it != "").join(", ")
+}
+
+pub fn shown_holds(tab: BrowserTab) -> List<Text> { tab.texts(css(".holds li")) }

@@ -1,15 +1,15 @@
 import widgets/tabs
+import ../call_log
 import ../desk
 import ../rules/account { Account }
-import ../rules/calls { call_for, least_slip, to_chase }
+import ../rules/calls { call_for, hold_for, least_slip, to_chase }
 import ../rules/habit { habit_of, least_payments, recent_days }
-import ../rules/promises { FollowUp }
 import ../scope
 import ./account_tables { Entries, OpenInvoices }
 import ./call_form { LogCallButton }
 import ./call_history { CallHistory }
 import ./habit_chart { HabitChart }
-import ./words { date, days, lateness, money }
+import ./words { date, days, hold_reason, lateness, money }
 
 table Sheet | label: Str {
   invoices  | "Open invoices"
@@ -64,17 +64,29 @@ pub view AccountPanel(name: Str) {
 
 // Says why the customer is on the call list, or why not.
 fn verdict(own: Account) -> Text {
-  found = habit_of(own, desk.day)
-    else return "Too new to rank: that takes {least_payments} payments from before the last {recent_days} days."
+  advice = advice_for(own)
+  found = habit_of(own, desk.day) else {
+    too_new = "Too new to rank: that takes {least_payments} payments from before the last {recent_days} days."
+    return if advice is some(words) { "{too_new} {words}" } else { too_new }
+  }
 
-  advice = if call_for(own, desk.day, FollowUp {}) is some(call) {
-    "Call about {money(call.to_chase)}."
-  } else if to_chase(own, desk.day) == 0 {
+  no_call = if to_chase(own, desk.day) == 0 {
     "No call: nothing is overdue once disputes and unapplied credits are set aside."
   } else {
     "No call: that's under {days(least_slip)}."
   }
 
   slipped = if found.slip == 0 { "hasn't slipped" } else { "has slipped by {days(found.slip)}" }
-  "Usually pays {lateness(found.usual)}, and {slipped}. {advice}"
+  "Usually pays {lateness(found.usual)}, and {slipped}. {advice else no_call}"
+}
+
+// It's none for a customer who's neither listed nor on hold.
+fn advice_for(own: Account) -> Text? {
+  follow_up = call_log.diary.follow_up(own.customer)
+  if hold_for(own, desk.day, follow_up) is some(hold) { return "On hold {hold_reason(hold)}." }
+  call = try call_for(own, desk.day, follow_up)
+  about = money(call.to_chase)
+  if call.is_broken { return "Broken promise: call about {about}." }
+  if follow_up.promised == 0 { return "Call about {about}." }
+  "Call about {about}, which leaves out {money(follow_up.promised)} that's promised."
 }

@@ -1,20 +1,23 @@
 import csv
 import icons { Icon }
 import time { Date }
+import ../call_log
 import ../desk
 import ../rules/books { rebuild }
-import ../rules/calls { Call, call_list, is_named_as_too_new, least_slip }
+import ../rules/calls { Call, call_list, is_named_as_too_new, least_slip, on_hold }
 import ../rules/diary { Diary }
 import ../rules/ledger { Dollars }
-import ../rules/promises { FollowUp }
 import ../scope
 import ./habit_chart { HabitChart }
 import ./saving { save_csv }
 import ./scroller { Scroller }
-import ./words { days, lateness, money, percent }
+import ./words { days, hold_reason, lateness, money, percent }
 
-live listed = call_list(desk.known.accounts, Diary.blank(desk.day))
-  .filter(call => scope.includes_region(call.region))
+live listed =
+  call_list(desk.known.accounts, call_log.diary).filter(call => scope.includes_region(call.region))
+
+live held =
+  on_hold(desk.known.accounts, call_log.diary).filter(it => scope.includes_region(it.region))
 
 // “New this week” ignores calls, so coming off hold doesn't make anyone new.
 live a_week_ago = rebuild(desk.known.entries, desk.day - 7)
@@ -32,7 +35,11 @@ pub view CallPanel() {
         <h2>
           "Call this week" if scope.region is some(name) { " in {name}" }
         </h2>
-        <p>"Ranked by slip from their own usual delay."</p>
+        if @listed.any(call => call.is_broken) {
+          <p>"Broken promises, then by slip from usual delay."</p>
+        } else {
+          <p>"Ranked by slip from their own usual delay."</p>
+        }
       </hgroup>
       <button
         class="ghost icon"
@@ -44,7 +51,9 @@ pub view CallPanel() {
         <Icon name={icons.download}/>
       </button>
     </header>
-    if @listed.is_empty() {
+    if @listed.is_empty() and not @held.is_empty() {
+      <p class="empty">"There's nobody to call, apart from those on hold."</p>
+    } else if @listed.is_empty() {
       <p class="empty">"Nobody with money to chase has slipped by {days(least_slip)} or more."</p>
     } else {
       <Scroller>
@@ -104,9 +113,8 @@ view CallRow(call: Call, rank: Int) {
 
 view Footnotes() {
   live unranked = desk.known.accounts
-    .filter(
-      it => scope.includes_region(it.region) and is_named_as_too_new(it, desk.day, FollowUp {})
-    )
+    .filter(it => scope.includes_region(it.region))
+    .filter(it => is_named_as_too_new(it, desk.day, call_log.diary.follow_up(it.customer)))
     .map(it => it.customer)
 
   <footer>
@@ -126,7 +134,26 @@ view Footnotes() {
         }
       </p>
     }
+    if not @held.is_empty() { <Holds/> }
   </footer>
+}
+
+view Holds() {
+  <div class="holds">
+    <h3>"On hold"</h3>
+    <Scroller>
+      <ul>
+        for hold in @held {
+          <li>
+            <button class="link" on.click={scope.toggle_customer(hold.customer)}>
+              {hold.customer}
+            </button>
+            " {hold_reason(hold)}"
+          </li>
+        }
+      </ul>
+    </Scroller>
+  </div>
 }
 
 fn go_to_account() {

@@ -1,7 +1,8 @@
-// How amounts and dates are written.
+// How amounts, dates and reasons are written.
 import locale
 import messages { DateStyle }
 import time { Date }
+import ../rules/calls { Hold }
 import ../rules/ledger { Day }
 
 pub fn money(cents: Int) -> Text { locale.money_minor(cents, "USD") }
@@ -46,3 +47,10 @@ pub fn lateness(days_late: Int) -> Text {
 }
 
 expect [-1, 0, 2].map(lateness) == ["1 day early", "on time", "2 days late"]
+
+// It's worded to follow “On hold”.
+pub fn hold_reason(hold: Hold) -> Text {
+  promised = "while all that's overdue is promised"
+  day = hold.until else return promised
+  if hold.is_promised { "until {date(day)}, and {promised}" } else { "until {date(day)}" }
+}
