@@ -8,11 +8,13 @@ import ./views/call_panel { CallPanel }
 import ./views/customer_panel { CustomerPanel }
 import ./views/masthead { Masthead }
 import ./views/roll_panel { RollPanel }
+import ./views/storage_warning { StorageWarning }
 import ./views/timeline { Timeline }
 
 view Page() {
   <main class="dashboard">
     <Masthead/>
+    <StorageWarning/>
     <Timeline/>
     <BandSum/>
     <div class="workspace">

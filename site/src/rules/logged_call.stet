@@ -1,4 +1,5 @@
 // A call that was made, and the rules that the form and a file of calls both have to meet.
+import json { Json }
 import unicode
 import ./ledger { Cents, Day, Dollars }
 
@@ -12,6 +13,9 @@ pub data Promise { amount: Cents, by: Day } where 0 < amount <= most_promised
 pub data LoggedCall { recorded: Day, customer: Text, again: Day, promise: Promise?, note: Text }
   where 1 <= again - recorded <= most_days_ahead
     and (promise is none or promise is some(it) and 0 <= it.by - recorded <= most_days_ahead)
+
+pub Promise is Json
+pub LoggedCall is Json
 
 pub table Mistake | reason: Str {
   again           | "“Call again” has to be 1 to 60 days after the call"
