@@ -19,10 +19,10 @@ pub LoggedCall is Json
 
 pub table Mistake | reason: Str {
   again           | "“Call again” has to be 1 to 60 days after the call"
-  lone_amount     | "A promised amount needs a “Pay by” date"
-  lone_date       | "A “Pay by” date needs a promised amount"
-  unclear_amount  | "The amount has to be in dollars and whole cents, such as 2500.00"
-  amount          | "The amount has to be above zero, and no more than $100 billion"
+  lone_amount     | "a promised amount needs a “Pay by” date"
+  lone_date       | "a “Pay by” date needs a promised amount"
+  unclear_amount  | "the amount has to be in dollars and whole cents, such as 2500.00"
+  amount          | "the amount has to be above zero, and no more than $100 billion"
   by              | "“Pay by” has to be 0 to 60 days after the call"
 }
 

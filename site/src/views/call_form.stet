@@ -91,7 +91,9 @@ view CallForm(name: Str, on.close) {
       </label>
     </fieldset>
     <p class="muted">"The dates can be as late as {date(desk.today + most_days_ahead)}."</p>
-    if @mistake is some(it) { <p class="alert danger" role="alert">"{it.reason}."</p> }
+    if @mistake is some(it) {
+      <p class="alert danger" role="alert">"It wasn't logged: {it.reason}."</p>
+    }
     <footer>
       <button type="button" on.click={on.close()}>"Cancel"</button>
       <button class="primary">"Log the call"</button>

@@ -22,15 +22,15 @@ test "the form says what's wrong, keeps what was typed, and logs nothing" {
   choose(tab, "Ash")
   tab.click("Log a call")
   tab.type("Note", "Spoke to Jo")
-  range = "The amount has to be above zero, and no more than $100 billion."
-  cents = "The amount has to be in dollars and whole cents, such as 2500.00."
+  range = "the amount has to be above zero, and no more than $100 billion."
+  cents = "the amount has to be in dollars and whole cents, such as 2500.00."
   (pay_by, call_again) = (
     "“Pay by” has to be 0 to 60 days after the call.",
     "“Call again” has to be 1 to 60 days after the call.",
   )
   cases: List<(Str, Str, Str, Str, Str)> = [
-    ("2027-03-08", "2500.00", "", "Pay by", "A promised amount needs a “Pay by” date."),
-    ("2027-03-08", "", "2027-03-10", "Promised amount", "A “Pay by” date needs a promised amount."),
+    ("2027-03-08", "2500.00", "", "Pay by", "a promised amount needs a “Pay by” date."),
+    ("2027-03-08", "", "2027-03-10", "Promised amount", "a “Pay by” date needs a promised amount."),
     ("2027-03-08", "0", "2027-03-10", "Promised amount", range),
     ("2027-03-08", "-5", "2027-03-10", "Promised amount", range),
     ("2027-03-08", "1.005", "2027-03-10", "Promised amount", cents),
@@ -44,7 +44,8 @@ test "the form says what's wrong, keeps what was typed, and logs nothing" {
   for (again, amount, by, at_fault, reason) in cases {
     for at, typed in [again, amount, by] { tab.type(labels[at], typed) }
     tab.click("Log the call")
-    expect tab.texts(css("dialog [role=alert]")) == [reason] and tab.is_focused(at_fault)
+    expect tab.texts(css("dialog [role=alert]")) == ["It wasn't logged: {reason}"]
+      and tab.is_focused(at_fault)
     expect labels.map(label => tab.value(label)) == [again, amount, by]
   }
 
