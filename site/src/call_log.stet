@@ -3,6 +3,7 @@ import json { Json }
 import page
 import storage
 import ./desk
+import ./rules/calls_file { not_yet_in }
 import ./rules/diary { Diary, Filed }
 import ./rules/logged_call { LoggedCall }
 
@@ -25,6 +26,7 @@ live log = @kept
 
 pub live diary = Diary(@log, desk.known)
 
+pub live is_loading = @is_real and @real.is_loading
 pub live has_failed_to_keep = @real.has_failed
 pub live has_failed_to_read = @real.is_unavailable or not @real.unreadable.is_empty()
 
@@ -35,6 +37,13 @@ pub fn add(calls: [LoggedCall]) {
     (id, added) = (page.uuid(), Kept { order: first + at, call })
     if @is_real { @real.set(id, added) } else { @invented[id] = added }
   }
+}
+
+// Returns how many weren't already there.
+pub fn add_missing(calls: [LoggedCall]) -> Int {
+  missing = not_yet_in(@log.map(it => it.call), calls)
+  add(missing)
+  missing.size
 }
 
 pub fn remove(id: Str) {

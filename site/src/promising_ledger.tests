@@ -35,6 +35,14 @@ pub fn open_with(rows: [Text]) -> BrowserTab {
   tab
 }
 
+pub const calls_heading = "recorded,customer,again,amount,by,note"
+pub const birch_promises = "2027-02-01,Birch,2027-02-08,3000.00,2027-02-15,Spoke to accounts"
+
+pub fn open_calls(tab: BrowserTab, rows: [Text]) {
+  tab.add_file("calls.csv", "text/csv", "{calls_heading}\n{rows.join("\n")}\n".bytes)
+  tab.type("Open calls", "calls.csv")
+}
+
 pub fn go_to(tab: BrowserTab, day_in_2027: Str) { tab.type("Date", "2027-{day_in_2027}") }
 
 pub fn choose(tab: BrowserTab, name: Str) { tab.click(css("#customers button", text: name)) }

@@ -8,6 +8,7 @@ import ../rules/calls { Call, call_list, is_named_as_too_new, least_slip, on_hol
 import ../rules/diary { Diary }
 import ../rules/ledger { Dollars }
 import ../scope
+import ./call_files { CallFileButtons }
 import ./habit_chart { HabitChart }
 import ./saving { save_csv }
 import ./scroller { Scroller }
@@ -135,6 +136,7 @@ view Footnotes() {
       </p>
     }
     if not @held.is_empty() { <Holds/> }
+    <CallFileButtons/>
   </footer>
 }
 

@@ -1,10 +1,9 @@
 import icons { Icon }
 import uploads
-import widgets/toasts
 import ../desk
 import ../rules/ledger_file
 import ./help { HelpButton }
-import ./saving { save_csv }
+import ./saving { refuse, save_csv }
 
 pub view Masthead() {
   <header>
@@ -50,8 +49,4 @@ action open_file(file: File) {
   text = await Files.read_text(file) else return refuse(name, "it isn't UTF-8 text")
   entries = ledger_file.read(text) catch problem { return refuse(name, problem.reason) }
   desk.open(name, entries)
-}
-
-fn refuse(name: Str, reason: Str) {
-  toasts.show("{name} wasn't opened: {reason}.", kind: :error, duration: 15s)
 }

@@ -1,0 +1,1 @@
+.row { --gap: 0px; margin: 0 -8px -6px }
