@@ -25,7 +25,9 @@ pub live first_day = @entries.map(entry => entry.recorded).min() else @today
 pub live last_day = max(last_recorded(@entries), @today)
 pub live known = rebuild(@entries, @day)
 
-fn local_day() -> Day { locale.local_date(Clock.now())?.day_number() else panic("today is a date") }
+fn local_day() -> Day {
+  locale.local_date(Clock.now())?.day_number() else panic("today is a date")
+}
 
 // The page may have been left open overnight, and a call mustn't be recorded yesterday.
 pub fn check_the_date() { @today = local_day() }

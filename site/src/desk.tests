@@ -1,5 +1,6 @@
-// Nothing recorded after the chosen date affects the view.
-import test_tabs { BrowserTab, css }
+// Nothing recorded after the chosen date affects the view, calls included.
+import test_tabs { BrowserTab, css, wait }
+import ./promising_ledger { open_calls }
 import ./rules/examples { entry }
 import ./small_ledger { day_zero, open_ledger, placed }
 
@@ -38,8 +39,13 @@ data Seen {
 }
 
 // All that the page shows and saves, with Ash chosen or with nobody.
-fn seen_on(chosen: Day, ledger: [Entry], is_ash_chosen: Bool) -> Seen {
+fn seen_on(chosen: Day, ledger: [Entry], is_ash_chosen: Bool, calls: [Text] = []) -> Seen {
   tab = open_ledger(ledger)
+  if not calls.is_empty() {
+    open_calls(tab, calls)
+    wait(10s)  // The toast counts all the file's calls.
+  }
+
   tab.type("Date handle", "{chosen}")
   var words = "", habits = List<Text>()
   if is_ash_chosen {
@@ -51,6 +57,7 @@ fn seen_on(chosen: Day, ledger: [Entry], is_ash_chosen: Bool) -> Seen {
 
   earlier_files = tab.downloads().size  // All of a test's tabs share one list.
   tab.click("Save CSV")
+  if not calls.is_empty() { tab.click("Save calls") }
   if tab.is_enabled("Save the call list") { tab.click("Save the call list") }
   seen = Seen {
     words: words + tab.screen(),
@@ -93,6 +100,26 @@ test "the page and its files are the same with or without what was recorded afte
   expect seen.habits.any(it => it.starts_with("cy=")) == is_ash_chosen
   expect seen.bar_widths == wanted.bar_widths
   expect seen.files == wanted.files and seen.files.size == files
+}
+
+// Calls stay in the browser, so each of these views has those of the one before it too.
+test "calls change no chart or saved ledger, and later ones change nothing at all" {
+  set_time_limit(240s)
+  (chosen, ledger) = (day_zero + 180, small_ledger.entries())  // February 9
+  plain = seen_on(chosen, ledger, true)
+  earlier = seen_on(chosen, ledger, true, calls: ["2027-02-01,Ash,2027-02-02,900.00,2027-02-08,"])
+  expect earlier.words.contains("Waiting") and not plain.words.contains("Waiting")
+  expect (earlier.timeline, earlier.rolls, earlier.habits)
+    == (plain.timeline, plain.rolls, plain.habits)
+  tables =
+    [earlier, plain].map(it => "{it.words.split_text("Who owed what").list().last() else ""}")
+  expect tables[0] == tables[1] and tables[0].contains("+20 days")
+  expect earlier.files[0] == plain.files[0]
+
+  later: List<Text> = [
+    "2027-02-10,Ash,2027-02-20,5.00,2027-02-10,", "2027-02-10,Damson,2027-02-11,,,",
+  ]
+  expect seen_on(chosen, late_news(181) + ledger, true, calls: later) == earlier
 }
 
 // Such an entry stretches the handle's range, and so the timeline's width, but nothing else.
