@@ -43,6 +43,7 @@ test "the explanation opens and closes" {
   tab = open_tab("/")
   tab.click("How it works")
   expect tab.has_text(css("dialog"), "before the last 60 days")
+  expect tab.has_text(css("dialog"), "through 3 days after that date, and then Broken")
   tab.press("escape")
   expect tab.count(css("dialog")) == 0
 }

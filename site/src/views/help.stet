@@ -2,6 +2,7 @@ import icons { Icon }
 import widgets/dialog
 import ../rules/calls { least_slip }
 import ../rules/habit { least_payments, recent_days }
+import ../rules/promises { days_of_grace }
 
 pub view HelpButton() {
   var is_open = false
@@ -35,12 +36,38 @@ view Explanation() {
       "on the call list if there's anything to chase."
     </dd>
     <dt>"To chase"</dt>
-    <dd>"What's overdue and undisputed, less their unapplied credits."</dd>
+    <dd>"What's overdue and undisputed, less their unapplied credits and what they've promised."</dd>
     <dt>"Disputes"</dt>
     <dd>
       "Disputed money stays in its band, but its slip is zero. A resolution ends as much of a "
       "dispute as its amount, or all of it if it has none. The clock for that money starts no "
       "earlier than that day."
+    </dd>
+    <dt>"Calls"</dt>
+    <dd>
+      "Choose a customer, and log a call in their panel. It's recorded today, and can be removed "
+      "today. They're then on hold until its “Call again” date. No call changes a balance, a "
+      "chart or a slip."
+    </dd>
+    <dt>"Promises"</dt>
+    <dd>
+      "A payment counts toward its customer's latest promise on the day that it was recorded, "
+      "whatever invoice it names. Credit notes and allocations don't count. Paid in full, a promise "
+      "is Kept, or Kept late if that took a payment dated after “Pay by”. Until then it's Waiting, "
+      "through {days_of_grace} days after that date, and then Broken. A new promise makes a waiting one "
+      "Replaced."
+    </dd>
+    <dt>"Promises on the list"</dt>
+    <dd>
+      "A waiting promise's unpaid part isn't chased, and they're on hold if that leaves nothing. "
+      "If their latest promise breaks and there's anything to chase, they come first, whatever "
+      "their slip, until they're called again. Among those, the larger amount goes first."
+    </dd>
+    <dt>"Keeping calls"</dt>
+    <dd>
+      "Calls on your own ledgers stay in this browser from file to file, by the customer's name. "
+      "An invented ledger's go when it does. Save calls writes those up to the chosen date, and "
+      "Open calls adds any from a file that aren't already there."
     </dd>
     <dt>"Your own ledger"</dt>
     <dd>"Save CSV shows the columns that Open CSV reads. Your file never leaves this browser."</dd>
