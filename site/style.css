@@ -66,7 +66,7 @@ body { background: var(--paper); font-variant-numeric: tabular-nums }
 /* Side by side, the chart sets the height, and the call list scrolls to fit it. */
 @media screen and (width >= 1100px) {
   .workspace { grid-template-columns: minmax(370px, 1fr) minmax(0, 2.1fr) }
-  .workspace > .calls { contain: size }
+  .workspace > .calls { contain: size; min-height: 420px }
 }
 
 /* Where there's room, the handle stays in reach while the rest of the page scrolls. */

@@ -1,5 +1,5 @@
 // What calls and promises do to the call list.
-import test_tabs { BrowserTab, css }
+import test_tabs { BrowserTab, css, open_tab }
 import ./promising_ledger {
   birch_promises, choose, go_to, log_call, open_calls, open_with, shown_holds, shown_list,
   shown_promises,
@@ -150,4 +150,28 @@ test "“Broken promise” takes the place of “New this week”, which calls d
   expect list_on(tab, "01-08").ends_with("Birch, New this week, +7 days, $3,999.00")
   expect list_on(tab, "01-09").starts_with("Birch, Broken promise, +8 days")
   expect list_on(tab, "01-14").ends_with("Birch, New this week, +13 days, $4,000.00")
+}
+
+test "those on hold can be reached under a long list, and the new parts fit a phone" {
+  set_time_limit(120s)
+  tab = open_tab("/")
+  tab.resize(1280, 800)
+  choose(tab, "Fairlight Studios")
+  log_call(tab, "x".repeat(200), amount: "100000000000.00", by: "2027-04-30")
+  tab.click("1 on hold")
+  row = tab.bounding_box(css(".holds li"))
+  expect tab.is_focused(css(".holds")) and row.overlaps(tab.bounding_box(css(".scroller")))
+  expect not row.overlaps(tab.bounding_box(css(".more")))
+
+  for width in [1280, 768, 360] {
+    tab.resize(width, 740)
+    expect not tab.overflows_horizontally(
+      css("html, .holds, #call-history :is(div:has(> table), td)")
+    )
+  }
+
+  tab.click("Log a call")
+  form = tab.bounding_box(css("dialog"))
+  expect form.x >= 0.0 and form.x + form.width <= 360.0
+  expect not tab.overflows_horizontally(css("dialog"))
 }

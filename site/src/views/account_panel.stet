@@ -57,7 +57,7 @@ pub view AccountPanel(name: Str) {
           </tabs.Panel>
         </div>
       </div>
-      <CallHistory name={name}/>
+      <CallHistory key={name} name={name}/>
     }
   </section>
 }

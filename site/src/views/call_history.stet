@@ -6,6 +6,8 @@ import ../rules/ledger { Day }
 import ../rules/promises { State, state_of, tally }
 import ./words { date, money }
 
+const usual_page_size = 25
+
 data Progress { state: State, paid: Int, amount: Int, by: Day }
 data Row { id: Text, recorded: Day, again: Day, note: Text, promise: Progress? }
 
@@ -48,21 +50,22 @@ table tone(state: State) -> Literal {
 
 pub view CallHistory(name: Str) {
   live columns = [
-    column("called", "Called", width: 112, has_data: false),
+    column("called", "Called", has_data: false),
     column("note", "Note", sortable: false, cell_class: "wrap"),
-    column("progress", "Promise", width: 250, cell_class: "wrap", has_data: false),
-    column("next", "Call again", width: 112, has_data: false),
+    column("progress", "Promise", cell_class: "wrap", has_data: false),
+    column("next", "Call again", has_data: false),
     actions_column("Actions", width: 84),
   ]
   live rows = rows_for(name)
-  live table = data_table.table(@rows, row => row.id, @columns, is_paged: false)
+  live table = data_table.table(@rows, row => row.id, @columns)
 
   <div id="call-history" tabindex="-1">
     <h3>"Calls"</h3>
     if @rows.is_empty() {
       <p class="muted">"None had been logged by {date(desk.day)}."</p>
     } else {
-      <data_table.Table table={@table} label="Calls" cell={Cell} style.max-height="320px"/>
+      <data_table.Table table={@table} label="Calls" cell={Cell}/>
+      if @table.page_count > 1 or @rows.size > usual_page_size { <data_table.Footer table={@table}/> }
     }
   </div>
 }

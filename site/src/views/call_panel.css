@@ -22,13 +22,7 @@ footer p { margin: 0 }
 footer strong { color: var(--foreground) }
 .unranked { display: flex; flex-wrap: wrap; gap: 0 10px; overflow-y: auto; max-height: 7.5em }
 
-.holds { display: flex; flex-direction: column; gap: 4px }
-.holds h3 { margin: 4px 0 0; color: var(--foreground); font: inherit; font-weight: 700 }
-.holds ul { display: grid; gap: 4px; margin: 0; padding: 0 8px; list-style: none; overflow-wrap: anywhere }
+.holds { margin: 10px 8px 0; padding-top: 10px; border-top: 1px solid var(--border); outline: none; color: var(--muted-foreground); font-size: 13px }
+.holds h3 { margin: 0 0 6px; color: var(--foreground); font: inherit; font-weight: 700 }
+.holds ul { display: grid; gap: 6px; margin: 0; padding: 0; list-style: none; overflow-wrap: anywhere }
 .holds button { margin-inline-end: 4px }
-
-/* Beside the chart, those on hold share a fixed height with the list. */
-@media screen and (width >= 1100px) {
-  .holds { max-height: 124px }
-  .empty ~ footer .holds { max-height: 240px }
-}

@@ -52,15 +52,18 @@ pub view CallPanel() {
         <Icon name={icons.download}/>
       </button>
     </header>
-    if @listed.is_empty() and not @held.is_empty() {
-      <p class="empty">"There's nobody to call, apart from those on hold."</p>
-    } else if @listed.is_empty() {
+    if @listed.is_empty() and @held.is_empty() {
       <p class="empty">"Nobody with money to chase has slipped by {days(least_slip)} or more."</p>
     } else {
       <Scroller>
-        <ol>
-          for at, call in @listed { <CallRow call={call} rank={at + 1}/> }
-        </ol>
+        if @listed.is_empty() {
+          <p class="empty">"There's nobody to call, apart from those on hold."</p>
+        } else {
+          <ol>
+            for at, call in @listed { <CallRow call={call} rank={at + 1}/> }
+          </ol>
+        }
+        if not @held.is_empty() { <Holds/> }
       </Scroller>
     }
     <Footnotes/>
@@ -125,6 +128,9 @@ view Footnotes() {
           "{@listed.size.with_noun("call", "calls")} for {money(@listed.sum(call => call.to_chase))}."
         </strong>
       }
+      if not @held.is_empty() {
+        " "<button class="link" on.click={go_to_holds()}>"{@held.size} on hold"</button>"."
+      }
       " Disputed money never counts."
     </p>
     if not @unranked.is_empty() {
@@ -135,32 +141,34 @@ view Footnotes() {
         }
       </p>
     }
-    if not @held.is_empty() { <Holds/> }
     <CallFileButtons/>
   </footer>
 }
 
 view Holds() {
-  <div class="holds">
+  <div class="holds" id="holds" tabindex="-1">
     <h3>"On hold"</h3>
-    <Scroller>
-      <ul>
-        for hold in @held {
-          <li>
-            <button class="link" on.click={scope.toggle_customer(hold.customer)}>
-              {hold.customer}
-            </button>
-            " {hold_reason(hold)}"
-          </li>
-        }
-      </ul>
-    </Scroller>
+    <ul>
+      for hold in @held {
+        <li>
+          <button class="link" on.click={scope.toggle_customer(hold.customer)}>
+            {hold.customer}
+          </button>
+          " {hold_reason(hold)}"
+        </li>
+      }
+    </ul>
   </div>
 }
 
 fn go_to_account() {
   Window.focus("account")
   Window.scroll_to("account")
+}
+
+fn go_to_holds() {
+  Window.focus("holds")
+  Window.scroll_into_view("holds")
 }
 
 fn save() {
