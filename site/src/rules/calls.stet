@@ -1,5 +1,6 @@
 // Whom to call, and in what order.
 import ./account { Account }
+import ./books { Books }
 import ./diary { Diary }
 import ./habit { Habit, habit_of }
 import ./ledger { Day }
@@ -101,6 +102,19 @@ pub spec fn ranks_no_higher(call: Call, other: Call) -> Bool {
 }
 
 pub fn hold_for(account: Account, day: Day, follow_up: FollowUp) -> Hold? {
+  spec would_be_named = call_for(account, day, FollowUp {}) is not none
+    or (to_chase(account, day) > 0 and habit_of(account, day) is none)
+  spec is_all_promised = to_chase(account, day) - follow_up.promised <= 0
+
+  claim (result is not none)
+    == (would_be_named
+      and not follow_up.is_broken
+      and (is_all_promised or follow_up.until is not none))
+  claim if result is some(hold) {
+    (hold.customer, hold.region) == (account.customer, account.region)
+      and (hold.is_promised, hold.until) == (is_all_promised, follow_up.until)
+  }
+
   amount = to_chase(account, day)
   is_promised = amount <= follow_up.promised
   if amount == 0 or follow_up.is_broken { return none }
@@ -110,9 +124,14 @@ pub fn hold_for(account: Account, day: Day, follow_up: FollowUp) -> Hold? {
 }
 
 pub fn on_hold(accounts: [Account], diary: Diary) -> List<Hold> {
-  accounts
-    .filter_map(account => hold_for(account, diary.day, diary.follow_up(account.customer)))
-    .sorted_by(hold => hold.customer[..])
+  claim is_permutation(result, accounts.filter_map(account => hold_in(diary, account)))
+  claim every account in accounts { hold_in(diary, account) returns _ }
+
+  accounts.filter_map(account => hold_in(diary, account)).sorted_by(hold => hold.customer[..])
+}
+
+fn hold_in(diary: Diary, account: Account) -> Hold? {
+  hold_for(account, diary.day, diary.follow_up(account.customer))
 }
 
 // Such a customer can't be ranked, but shouldn't go unnoticed for never having paid.
@@ -121,4 +140,25 @@ pub fn is_named_as_too_new(account: Account, day: Day, follow_up: FollowUp) -> B
     and not follow_up.is_broken
     and follow_up.until is none
     and habit_of(account, day) is none
+}
+
+// Whoever would be listed with no calls logged is listed or on hold, and nobody is both.
+pub proof fn nobody_gets_lost(books: Books, diary: Diary, name: Str) {
+  spec would_be_listed =
+    call_list(books.accounts, Diary.blank(diary.day)).any(it => it.customer == name)
+  spec is_listed = call_list(books.accounts, diary).any(it => it.customer == name)
+  spec is_held = on_hold(books.accounts, diary).any(it => it.customer == name)
+
+  claim if would_be_listed { is_listed or is_held }
+  claim not (is_listed and is_held)
+}
+
+// Whoever has money to chase and is too new to rank is named in just one place.
+pub proof fn nobody_new_gets_lost(account: Account, day: Day, follow_up: FollowUp) {
+  require to_chase(account, day) > 0 and habit_of(account, day) is none
+  claim [
+    call_for(account, day, follow_up) is not none,
+    hold_for(account, day, follow_up) is not none,
+    is_named_as_too_new(account, day, follow_up),
+  ].count_of(true) == 1
 }

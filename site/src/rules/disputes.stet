@@ -75,6 +75,7 @@ pub proof fn disputes_never_raise_a_customer(
     if call.customer == customer { is_listed_as_high(call, place, plain_calls) }
   } by {
     rebuilding_keeps_disputes(ledger, plain, customer, day)
+    disputes_leave_the_payments(books.entries, plain_books.entries, customer)
     lists_compare(books, plain_books, calls, plain_calls, customer, Diary(log, books))
     the_place_is_no_higher(calls, plain_calls, place)
   }

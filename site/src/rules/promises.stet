@@ -18,8 +18,22 @@ pub data Tally { made: Day, promise: Promise, paid: Cents = 0, in_time: Cents = 
 
 // There's a tally for each of the calls that has a promise.
 pub fn tally(calls: [LoggedCall], payments: [Entry]) -> List<Tally> {
+  spec made = promises_in(calls)
+
+  proved require is_oldest_first(calls)
+
+  claim result.size == made.size
+  claim every at in 0..made.size { is_tally_of(result[at], made, at, payments) }
+
+  // No money is counted twice.
+  claim result.sum(it => it.paid) <= payments.sum(it => it.amount)
+
   var tallies = calls.filter_map(call => unpaid(call))
-  for payment in payments {
+  for done, payment in payments {
+    invariant tallies.size == made.size
+    invariant every at in 0..made.size { is_tally_of(tallies[at], made, at, payments[..done]) }
+    invariant tallies.sum(it => it.paid) <= payments[..done].sum(it => it.amount)
+
     made_by_then = tallies.partition_point(it => it.made <= payment.recorded)
     if made_by_then == 0 { continue }
     edit latest = tallies[made_by_then - 1]
@@ -30,11 +44,56 @@ pub fn tally(calls: [LoggedCall], payments: [Entry]) -> List<Tally> {
   tallies
 }
 
-fn unpaid(call: LoggedCall) -> Tally? { Tally { made: call.recorded, promise: try call.promise } }
+fn unpaid(call: LoggedCall) -> Tally? {
+  claim result?.promise == call.promise
+  claim if result is some(it) { it.made == call.recorded }
+
+  Tally { made: call.recorded, promise: try call.promise }
+}
+
+pub spec fn is_oldest_first(calls: [LoggedCall]) -> Bool {
+  every later in 0..calls.size {
+    every earlier in 0..later { calls[earlier].recorded <= calls[later].recorded }
+  }
+}
+
+spec fn promises_in(calls: [LoggedCall]) -> [Tally] { calls.filter_map(call => unpaid(call)) }
+
+spec fn is_tally_of(found: Tally, made: [Tally], at: Int, payments: [Entry]) -> Bool {
+  (found.made, found.promise) == (made[at].made, made[at].promise)
+    and found.paid == payments.sum(it => if counts_toward(made, at, it) { it.amount } else { 0 })
+    and found.in_time == payments.sum(it => {
+      if counts_toward(made, at, it) and it.dated <= made[at].promise.by { it.amount } else { 0 }
+    })
+}
+
+// Whether this was the latest promise at the end of the day that the payment was recorded.
+spec fn counts_toward(made: [Tally], at: Int, payment: Entry) -> Bool {
+  made[at].made <= payment.recorded
+    and every later in at + 1..made.size { made[later].made > payment.recorded }
+}
+
+pub proof fn a_payment_counts_once(made: [Tally], one: Int, other: Int, payment: Entry) {
+  require 0 <= one < other < made.size
+  claim not (counts_toward(made, one, payment) and counts_toward(made, other, payment))
+}
 
 // A promise's clock stops on the day of the next one.
 pub fn state_of(tallies: [Tally], at: Size, day: Day) -> State {
+  spec own = tallies[at]
+  spec is_latest = at == tallies.size - 1
+  spec is_short = own.in_time < own.promise.amount and own.paid < own.promise.amount
+  spec has_run_out = (if is_latest { day } else { tallies[at + 1].made }) >= own.promise.by + 4
+
   require at < tallies.size
+
+  claim match result {
+    :kept => own.in_time >= own.promise.amount
+    :kept_late => own.in_time < own.promise.amount <= own.paid
+    :waiting => is_short and not has_run_out and is_latest
+    :replaced => is_short and not has_run_out and not is_latest
+    :broken => is_short and has_run_out
+  }
 
   (it, next) = (tallies[at], tallies.get(at + 1))
   if it.in_time >= it.promise.amount { return :kept }
@@ -49,6 +108,29 @@ pub data FollowUp { is_broken: Bool = false, promised: Cents = 0, until: Day? = 
   where not is_broken or promised == 0
 
 pub fn follow_up(calls: [LoggedCall], payments: [Entry], day: Day) -> FollowUp {
+  spec all = tally(calls, payments)
+
+  proved require is_oldest_first(calls)
+
+  claim result.is_broken
+    == (all.last() is some(it)
+      and state_of(all, all.size - 1, day) == :broken
+      and every call in calls { call.recorded < it.promise.by + 4 })
+  claim result.promised
+    == if all.last() is some(it) and state_of(all, all.size - 1, day) == :waiting {
+      it.promise.amount - it.paid
+    } else {
+      0
+    }
+
+  claim result.until
+    == if calls.last() is some(it) and day < it.again { some(it.again) } else { none }
+
+  // No call keeps anyone off the list for more than 63 days.
+  claim if every call in calls { call.recorded + 64 <= day } {
+    result.promised == 0 and result.until is none
+  }
+
   last_call = calls.last() else return FollowUp {}
   until = if last_call.again > day { some(last_call.again) } else { none }
   tallies = tally(calls, payments)

@@ -7,7 +7,7 @@ import ./examples { called, entry, history, log_of, promised }
 import ./habit { habit_of }
 import ./ledger { Day, Entry, Kind }
 import ./logged_call { LoggedCall }
-import ./promises { state_of, tally }
+import ./promises { state_of }
 
 data Word { amount: Int, by: Day, state: Text = "Waiting", payments: List<Entry> = [] }
 type Model { words: List<Word> = [], again: Day = 0, is_unanswered: Bool = false }
@@ -92,7 +92,7 @@ test "the promises, the list and who's on hold match the model on every day" (ev
         ledger.filter(it => it.recorded == day and it.customer == name),
       )
 
-      tallies = tally(diary.calls_to(name).map(it => it.call), diary.payments_from(name))
+      tallies = diary.tallies_for(name)
       expect tallies.map(it => Int(it.paid)) == model.words.map(it => it.paid())
       expect List.filled_by(tallies.size, at => "{state_of(tallies, at, day).label}")
         == model.words.map(it => it.state)

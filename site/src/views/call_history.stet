@@ -3,7 +3,7 @@ import extra/data_table { actions_column, column }
 import ../call_log
 import ../desk
 import ../rules/ledger { Day }
-import ../rules/promises { State, state_of, tally }
+import ../rules/promises { State, state_of }
 import ./words { date, money }
 
 const usual_page_size = 25
@@ -17,7 +17,7 @@ pub Row is fields.Fields
 // The newest comes first.
 fn rows_for(name: Str) -> List<Row> {
   calls = call_log.diary.calls_to(name)
-  tallies = tally(calls.map(it => it.call), call_log.diary.payments_from(name))
+  tallies = call_log.diary.tallies_for(name)
   var rows = List<Row>(), promises = 0
   for it in calls {
     promise = it.call.promise.map(made => Progress {
@@ -26,6 +26,7 @@ fn rows_for(name: Str) -> List<Row> {
       amount: made.amount,
       by: made.by,
     })
+
     rows.push(Row {
       id: it.id,
       recorded: it.call.recorded,
@@ -65,7 +66,9 @@ pub view CallHistory(name: Str) {
       <p class="muted">"None had been logged by {date(desk.day)}."</p>
     } else {
       <data_table.Table table={@table} label="Calls" cell={Cell}/>
-      if @table.page_count > 1 or @rows.size > usual_page_size { <data_table.Footer table={@table}/> }
+      if @table.page_count > 1 or @rows.size > usual_page_size {
+        <data_table.Footer table={@table}/>
+      }
     }
   </div>
 }

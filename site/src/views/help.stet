@@ -36,7 +36,9 @@ view Explanation() {
       "on the call list if there's anything to chase."
     </dd>
     <dt>"To chase"</dt>
-    <dd>"What's overdue and undisputed, less their unapplied credits and what they've promised."</dd>
+    <dd>
+      "What's overdue and undisputed, less their unapplied credits and what they've promised."
+    </dd>
     <dt>"Disputes"</dt>
     <dd>
       "Disputed money stays in its band, but its slip is zero. A resolution ends as much of a "

@@ -1,8 +1,7 @@
 import widgets/toasts
 import ../call_log
 
-const not_kept =
-  "This browser couldn't keep your latest changes to the calls, so a reload will lose them. “Save calls” writes a copy."
+const not_kept = "This browser couldn't keep your latest changes to the calls, so a reload will lose them. “Save calls” writes a copy."
 
 pub view StorageWarning() {
   // The top of the page is out of sight from a customer's panel.

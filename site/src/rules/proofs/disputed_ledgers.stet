@@ -102,6 +102,19 @@ proof fn others_have_the_same_entries(ledger: [Entry], plain: [Entry], customer:
   }
 }
 
+proof fn disputes_leave_the_payments(ledger: [Entry], plain: [Entry], customer: Str) {
+  require adds_disputes(ledger, plain, customer)
+  claim identical(ledger.filter(it => it.kind is :payment), plain.filter(it => it.kind is :payment))
+
+  if ledger.size > 0 {
+    disputes_leave_the_payments(
+      ledger[..ledger.size - 1],
+      plain_rest(ledger, plain, customer),
+      customer,
+    )
+  }
+}
+
 proof fn accounts_compare(books: Books, plain: Books, customer: Str, one: Account, other: Account) {
   require adds_disputes(books.entries, plain.entries, customer)
   require agrees_with(one, entries_of(books.entries, one.customer))
