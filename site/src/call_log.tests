@@ -83,15 +83,17 @@ test "the page says so while the browser can't keep a call" {
   expect tab.has_text(css(".toast"), "This browser couldn't keep")
   wait(1m)
   expect tab.has_text(css("main > .alert"), "This browser couldn't keep")
-  expect shown_notes(tab) == ["Refused"]
+  log_call(tab, "Refused too")
+  expect tab.has_text(css("#account .alert"), "This browser couldn't keep")
+  expect shown_notes(tab) == ["Refused too", "Refused"]
 
   tab.set_storage_full(false)
   log_call(tab, "Taken")
-  expect tab.count(css("main > .alert")) == 0
+  expect tab.count(css(".alert")) == 0
   tab.reload()
   open_in(tab, ledger)
   choose(tab, "Ash")
-  expect shown_notes(tab) == ["Taken", "Refused"]
+  expect shown_notes(tab) == ["Taken", "Refused too", "Refused"]
 }
 
 test "a kept call that can't be read is reported, and doesn't hide the rest" {

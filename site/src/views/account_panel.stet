@@ -9,6 +9,7 @@ import ./account_tables { Entries, OpenInvoices }
 import ./call_form { LogCallButton }
 import ./call_history { CallHistory }
 import ./habit_chart { HabitChart }
+import ./storage_warning { NotKept }
 import ./words { date, days, hold_reason, lateness, money }
 
 table Sheet | label: Str {
@@ -33,6 +34,7 @@ pub view AccountPanel(name: Str) {
       </hgroup>
       <LogCallButton name={name}/>
     </header>
+    <NotKept/>
     if scope.chosen_account is some(own) {
       <div class="halves">
         <div>
