@@ -31,7 +31,7 @@ A receivables dashboard that rebuilds who owed what on any date, and finds the c
 
 ## Calls and promises
 
-**Logging.** A call is recorded today, and logging it moves the date to today. "Call again" is 1 to 60 days after the call, and starts at 7. A promise needs both an amount, in whole cents from $0.01 to $100 billion, and a "Pay by" date, 0 to 60 days after the call. The note may be blank. The panel lists calls newest first, and today's can be removed.
+**Logging.** A call is recorded today, and logging it moves the date to today. "Call again" is 1 to 60 days after the call, and starts at 7. A promise needs both an amount, in whole cents from $0.01 to $100 billion, and a "Pay by" date, 0 to 60 days after the call. An amount may be typed as 2500.00 or $2,500.00. The note may be blank. The panel lists calls newest first, and today's can be removed.
 
 **Promises.** A payment counts toward its customer's latest promise as of the end of the day that the payment was recorded, whatever invoice it names. That's so even if the promise is already kept or broken, so what's been paid can pass its amount. Credit notes and allocations don't count.
 
@@ -47,10 +47,10 @@ A receivables dashboard that rebuilds who owed what on any date, and finds the c
 - A customer whose latest promise is broken, with no call on or after the day that it broke, comes first if there's anything to chase. That's whatever their slip or their "Call again" date, and even if they're too new to rank, when the saved file leaves their usual delay and slip blank. Among those, the larger amount goes first, and then the name.
 - "Broken promise" replaces their "New this week". That mark otherwise ignores calls, so coming off hold doesn't make anyone new.
 - A waiting promise's unpaid part comes off the amount to chase. A tie in slip goes by what's left.
-- Anyone else who'd be listed, or named as too new, is **on hold** if that leaves nothing, or if their latest call's "Call again" date hasn't come. They're named under the list, with the reason, or with both.
+- Anyone else who'd be listed, or named as too new, is **on hold** if that leaves nothing, or if their latest call's "Call again" date hasn't come. They're named under the list, with the reason, or with both, and counted beside its total.
 
 **Keeping calls.** Calls are kept apart from the ledger, and Save CSV doesn't write them.
-- Calls on your own ledgers stay in the browser, through reloads and from file to file. They go by the customer's name, ignoring capitals in the same way as a ledger's names. Those for a customer who isn't on the books on the chosen date are kept, unseen. If the browser can't keep a call, the page says so.
+- Calls on your own ledgers stay in the browser, through reloads and from file to file. They go by the customer's name, ignoring capitals in the same way as a ledger's names. Those for a customer who isn't on the books on the chosen date are kept, unseen. If the browser can't keep a call, the page says so, and the call counts until a reload. A ledger still opens at its last entry, so any calls since then show once the date is moved on.
 - An invented ledger starts with no calls. Its calls, including any opened from a file, go when it does, and never mix with real ones.
 - **Save calls** writes those recorded by the chosen date, oldest first, including the unseen ones. A call with no promise leaves `amount` and `by` blank.
 
@@ -73,15 +73,27 @@ The proofs are about the functions in site/src/rules, for calls that don't overf
 
 **Nothing recorded after the chosen date affects the view.**
 - Proved: the books for a day have exactly the entries that were recorded by then, and two ledgers that differ only in later entries give identical books.
-- Only tested, on two dates of one ledger: that the page's words, the shapes of its charts and both saved files are the same with or without the later entries.
+- Proved: the same goes for calls. The call list is worked out from just those that were recorded by the day, and from the payments in that day's books.
+- Only tested, on two dates of one ledger: that the page's words, the shapes of its charts and its saved files are the same with or without the later entries, and on one date, the later calls.
 - The handle's range is outside this rule. It runs from the first entry to today, or to a file's last entry if that's later. So an entry from after today squeezes the timeline sideways, but doesn't change its heights or its peak.
 
 **Disputed amounts stay in the balance, but never raise a customer on the call list.**
-- Proved, of any ledger with and without any of one customer's disputes, on every day, whatever was paid, credited or resolved since: everyone owes the same, in the same bands. If that customer is on the list, they'd be on it without the disputes too, at that place or a higher one, with at least as much slip and as much to chase. Others can move up as they move down.
-- Proved: the usual delay is the median described above, and the list goes by slip, then amount, then name. Nobody is listed who owes nothing, or who disputes all that's overdue.
+- Proved, of any ledger with and without any of one customer's disputes, on every day, whatever was paid, credited or resolved since, and whatever calls were logged: everyone owes the same, in the same bands. If that customer is on the list, they'd be on it without the disputes too, at that place or a higher one, with at least as much slip and as much to chase. Others can move up as they move down.
+- Proved: the usual delay is the median described above, and the list has broken promises first, by amount and then name, and the rest by slip, then amount, then name. Nobody is listed who owes nothing, or who disputes all that's overdue.
 - Proved: a resolution ends just its amount, or all that's disputed on its invoice if that's less or it has none. Nobody is chased for more than they owe, less all that they still dispute.
 - Proved: the slip counts each cent for each day past the usual delay, unless it's disputed, or was in dispute at a resolution that's dated on that day or later.
 - Only tested: the list for one region, and "New this week". So are which money the slip averages over and the exact amount to chase, since their claims share the code's formulas. Those are compared with a model that follows the rules above a cent at a time.
+
+**A payment counts toward one promise at most, and no call changes a balance, a chart or a slip.**
+- Proved: a promise has been paid just those of its customer's payments that were recorded while it was their latest. No payment counts toward two, and their promises never have more than they paid.
+- Proved: each promise's state is the one in the table above, and a call is refused just when its dates or its amount break the form's rules.
+- Proved: a listed customer has the slip that they'd have with no calls. The balances and the charts are worked out without the calls, and that the page shows them unchanged is only tested.
+- Only tested: the order of a day's calls, which names count as the same, reading a typed amount, keeping calls in the browser, and the file of calls.
+
+**Nobody gets lost.**
+- Proved: whoever would be listed with no calls logged is listed or on hold, and nobody is both. Whoever is too new to rank, and has money to chase, is just one of listed, on hold, or named as too new.
+- Proved: who is listed, who is on hold and what comes off the amount to chase follow the rules above. Nobody is still on hold 64 days after their last call.
+- The same rules are also compared with a model that goes through the calls and payments a day at a time.
 
 **Peak is what the bands came to on some day up to the chosen date, and no such day had more.**
 - Proved: that holds over every day from the timeline's first, going by the books as they stood on each, for everyone or for any region or customer. So Peak never falls as the date moves on.
@@ -106,7 +118,7 @@ A file is also refused if:
 - a resolution is dated before a dispute that its invoice already has, which means one that was recorded on an earlier day, or is above it on the same day, even if it has since ended. That goes by the dispute's *dated* day, and equal dates are fine.
 - two customers' names, two regions, or two invoice numbers on one customer's entries differ only in capitals, accented ones included. The reason gives both spellings. "Emile" and "Émile" are different names, but an accent is the same however it was typed, ß counts as ss, and Turkish ı as i. Different customers may share an invoice number, however it's written.
 
-Each move of the handle replays the ledger. With no GPU, a move took 70 to 100 ms for an invented ledger of 3,500 entries. Ten times that took 80 to 320 ms among 400 customers, and 400 to 950 ms if one customer had them all, or about 1.7 s if they also paid every invoice in advance.
+Each move of the handle replays the ledger. With no GPU, a move took 70 to 100 ms for an invented ledger of 3,500 entries. Ten times that took 80 to 320 ms among 400 customers, and 400 to 950 ms if one customer had them all, or about 1.7 s if they also paid every invoice in advance. Choosing a customer that large takes it to several seconds. With 2,000 calls, a move took no more than about a tenth longer, and 30,000 calls took one on 3,500 entries from 75 to 125 ms.
 
 ## The code
 
@@ -114,10 +126,13 @@ Each move of the handle replays the ledger. With no GPU, a move took 70 to 100 m
 |-|-|
 | rules/ | Plain functions and their claims. Start with ledger.stet and books.stet |
 | rules/disputes.stet, rules/hindsight.stet | The claims that compare two ledgers, or two days |
+| rules/promises.stet, rules/diary.stet, rules/calls.stet | Promises, the calls that are known on a day, and the call list |
 | rules/proofs/ | The steps of the longer proofs, which you needn't read to know what's claimed |
 | sample/ | Invents the customers and their entries |
-| desk.stet, scope.stet | The state: the ledger and the date, and the filters |
+| desk.stet, scope.stet, call_log.stet | The state: the ledger and the date, the filters, and the logged calls |
 | views/ | The panels and charts, each beside its styles and tests |
+
+What the browser keeps is a saved type, which saved/ records. Run `stet accept` after changing it.
 
 The page uses Stet's look, data tables, tabs, dialog, tooltips, toasts, file button and icons. Stet has no charts, so those are SVG. These parts were left out:
 - range_slider has two thumbs, so the handle is the browser's own slider.

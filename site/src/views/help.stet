@@ -37,7 +37,7 @@ view Explanation() {
     </dd>
     <dt>"To chase"</dt>
     <dd>
-      "What's overdue and undisputed, less their unapplied credits and what they've promised."
+      "What's overdue and undisputed, less their unapplied credits and any waiting promise's unpaid part."
     </dd>
     <dt>"Disputes"</dt>
     <dd>
@@ -48,8 +48,8 @@ view Explanation() {
     <dt>"Calls"</dt>
     <dd>
       "Choose a customer, and log a call in their panel. It's recorded today, and can be removed "
-      "today. They're then on hold until its “Call again” date. No call changes a balance, a "
-      "chart or a slip."
+      "today. If they'd be listed, they're on hold until their latest “Call again” date. No call "
+      "changes a balance, a chart or a slip."
     </dd>
     <dt>"Promises"</dt>
     <dd>
