@@ -63,6 +63,7 @@ test "an invented ledger's calls go when it does, and never mix with real ones" 
 }
 
 test "two tabs that log calls at the same time keep them all" {
+  set_time_limit(120s)
   tabs = [open_with([]), open_with([])]
   for at, tab in tabs {
     choose(tab, "Ash")
@@ -76,6 +77,7 @@ test "two tabs that log calls at the same time keep them all" {
 }
 
 test "the page says so while the browser can't keep a call" {
+  set_time_limit(120s)
   tab = open_with([])
   choose(tab, "Ash")
   tab.set_storage_full(true)

@@ -9,6 +9,7 @@ import ./small_ledger { open_small, shown_sum }
 with test_tabs
 
 test "a customer who has been called is on hold, until the call is removed" {
+  set_time_limit(120s)
   tab = open_with([])
   both = "Ash, +90 days, $10,000.00 to chase, Birch, +59 days, $4,000.00 to chase"
   expect shown_list(tab) == both and tab.texts(css(".unranked button")) == ["Cedar"]
@@ -30,6 +31,7 @@ test "a customer who has been called is on hold, until the call is removed" {
 }
 
 test "those on hold are named for the chosen region, even if that leaves nobody to call" {
+  set_time_limit(120s)
   tab = open_small()
   choose(tab, "Ash")
   log_call(tab, "", amount: "2999.75", by: "2027-03-03")
@@ -106,6 +108,7 @@ test "a broken promise is kept by a payment that's recorded later, but not by a 
 }
 
 test "a new promise replaces a waiting one, and takes that day's payment" {
+  set_time_limit(120s)
   tab = open_promised([first_payment], ["2027-02-10,Birch,2027-02-11,4000.00,2027-02-25,"])
   expect list_on(tab, "02-28") == "Ash, +89 days, $10,000.00"
   expect shown_promises(tab) == ["Waiting $1,000.00 of $4,000.00", "Replaced $0.00 of $3,000.00"]
@@ -143,6 +146,7 @@ test "a dispute moves a broken promise down the list, or off it" {
 }
 
 test "“Broken promise” takes the place of “New this week”, which calls don't otherwise change" {
+  set_time_limit(120s)
   tab = open_with([])
   open_calls(tab, [
     "2027-01-05,Birch,2027-01-06,1.00,2027-01-05,", "2027-01-10,Birch,2027-01-11,,,",

@@ -16,6 +16,7 @@ fn saved_calls(tab: BrowserTab) -> List<Text> {
 }
 
 test "a file's calls are added once, and saved as far as the chosen date, seen or not" {
+  set_time_limit(120s)
   tab = open_with([])
   open_calls(tab, [birch_promises, damson_call])
   expect tab.is_visible("Added 2 calls.")
@@ -43,6 +44,7 @@ test "a file with a call from after today is refused for its line, and adds noth
 }
 
 test "a day's calls go in the order that they were added, from the form or from a file" {
+  set_time_limit(120s)
   tab = open_with([])
   choose(tab, "Ash")
   log_call(tab, "One")

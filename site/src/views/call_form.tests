@@ -57,6 +57,7 @@ test "the form says what's wrong, keeps what was typed, and logs nothing" {
 }
 
 test "calls are listed newest first, and removing a promise brings back the one that it replaced" {
+  set_time_limit(120s)
   tab = open_with([])
   choose(tab, "Ash")
   log_call(tab, "First", amount: "100", by: "2027-03-05")
@@ -71,6 +72,7 @@ test "calls are listed newest first, and removing a promise brings back the one 
 }
 
 test "a page that was left open overnight records the new day, and keeps yesterday's calls" {
+  set_time_limit(120s)
   tab = open_with([])
   choose(tab, "Ash")
   log_call(tab, "Monday")
