@@ -10,24 +10,36 @@ A receivables dashboard that rebuilds who owed what on any date, and finds the c
 
 - **Drag the handle,** type a date or press Play, and everything is rebuilt as it stood at the end of that day. A typed date that's outside the ledger goes to the nearer end on Enter, and is dropped if you leave the field.
 - **Peak,** over the timeline, is the most that the five bands came to at the end of any day, up to and including the chosen date, rounded to about three figures. It counts disputed money, and doesn't take off unapplied credits. A chosen region or customer narrows it, and a chosen band doesn't.
-- **Call this week** ranks customers by how far they've slipped from their own usual delay. Click one to see their payments plotted, their invoices, and why they're listed. The list can be saved as CSV.
+- **Call this week** ranks customers by how far they've slipped from their own usual delay, after any broken promises and [old debts](#old-debts). Click one to see their payments plotted, their invoices, and why they're listed. The list can be saved as CSV.
 - **Log a call,** in a customer's panel, keeps a note, a date to call again and any promise to pay. The call list then follows those up (see [Calls and promises](#calls-and-promises)).
 - **Click a band, region or customer** to filter the chart of how balances rolled. A band follows the invoices that were in it on any of the chart's dates. A region or a customer also narrows the bands and the timeline.
 - **Point at a ribbon, a bar or a dot** for its figures, or Tab to its chart and use Left, Right, Home and End.
 - **Invent another** makes up a new ledger, and **Open CSV** reads yours. Both clear the filters and the search. Only the calls on your own ledgers are kept after a reload.
+- **A ledger opens** on today if its last entry was recorded 1 to 14 days ago, so that the calls made since then show. Any other opens at its last entry. Today is read again as it opens, in case the tab was left overnight.
 
 ## How the figures are worked out
 
 - An entry has the day that it's *dated* and the day that it was *recorded*. It appears on the second, and a payment's lateness goes by the first. A day's invoices are taken first, and its allocations last. Otherwise a day's entries, including its disputes and resolutions, are taken in the file's order.
-- **Usual delay** is the median lateness of a customer's payments before the last 60 days, disputed or not. Of two middle values, it takes the larger. With fewer than five payments, they aren't ranked, but are named under the list if they have money to chase.
+- **Usual delay** is the median lateness of a customer's payments before the last 60 days, disputed or not. Of two middle values, it takes the larger. With fewer than five payments, they aren't ranked, but are named under the list if they have money to chase, and too little old debt for a call.
 - **Slip** is how many days past that the average cent has run, over what they paid in the last 60 days and what they'd usually have paid by now. It's rounded down to whole days. Paying one invoice early doesn't make up for another.
-- A customer is **called** at a slip of 7 days, if their undisputed overdue money is more than their unapplied credits. Ties go to the larger amount. Logged calls can change that, as the next section says.
+- A customer is **called** at a slip of 7 days, if their undisputed overdue money is more than their unapplied credits. Ties go to the larger amount. Old debts and logged calls can change that, as the next two sections say.
 - **Disputed money** stays in that average with no slip, since leaving it out could raise the average of the rest. So a large dispute can hide a real slip. A later dispute is taken to be about the money that was last released, as far as that goes.
 - A **resolution** ends as much of what's disputed on its invoice as its amount, or all of it if that's less, or if the amount is blank or 0.00. The rest stays disputed. Each part's clock starts no earlier than the date of the resolution that ended it. If that's backdated to before a resolution that left the part disputed, the later date counts, since a dispute could otherwise raise a customer. The rest of the invoice keeps its own clock. "All entries" and Save CSV give the file's amount, and a blank is saved as 0.00.
 - A payment goes to an invoice's undisputed part first, and a credit note to its disputed part. Any excess is **unapplied credit,** which lowers what's to chase, but not the slip until it's applied.
 - A payment or a credit note that **names an invoice that isn't recorded yet** waits as unapplied credit, and an allocation may use it meanwhile. When that customer's invoice is recorded, what's left of the money goes to it, before the day's other entries. What was recorded first goes first, and any excess stays unapplied. It keeps its kind and its date. Money that names no invoice, or another one, waits for an allocation.
 - An **allocation** takes unapplied credit by preferring one with the same *dated* day, then one of just the amount that it needs, and then the one that has waited longest. That money is still the payment or the credit note that it came as, so a payment is timed by when it was made, and not by when it was matched. If it finds too little credit, or too little open, it moves what it can. "All entries" then gives both figures, as in "$4,000.00 of $10,000.00", and Save CSV keeps the file's amount.
 - **The timeline** is drawn through up to about 80 evenly spaced days, the chosen date, and the day of the peak (the earliest, in a tie), where it reaches the top. So a lower spike between those days isn't drawn. While Peak is $0, it lies flat.
+
+## Old debts
+
+Slip is an average, so one skipped invoice can hide behind others that were paid as usual.
+
+- A customer's **old debt** is the part of their amount to chase that's over 90 days past its due date, so it's never disputed money. Unapplied credits and a waiting promise's unpaid part come off that part first. Their panel gives it whenever they have any.
+- A customer whose slip is under 7 days, or who's too new to rank, is listed if their old debt is $100.00 or more. The row is marked "Old debt", in place of "New this week", and shows the whole amount to chase, as do the total and the saved file. A broken promise keeps its own place and mark.
+- These calls come after broken promises and before the ranking by slip. The larger old debt goes first, and then the name. Someone who has slipped by 7 days or more is ranked by that, whatever their old debt.
+- **One exception:** if their slip is under 7 days only because of disputes, open or ended, they're listed and marked in the same way, but stay in the ranking by slip, at its foot. Otherwise disputing more would move them up the list, and a dispute must never do that.
+- If only a promise or a "Call again" date keeps such a customer off the list, they're on hold, with the reason. A promise does that when it leaves less than $100.00 of old debt.
+- Someone who was listed for old debt a week before isn't "New this week" once they've slipped.
 
 ## Calls and promises
 
@@ -47,10 +59,10 @@ A receivables dashboard that rebuilds who owed what on any date, and finds the c
 - A customer whose latest promise is broken, with no call on or after the day that it broke, comes first if there's anything to chase. That's whatever their slip or their "Call again" date, and even if they're too new to rank, when the saved file leaves their usual delay and slip blank. Among those, the larger amount goes first, and then the name.
 - "Broken promise" replaces their "New this week". That mark otherwise ignores calls, so coming off hold doesn't make anyone new.
 - A waiting promise's unpaid part comes off the amount to chase. A tie in slip goes by what's left.
-- Anyone else who'd be listed, or named as too new, is **on hold** if that leaves nothing, or if their latest call's "Call again" date hasn't come. They're named under the list, with the reason, or with both, and counted beside its total.
+- Anyone else who'd be listed, or named as too new, is **on hold** if that leaves nothing, or too little of the old debt that they'd be listed for, or if their latest call's "Call again" date hasn't come. They're named under the list, with the reason, or with both, and counted beside its total.
 
 **Keeping calls.** Calls are kept apart from the ledger, and Save CSV doesn't write them.
-- Calls on your own ledgers stay in the browser, through reloads and from file to file. They go by the customer's name, ignoring capitals in the same way as a ledger's names. Those for a customer who isn't on the books on the chosen date are kept, unseen. If the browser can't keep a call, the page says so, and the call counts until a reload. A ledger still opens at its last entry, so any calls since then show once the date is moved on.
+- Calls on your own ledgers stay in the browser, through reloads and from file to file. They go by the customer's name, ignoring capitals in the same way as a ledger's names. Those for a customer who isn't on the books on the chosen date are kept, unseen. If the browser can't keep a call, the page says so, and the call counts until a reload.
 - An invented ledger starts with no calls. Its calls, including any opened from a file, go when it does, and never mix with real ones.
 - **Save calls** writes those recorded by the chosen date, oldest first, including the unseen ones. A call with no promise leaves `amount` and `by` blank.
 
