@@ -1,9 +1,10 @@
 // Whom to call, and in what order.
 import ./account { Account }
+import ./bands { band_on, open_in }
 import ./books { Books }
 import ./diary { Diary }
 import ./habit { Habit, habit_of }
-import ./ledger { Day }
+import ./ledger { Cents, Day }
 import ./promises { FollowUp }
 
 // A slip of under a week is no more than one missed payment run.
@@ -25,6 +26,24 @@ pub fn to_chase(account: Account, day: Day) -> Int {
   overdue =
     account.invoices.sum(invoice => if invoice.due < day { invoice.open.undisputed() } else { 0 })
   max(overdue - account.unapplied, 0)
+}
+
+// The part of what's left to chase that's over 90 days overdue. Unapplied credits, and the unpaid
+// part of a waiting promise, come off this part first.
+pub fn old_debt(account: Account, day: Day, promised: Cents) -> Int {
+  spec undisputed =
+    account.invoices.sum(it => if day - it.due > 90 { it.open.total - it.open.disputed } else { 0 })
+  claim result == max(undisputed - account.unapplied - promised, 0)
+
+  // It's never more than they're chased for, or than the oldest band has.
+  claim result <= max(to_chase(account, day) - promised, 0)
+  claim result <= open_in(account.invoices, day, :over_90)
+
+  oldest = account.invoices.sum(invoice => {
+    if band_on(day, invoice.due) is :over_90 { invoice.open.undisputed() } else { 0 }
+  })
+
+  max(oldest - account.unapplied - promised, 0)
 }
 
 pub fn call_for(account: Account, day: Day, follow_up: FollowUp) -> Call? {

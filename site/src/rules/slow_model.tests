@@ -1,7 +1,7 @@
 // README.md's decisions about the usual delay, the slip and what's to chase, worked out a cent at a
 // time. It shares no code with the rules, so that a mistake in one shows up against the other.
 import ./books { rebuild }
-import ./calls { to_chase }
+import ./calls { old_debt, to_chase }
 import ./examples { entry, history }
 import ./habit { Habit, habit_of }
 import ./ledger { Cents, Day, Entry, Kind }
@@ -112,6 +112,12 @@ fn Model.to_chase(self, day: Day) -> Int {
   max(@open.count(cent => cent.due < day and not cent.is_disputed) - @unapplied.size, 0)
 }
 
+// Each cent that's unapplied or promised covers the oldest that's left.
+fn Model.old_debt(self, day: Day, promised: Cents) -> Int {
+  chased = @open.filter(cent => cent.due < day and not cent.is_disputed).sorted_by(cent => cent.due)
+  chased[min(@unapplied.size + promised, chased.size)..].count(cent => day - cent.due >= 91)
+}
+
 // A generated entry, about one of three small invoices or about none, so that each has a long
 // story.
 data Event { wait: Weeks, lag: Weeks, verb: Verb, invoice: Named, amount: Amount }
@@ -130,6 +136,7 @@ table Verb    | kind: Kind {
 test "the usual delay, the slip and what's to chase match the model" (
   events: List<Event>,
   wait_for_invoice: Weeks,
+  promised: Amount,
 ) {
   set_time_limit(120s)
   var ledger = history(each(-3, 10)).map(it => Entry { ..it, amount: 1 })
@@ -145,12 +152,13 @@ test "the usual delay, the slip and what's to chase match the model" (
   billed = 100 + (day - 100) * wait_for_invoice / 3
   ledger.push(entry(billed, :invoice(billed + 10), "awaited", 12))
 
-  for chosen in [(100 + day) / 2, day, day + 25, day + 60] {
+  for chosen in [(100 + day) / 2, day, day + 25, day + 60, 195, 196, day + 141] {
     var model = Model {}
     for today in 0..=chosen { model.record_day(ledger.filter(it => it.recorded == today)) }
     account = rebuild(ledger, chosen).accounts[0]
     expect habit_of(account, chosen) == model.habit(chosen)
     expect to_chase(account, chosen) == model.to_chase(chosen)
+    expect old_debt(account, chosen, promised) == model.old_debt(chosen, promised)
     expect account.unapplied == model.unapplied.size and account.allocated == model.allocated
     expect account.payments.map(it => (it.invoice, it.paid_on, Int(it.part.total)))
       == model.paid.map(it => (it.cents[0].invoice, it.on, it.cents.size))

@@ -2,7 +2,7 @@ import widgets/tabs
 import ../call_log
 import ../desk
 import ../rules/account { Account }
-import ../rules/calls { call_for, hold_for, least_slip, to_chase }
+import ../rules/calls { call_for, hold_for, least_slip, old_debt, to_chase }
 import ../rules/habit { habit_of, least_payments, recent_days }
 import ../scope
 import ./account_tables { Entries, OpenInvoices }
@@ -26,7 +26,7 @@ pub view AccountPanel(name: Str) {
         <h2>{name}</h2>
         <p class="verdict">
           if scope.chosen_account is some(own) {
-            {verdict(own)}
+            {verdict(own)}<OldDebt own={own}/>
           } else {
             "They weren't on the books yet on {date(desk.day)}."
           }
@@ -62,6 +62,14 @@ pub view AccountPanel(name: Str) {
       <CallHistory key={name} name={name}/>
     }
   </section>
+}
+
+view OldDebt(own: Account) {
+  live cents = old_debt(own, desk.day, call_log.diary.follow_up(own.customer).promised)
+
+  if @cents > 0 {
+    " They have "<strong>"{money(@cents)} of old debt"</strong>", over 90 days overdue."
+  }
 }
 
 // Says why the customer is on the call list, or why not.
