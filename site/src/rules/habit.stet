@@ -50,14 +50,26 @@ pub fn slip(account: Account, day: Day, usual: Int) -> Int {
   claim result == defined_slip(account, day, usual)
 
   recent = account.payments.filter(payment => payment.paid_on > day - recent_days)
-  cents = recent.sum(payment => payment.part.total)
-    + account.invoices.sum(invoice => awaited(invoice, day, usual))
+  cents = averaged_cents(recent, account.invoices, day, usual)
   paid = recent.sum(payment => payment.part.overrun(payment.due + usual, payment.paid_on))
   open = account.invoices.sum(invoice => invoice.open.overrun(invoice.due + usual, day))
 
   // Without this, only the longest search proves the claim.
   prove paid == recent.sum(it => it.part.day_by_day(it.due + usual, it.paid_on))
   if cents > 0 { (paid + open) / cents } else { 0 }
+}
+
+// What the slip would be if they had never disputed anything.
+pub fn slip_without_disputes(account: Account, day: Day, usual: Int) -> Int {
+  recent = account.payments.filter(payment => payment.paid_on > day - recent_days)
+  cents = averaged_cents(recent, account.invoices, day, usual)
+  paid = recent.sum(payment => payment.part.total * max(payment.paid_on - payment.due - usual, 0))
+  open = account.invoices.sum(invoice => invoice.open.total * max(day - invoice.due - usual, 0))
+  if cents > 0 { (paid + open) / cents } else { 0 }
+}
+
+fn averaged_cents(recent: [Payment], invoices: [Invoice], day: Day, usual: Int) -> Int {
+  recent.sum(payment => payment.part.total) + invoices.sum(invoice => awaited(invoice, day, usual))
 }
 
 fn awaited(invoice: Invoice, day: Day, usual: Int) -> Int {

@@ -1,5 +1,6 @@
+import ./books { rebuild }
 import ./debt { Debt, Release }
-import ./examples { account_of, entry, history }
+import ./examples { Step, account_of, entry, history, ledger_of }
 import ./ledger { Entry }
 
 // The slip on day 200 of a customer who usually pays 10 days late.
@@ -99,4 +100,16 @@ test "payments of disputed money count toward the usual delay, so a dispute can'
     each(Debt { total: 1, disputed: 1 }, Debt { total: 1, releases: [Release { cents: 1, on: 0 }] })
   slow = Payment { ..paid(40), part }
   expect usual_delay(List.filled(5, paid(0)) + List.filled(5, slow), 200) == 40
+}
+
+test "the slip without disputes is the slip of a ledger that never had them" (steps: List<Step>) {
+  set_time_limit(120s)
+  ledger = ledger_of(steps)
+  for day in 100..=320 by 20 {
+    plain = rebuild(ledger.filter(it => it.kind is not :dispute), day).accounts
+    for at, account in rebuild(ledger, day).accounts {
+      habit = habit_of(plain[at], day) else continue
+      expect slip_without_disputes(account, day, habit.usual) == habit.slip
+    }
+  }
 }
