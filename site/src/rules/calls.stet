@@ -3,20 +3,40 @@ import ./account { Account }
 import ./bands { band_on, open_in }
 import ./books { Books }
 import ./diary { Diary }
-import ./habit { Habit, habit_of }
+import ./habit { Habit, habit_of, slip_without_disputes }
 import ./ledger { Cents, Day }
 import ./promises { FollowUp }
 
 // A slip of under a week is no more than one missed payment run.
 pub const least_slip = 7
 
-// A call to make. Only a broken promise gets someone who has no habit on the list.
-pub data Call { key customer: Text, region: Text, is_broken: Bool, habit: Habit?, to_chase: Int }
+// This much old debt is worth a call, whatever the slip.
+pub const least_old_debt = 100_00
+
+// The parts of the call list, from the top.
+pub type Section = broken_promises | old_debts | by_slip
+
+// A call to make. Only a broken promise or an old debt gets someone who has no habit on the list.
+pub data Call {
+  key customer: Text,
+  region: Text,
+  section: Section,
+  habit: Habit?,
+  to_chase: Int,
+  old_debt: Int,
+}
 
 pub fn Call.slip(self) -> Int { @habit?.slip else 0 }
 
-// Why someone isn't called: all that's overdue is promised, or it isn't time yet, or both.
-pub data Hold { key customer: Text, region: Text, is_promised: Bool, until: Day? }
+pub fn Call.is_broken(self) -> Bool { @section is :broken_promises }
+
+pub fn Call.is_for_old_debt(self) -> Bool { not @is_broken() and @slip() < least_slip }
+
+// What a promise covers: all that's overdue, or so much old debt that what's `left` is too little.
+pub type Promised = all_overdue | old_debt(left: Int)
+
+// Why someone isn't called: the money is promised, or it isn't time yet, or both.
+pub data Hold { key customer: Text, region: Text, promised: Promised?, until: Day? }
 
 // What's overdue and undisputed, less the customer's money that we hold and haven't applied.
 pub fn to_chase(account: Account, day: Day) -> Int {
@@ -49,9 +69,11 @@ pub fn old_debt(account: Account, day: Day, promised: Cents) -> Int {
 pub fn call_for(account: Account, day: Day, follow_up: FollowUp) -> Call? {
   spec left = to_chase(account, day) - follow_up.promised
   spec has_slipped = habit_of(account, day) is some(it) and it.slip >= least_slip
+  spec has_old_debt = old_debt(account, day, follow_up.promised) >= 100_00
 
   claim (result is not none)
-    == (left > 0 and (follow_up.is_broken or (has_slipped and follow_up.until is none)))
+    == (left > 0
+      and (follow_up.is_broken or ((has_slipped or has_old_debt) and follow_up.until is none)))
   claim if result is some(call) {
     call.customer == account.customer and call.region == account.region
   }
@@ -59,7 +81,9 @@ pub fn call_for(account: Account, day: Day, follow_up: FollowUp) -> Call? {
   claim if result is some(call) {
     habit_of(account, day) == call.habit
       and call.to_chase == left
-      and call.is_broken == follow_up.is_broken
+      and call.old_debt == old_debt(account, day, follow_up.promised)
+      and call.is_broken() == follow_up.is_broken
+      and call.is_for_old_debt() == (not follow_up.is_broken and not has_slipped)
   }
 
   // Nobody is called unless something is overdue that they don't dispute.
@@ -74,19 +98,31 @@ pub fn call_for(account: Account, day: Day, follow_up: FollowUp) -> Call? {
 
   habit = habit_of(account, day)
   amount = to_chase(account, day) - follow_up.promised
-  is_due = habit is some(found) and found.slip >= least_slip and follow_up.until is none
+  oldest = old_debt(account, day, follow_up.promised)
+  is_due = (is_slipping(habit) or oldest >= least_old_debt) and follow_up.until is none
   if amount <= 0 or not (is_due or follow_up.is_broken) { return none }
   Call {
     customer: account.customer,
     region: account.region,
-    is_broken: follow_up.is_broken,
+    section: if follow_up.is_broken { :broken_promises } else { section_for(account, day, habit) },
     habit,
     to_chase: amount,
+    old_debt: oldest,
   }
 }
 
-// Broken promises come first, whatever their slip, and then the furthest slip. Ties go to the
-// larger amount, and then by name.
+fn is_slipping(habit: Habit?) -> Bool { habit is some(found) and found.slip >= least_slip }
+
+// Someone whose slip is small only because of disputes stays in the ranking by slip. Among the old
+// debts they'd be ahead of it, so disputing enough would raise them.
+fn section_for(account: Account, day: Day, habit: Habit?) -> Section {
+  found = habit else return :old_debts
+  if found.slip >= least_slip { return :by_slip }
+  if slip_without_disputes(account, day, found.usual) >= least_slip { :by_slip } else { :old_debts }
+}
+
+// Broken promises come first, by amount, then old debts, by how much is old, and then the furthest
+// slip, where a tie goes to the larger amount. Any other tie goes by name.
 pub fn call_list(accounts: [Account], diary: Diary) -> List<Call> {
   claim is_permutation(result, accounts.filter_map(account => call_in(diary, account)))
   claim every later in 0..result.size {
@@ -98,12 +134,13 @@ pub fn call_list(accounts: [Account], diary: Diary) -> List<Call> {
 
   var calls = accounts.filter_map(account => call_in(diary, account))
   calls.sort_by(call => {
-    (
-      not call.is_broken,
-      if call.is_broken { 0 } else { -call.slip() },
-      -call.to_chase,
-      call.customer[..],
-    )
+    (first, second) = match call.section {
+      :broken_promises => (call.to_chase, 0)
+      :old_debts => (call.old_debt, 0)
+      :by_slip => (call.slip(), call.to_chase)
+    }
+
+    (Int(call.section), -first, -second, call.customer[..])
   })
 
   calls
@@ -114,32 +151,58 @@ pub fn call_in(diary: Diary, account: Account) -> Call? {
 }
 
 pub spec fn ranks_no_higher(call: Call, other: Call) -> Bool {
-  if call.is_broken != other.is_broken { return other.is_broken }
-  if not call.is_broken and call.slip() != other.slip() { return call.slip() < other.slip() }
+  if call.section != other.section {
+    return other.section is :broken_promises or call.section is :by_slip
+  }
+
+  if call.section is :old_debts {
+    if call.old_debt != other.old_debt { return call.old_debt < other.old_debt }
+    return call.customer >= other.customer
+  }
+
+  if call.section is :by_slip and call.slip() != other.slip() { return call.slip() < other.slip() }
   if call.to_chase != other.to_chase { return call.to_chase < other.to_chase }
   call.customer >= other.customer
 }
 
 pub fn hold_for(account: Account, day: Day, follow_up: FollowUp) -> Hold? {
-  spec would_be_named = call_for(account, day, FollowUp {}) is not none
-    or (to_chase(account, day) > 0 and habit_of(account, day) is none)
+  spec with_no_calls = call_for(account, day, FollowUp {})
+  spec would_be_named =
+    with_no_calls is not none or (to_chase(account, day) > 0 and habit_of(account, day) is none)
   spec is_all_promised = to_chase(account, day) - follow_up.promised <= 0
+  spec old_left = old_debt(account, day, follow_up.promised)
+  spec is_old_debt_promised =
+    with_no_calls is some(call) and call.is_for_old_debt() and old_left < 100_00
 
   claim (result is not none)
     == (would_be_named
       and not follow_up.is_broken
-      and (is_all_promised or follow_up.until is not none))
+      and (is_all_promised or is_old_debt_promised or follow_up.until is not none))
   claim if result is some(hold) {
-    (hold.customer, hold.region) == (account.customer, account.region)
-      and (hold.is_promised, hold.until) == (is_all_promised, follow_up.until)
+    (hold.customer, hold.region, hold.until) == (account.customer, account.region, follow_up.until)
+      and match hold.promised {
+        some(:all_overdue) => is_all_promised
+        some(:old_debt(left)) => is_old_debt_promised and not is_all_promised and left == old_left
+        none => not is_all_promised and not is_old_debt_promised
+      }
   }
 
-  amount = to_chase(account, day)
-  is_promised = amount <= follow_up.promised
-  if amount == 0 or follow_up.is_broken { return none }
-  if not is_promised and follow_up.until is none { return none }
-  if habit_of(account, day) is some(found) and found.slip < least_slip { return none }
-  Hold { customer: account.customer, region: account.region, is_promised, until: follow_up.until }
+  if follow_up.is_broken or (follow_up.promised == 0 and follow_up.until is none) { return none }
+  (amount, habit) = (to_chase(account, day), habit_of(account, day))
+  is_for_old_debt = not is_slipping(habit) and old_debt(account, day, 0) >= least_old_debt
+  if amount == 0 or not (is_slipping(habit) or is_for_old_debt or habit is none) { return none }
+
+  oldest = old_debt(account, day, follow_up.promised)
+  promised: Promised? = if amount <= follow_up.promised {
+    some(:all_overdue)
+  } else if is_for_old_debt and oldest < least_old_debt {
+    some(:old_debt(oldest))
+  } else {
+    none
+  }
+
+  if promised is none and follow_up.until is none { return none }
+  Hold { customer: account.customer, region: account.region, promised, until: follow_up.until }
 }
 
 pub fn on_hold(accounts: [Account], diary: Diary) -> List<Hold> {
@@ -159,6 +222,7 @@ pub fn is_named_as_too_new(account: Account, day: Day, follow_up: FollowUp) -> B
     and not follow_up.is_broken
     and follow_up.until is none
     and habit_of(account, day) is none
+    and old_debt(account, day, 0) < least_old_debt
 }
 
 // Whoever would be listed with no calls logged is listed or on hold, and nobody is both.

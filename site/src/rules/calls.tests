@@ -14,10 +14,10 @@ fn listed(ledger: [Entry], log: [LoggedCall] = []) -> List<Text> {
   calls.map(call => "{call.customer} +{call.slip()} {call.to_chase}")
 }
 
-fn held(ledger: [Entry], log: [LoggedCall]) -> List<(Text, Bool, Day?)> {
+fn held(ledger: [Entry], log: [LoggedCall]) -> List<(Text, Promised?, Day?)> {
   books = rebuild(ledger, 200)
   holds = on_hold(books.accounts, Diary(log_of(log), books))
-  holds.map(hold => (hold.customer, hold.is_promised, hold.until))
+  holds.map(hold => (hold.customer, hold.promised, hold.until))
 }
 
 test "the list goes by slip, and not by lateness or by size" {
@@ -91,7 +91,8 @@ test "a waiting promise comes off the amount to chase, and a tie goes by what's 
   ledger = customer("Ash", 0, 9, 100) + customer("Birch", 0, 9, 60)
   expect listed(ledger, log: [promised(190, 50, 197)]) == ["Birch +9 60", "Ash +9 50"]
   log = [promised(190, each(100, 101), 197)]
-  expect listed(ledger, log: log) == ["Birch +9 60"] and held(ledger, log) == [("Ash", true, none)]
+  expect listed(ledger, log: log) == ["Birch +9 60"]
+  expect held(ledger, log) == [("Ash", some(:all_overdue), none)]
 }
 
 test "only those who'd be listed, or named as too new, are on hold" {
@@ -102,5 +103,68 @@ test "only those who'd be listed, or named as too new, are on hold" {
   names: List<Text> = ["Ash", "Birch", "Alder", "Not overdue"]
   log = names.map(name => called(190, 201, customer: name))
   expect listed(ledger, log: log).is_empty()
-  expect held(ledger, log) == [("Alder", false, some(201)), ("Ash", false, some(201))]
+  expect held(ledger, log) == [("Alder", none, some(201)), ("Ash", none, some(201))]
+}
+
+// A large invoice that was paid on time keeps this customer's slip small.
+fn skipper(name: Str, late: Int, amount: Cents) -> List<Entry> {
+  customer(name, 0, late, amount) + [
+    entry(160, :invoice(190), "Paid", 100_000_00, customer: name),
+    entry(190, :payment, "Paid", 100_000_00, customer: name),
+  ]
+}
+
+test "an old debt is listed from $100, and from its 91st day" {
+  expect listed(skipper("Ash", 91, 100_00)) == ["Ash +0 10000"]
+  expect listed(skipper("Ash", 91, 99_99)).is_empty()
+  expect listed(skipper("Ash", 90, 100_00)).is_empty()
+}
+
+test "old debts go between broken promises and slips, by how much is old and then by name" {
+  ledger = skipper("Yew", 99, 2000_00)
+    + [entry(100, :invoice(199), "B", 500_00, customer: "Yew")]
+    + [entry(100, :invoice(101), "A", 2000_00, customer: "Alder")]
+    + skipper("Zelkova", 91, 2000_01)
+    + customer("Slipped", 0, 95, 9000_00)
+    + customer("Broken", 0, 1, 1)
+  expect listed(ledger, log: [promised(190, 5, 191, customer: "Broken")]) == [
+    "Broken +1 1", "Zelkova +1 200001", "Alder +0 200000", "Yew +1 250000", "Slipped +95 900000",
+  ]
+}
+
+test "a dispute that takes a slip under 7 days doesn't move its customer up to the old debts" {
+  ledger = customer("Ash", 0, 95, 10_000_00) + customer("Birch", 0, 7, 100)
+  expect listed(ledger + [entry(190, :dispute, "A", 9200_00)]) == ["Ash +7 80000", "Birch +7 100"]
+  expect listed(ledger + [entry(190, :dispute, "A", 9300_00)]) == ["Birch +7 100", "Ash +6 70000"]
+  expect listed(ledger + [entry(190, :dispute, "A", 9900_01)]) == ["Birch +7 100"]
+
+  ended = [entry(190, :dispute, "A", 10_000_00), entry(198, :resolution, "A", 0)]
+  expect listed(ledger + ended) == ["Birch +7 100", "Ash +2 1000000"]
+}
+
+test "a dispute leaves someone among the old debts if they'd be there without it" {
+  ledger = skipper("Ash", 91, 5000_00) + customer("Birch", 0, 7, 100)
+  expect listed(ledger + [entry(190, :dispute, "A", 4900_00)]) == ["Ash +0 10000", "Birch +7 100"]
+}
+
+test "a promise puts someone on hold once it leaves too little of the old debt that lists them" {
+  more = [entry(100, :invoice(199), "B", 500_00)]
+  ledger = more + each(skipper("Ash", 91, 300_00), [entry(100, :invoice(109), "A", 300_00)])
+  expect listed(ledger, log: [promised(191, 200_00, 200)]) == ["Ash +0 60000"]
+  for (amount, reason) in [
+    (200_01, Promised.old_debt(99_99)),
+    (799_99, Promised.old_debt(0)),
+    (800_00, Promised.all_overdue),
+  ] {
+    log = [promised(191, amount, 200)]
+    expect listed(ledger, log: log).is_empty()
+      and held(ledger, log) == [("Ash", some(reason), none)]
+  }
+}
+
+test "a promise of their old debt is no reason to hold someone who has slipped" {
+  ledger = customer("Ash", 0, 91, 300_00) + [entry(100, :invoice(199), "B", 500_00)]
+  call = promised(190, 300_00, 200)
+  expect listed(ledger, log: [call]) == ["Ash +34 50000"]
+  expect held(ledger, [LoggedCall { ..call, again: 201 }]) == [("Ash", none, some(201))]
 }

@@ -87,7 +87,8 @@ spec fn is_listed_as_high(call: Call, place: Int, calls: [Call]) -> Bool {
 
 spec fn is_no_worse(call: Call, other: Call) -> Bool {
   call.customer == other.customer
-    and call.is_broken == other.is_broken
+    and call.section == other.section
+    and call.old_debt <= other.old_debt
     and call.slip() <= other.slip()
     and call.to_chase <= other.to_chase
 }

@@ -116,7 +116,7 @@ test "the promises, the list and who's on hold match the model on every day" (ev
       expect is_named_as_too_new(account, day, diary.follow_up(name)) == is_too_new
     }
 
-    expect call_list(books.accounts, diary).map(it => (it.customer, it.to_chase, it.is_broken))
+    expect call_list(books.accounts, diary).map(it => (it.customer, it.to_chase, it.is_broken()))
       == first.sorted().map(it => (it.1, -it.0, true))
         + rest.sorted().map(it => (it.2, -it.1, false))
     expect on_hold(books.accounts, diary).map(it => it.customer) == held.sorted()

@@ -96,7 +96,7 @@ fn advice_for(own: Account) -> Text? {
   if hold_for(own, desk.day, follow_up) is some(hold) { return "On hold {hold_reason(hold)}." }
   call = try call_for(own, desk.day, follow_up)
   about = money(call.to_chase)
-  if call.is_broken { return "Broken promise: call about {about}." }
+  if call.is_broken() { return "Broken promise: call about {about}." }
   if follow_up.promised == 0 { return "Call about {about}." }
   "Call about {about}, which leaves out {money(follow_up.promised)} that's promised."
 }

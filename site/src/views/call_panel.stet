@@ -36,11 +36,9 @@ pub view CallPanel() {
         <h2>
           "Call this week" if scope.region is some(name) { " in {name}" }
         </h2>
-        if @listed.any(call => call.is_broken) {
-          <p>"Broken promises, then by slip from usual delay."</p>
-        } else {
-          <p>"Ranked by slip from their own usual delay."</p>
-        }
+        <p>
+          {caption(@listed.any(it => it.is_broken()), @listed.any(it => it.section is :old_debts))}
+        </p>
       </hgroup>
       <button
         class="ghost icon"
@@ -70,6 +68,13 @@ pub view CallPanel() {
   </section>
 }
 
+table caption(has_broken_promises: Bool, has_old_debts: Bool) -> Str {
+  true  | true  => "Broken promises, old debts, then by slip."
+  true  | false => "Broken promises, then by slip from usual delay."
+  false | true  => "Old debts, then by slip from usual delay."
+  false | false => "Ranked by slip from their own usual delay."
+}
+
 view CallRow(call: Call, rank: Int) {
   <li>
     <button
@@ -80,8 +85,10 @@ view CallRow(call: Call, rank: Int) {
       <span class="rank">"{rank}"</span>
       <span class="who">
         <strong>{call.customer}</strong>
-        if call.is_broken {
+        if call.is_broken() {
           <span class="badge danger">"Broken promise"</span>
+        } else if call.is_for_old_debt() {
+          <span class="badge primary">"Old debt"</span>
         } else if not @listed_a_week_ago.has(call.customer) {
           <span class="badge warning">"New this week"</span>
         }

@@ -2,7 +2,7 @@
 import locale
 import messages { DateStyle }
 import time { Date }
-import ../rules/calls { Hold }
+import ../rules/calls { Hold, Promised }
 import ../rules/ledger { Day }
 
 pub fn money(cents: Int) -> Text { locale.money_minor(cents, "USD") }
@@ -50,7 +50,14 @@ expect [-1, 0, 2].map(lateness) == ["1 day early", "on time", "2 days late"]
 
 // It's worded to follow “On hold”.
 pub fn hold_reason(hold: Hold) -> Text {
-  promised = "while all that's overdue is promised"
-  day = hold.until else return promised
-  if hold.is_promised { "until {date(day)}, and {promised}" } else { "until {date(day)}" }
+  reasons = [hold.until.map(day => "until {date(day)}"), hold.promised.map(while_promised)]
+  reasons.filter_map(it => it).join(", and ")
+}
+
+fn while_promised(promised: Promised) -> Text {
+  match promised {
+    :all_overdue => "while all that's overdue is promised"
+    :old_debt(0) => "while their old debt is promised"
+    :old_debt(left) => "while all but {money(left)} of their old debt is promised"
+  }
 }
