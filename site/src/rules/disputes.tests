@@ -3,7 +3,10 @@ import ./examples { Step, entry, history, ledger_of }
 // Steps and the end of what's recent fall on every tenth day, so this sees the books after each.
 test "a customer is never worse off than if a dispute hadn't been raised" (steps: List<Step>) {
   set_time_limit(120s)
-  entries = ledger_of(steps)
+
+  // In dollars, the debts are large enough to be listed once they're old.
+  scale = each(1, 100)
+  entries = ledger_of(steps).map(it => Entry { ..it, amount: it.amount * scale })
   for day in 100..=320 by 10 {
     accounts = rebuild(entries, day).accounts
     for at, raised in entries {

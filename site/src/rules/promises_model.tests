@@ -1,7 +1,8 @@
-// README.md's rules for promises and the call list, played out a day at a time. It takes the habit
-// and what's overdue from the rules, since slow_model.tests checks those, and nothing else.
+// README.md's rules for promises and the call list, played out a day at a time. It takes the habit,
+// what's overdue and what's old from the rules, since slow_model.tests checks those, and nothing
+// else.
 import ./books { rebuild }
-import ./calls { call_list, is_named_as_too_new, on_hold, to_chase }
+import ./calls { call_list, is_named_as_too_new, old_debt, on_hold, to_chase }
 import ./diary { Diary }
 import ./examples { called, entry, history, log_of, promised }
 import ./habit { habit_of }
@@ -45,25 +46,40 @@ fn Model.live_through(edit self, day: Day, calls: [LoggedCall], entries: [Entry]
 data Event { wait: Few, who: Who, verb: Verb, amount: Amount, days: Few }
 type Few = Int where 0 <= it <= 4
 type Amount = Int where 1 <= it <= 12
-type Who = ash | birch | cedar
+type Who = ash | birch | cedar | damson | elm | fir
 type Verb = call | promise | payment | loose_payment | credit_note | dispute
 
-// Ash has slipped, Birch does on day 108, and Cedar is too new to rank.
+// Amounts are in steps of this, so that an old debt often comes to just $100.
+const step = 12_50
+
+// Ash has slipped, Birch does on day 108, and Cedar is too new to rank. The rest have an old debt
+// too, Damson's from day 103. Damson's is hidden by the average, Elm is too new to rank, and Fir
+// has slipped by so little that a dispute can undo it.
 fn story_of(events: [Event]) -> (List<Entry>, List<LoggedCall>) {
-  var ledger = history(0, customer: "ash") + history(0, customer: "birch")
+  var ledger = ["ash", "birch", "damson", "fir"].flat_map(name => history(0, customer: name))
   ledger = ledger.map(it => Entry { ..it, amount: 1 })
   for at, who in Who.all {
-    ledger.push(entry(60, :invoice([80, 101, 90][at]), "A", 20, customer: who.name))
+    due = [80, 101, 90, 12, 5, 5][at]
+    ledger.push(entry(60, :invoice(due), "A", 20 * step, customer: who.name))
+    if at >= 3 {
+      ledger.push(entry(60, :invoice(99), "B", 3 * step, customer: who.name))
+    }
+  }
+
+  for (name, steps) in [("damson", 1000), ("fir", 230)] {
+    ledger.push(entry(60, :invoice(99), "Paid", steps * step, customer: name))
+    ledger.push(entry(99, :payment, "Paid", steps * step, customer: name))
   }
 
   var calls = List<LoggedCall>(), day = 100
   for Event { wait, who, verb, amount, days } in events {
     day += wait
     name = who.name.upper_ascii()
-    next = Entry { ..entry(day, :payment, "A", amount, customer: who.name), dated: day - days }
+    cents = amount * step
+    next = Entry { ..entry(day, :payment, "A", cents, customer: who.name), dated: day - days }
     match verb {
       :call => calls.push(called(day, day + 1 + days, customer: name))
-      :promise => calls.push(promised(day, amount * 2, day + days, customer: name))
+      :promise => calls.push(promised(day, cents * 2, day + days, customer: name))
       :payment => ledger.push(next)
       :loose_payment => ledger.push(Entry { ..next, invoice: "" })
       :credit_note => ledger.push(Entry { ..next, kind: :credit_note })
@@ -82,8 +98,10 @@ test "the promises, the list and who's on hold match the model on every day" (ev
   for day in 100..=110 + events.sum(it => it.wait) {
     books = rebuild(ledger, day)
     diary = Diary(log, books)
-    var first = List<(Int, Text)>(), rest = List<(Int, Int, Text)>(), held = List<Text>()
-    for account in books.accounts {
+    undisputed = rebuild(ledger.filter(it => it.kind is not :dispute), day).accounts
+    var first = List<(Int, Text)>(), second = List<(Int, Text, Int)>()
+    var rest = List<(Int, Int, Text)>(), held = List<Text>(), marked = List<Text>()
+    for place, account in books.accounts {
       name = account.customer
       edit model = models.get_or_insert(name, Model {})
       model.live_through(
@@ -100,9 +118,22 @@ test "the promises, the list and who's on hold match the model on every day" (ev
       (overdue, slip) = (to_chase(account, day), habit_of(account, day)?.slip)
       left =
         overdue - model.words.filter(it => it.state == "Waiting").sum(it => it.amount - it.paid())
+      oldest = old_debt(account, day, 0)
+      old_left = oldest - (overdue - left)
       var is_too_new = false
       if overdue > 0 and model.is_unanswered {
         first.push((-overdue, name))
+      } else if oldest >= 100_00 and (slip else 0) < 7 {
+        if old_left < 100_00 or day < model.again {
+          held.push(name)
+        } else {
+          marked.push(name)
+          if slip is some(days) and (habit_of(undisputed[place], day)?.slip else 0) >= 7 {
+            rest.push((-days, -left, name))
+          } else {
+            second.push((-old_left, name, left))
+          }
+        }
       } else if overdue > 0 and (slip else 7) >= 7 {
         if left <= 0 or day < model.again {
           held.push(name)
@@ -116,8 +147,12 @@ test "the promises, the list and who's on hold match the model on every day" (ev
       expect is_named_as_too_new(account, day, diary.follow_up(name)) == is_too_new
     }
 
-    expect call_list(books.accounts, diary).map(it => (it.customer, it.to_chase, it.is_broken()))
+    listed = call_list(books.accounts, diary)
+    expect listed.filter(it => it.is_for_old_debt()).map(it => it.customer).sorted()
+      == marked.sorted()
+    expect listed.map(it => (it.customer, it.to_chase, it.is_broken()))
       == first.sorted().map(it => (it.1, -it.0, true))
+        + second.sorted().map(it => (it.1, it.2, false))
         + rest.sorted().map(it => (it.2, -it.1, false))
     expect on_hold(books.accounts, diary).map(it => it.customer) == held.sorted()
   }
