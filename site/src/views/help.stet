@@ -1,8 +1,9 @@
 import icons { Icon }
 import widgets/dialog
-import ../rules/calls { least_slip }
+import ../rules/calls { least_old_debt, least_slip }
 import ../rules/habit { least_payments, recent_days }
 import ../rules/promises { days_of_grace }
+import ./words { money }
 
 pub view HelpButton() {
   var is_open = false
@@ -38,6 +39,19 @@ view Explanation() {
     <dt>"To chase"</dt>
     <dd>
       "What's overdue and undisputed, less their unapplied credits and any waiting promise's unpaid part."
+    </dd>
+    <dt>"Old debt"</dt>
+    <dd>
+      "The part of what's to chase that's over 90 days overdue. Unapplied credits and a waiting "
+      "promise come off that part first. At {money(least_old_debt)}, it lists someone whose slip is "
+      "too small for a call, or who's too new to rank. If only a promise or a “Call again” date keeps "
+      "them off the list, they're on hold."
+    </dd>
+    <dt>"Old debts on the list"</dt>
+    <dd>
+      "They come after broken promises and before the ranking by slip, with the larger old debt "
+      "first. Someone whose slip is small only because of disputes stays in that ranking, at its "
+      "foot, since a dispute never moves anyone up."
     </dd>
     <dt>"Disputes"</dt>
     <dd>
