@@ -7,6 +7,9 @@ import ./sample/invent { invent_ledger }
 // Playing takes about this many frames to get through a ledger, however long that is.
 const frames_to_play = 300
 
+// A ledger that's no older than this opens on today, so that the calls made since it ends show.
+pub const days_kept_current = 14
+
 pub type Source = invented(seed: Int) | file(name: Text)
 
 pub var today = local_day()
@@ -61,8 +64,10 @@ pub fn invent_another() {
 }
 
 pub fn open(name: Str, take opened: List<Entry>) {
+  check_the_date()
   latest = last_recorded(opened)
-  switch_to(opened, :file(name), latest)
+  is_current = 1 <= @today - latest <= days_kept_current
+  switch_to(opened, :file(name), if is_current { @today } else { latest })
 }
 
 fn switch_to(take opened: List<Entry>, take from: Source, wanted: Day) {

@@ -1,6 +1,7 @@
-// Old debts that the average hides.
-import test_tabs { BrowserTab, css, open_tab }
+// Old debts that the average hides, and the day that a ledger opens on.
+import test_tabs { BrowserTab, css, open_tab, wait }
 import ./promising_ledger { choose, go_to, open_calls, open_in, shown_holds, shown_list }
+import ./small_ledger { choose_file }
 
 with test_tabs
 
@@ -167,4 +168,44 @@ test "a dispute that hides a slip leaves the old debt listed, but doesn't move i
     text: ledger.replace("4000.00,2027-01-01", "4000.00,2026-11-01"),
   )
   expect calls(tab) == "{ash}, {cedar}, Elm, +14 days, $100.00, Birch, Old debt, +6 days, $200.00"
+}
+
+// It leaves the date where the ledger opens.
+fn open_ending_on(tab: BrowserTab, day: Str) {
+  last = "2027-{day},,Birch,North,invoice,B2,10.00,2027-03-17,"
+  choose_file(tab, "{day}.csv", "{ledger}\n{last}".bytes)
+  expect tab.has_text(css(".source"), "{day}.csv")
+}
+
+test "a ledger opens on today if it ended 1 to 14 days ago, and otherwise where it ends" {
+  tab = open_tab("/")
+  for (ends, opens) in [
+    ("02-14", "02-14"), ("02-15", "03-01"), ("03-05", "03-05"), ("02-28", "03-01"),
+    ("03-02", "03-02"), ("03-01", "03-01"),
+  ] {
+    open_ending_on(tab, ends)
+    expect tab.value("Date") == "2027-{opens}"
+  }
+}
+
+test "a tab that was left open overnight opens a ledger on the new day" {
+  tab = open_tab("/")
+  wait(24h)
+  (ends, opens) = each(("03-01", "03-02"), ("02-15", "02-15"))
+  open_ending_on(tab, ends)
+  expect tab.value("Date") == "2027-{opens}"
+}
+
+test "today's call shows, and is saved, when a recent ledger is opened again" {
+  set_time_limit(120s)
+  tab = open_tab("/")
+  open_ending_on(tab, "02-15")
+  choose(tab, "Ash")
+  tab.click("Log a call")
+  tab.click("Log the call")
+  tab.reload()
+  open_ending_on(tab, "02-15")
+  expect calls(tab) == "{cedar}, {birch}" and shown_holds(tab) == ["Ash until Mar 8, 2027"]
+  tab.click("Save calls")
+  expect tab.downloads()[0].text().lines()[1..] == ["2027-03-01,Ash,2027-03-08,,,"]
 }

@@ -1,5 +1,6 @@
 import icons { Icon }
 import widgets/dialog
+import ../desk { days_kept_current }
 import ../rules/calls { least_old_debt, least_slip }
 import ../rules/habit { least_payments, recent_days }
 import ../rules/promises { days_of_grace }
@@ -86,6 +87,9 @@ view Explanation() {
       "Open calls adds any from a file that aren't already there."
     </dd>
     <dt>"Your own ledger"</dt>
-    <dd>"Save CSV shows the columns that Open CSV reads. Your file never leaves this browser."</dd>
+    <dd>
+      "Save CSV shows the columns that Open CSV reads. Your file never leaves this browser. It opens "
+      "on today if its last entry is 1 to {days_kept_current} days old, and otherwise at that entry."
+    </dd>
   </dl>
 }
