@@ -1,4 +1,4 @@
-import test_tabs { css, open_tab, role }
+import test_tabs { BrowserTab, css, open_tab, role, wait }
 import ../small_ledger { open_small, shown_rows }
 
 with test_tabs
@@ -57,4 +57,35 @@ test "no column or figure of the open invoices is cut off" {
     tab.resize(width, 800)
     expect not tab.overflows_horizontally(css("#account :is(div:has(> table), td)"))
   }
+}
+
+// How much of the box is below its table. The sign is drawn by a style, so that's all that a test
+// sees of it. It's stuck over the rows while this is negative, and covered once it has all its
+// room.
+fn room_for_sign(tab: BrowserTab) -> F64 {
+  (box, rows) = (tab.bounding_box(css(".sheet")), tab.bounding_box(css(".sheet > table")))
+  (box.y + box.height - rows.y - rows.height).round()
+}
+
+test "a long table has a sign at its foot, which never hides the last row, on a phone too" {
+  set_time_limit(120s)
+  tab = open_tab("/")
+  tab.resize(each(1280, 360), 800)
+  tab.click(css(".call strong", text: "Foxglove Nurseries"))
+  for (sheet, last) in [("Open invoices", "INV-2582"), ("All entries", "INV-1030")] {
+    tab.click(role(:tab, sheet))
+    expect room_for_sign(tab) < 0.0
+    tab.scroll_by(css(".sheet"), 0.0, 100_000.0)
+    wait(1s)
+    expect room_for_sign(tab) == 22.0 and tab.has_text(css(".sheet"), last)
+  }
+}
+
+test "a table that fits, or is empty, shows no sign" {
+  set_time_limit(120s)
+  tab = open_small()
+  tab.click(css(".call strong", text: "Cedar"))
+  expect room_for_sign(tab) == 22.0
+  tab.type("Date", "2026-10-20")
+  expect tab.is_visible("No invoices are open.") and tab.count(css(".sheet")) == 0
 }

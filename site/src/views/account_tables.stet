@@ -39,7 +39,7 @@ pub view OpenInvoices(own: Account) {
     table={@table}
     label="Open invoices"
     empty="No invoices are open."
-    style.max-height="320px"
+    class.sheet={not @rows.is_empty()}
   >
     view cell(row, field) {
       match field {
@@ -113,7 +113,7 @@ pub view Entries(own: Account) {
   live table =
     data_table.table(@rows, row => "{row.order}", @columns, default_sort: "-order", is_paged: false)
 
-  <data_table.Table table={@table} label="All entries" style.max-height="320px">
+  <data_table.Table table={@table} label="All entries" class="sheet">
     view cell(row, field) {
       match field {
         "kind" => <span>"{row.kind} "<small class="muted">{row.note}</small></span>
