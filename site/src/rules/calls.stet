@@ -69,6 +69,8 @@ pub fn old_debt(account: Account, day: Day, promised: Cents) -> Int {
 pub fn call_for(account: Account, day: Day, follow_up: FollowUp) -> Call? {
   spec left = to_chase(account, day) - follow_up.promised
   spec has_slipped = habit_of(account, day) is some(it) and it.slip >= least_slip
+  spec would_have_slipped = habit_of(account, day) is some(it)
+    and slip_without_disputes(account, day, it.usual) >= least_slip
   spec has_old_debt = old_debt(account, day, follow_up.promised) >= 100_00
 
   claim (result is not none)
@@ -84,6 +86,11 @@ pub fn call_for(account: Account, day: Day, follow_up: FollowUp) -> Call? {
       and call.old_debt == old_debt(account, day, follow_up.promised)
       and call.is_broken() == follow_up.is_broken
       and call.is_for_old_debt() == (not follow_up.is_broken and not has_slipped)
+  }
+
+  // An old debt goes ahead of the ranking, unless they'd have been in it but for their disputes.
+  claim if result is some(call) {
+    (call.section is :old_debts) == (call.is_for_old_debt() and not would_have_slipped)
   }
 
   // Nobody is called unless something is overdue that they don't dispute.
@@ -234,6 +241,16 @@ pub proof fn nobody_gets_lost(books: Books, diary: Diary, name: Str) {
 
   claim if would_be_listed { is_listed or is_held }
   claim not (is_listed and is_held)
+}
+
+// Whoever has $100 or more of old debt, before any promise comes off it, is listed or on hold.
+pub proof fn no_old_debt_gets_lost(books: Books, diary: Diary) {
+  claim every account in books.accounts {
+    if old_debt(account, diary.day, 0) >= 100_00 {
+      call_list(books.accounts, diary).any(it => it.customer == account.customer)
+        or on_hold(books.accounts, diary).any(it => it.customer == account.customer)
+    }
+  }
 }
 
 // Whoever has money to chase and is too new to rank is named in just one place.

@@ -2,7 +2,7 @@
 import ./account { Account, Credit, Payment, adds_prepayments, are_more_disputed, prepaid }
 import ./bands { Band, open_in }
 import ./books { Books, agrees_with, entries_of, rebuild }
-import ./calls { Call, call_for, call_in, call_list, ranks_no_higher, to_chase }
+import ./calls { Call, call_for, call_in, call_list, old_debt, ranks_no_higher, to_chase }
 import ./debt { Debt }
 import ./diary { Diary, Filed }
 import ./habit { earlier_delays, recent_days, usual_delay }
@@ -55,8 +55,8 @@ pub proof fn disputes_stay_in_the_balance(
 }
 
 // If the customer is on any day's list, they'd have been on it without their disputes too, at that
-// place or a higher one, with at least as much slip and as much to chase. That's so whatever calls
-// have been logged.
+// place or a higher one, with at least as much slip, old debt and money to chase. That's so
+// whatever calls have been logged.
 pub proof fn disputes_never_raise_a_customer(
   ledger: [Entry],
   plain: [Entry],
@@ -94,8 +94,8 @@ spec fn is_no_worse(call: Call, other: Call) -> Bool {
 }
 
 // If the customer is on the list after a dispute, then they were on it before, with at least as
-// much slip and as much to chase. Those two, a broken promise and their name are all that the list
-// is ordered by.
+// much slip, old debt and money to chase, and in the same section. Those and their name are all
+// that the list is ordered by.
 pub proof fn a_dispute_never_raises(
   before: Account,
   after: Account,
@@ -106,22 +106,56 @@ pub proof fn a_dispute_never_raises(
   claim after.owed == before.owed
   claim if call_for(after, day, follow_up) is some(call) {
     call_for(before, day, follow_up) is some(earlier)
+      and call.section == earlier.section
+      and call.old_debt <= earlier.old_debt
       and call.slip() <= earlier.slip()
       and call.to_chase <= earlier.to_chase
   }
 
   prove to_chase(after, day) <= to_chase(before, day)
+  prove old_debt(after, day, follow_up.promised) <= old_debt(before, day, follow_up.promised)
 
   disputes_keep_the_usual_delay(before, after, day)
   if usual_delay(before.payments, day) is some(usual) {
     disputes_lower_slip(before, after, day, usual)
+    disputes_keep_the_plain_slip(before, after, day, usual)
+    the_plain_slip_is_the_most(before, day, usual)
   }
+}
+
+// Someone who never disputed anything, and is listed for old debt, is always among the old debts.
+pub proof fn only_disputes_keep_an_old_debt_down(account: Account, day: Day, follow_up: FollowUp) {
+  require never_disputed(account)
+  claim if call_for(account, day, follow_up) is some(call) {
+    call.is_for_old_debt() == (call.section is :old_debts)
+  }
+
+  if usual_delay(account.payments, day) is some(usual) {
+    the_plain_slip_is_the_most(account, day, usual)
+  }
+}
+
+spec fn never_disputed(account: Account) -> Bool {
+  (every it in account.invoices { not it.open.was_questioned() })
+    and every it in account.payments { not it.part.was_questioned() }
 }
 
 // These say what `habit.slip` works out, in a proof's numbers, which can't overflow.
 pub spec fn defined_slip(account: Account, day: Day, usual: Int) -> Int {
   weight = cents(account, day, usual)
   if weight > 0 { cent_days(account, day, usual) / weight } else { 0 }
+}
+
+// The same average, with every late day of every cent counted.
+pub spec fn defined_plain_slip(account: Account, day: Day, usual: Int) -> Int {
+  weight = cents(account, day, usual)
+  if weight > 0 { plain_cent_days(account, day, usual) / weight } else { 0 }
+}
+
+spec fn plain_cent_days(account: Account, day: Day, usual: Int) -> Int {
+  recent = account.payments.filter(it => it.paid_on > day - recent_days)
+  recent.sum(it => it.part.total * max(it.paid_on - it.due - usual, 0))
+    + account.invoices.sum(it => it.open.total * max(day - it.due - usual, 0))
 }
 
 spec fn cents(account: Account, day: Day, usual: Int) -> Int {

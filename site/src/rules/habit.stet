@@ -1,6 +1,6 @@
 // How late a customer usually pays, and how far they've slipped from that.
 import ./account { Account, Payment }
-import ./disputes { defined_slip, open_cent_days, paid_cent_days }
+import ./disputes { defined_plain_slip, defined_slip, open_cent_days, paid_cent_days }
 import ./invoice { Invoice }
 import ./ledger { Day }
 
@@ -61,6 +61,8 @@ pub fn slip(account: Account, day: Day, usual: Int) -> Int {
 
 // What the slip would be if they had never disputed anything.
 pub fn slip_without_disputes(account: Account, day: Day, usual: Int) -> Int {
+  claim result == defined_plain_slip(account, day, usual)
+
   recent = account.payments.filter(payment => payment.paid_on > day - recent_days)
   cents = averaged_cents(recent, account.invoices, day, usual)
   paid = recent.sum(payment => payment.part.total * max(payment.paid_on - payment.due - usual, 0))

@@ -66,3 +66,46 @@ proof fn disputes_lower_overrun(before: Debt, after: Debt, expected: Int, day: I
   prove after.released_since(nearest) <= after.released_since(day)
   disputes_lower_overrun(before, after, expected, day - 1)
 }
+
+proof fn disputes_keep_the_plain_slip(before: Account, after: Account, day: Day, usual: Int) {
+  require after.is_more_disputed_than(before)
+  claim defined_plain_slip(after, day, usual) == defined_plain_slip(before, day, usual)
+
+  prove cents(after, day, usual) == cents(before, day, usual)
+  prove plain_cent_days(after, day, usual) == plain_cent_days(before, day, usual)
+}
+
+proof fn the_plain_slip_is_the_most(account: Account, day: Day, usual: Int) {
+  claim defined_slip(account, day, usual) <= defined_plain_slip(account, day, usual)
+  claim if never_disputed(account) {
+    defined_slip(account, day, usual) == defined_plain_slip(account, day, usual)
+  }
+
+  prove every it in account.invoices { counts_at_most_fully(it.open, it.due + usual, day) } by {
+    a_day_counts_each_cent_once(it.open, it.due + usual, day)
+  }
+
+  prove every it in account.payments {
+    counts_at_most_fully(it.part, it.due + usual, it.paid_on)
+  } by {
+    a_day_counts_each_cent_once(it.part, it.due + usual, it.paid_on)
+  }
+
+  prove cent_days(account, day, usual) <= plain_cent_days(account, day, usual)
+  prove if never_disputed(account) {
+    cent_days(account, day, usual) == plain_cent_days(account, day, usual)
+  }
+}
+
+spec fn counts_at_most_fully(debt: Debt, expected: Int, day: Int) -> Bool {
+  fully = debt.total * max(day - expected, 0)
+  debt.day_by_day(expected, day) <= fully
+    and (debt.was_questioned() or debt.day_by_day(expected, day) == fully)
+}
+
+proof fn a_day_counts_each_cent_once(debt: Debt, expected: Int, day: Int) {
+  decreases day - expected
+  claim counts_at_most_fully(debt, expected, day)
+
+  if day > expected { a_day_counts_each_cent_once(debt, expected, day - 1) }
+}
