@@ -10,7 +10,7 @@ A receivables dashboard that rebuilds who owed what on any date, and finds the c
 
 - **Drag the handle,** type a date or press Play, and everything is rebuilt as it stood at the end of that day. A typed date that's outside the ledger goes to the nearer end on Enter, and is dropped if you leave the field.
 - **Peak,** over the timeline, is the most that the five bands came to at the end of any day, up to and including the chosen date, rounded to about three figures. It counts disputed money, and doesn't take off unapplied credits. A chosen region or customer narrows it, and a chosen band doesn't.
-- **Call this week** ranks customers by how far they've slipped from their own usual delay, after any broken promises and [old debts](#old-debts). Click one to see their payments plotted, their invoices, and why they're listed. The list can be saved as CSV.
+- **Call this week** ranks customers by how far they've slipped from their own usual delay, after any broken promises and [old debts](#old-debts). Click one to see their payments plotted, their invoices, and why they're listed. The list can be saved as CSV. It and the customer's tables say "Scroll for more" while they have more below.
 - **Log a call,** in a customer's panel, keeps a note, a date to call again and any promise to pay. The call list then follows those up (see [Calls and promises](#calls-and-promises)).
 - **Click a band, region or customer** to filter the chart of how balances rolled. A band follows the invoices that were in it on any of the chart's dates. A region or a customer also narrows the bands and the timeline.
 - **Point at a ribbon, a bar or a dot** for its figures, or Tab to its chart and use Left, Right, Home and End.
@@ -90,11 +90,12 @@ The proofs are about the functions in site/src/rules, for calls that don't overf
 - The handle's range is outside this rule. It runs from the first entry to today, or to a file's last entry if that's later. So an entry from after today squeezes the timeline sideways, but doesn't change its heights or its peak.
 
 **Disputed amounts stay in the balance, but never raise a customer on the call list.**
-- Proved, of any ledger with and without any of one customer's disputes, on every day, whatever was paid, credited or resolved since, and whatever calls were logged: everyone owes the same, in the same bands. If that customer is on the list, they'd be on it without the disputes too, at that place or a higher one, with at least as much slip and as much to chase. Others can move up as they move down.
-- Proved: the usual delay is the median described above, and the list has broken promises first, by amount and then name, and the rest by slip, then amount, then name. Nobody is listed who owes nothing, or who disputes all that's overdue.
+- Proved, of any ledger with and without any of one customer's disputes, on every day, whatever was paid, credited or resolved since, and whatever calls were logged: everyone owes the same, in the same bands. If that customer is on the list, they'd be on it without the disputes too, at that place or a higher one, with at least as much slip, old debt and money to chase. Others can move up as they move down.
+- Proved: the usual delay is the median described above, and the list has broken promises first, by amount and then name, then old debts, by how much is old and then name, and the rest by slip, then amount, then name. Nobody is listed who owes nothing, or who disputes all that's overdue.
+- Proved: the exception for old debts never applies to a customer none of whose money was ever disputed.
 - Proved: a resolution ends just its amount, or all that's disputed on its invoice if that's less or it has none. Nobody is chased for more than they owe, less all that they still dispute.
 - Proved: the slip counts each cent for each day past the usual delay, unless it's disputed, or was in dispute at a resolution that's dated on that day or later.
-- Only tested: the list for one region, and "New this week". So are which money the slip averages over and the exact amount to chase, since their claims share the code's formulas. Those are compared with a model that follows the rules above a cent at a time.
+- Only tested: the list for one region, and "New this week". So are which money the slip averages over and the exact amount to chase, since their claims share the code's formulas. Those are compared with a model that follows the rules above a cent at a time. The slip that someone would have without disputes is compared with that of a ledger that never had them.
 
 **A payment counts toward one promise at most, and no call changes a balance, a chart or a slip.**
 - Proved: a promise has been paid just those of its customer's payments that were recorded while it was their latest. No payment counts toward two, and their promises never have more than they paid.
@@ -104,8 +105,10 @@ The proofs are about the functions in site/src/rules, for calls that don't overf
 
 **Nobody gets lost.**
 - Proved: whoever would be listed with no calls logged is listed or on hold, and nobody is both. Whoever is too new to rank, and has money to chase, is just one of listed, on hold, or named as too new.
-- Proved: who is listed, who is on hold and what comes off the amount to chase follow the rules above. Nobody is still on hold 64 days after their last call.
+- Proved: anyone with $100.00 or more of old debt is listed or on hold. Old debt is what [its section](#old-debts) says, and is never more than what's left to chase, or than the "Over 90 days" band.
+- Proved: who is listed, who is listed for old debt, who is on hold and why, and what comes off the amount to chase follow the rules above. Nobody is still on hold 64 days after their last call.
 - The same rules are also compared with a model that goes through the calls and payments a day at a time.
+- Only tested: the marks on the rows, the wording of the reasons, and the day that a ledger opens on.
 
 **Peak is what the bands came to on some day up to the chosen date, and no such day had more.**
 - Proved: that holds over every day from the timeline's first, going by the books as they stood on each, for everyone or for any region or customer. So Peak never falls as the date moves on.
@@ -130,7 +133,7 @@ A file is also refused if:
 - a resolution is dated before a dispute that its invoice already has, which means one that was recorded on an earlier day, or is above it on the same day, even if it has since ended. That goes by the dispute's *dated* day, and equal dates are fine.
 - two customers' names, two regions, or two invoice numbers on one customer's entries differ only in capitals, accented ones included. The reason gives both spellings. "Emile" and "Émile" are different names, but an accent is the same however it was typed, ß counts as ss, and Turkish ı as i. Different customers may share an invoice number, however it's written.
 
-Each move of the handle replays the ledger. With no GPU, a move took 70 to 100 ms for an invented ledger of 3,500 entries. Ten times that took 80 to 320 ms among 400 customers, and 400 to 950 ms if one customer had them all, or about 1.7 s if they also paid every invoice in advance. Choosing a customer that large takes it to several seconds. With 2,000 calls, a move took no more than about a tenth longer, and 30,000 calls took one on 3,500 entries from 75 to 125 ms.
+Each move of the handle replays the ledger. With no GPU, a move took 70 to 100 ms for an invented ledger of 3,500 entries. Ten times that took 80 to 320 ms among 400 customers, and 400 to 950 ms if one customer had them all, or about 1.7 s if they also paid every invoice in advance. Choosing a customer that large takes it to several seconds. With 2,000 calls, a move took no more than about a tenth longer, and 30,000 calls took one on 3,500 entries from 75 to 125 ms. Working out old debts added nothing measurable, though a longer list takes longer to draw.
 
 ## The code
 
