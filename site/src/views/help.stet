@@ -52,7 +52,7 @@ view Explanation() {
     <dd>
       "They come after broken promises and before the ranking by slip, with the larger old debt "
       "first. Someone whose slip is small only because of disputes stays in that ranking, at its "
-      "foot, since a dispute never moves anyone up."
+      "foot, since their own dispute never moves them up."
     </dd>
     <dt>"Disputes"</dt>
     <dd>
