@@ -74,37 +74,46 @@ Slip is an average, so one skipped invoice can hide behind others that were paid
 
 ## The rules, and how they're kept
 
-The proofs are about the functions in site/src/rules, for calls that don't overflow. What the page does with them is only tested, mostly against a small ledger that was worked out by hand. That includes what it draws, which customers a filter picks, and reading, refusing and saving files. Overflow, and that a debt's disputed and released parts fit within it, are checked at run time.
+The proofs cover the calculations in site/src/rules. These gaps apply to all the rules below:
+- **The page is only tested,** mostly against small ledgers that were worked out by hand. That includes what it draws, which customers a filter picks, and reading, refusing and saving files.
+- **Three things that decide the call list are only tested:** which money the slip averages over, the exact amount to chase, and that it takes 7 days of slip to be called. The proofs about who is listed take those as given.
+- **Promises and holds are proved in two halves:** finding a customer's calls and payments, and what follows from those on a given day. That the second half is handed the right calls, payments and day is only tested.
+- **Two things are checked as the page runs:** that no number overflows, and that no more of an invoice is disputed or released than it has.
 
 **The bands, less unapplied credits, equal the total owed to the cent.**
 - Proved: the sum holds for one customer or any group of them. Each band holds just what's open on the invoices that are as late as its name says.
 - Proved: each customer has one account, in the region of their earliest entry, and nobody else's entries touch it. They owe what they were invoiced, less what they paid or were credited. Each region has just what its customers owe, and the regions add up to the total.
 - Proved: an entry changes only the invoice that it names, which takes as much of its money as it can, in the order given above. The rest is unapplied credit, which keeps its date, and whether it was a payment, when it's applied.
 - Proved: money that names an invoice is never left unapplied while that invoice is open. A new invoice takes just the money that named it, in the order that it was recorded.
-- Proved: a day's entries are taken in the order given above, and each allocation is put down for just what left the unapplied credits. Showing that figure on the right row of "All entries" is only tested.
+- Proved: a day's entries are taken in the order given above.
+- Proved: what an allocation is said to have moved is just what left the unapplied credits. Showing that figure on the right row of "All entries" is only tested.
 
 **Nothing recorded after the chosen date affects the view.**
 - Proved: the books for a day have exactly the entries that were recorded by then, and two ledgers that differ only in later entries give identical books.
-- Proved: the same goes for calls. The call list is worked out from just those that were recorded by the day, and from the payments in that day's books.
+- Proved: the same goes for calls. Only those that were recorded by the day, and the payments in that day's books, can reach the call list.
 - Only tested, on two dates of one ledger: that the page's words, the shapes of its charts and its saved files are the same with or without the later entries, and on one date, the later calls.
 - The handle's range is outside this rule. It runs from the first entry to today, or to a file's last entry if that's later. So an entry from after today squeezes the timeline sideways, but doesn't change its heights or its peak.
 
 **Disputed amounts stay in the balance, but never raise a customer on the call list.**
-- Proved, of any ledger with and without any of one customer's disputes, on every day, whatever was paid, credited or resolved since, and whatever calls were logged: everyone owes the same, in the same bands. If that customer is on the list, they'd be on it without the disputes too, at that place or a higher one, with at least as much slip, old debt and money to chase. Others can move up as they move down.
-- Proved: the usual delay is the median described above, and the list has broken promises first, by amount and then name, then old debts, by how much is old and then name, and the rest by slip, then amount, then name. Nobody is listed who owes nothing, or who disputes all that's overdue.
+- Proved: take away any of a customer's disputes, and everyone still owes the same, in the same bands, on every day.
+- Proved: a listed customer would be listed without their disputes too, at that place or a higher one, with at least as much slip, old debt and money to chase. That's so whatever was paid, credited or resolved since, and whatever calls were logged. Others can move up as they move down.
+- Proved: the list has broken promises first, by amount, then old debts, by how much is old, and then the rest, by slip and then amount. Ties go by name, with A to Z ahead of small and accented letters.
+- Proved: nobody is listed who owes nothing, or who disputes all that's overdue.
+- Proved: the usual delay is a median, and takes five payments. But the proof, like the page, counts a payment each time that some of it goes to an invoice, and never while it's unapplied. So one payment that covers five invoices counts as five, which [REVIEWS.md](REVIEWS.md) lists as a bug.
 - Proved: the exception for old debts never applies to a customer none of whose money was ever disputed.
 - Proved: a resolution ends just its amount, or all that's disputed on its invoice if that's less or it has none. Nobody is chased for more than they owe, less all that they still dispute.
-- Proved: the slip counts each cent for each day past the usual delay, unless it's disputed, or was in dispute at a resolution that's dated on that day or later.
-- Only tested: the list for one region, and "New this week". So are which money the slip averages over and the exact amount to chase, since their claims share the code's formulas. Those are compared with a model that follows the rules above a cent at a time. The slip that someone would have without disputes is compared with that of a ledger that never had them.
+- Proved: each cent in the slip counts for every day that it ran past the usual delay. Disputed money counts for none, and money whose dispute has ended counts only for the days after that.
+- Only tested: the list for one region, "New this week", and the slip that someone would have without disputes, which decides the exception for old debts.
+- The slip and the amount to chase are also compared with a model that follows the rules a cent at a time.
 
 **A payment counts toward one promise at most, and no call changes a balance, a chart or a slip.**
-- Proved: a promise has been paid just those of its customer's payments that were recorded while it was their latest. No payment counts toward two, and their promises never have more than they paid.
+- Proved: a customer's payment counts toward the promise that was their latest when it was recorded, and no other. So their promises never show more than they paid.
 - Proved: each promise's state is the one in the table above, and a call is refused just when its dates or its amount break the form's rules.
 - Proved: a listed customer has the slip that they'd have with no calls. The balances and the charts are worked out without the calls, and that the page shows them unchanged is only tested.
 - Only tested: the order of a day's calls, which names count as the same, reading a typed amount, keeping calls in the browser, and the file of calls.
 
 **Nobody gets lost.**
-- Proved: whoever would be listed with no calls logged is listed or on hold, and nobody is both. Whoever is too new to rank, and has money to chase, is just one of listed, on hold, or named as too new.
+- Proved: whoever would be listed with no calls logged is listed or on hold, and nobody is both. Whoever is too new to rank, and has money to chase, appears in just one place: on the list, on hold, or named as too new.
 - Proved: anyone with $100.00 or more of old debt is listed or on hold. Old debt is what [its section](#old-debts) says, and is never more than what's left to chase, or than the "Over 90 days" band.
 - Proved: who is listed, who is listed for old debt, who is on hold and why, and what comes off the amount to chase follow the rules above. Nobody is still on hold 64 days after their last call.
 - The same rules are also compared with a model that goes through the calls and payments a day at a time.
