@@ -37,7 +37,7 @@ Below, the date is 1 March 2027, and "the ticket's ledger" is the one in "Call a
 
 ### For the owner to decide
 
-Each was seen, and follows README.md, but could hurt a controller. All but the second use the ticket's ledger.
+Each was seen, and follows README.md, but could hurt a controller. All but the second and the last use the ticket's ledger.
 
 1. **Should "Save calls" say when it leaves calls out?** Log a call, reload, and open the ledger again. It's over 14 days old, so it opens on 1 February, and "Save calls" writes only the headings, with no warning. The call is still in the browser, but the backup is empty.
 2. **Should names that differ only in the spaces inside them be refused,** as "Ash" and "ASH" are? If "Ash Ltd" is invoiced $10,000.00, and the payment has two spaces or a no-break space in the name, the page shows two customers that look the same, and chases one for all of it.
