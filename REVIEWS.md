@@ -47,3 +47,46 @@ Each was seen, and follows README.md, but could hurt a controller. All but the s
 6. **Should the page say that a ledger ends before the day that it opens on?** With a last entry on 15 February, it shows "The books as they stood on" 1 March. A promise to pay by 20 February is then "Broken", and first on the list, though the file couldn't have its payment.
 7. **Should a token promise hold a customer?** With $100.00 of old debt and $9,000.00 more overdue, Cedar is on hold for a promise of $1.00, even after their "Call again" date.
 8. **Should ties go alphabetically?** Equal old debts are listed as Ash, Zinc, eBay, Émile.
+
+## 8 January 2027, a second review, of a3f604f
+
+The code hasn't changed since the review above, so its bugs and questions stand. I looked elsewhere, and found no wrong balance and no lost call.
+
+**Tried,** on the built page in Chromium, and found right:
+- The roll chart's ribbons and rates, against a new model, on 8 dates each of 42 random ledgers with a mix of filters. On the same dates: "New this week", and the list for one region. 84 of those views were the same in a new tab that had opened their Save CSV.
+- The tables' sorting, search and paging, and scrolling through all of 600 invoices, at a phone's width too.
+- Play, the keys on the handle and the roll chart, a form left open over midnight, storage that's refused or cleared, six browser locales, and 1,000 regions.
+
+As above, today and the chosen date are 1 March 2027.
+
+### Bugs
+
+Both are small, and are on the first invented ledger.
+
+**1. A mistyped date leaves the books on some other day, with no warning.** Click the month in the date field, and type a key at a time, starting from 1 March each time.
+
+| Typed | Right | Seen |
+|-|-|-|
+| 12/31/26, then Enter | 2 September 2025, the ledger's nearer end, since the field has the year 0026. Reading it as 31 December 2026 would do too | 1 January 2027 |
+| 01/20/26, then Enter | The same end, or 20 January 2026 | 20 January 2027 |
+| 01/15/2028, then a click elsewhere | 1 March | 15 January 2027 |
+| 02/29/2027, then Enter | 1 March, since there's no such day | 2 February 2027 |
+
+README.md says that a typed date outside the ledger "goes to the nearer end on Enter, and is dropped if you leave the field". The heading does give the day that's shown, but the first two look enough like what was typed to be taken for it.
+
+**2. A dispute's reason can't be read on a wide screen.** Choose Dovetail Joinery, and "All entries".
+- Right: the dispute on INV-2539 reads "No purchase order", as it does on a phone. It's the only place where the page says why money is disputed.
+- Seen: "Dispute raised No pur…" at 1,920 pixels wide, and it's cut at 1,440 and 1,280 too. Pointing at a cut note shows no more of it. Long invoice numbers are cut in the same way.
+
+### For the owner to decide
+
+Each was seen, and could be meant, but could hurt a controller. The first five use the ticket's ledger.
+
+1. **Should an unanswered call end the chase of a broken promise?** Make A1 due on 1 January. Call Ash on 2 February, with a promise of $5,000.00 by 15 February, and they're first on the list once it breaks. Call on 22 February, with the note "No answer" and "Call again" on the 23rd. On the 23rd, and still on 1 March, they're neither listed nor on hold, with nothing paid.
+2. **Should a routine payment keep a promise about an old debt?** On 25 January, Ash promises A1's $5,000.00 by 5 February. Their usual payment of A2 makes that "Kept", with "$100,000.00 of $5,000.00 paid", and A1 untouched. So a customer who skips one invoice and pays the rest will seldom break a promise.
+3. **Should money that's paid but not yet matched count as late?** Birch pays $4,000.00 on 1 January, B1's due date, naming no invoice. Give them $10.00 more, due on 28 February. They're listed as having slipped by 58 days, though nothing of theirs was more than a day late.
+4. **Should there be a way to take back a file of calls?** Open one that was meant for another company's Birch, with a call on 22 February and "Call again" on 20 April. This Birch goes on hold until then, and only today's calls have "Remove".
+5. **Should a tab that's left overnight reach the new day?** On 2 March the handle still ends on 1 March, and typing 2 March goes back to the 1st. Whoever was to be called again on the 2nd stays on hold, until something such as opening the ledger again rereads the date.
+6. **Should a note that swallows a row be refused?** Take invoices of $100.00, $200.00 and $400.00, where the last two have a bare `"` as a ditto mark for their note. That's legal CSV for one note of two lines, so the file opens with $300.00 owed, and no warning.
+7. **Should a click outside "Log a call" throw away the note?** It closes the form without asking, and what was typed is gone.
+8. **Is a minute too long for a very large customer?** Choosing one with 35,000 entries takes 9 s, much as README.md says. With 99,000 it freezes the page for 65 s, and each move then takes 46 s, against 3 s before they were chosen.
