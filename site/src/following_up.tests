@@ -117,7 +117,7 @@ test "a new promise replaces a waiting one, and takes that day's payment" {
   expect shown_promises(tab) == ["Broken $1,000.00 of $4,000.00", "Replaced $0.00 of $3,000.00"]
 }
 
-test "a broken promise lists someone who's too new to rank, and a call answers it" {
+test "a broken promise lists someone who's too new to rank, and a call only puts it on hold" {
   set_time_limit(120s)
   tab = open_promised([], [cedar_promises, "2027-02-22,Birch,2027-02-23,,,No answer"])
   cedar = "Cedar, Broken promise, $700.00"
@@ -130,7 +130,8 @@ test "a broken promise lists someone who's too new to rank, and a call answers i
     == "Birch, Broken promise, +49 days, $4,000.00, {cedar}, Ash, +80 days, $10,000.00"
   expect list_on(tab, "02-22") == "{cedar}, Ash, +83 days, $10,000.00"
   expect shown_holds(tab) == ["Birch until Feb 23, 2027"]
-  expect list_on(tab, "02-23") == "{cedar}, Ash, +84 days, $10,000.00, Birch, +53 days, $4,000.00"
+  expect list_on(tab, "02-23")
+    == "Birch, Broken promise, +53 days, $4,000.00, {cedar}, Ash, +84 days, $10,000.00"
   expect shown_promises(tab) == ["Broken $0.00 of $3,000.00"]
   choose(tab, "Cedar")
   expect tab.has_text(css(".verdict"), "the last 60 days. Broken promise: call about $700.00.")

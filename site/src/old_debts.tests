@@ -6,7 +6,7 @@ import ./small_ledger { choose_file }
 with test_tabs
 
 // Ash skipped A1 and paid A2 on time, Birch has slipped, and Cedar is too new to rank.
-const ledger = """
+pub const ledger = """
   recorded,dated,customer,region,kind,invoice,amount,due,note
   2026-01-05,,Ash,North,invoice,H,500.00,2026-02-04,
   2026-02-04,,Ash,North,payment,H,100.00,,
