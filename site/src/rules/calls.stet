@@ -5,7 +5,7 @@ import ./books { Books }
 import ./diary { Diary }
 import ./habit { Habit, habit_of, slip_without_disputes }
 import ./ledger { Cents, Day }
-import ./promises { FollowUp }
+import ./promises { FollowUp, state_of }
 
 // A slip of under a week is no more than one missed payment run.
 pub const least_slip = 7
@@ -248,6 +248,19 @@ pub proof fn no_old_debt_gets_lost(books: Books, diary: Diary) {
   claim every account in books.accounts {
     if old_debt(account, diary.day, 0) >= 100_00 {
       call_list(books.accounts, diary).any(it => it.customer == account.customer)
+        or on_hold(books.accounts, diary).any(it => it.customer == account.customer)
+    }
+  }
+}
+
+// Whoever's latest promise is broken, and has anything to chase, is listed or on hold.
+pub proof fn no_broken_promise_gets_lost(books: Books, diary: Diary) {
+  claim every account in books.accounts {
+    made = diary.tallies_for(account.customer)
+    if made.size > 0
+        and state_of(made, made.size - 1, diary.day) == :broken
+        and to_chase(account, diary.day) > 0 {
+      call_list(books.accounts, diary).any(it => it.customer == account.customer and it.is_broken())
         or on_hold(books.accounts, diary).any(it => it.customer == account.customer)
     }
   }

@@ -11,7 +11,7 @@ import ./logged_call { LoggedCall }
 import ./promises { state_of }
 
 data Word { amount: Int, by: Day, state: Text = "Waiting", payments: List<Entry> = [] }
-type Model { words: List<Word> = [], again: Day = 0, is_unanswered: Bool = false }
+type Model { words: List<Word> = [], again: Day = 0, is_called_since_breaking: Bool = false }
 
 fn Word.paid(self) -> Int { @payments.sum(it => it.amount) }
 
@@ -19,12 +19,12 @@ fn Model.live_through(edit self, day: Day, calls: [LoggedCall], entries: [Entry]
   for edit word in @words {
     if word.state == "Waiting" and day == word.by + 4 {
       word.state = "Broken"
-      @is_unanswered = true
+      @is_called_since_breaking = false
     }
   }
 
   for call in calls {
-    (@again, @is_unanswered) = (call.again, false)
+    (@again, @is_called_since_breaking) = (call.again, true)
     promise = call.promise else continue
     for edit word in @words {
       if word.state == "Waiting" { word.state = "Replaced" }
@@ -39,7 +39,6 @@ fn Model.live_through(edit self, day: Day, calls: [LoggedCall], entries: [Entry]
   if latest.paid() < latest.amount { return }
   late = latest.payments.sum(it => if it.dated > latest.by { it.amount } else { 0 })
   latest.state = if latest.paid() - late < latest.amount { "Kept late" } else { "Kept" }
-  @is_unanswered = false
 }
 
 // A generated entry or call. They're close together, so that they often meet on a boundary.
@@ -121,8 +120,12 @@ test "the promises, the list and who's on hold match the model on every day" (ev
       oldest = old_debt(account, day, 0)
       old_left = oldest - (overdue - left)
       var is_too_new = false
-      if overdue > 0 and model.is_unanswered {
-        first.push((-overdue, name))
+      if overdue > 0 and model.words.last()?.state == "Broken" {
+        if model.is_called_since_breaking and day < model.again {
+          held.push(name)
+        } else {
+          first.push((-overdue, name))
+        }
       } else if oldest >= 100_00 and (slip else 0) < 7 {
         if old_left < 100_00 or day < model.again {
           held.push(name)
