@@ -56,7 +56,8 @@ Slip is an average, so one skipped invoice can hide behind others that were paid
 | Replaced | A new promise was made while it was waiting |
 
 **The call list,** with its total, its saved file and the customer's panel:
-- A customer whose latest promise is broken, with no call on or after the day that it broke, comes first if there's anything to chase. That's whatever their slip or their "Call again" date, and even if they're too new to rank, when the saved file leaves their usual delay and slip blank. Among those, the larger amount goes first, and then the name.
+- A customer whose latest promise is broken comes first if there's anything to chase. That's whatever their slip, and even if they're too new to rank, when the saved file leaves their usual delay and slip blank. Among those, the larger amount goes first, and then the name.
+- A call on or after the day that it broke only puts them on hold, until their latest call's "Call again" date. From that date they're back among the broken promises. A "Call again" date that was set before it broke doesn't hold them.
 - "Broken promise" replaces their "New this week". That mark otherwise ignores calls, so coming off hold doesn't make anyone new.
 - A waiting promise's unpaid part comes off the amount to chase. A tie in slip goes by what's left.
 - Anyone else who'd be listed, or named as too new, is **on hold** if that leaves nothing, or too little of the old debt that they'd be listed for, or if their latest call's "Call again" date hasn't come. They're named under the list, with the reason, or with both, and counted beside its total.
@@ -114,6 +115,7 @@ The proofs cover the calculations in site/src/rules. These gaps apply to all the
 
 **Nobody gets lost.**
 - Proved: whoever would be listed with no calls logged is listed or on hold, and nobody is both. Whoever is too new to rank, and has money to chase, appears in just one place: on the list, on hold, or named as too new.
+- Proved: anyone whose latest promise is broken, and who has anything to chase, is listed as a broken promise or is on hold.
 - Proved: anyone with $100.00 or more of old debt is listed or on hold. Old debt is what [its section](#old-debts) says, and is never more than what's left to chase, or than the "Over 90 days" band.
 - Proved: who is listed, who is listed for old debt, who is on hold and why, and what comes off the amount to chase follow the rules above. Nobody is still on hold 64 days after their last call.
 - The same rules are also compared with a model that goes through the calls and payments a day at a time.

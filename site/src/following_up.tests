@@ -154,7 +154,9 @@ test "“Broken promise” takes the place of “New this week”, which calls d
   ])
   expect list_on(tab, "01-08").ends_with("Birch, New this week, +7 days, $3,999.00")
   expect list_on(tab, "01-09").starts_with("Birch, Broken promise, +8 days")
-  expect list_on(tab, "01-14").ends_with("Birch, New this week, +13 days, $4,000.00")
+  expect list_on(tab, "01-14").starts_with("Birch, Broken promise, +13 days, $4,000.00")
+  open_calls(tab, ["2027-01-12,Birch,2027-01-13,1.00,2027-01-20,"])
+  expect list_on(tab, "01-14").ends_with("Birch, New this week, +13 days, $3,999.00")
 }
 
 test "those on hold can be reached under a long list, and the new parts fit a phone" {

@@ -75,7 +75,8 @@ pub fn call_for(account: Account, day: Day, follow_up: FollowUp) -> Call? {
 
   claim (result is not none)
     == (left > 0
-      and (follow_up.is_broken or ((has_slipped or has_old_debt) and follow_up.until is none)))
+      and (follow_up.is_broken or has_slipped or has_old_debt)
+      and follow_up.until is none)
   claim if result is some(call) {
     call.customer == account.customer and call.region == account.region
   }
@@ -106,8 +107,8 @@ pub fn call_for(account: Account, day: Day, follow_up: FollowUp) -> Call? {
   habit = habit_of(account, day)
   amount = to_chase(account, day) - follow_up.promised
   oldest = old_debt(account, day, follow_up.promised)
-  is_due = (is_slipping(habit) or oldest >= least_old_debt) and follow_up.until is none
-  if amount <= 0 or not (is_due or follow_up.is_broken) { return none }
+  has_reason = follow_up.is_broken or is_slipping(habit) or oldest >= least_old_debt
+  if amount <= 0 or not has_reason or follow_up.until is not none { return none }
   Call {
     customer: account.customer,
     region: account.region,
@@ -174,17 +175,15 @@ pub spec fn ranks_no_higher(call: Call, other: Call) -> Bool {
 
 pub fn hold_for(account: Account, day: Day, follow_up: FollowUp) -> Hold? {
   spec with_no_calls = call_for(account, day, FollowUp {})
-  spec would_be_named =
-    with_no_calls is not none or (to_chase(account, day) > 0 and habit_of(account, day) is none)
+  spec would_be_named = with_no_calls is not none
+    or (to_chase(account, day) > 0 and (follow_up.is_broken or habit_of(account, day) is none))
   spec is_all_promised = to_chase(account, day) - follow_up.promised <= 0
   spec old_left = old_debt(account, day, follow_up.promised)
   spec is_old_debt_promised =
     with_no_calls is some(call) and call.is_for_old_debt() and old_left < 100_00
 
   claim (result is not none)
-    == (would_be_named
-      and not follow_up.is_broken
-      and (is_all_promised or is_old_debt_promised or follow_up.until is not none))
+    == (would_be_named and (is_all_promised or is_old_debt_promised or follow_up.until is not none))
   claim if result is some(hold) {
     (hold.customer, hold.region, hold.until) == (account.customer, account.region, follow_up.until)
       and match hold.promised {
@@ -194,10 +193,11 @@ pub fn hold_for(account: Account, day: Day, follow_up: FollowUp) -> Hold? {
       }
   }
 
-  if follow_up.is_broken or (follow_up.promised == 0 and follow_up.until is none) { return none }
+  if follow_up.promised == 0 and follow_up.until is none { return none }
   (amount, habit) = (to_chase(account, day), habit_of(account, day))
   is_for_old_debt = not is_slipping(habit) and old_debt(account, day, 0) >= least_old_debt
-  if amount == 0 or not (is_slipping(habit) or is_for_old_debt or habit is none) { return none }
+  has_reason = follow_up.is_broken or is_slipping(habit) or is_for_old_debt or habit is none
+  if amount == 0 or not has_reason { return none }
 
   oldest = old_debt(account, day, follow_up.promised)
   promised: Promised? = if amount <= follow_up.promised {

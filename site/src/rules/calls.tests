@@ -87,6 +87,22 @@ test "broken promises come first, by amount and then name, whatever their slip" 
   expect held(ledger, log).is_empty()
 }
 
+test "a call after a promise broke holds anyone with money to chase, until its date" {
+  ledger = customer("Ash", 0, 90, 9000)
+    + customer("Yew", 9, 1, 11)
+    + [entry(100, :invoice(199), "A", 10, customer: "Alder")]
+    + [entry(100, :invoice(200), "A", 99, customer: "Not overdue")]
+  names: List<Text> = ["Yew", "Alder", "Not overdue"]
+  broken = names.map(name => promised(190, 5, 195, customer: name))
+  too_soon = broken + names.map(name => called(199, 201, customer: name))
+  expect listed(ledger, log: too_soon) == ["Ash +90 9000"]
+  expect held(ledger, too_soon) == [("Alder", none, some(201)), ("Yew", none, some(201))]
+
+  due = too_soon + names.map(name => called(199, 200, customer: name))
+  expect listed(ledger, log: due) == ["Yew +0 11", "Alder +0 10", "Ash +90 9000"]
+  expect held(ledger, due).is_empty()
+}
+
 test "a waiting promise comes off the amount to chase, and a tie goes by what's left" {
   ledger = customer("Ash", 0, 9, 100) + customer("Birch", 0, 9, 60)
   expect listed(ledger, log: [promised(190, 50, 197)]) == ["Birch +9 60", "Ash +9 50"]

@@ -102,20 +102,20 @@ pub fn state_of(tallies: [Tally], at: Size, day: Day) -> State {
   if next is none { :waiting } else { :replaced }
 }
 
-// `is_broken` is for a latest promise that broke after the latest call. `promised` is the unpaid
-// part of a waiting one, and `until` is a "Call again" date that hasn't come.
+// `is_broken` is for a latest promise that's broken, and `promised` is the unpaid part of a waiting
+// one. `until` is a "Call again" date that hasn't come, unless that promise has broken since.
 pub data FollowUp { is_broken: Bool = false, promised: Cents = 0, until: Day? = none }
   where not is_broken or promised == 0
 
 pub fn follow_up(calls: [LoggedCall], payments: [Entry], day: Day) -> FollowUp {
   spec all = tally(calls, payments)
+  spec is_broken = all.size > 0 and state_of(all, all.size - 1, day) == :broken
+  spec is_newly_broken =
+    is_broken and calls.all(it => it.recorded < all[all.size - 1].promise.by + 4)
 
   proved require is_oldest_first(calls)
 
-  claim result.is_broken
-    == (all.last() is some(it)
-      and state_of(all, all.size - 1, day) == :broken
-      and every call in calls { call.recorded < it.promise.by + 4 })
+  claim result.is_broken == is_broken
   claim result.promised
     == if all.last() is some(it) and state_of(all, all.size - 1, day) == :waiting {
       it.promise.amount - it.paid
@@ -124,7 +124,11 @@ pub fn follow_up(calls: [LoggedCall], payments: [Entry], day: Day) -> FollowUp {
     }
 
   claim result.until
-    == if calls.last() is some(it) and day < it.again { some(it.again) } else { none }
+    == if calls.last() is some(it) and day < it.again and not is_newly_broken {
+      some(it.again)
+    } else {
+      none
+    }
 
   // No call keeps anyone off the list for more than 63 days.
   claim if every call in calls { call.recorded + 64 <= day } {
@@ -136,9 +140,10 @@ pub fn follow_up(calls: [LoggedCall], payments: [Entry], day: Day) -> FollowUp {
   tallies = tally(calls, payments)
   latest = tallies.last() else return FollowUp { until }
   state = state_of(tallies, tallies.size - 1, day)
+  broke_since = state == :broken and last_call.recorded <= latest.promise.by + days_of_grace
   FollowUp {
-    is_broken: state == :broken and last_call.recorded <= latest.promise.by + days_of_grace,
+    is_broken: state == :broken,
     promised: if state == :waiting { latest.promise.amount - latest.paid } else { 0 },
-    until,
+    until: if broke_since { none } else { until },
   }
 }

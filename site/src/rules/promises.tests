@@ -37,13 +37,13 @@ test "a new promise replaces one that's waiting, but not one that's broken or ke
   expect states([first, promised(105, 9, 150)], [paid(104, 50)], 150) == "Kept 50, Waiting 0"
 }
 
-test "a broken promise needs following up until there's a call on or after the day that it broke" {
+test "a broken promise waits only for a call that was made on or after the day that it broke" {
   first = promised(100, 50, 110)
   expect follow_up([], [], 114) == FollowUp {}
   expect follow_up([first], [paid(105, 20)], 113) == FollowUp { promised: 30 }
-  expect follow_up([first, called(113, 120)], [], 114) == FollowUp { is_broken: true, until: 120 }
-  expect follow_up([first, called(114, 120)], [], 119) == FollowUp { until: 120 }
-  expect follow_up([first, called(114, 120)], [], 120) == FollowUp {}
+  expect follow_up([first, called(113, 120)], [], 114) == FollowUp { is_broken: true }
+  expect follow_up([first, called(114, 120)], [], 119) == FollowUp { is_broken: true, until: 120 }
+  expect follow_up([first, called(114, 120)], [], 120) == FollowUp { is_broken: true }
 }
 
 test "only the latest call's date to call again counts" {

@@ -78,7 +78,8 @@ view Explanation() {
     <dd>
       "A waiting promise's unpaid part isn't chased, and they're on hold if that leaves nothing. "
       "If their latest promise breaks and there's anything to chase, they come first, whatever "
-      "their slip, until they're called again. Among those, the larger amount goes first."
+      "their slip. Among those, the larger amount goes first. A call on or after the day that it "
+      "broke only puts them on hold, and they're back from their latest “Call again” date."
     </dd>
     <dt>"Keeping calls"</dt>
     <dd>
