@@ -1,5 +1,6 @@
 // How late a customer usually pays, and how far they've slipped from that.
 import ./account { Account, Payment }
+import ./books { Books, entries_of }
 import ./disputes { defined_plain_slip, defined_slip, open_cent_days, paid_cent_days }
 import ./invoice { Invoice }
 import ./ledger { Day }
@@ -34,6 +35,14 @@ pub fn usual_delay(payments: [Payment], day: Day) -> Int? {
 // How late each payment was, up to 60 days ago, whether or not its money was disputed.
 pub spec fn earlier_delays(payments: [Payment], day: Int) -> [Int] {
   payments.filter(it => it.paid_on <= day - 60).map(it => it.paid_on - it.due)
+}
+
+// However the money was split, there are no more delays than payments that the customer had made.
+pub proof fn a_payment_is_one_delay_at_most(books: Books, day: Day) {
+  claim every account in books.accounts {
+    earlier_delays(account.payments, day).size
+      <= entries_of(books.entries, account.customer).count(it => it.kind is :payment and it.dated <= day - 60)
+  }
 }
 
 // Of two in the middle, it's the larger.

@@ -7,10 +7,10 @@ import ./habit { Habit, habit_of }
 import ./ledger { Cents, Day, Entry, Kind }
 
 data Cent { invoice: Text, due: Day, is_disputed: Bool = false, released_on: Day = Int.min_value() }
-data Paid { on: Day, cents: List<Cent> }
+data Paid { source: Int, on: Day, cents: List<Cent> }
 
 // `unapplied` has an item for each cent, which is the place in `received` of the entry it came
-// with.
+// with, as a `source` is.
 type Model {
   open: List<Cent> = [],
   paid: List<Paid> = [],
@@ -94,12 +94,27 @@ fn Model.apply(edit self, source: Int, invoice: Str, most: Int) -> Int {
     _ = @unapplied.remove(waiting)
   }
 
-  if kind is :payment and not cents.is_empty() { @paid.push(Paid { on: dated, cents }) }
+  if kind is :payment and not cents.is_empty() { @paid.push(Paid { source, on: dated, cents }) }
   cents.size
 }
 
+// A payment is as late as the last whole day that its average cent reached.
+fn Model.delays(self, day: Day) -> List<Int> {
+  var delays = List<Int>()
+  for source, payment in @received {
+    cents = @paid.filter(it => it.source == source).flat_map(it => it.cents)
+    if cents.is_empty() or day - payment.dated < 60 { continue }
+    lates = cents.map(cent => payment.dated - cent.due)
+    var late = lates.max() else panic("it has cents")
+    while late * lates.size > lates.sum() { late -= 1 }
+    delays.push(late)
+  }
+
+  delays
+}
+
 fn Model.habit(self, day: Day) -> Habit? {
-  delays = @paid.filter(it => day - it.on >= 60).map(it => it.on - it.cents[0].due).sorted()
+  delays = @delays(day).sorted()
   if delays.size < 5 { return none }
   usual = delays[delays.size / 2]
   recent = @paid.filter(it => day - it.on < 60)
@@ -162,5 +177,32 @@ test "the usual delay, the slip and what's to chase match the model" (
     expect account.unapplied == model.unapplied.size and account.allocated == model.allocated
     expect account.payments.map(it => (it.invoice, it.paid_on, Int(it.part.total)))
       == model.paid.map(it => (it.cents[0].invoice, it.on, it.cents.size))
+  }
+}
+
+// A payment that has to wait, and how much is then allocated to each of three invoices.
+data Split { wait: Weeks, amount: Amount, is_early: Bool, shares: (Amount, Amount, Amount) }
+
+// With no other history, every payment decides whether there's a usual delay, or what it is.
+test "payments that are split among invoices give the model's usual delay" (splits: List<Split>) {
+  set_time_limit(120s)
+  var ledger: List<Entry> = [
+    entry(90, :invoice(105), "older", 200), entry(90, :invoice(150), "newer", 200),
+  ]
+  var day = 100
+  for Split { wait, amount, is_early, shares } in splits {
+    day += wait
+    ledger.push(entry(day, :payment, if is_early { "awaited" } else { "" }, amount * 2))
+    ledger.push(entry(day, :allocation, "older", shares.0))
+    ledger.push(entry(day + 1, :allocation, "newer", shares.1))
+    if day >= 110 { ledger.push(entry(day, :allocation, "awaited", shares.2)) }
+  }
+
+  ledger.push(entry(110, :invoice(121), "awaited", 200))
+  var model = Model {}
+  for today in 90..=day + 60 {
+    model.record_day(ledger.filter(it => it.recorded == today))
+    if today < 160 { continue }
+    expect habit_of(rebuild(ledger, today).accounts[0], today) == model.habit(today)
   }
 }
