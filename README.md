@@ -21,6 +21,7 @@ A receivables dashboard that rebuilds who owed what on any date, and finds the c
 
 - An entry has the day that it's *dated* and the day that it was *recorded*. It appears on the second, and a payment's lateness goes by the first. A day's invoices are taken first, and its allocations last. Otherwise a day's entries, including its disputes and resolutions, are taken in the file's order.
 - **Usual delay** is the median lateness of a customer's payments before the last 60 days, disputed or not. Of two middle values, it takes the larger. With fewer than five payments, they aren't ranked, but are named under the list if they have money to chase, and too little old debt for a call.
+- **A payment counts once** toward those five and in the median, however many invoices it goes to. Its lateness is the average over those of its cents that have gone to invoices, rounded down to whole days, so −0.5 is −1. It doesn't count while all of it is unapplied, and two payments on one day are two. The slip and the plotted dots go by each invoice's part.
 - **Slip** is how many days past that the average cent has run, over what they paid in the last 60 days and what they'd usually have paid by now. It's rounded down to whole days. Paying one invoice early doesn't make up for another.
 - A customer is **called** at a slip of 7 days, if their undisputed overdue money is more than their unapplied credits. Ties go to the larger amount. Old debts and logged calls can change that, as the next two sections say.
 - **Disputed money** stays in that average with no slip, since leaving it out could raise the average of the rest. So a large dispute can hide a real slip. A later dispute is taken to be about the money that was last released, as far as that goes.

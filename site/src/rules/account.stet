@@ -4,15 +4,17 @@ import ./ledger { Cents, Day, Entry }
 
 part proofs/account
 
-// Money that went toward one invoice. A customer's habits are read from these.
-pub data Payment { invoice: Text, due: Day, paid_on: Day, part: Debt }
+// Money that went toward one invoice. A customer's habits are read from these. A payment that's
+// split leaves several, which have the same `receipt`.
+pub data Payment { receipt: Size, invoice: Text, due: Day, paid_on: Day, part: Debt }
 
 // The money of one payment or credit note. It's still that, and keeps its date, however long it
 // waits to be applied. `invoice` is the number that it named, if any.
-pub data Credit { invoice: Text, is_payment: Bool, dated: Day, amount: Cents }
+pub data Credit { receipt: Size, invoice: Text, is_payment: Bool, dated: Day, amount: Cents }
 
 // Where one customer stands. `owed` is a running total that's kept apart from the invoices.
 // `allocated` is what each of their allocations moved, in the order that they were taken.
+// `receipts` counts their payments and credit notes, which are numbered from 0 as they come.
 pub type Account {
   pub readonly customer: Text,
   pub readonly region: Text,
@@ -20,6 +22,7 @@ pub type Account {
   pub readonly payments: List<Payment> = [],
   pub readonly credits: List<Credit> = [],
   pub readonly allocated: List<Cents> = [],
+  pub readonly receipts: Size = 0,
   pub readonly unapplied: Cents = 0,
   pub readonly owed: Int = 0,
   earmarked: Map<Text, Cents> = Map(),
@@ -124,6 +127,7 @@ fn Account.receive(edit self, entry: Entry) {
   claim @follows(old self, entry)
 
   var credit = Credit {
+    receipt: @receipts,
     invoice: entry.invoice,
     is_payment: entry.kind is :payment,
     dated: entry.dated,
@@ -139,6 +143,7 @@ fn Account.receive(edit self, entry: Entry) {
     @credits.push(credit)
   }
 
+  @receipts += 1
   @unapplied += credit.amount
   @owed -= entry.amount
 }
@@ -200,6 +205,7 @@ fn apply(credit: Credit, edit invoice: Invoice, edit payments: List<Payment>, da
   part = invoice.settle(credit.amount, credit.is_payment, day)
   if credit.is_payment and part.total > 0 {
     payments.push(Payment {
+      receipt: credit.receipt,
       invoice: invoice.number,
       due: invoice.due,
       paid_on: credit.dated,
@@ -219,8 +225,8 @@ pub spec fn Account.in_dispute(self) -> Int { @invoices.sum(invoice => invoice.o
 
 // Whether this is what these entries, one after another, should make of an empty account.
 pub spec fn Account.comes_from(self, entries: [Entry]) -> Bool {
-  last =
-    entries.last() else return @invoices.size == 0 and @payments.size == 0 and @credits.size == 0
+  last = entries.last()
+    else return (@invoices.size, @payments.size, @credits.size, @receipts) == (0, 0, 0, 0)
   any before: Account {
     before.comes_from(entries[..entries.size - 1]) and @follows(before, last)
   }
@@ -228,6 +234,9 @@ pub spec fn Account.comes_from(self, entries: [Entry]) -> Bool {
 
 // Whether this is what `entry` should make of the account `before`.
 pub spec fn Account.follows(self, before: Account, entry: Entry) -> Bool {
+  is_receipt = entry.kind is :payment | :credit_note
+  if @receipts != before.receipts + if is_receipt { 1 } else { 0 } { return false }
+
   if entry.kind is :invoice(due) {
     return @invoices.size == before.invoices.size + 1
       and identical(@invoices[..before.invoices.size], before.invoices)
@@ -252,8 +261,14 @@ pub spec fn Account.follows(self, before: Account, entry: Entry) -> Bool {
     and @invoices[at].follows(named, entry, taken)
     and @unapplied == before.unapplied - entry.effect() - taken
     and match entry.kind {
-      :payment | :credit_note => @settles(before, at, entry.kind is :payment, entry.dated, taken)
-        and @keeps(before, entry, entry.amount - taken)
+      :payment | :credit_note => @settles(
+        before,
+        at,
+        before.receipts,
+        entry.kind is :payment,
+        entry.dated,
+        taken,
+      ) and @keeps(before, entry, entry.amount - taken)
       :allocation => @allocates(before, at, entry.dated, taken)
       else => identical(@payments, before.payments) and identical(@credits, before.credits)
     }
@@ -265,16 +280,20 @@ pub spec fn prepaid(credits: [Credit], entry: Entry) -> Int {
 }
 
 // The credits that are left once it has taken that. Each gives what those before it didn't cover.
-spec fn left_by(credits: [Credit], entry: Entry) -> [(Text, Bool, Day, Int)] {
+spec fn left_by(credits: [Credit], entry: Entry) -> [(Size, Text, Bool, Day, Int)] {
   last = credits.last() else return []
   earlier = credits[..credits.size - 1]
   left = last.amount - (prepaid(credits, entry) - prepaid(earlier, entry))
   left_by(earlier, entry)
-    + if left > 0 { [(last.invoice, last.is_payment, last.dated, left)] } else { [] }
+    + if left > 0 {
+      [(last.receipt, last.invoice, last.is_payment, last.dated, left)]
+    } else {
+      []
+    }
 }
 
-spec fn figures(it: Credit) -> (Text, Bool, Day, Int) {
-  (it.invoice, it.is_payment, it.dated, it.amount)
+spec fn figures(it: Credit) -> (Size, Text, Bool, Day, Int) {
+  (it.receipt, it.invoice, it.is_payment, it.dated, it.amount)
 }
 
 // Whether `payments` is `before`, and then what each payment among the credits gave, on its own
@@ -296,7 +315,8 @@ pub spec fn adds_prepayments(
   }
 
   made = payments.last() else return false
-  (made.invoice, made.due, made.paid_on) == (entry.invoice, due, last.dated)
+  (made.receipt, made.invoice, made.due, made.paid_on)
+      == (last.receipt, entry.invoice, due, last.dated)
     and made.part.is_unquestioned(given)
     and adds_prepayments(payments[..payments.size - 1], before, earlier, entry, due)
 }
@@ -307,6 +327,7 @@ pub spec fn Account.settles(
   self,
   before: Account,
   at: Int,
+  receipt: Size,
   is_payment: Bool,
   dated: Day,
   taken: Int,
@@ -318,6 +339,7 @@ pub spec fn Account.settles(
     and if is_payment and taken > 0 {
       @payments.size == before.payments.size + 1
         and identical(@payments[..before.payments.size], before.payments)
+        and @payments[before.payments.size].receipt == receipt
         and @payments[before.payments.size].is_made_on(dated, named, after)
     } else {
       identical(@payments, before.payments)
@@ -329,8 +351,7 @@ spec fn Account.keeps(self, before: Account, entry: Entry, left: Int) -> Bool {
   if left == 0 { return identical(@credits, before.credits) }
   last = @credits.last() else return false
   identical(@credits, before.credits + [last])
-    and (last.invoice, last.is_payment, last.dated, last.amount)
-      == (entry.invoice, entry.kind is :payment, entry.dated, left)
+    and figures(last) == (before.receipts, entry.invoice, entry.kind is :payment, entry.dated, left)
 }
 
 // Whether `left` was put toward an invoice, from one credit after another.
@@ -355,16 +376,23 @@ pub spec fn Account.draws(self, before: Account, at: Int, dated: Day, most: Int)
     else 0
   credit = before.credits.get(from) else return false
   taken = min(most, credit.amount)
-  @settles(before, at, credit.is_payment, credit.dated, taken)
+  @settles(before, at, credit.receipt, credit.is_payment, credit.dated, taken)
     and identical(@invoices, before.invoices.with_item_at(at, @invoices[at]))
+    and @receipts == before.receipts
     and @unapplied == before.unapplied - taken
     and if taken == credit.amount {
       identical(@credits, before.credits[..from] + before.credits[from + 1..])
     } else {
       @credits.get(from) is some(rest)
         and identical(@credits, before.credits.with_item_at(from, rest))
-        and (rest.invoice, rest.is_payment, rest.dated, rest.amount)
-          == (credit.invoice, credit.is_payment, credit.dated, credit.amount - taken)
+        and figures(rest)
+          == (
+            credit.receipt,
+            credit.invoice,
+            credit.is_payment,
+            credit.dated,
+            credit.amount - taken,
+          )
     }
 }
 
@@ -389,6 +417,7 @@ spec fn Payment.is_made_on(self, dated: Day, before: Invoice, after: Invoice) ->
 // Whether this has the same invoices and payments as `other`, but each as disputed or more so.
 pub spec fn Account.is_more_disputed_than(self, other: Account) -> Bool {
   @unapplied == other.unapplied
+    and @receipts == other.receipts
     and identical(@credits, other.credits)
     and @invoices.size == other.invoices.size
     and are_more_disputed(@payments, other.payments)
@@ -401,7 +430,8 @@ pub spec fn Account.is_more_disputed_than(self, other: Account) -> Bool {
 
 pub spec fn are_more_disputed(payments: [Payment], others: [Payment]) -> Bool {
   payments.size == others.size and every at, it in others {
-    payments[at].due == it.due
+    payments[at].receipt == it.receipt
+      and payments[at].due == it.due
       and payments[at].paid_on == it.paid_on
       and payments[at].part.is_more_disputed_than(it.part)
   }

@@ -116,7 +116,7 @@ pub proof fn a_dispute_never_raises(
   prove old_debt(after, day, follow_up.promised) <= old_debt(before, day, follow_up.promised)
 
   disputes_keep_the_usual_delay(before, after, day)
-  if usual_delay(before.payments, day) is some(usual) {
+  if usual_delay(before, day) is some(usual) {
     disputes_lower_slip(before, after, day, usual)
     disputes_keep_the_plain_slip(before, after, day, usual)
     the_plain_slip_is_the_most(before, day, usual)
@@ -130,9 +130,7 @@ pub proof fn only_disputes_keep_an_old_debt_down(account: Account, day: Day, fol
     call.is_for_old_debt() == (call.section is :old_debts)
   }
 
-  if usual_delay(account.payments, day) is some(usual) {
-    the_plain_slip_is_the_most(account, day, usual)
-  }
+  if usual_delay(account, day) is some(usual) { the_plain_slip_is_the_most(account, day, usual) }
 }
 
 spec fn never_disputed(account: Account) -> Bool {

@@ -15,33 +15,70 @@ pub const least_payments = 5
 pub data Habit { usual: Int, slip: Int }
 
 pub fn habit_of(account: Account, day: Day) -> Habit? {
-  usual = try usual_delay(account.payments, day)
+  usual = try usual_delay(account, day)
   Habit { usual, slip: slip(account, day, usual) }
 }
 
 // It's the median, so that one invoice that dragged on doesn't set the standard.
-pub fn usual_delay(payments: [Payment], day: Day) -> Int? {
-  spec delays = earlier_delays(payments, day)
+pub fn usual_delay(account: Account, day: Day) -> Int? {
+  spec delays = earlier_delays(account, day)
   claim (result is none) == (delays.size < 5)
   claim if result is some(usual) { is_median(usual, delays) }
 
-  earlier = payments.filter(payment => payment.paid_on <= day - recent_days)
-  if earlier.size < least_payments { return none }
-  sorted = earlier.map(payment => payment.paid_on - payment.due).sorted()
-  proof the_middle_is_the_median(sorted, earlier_delays(payments, day))
-  sorted[earlier.size / 2]
+  sorted = delays_of(account, day).sorted()
+  if sorted.size < least_payments { return none }
+  proof the_middle_is_the_median(sorted, earlier_delays(account, day))
+  sorted[sorted.size / 2]
 }
 
-// How late each payment was, up to 60 days ago, whether or not its money was disputed.
-pub spec fn earlier_delays(payments: [Payment], day: Int) -> [Int] {
-  payments.filter(it => it.paid_on <= day - 60).map(it => it.paid_on - it.due)
+// The cents of one payment that have gone to invoices, and the sum of how late each was.
+data Applied { cents: Int = 0, cent_days: Int = 0 }
+
+fn delays_of(account: Account, day: Day) -> List<Int> {
+  claim result == earlier_delays(account, day)
+
+  var by_receipt = List.filled(account.receipts, Applied {})
+  for payment in account.payments {
+    if payment.paid_on > day - recent_days { continue }
+    edit applied = by_receipt[payment.receipt]
+    applied.cents += payment.part.total
+    applied.cent_days += payment.part.total * (payment.paid_on - payment.due)
+  }
+
+  by_receipt.filter(it => it.cents > 0).map(it => it.cent_days.floor_div(it.cents))
+}
+
+// How late each payment was, up to 60 days ago, whether or not its money was disputed. That's the
+// average over those of its cents that have gone to invoices, rounded down.
+pub spec fn earlier_delays(account: Account, day: Int) -> [Int] {
+  range_list(0, account.receipts)
+    .filter(it => cents_of(account.payments, it, day) > 0)
+    .map(
+      it => cent_days_of(account.payments, it, day).floor_div(cents_of(account.payments, it, day))
+    )
+}
+
+pub spec fn cents_of(payments: [Payment], receipt: Int, day: Int) -> Int {
+  payments.sum(it => if is_earlier_part(it, receipt, day) { it.part.total } else { 0 })
+}
+
+pub spec fn cent_days_of(payments: [Payment], receipt: Int, day: Int) -> Int {
+  payments.sum(it => if is_earlier_part(it, receipt, day) {
+    it.part.total * (it.paid_on - it.due)
+  } else {
+    0
+  })
+}
+
+spec fn is_earlier_part(it: Payment, receipt: Int, day: Int) -> Bool {
+  it.receipt == receipt and it.paid_on <= day - 60
 }
 
 // However the money was split, there are no more delays than payments that the customer had made.
 pub proof fn a_payment_is_one_delay_at_most(books: Books, day: Day) {
   claim every account in books.accounts {
-    earlier_delays(account.payments, day).size
-      <= entries_of(books.entries, account.customer).count(it => it.kind is :payment and it.dated <= day - 60)
+    earlier_delays(account, day).size <= entries_of(books.entries, account.customer)
+      .count(it => it.kind is :payment and it.dated <= day - 60)
   }
 }
 

@@ -1,5 +1,4 @@
 import ./books { rebuild }
-import ./debt { Debt, Release }
 import ./examples { Step, account_of, entry, history, ledger_of }
 import ./ledger { Entry }
 
@@ -8,20 +7,39 @@ fn slip_after(entries: List<Entry>) -> Int? {
   habit_of(account_of(history(10) + entries), 200)?.slip
 }
 
-fn paid(late: Int, paid_on: Day = 100) -> Payment {
-  Payment { invoice: "A", due: paid_on - late, paid_on, part: Debt { total: 1 } }
+// A payment of a cent for each of `lates`, which goes to an invoice that's so many days late.
+fn paid(lates: [Int], paid_on: Day = 100) -> List<Entry> {
+  [entry(paid_on, :payment, "", lates.size)] + lates.flat_map(late => [
+    entry(paid_on, :invoice(paid_on - late), "A", 1),
+    entry(paid_on, :allocation, "A", 1),
+  ])
 }
 
+fn paid_singly(lates: [Int]) -> List<Entry> { lates.flat_map(late => paid([late])) }
+
 test "the usual delay is the median, whatever the order" {
-  expect usual_delay([300, 2, 9, -4, 5].map(late => paid(late)), 200) == 5
-  expect usual_delay([300, 2, 9, -4, 5, 7].map(late => paid(late)), 200) == 7
+  expect usual_delay(account_of(paid_singly([300, 2, 9, -4, 5])), 200) == 5
+  expect usual_delay(account_of(paid_singly([300, 2, 9, -4, 5, 7])), 200) == 7
 }
 
 test "it takes five payments from before the last 60 days to make a habit" {
-  payments = [paid(1), paid(2), paid(3), paid(4), paid(5, paid_on: 140)]
-  expect usual_delay(payments, 199) is none
-  expect usual_delay(payments, 200) == 3
-  expect usual_delay([], 200) is none
+  account = account_of(paid_singly([1, 2, 3, 4]) + paid([5], paid_on: 140))
+  expect usual_delay(account, 199) is none
+  expect usual_delay(account, 200) == 3
+  expect usual_delay(account_of([]), 200) is none
+}
+
+test "a payment that's split counts once, at its average cent's lateness, rounded down" {
+  (lates, usual): (List<Int>, Int) =
+    each(([0, -1], -1), ([0, 1], 0), ([31, 10, 10, 10], 15), ([-3, -3], -3))
+  expect usual_delay(account_of(paid_singly([-90, -90, 90, 90]) + paid(lates)), 200) == usual
+  expect usual_delay(account_of(paid_singly([-90, 90, 90]) + paid(lates)), 200) is none
+}
+
+test "a payment doesn't count while it's all unapplied, and a credit note never does" {
+  fifth = each(entry(100, :payment, "", 5), entry(100, :credit_note, "B", 5))
+  entries = paid_singly([1, 2, 3, 4]) + [entry(100, :invoice(100), "B", 5), fifth]
+  expect usual_delay(account_of(entries), 200) is none
 }
 
 test "someone who's as late as ever hasn't slipped" {
@@ -96,10 +114,11 @@ test "a payment stops being recent when it's 60 days old" {
 }
 
 test "payments of disputed money count toward the usual delay, so a dispute can't shorten it" {
-  part =
-    each(Debt { total: 1, disputed: 1 }, Debt { total: 1, releases: [Release { cents: 1, on: 0 }] })
-  slow = Payment { ..paid(40), part }
-  expect usual_delay(List.filled(5, paid(0)) + List.filled(5, slow), 200) == 40
+  ended = List.filled(each(0, 1), entry(0, :resolution, "B", 0))
+  slow = [entry(0, :invoice(60), "B", 5), entry(0, :dispute, "B", 5)]
+    + ended
+    + List.filled(5, entry(100, :payment, "B", 1))
+  expect usual_delay(account_of(paid_singly([0, 0, 0, 0, 0]) + slow), 200) == 40
 }
 
 test "the slip without disputes is the slip of a ledger that never had them" (steps: List<Step>) {

@@ -52,7 +52,7 @@ pub view HabitChart(own: Account, day: Day, height: Int) {
   <figure class="habit">
     <svg height={height} role="group" aria-label="How late {own.customer} paid each invoice">
       <Axes frame={@frame}/>
-      if usual_delay(own.payments, day) is some(usual) {
+      if usual_delay(own, day) is some(usual) {
         <line class="norm" x2="100%" y1="{@frame.y(usual)}%" y2="{@frame.y(usual)}%"/>
       }
       for at, dot in @dots key at {

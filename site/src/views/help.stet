@@ -29,7 +29,9 @@ view Explanation() {
     <dt>"Usual delay"</dt>
     <dd>
       "The median lateness of a customer's payments before the last {recent_days} days. "
-      "It takes {least_payments} of them."
+      "It takes {least_payments} of them. A payment counts once, however many invoices it goes to, "
+      "and not while it's all unapplied. It's as late as the average dollar of it that has gone to "
+      "an invoice, rounded down to whole days."
     </dd>
     <dt>"Slip"</dt>
     <dd>

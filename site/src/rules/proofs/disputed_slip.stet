@@ -3,15 +3,9 @@ part of disputes
 
 proof fn disputes_keep_the_usual_delay(before: Account, after: Account, day: Day) {
   require after.is_more_disputed_than(before)
-  claim usual_delay(after.payments, day) == usual_delay(before.payments, day)
+  claim usual_delay(after, day) == usual_delay(before, day)
 
-  prove every count in 0..=before.payments.size {
-    earlier_delays(after.payments[..count], day) == earlier_delays(before.payments[..count], day)
-  }
-
-  prove earlier_delays(after.payments[..before.payments.size], day)
-    == earlier_delays(before.payments[..before.payments.size], day)
-  prove earlier_delays(after.payments, day) == earlier_delays(before.payments, day)
+  prove earlier_delays(after, day) == earlier_delays(before, day)
 }
 
 // A dispute leaves the average's cents as they were, and can only lower its cent-days.
