@@ -101,12 +101,16 @@ The proofs cover the calculations in site/src/rules. These gaps apply to all the
 - Proved: a listed customer would be listed without their disputes too, at that place or a higher one, with at least as much slip, old debt and money to chase. That's so whatever was paid, credited or resolved since, and whatever calls were logged. Others can move up as they move down.
 - Proved: the list has broken promises first, by amount, then old debts, by how much is old, and then the rest, by slip and then amount. Ties go by name, with A to Z ahead of small and accented letters.
 - Proved: nobody is listed who owes nothing, or who disputes all that's overdue.
-- Proved: the usual delay is a median, and takes five payments. But the proof, like the page, counts a payment each time that some of it goes to an invoice, and never while it's unapplied. So one payment that covers five invoices counts as five, which [REVIEWS.md](REVIEWS.md) lists as a bug.
 - Proved: the exception for old debts never applies to a customer none of whose money was ever disputed.
 - Proved: a resolution ends just its amount, or all that's disputed on its invoice if that's less or it has none. Nobody is chased for more than they owe, less all that they still dispute.
 - Proved: each cent in the slip counts for every day that it ran past the usual delay. Disputed money counts for none, and money whose dispute has ended counts only for the days after that.
 - Only tested: the list for one region, "New this week", and the slip that someone would have without disputes, which decides the exception for old debts.
 - The slip and the amount to chase are also compared with a model that follows the rules a cent at a time.
+
+**A payment counts at most once toward a usual delay, however it's split.**
+- Proved: the usual delay is a median, and takes five delays. There's one for each payment before the last 60 days that has gone to any invoice, and it's the average over the cents that did, rounded down.
+- Proved: each payment's money is told apart from every other's, however long it waits and wherever it goes. So a customer never has more delays in the median than the ledger has payments of theirs from before the last 60 days.
+- The usual delay is also compared with the model that goes a cent at a time.
 
 **A payment counts toward one promise at most, and no call changes a balance, a chart or a slip.**
 - Proved: a customer's payment counts toward the promise that was their latest when it was recorded, and no other. So their promises never show more than they paid.

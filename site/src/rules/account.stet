@@ -6,11 +6,11 @@ part proofs/account
 
 // Money that went toward one invoice. A customer's habits are read from these. A payment that's
 // split leaves several, which have the same `receipt`.
-pub data Payment { receipt: Size, invoice: Text, due: Day, paid_on: Day, part: Debt }
+pub data Payment { receipt: Int, invoice: Text, due: Day, paid_on: Day, part: Debt }
 
 // The money of one payment or credit note. It's still that, and keeps its date, however long it
 // waits to be applied. `invoice` is the number that it named, if any.
-pub data Credit { receipt: Size, invoice: Text, is_payment: Bool, dated: Day, amount: Cents }
+pub data Credit { receipt: Int, invoice: Text, is_payment: Bool, dated: Day, amount: Cents }
 
 // Where one customer stands. `owed` is a running total that's kept apart from the invoices.
 // `allocated` is what each of their allocations moved, in the order that they were taken.
@@ -22,7 +22,7 @@ pub type Account {
   pub readonly payments: List<Payment> = [],
   pub readonly credits: List<Credit> = [],
   pub readonly allocated: List<Cents> = [],
-  pub readonly receipts: Size = 0,
+  pub readonly receipts: Int = 0,
   pub readonly unapplied: Cents = 0,
   pub readonly owed: Int = 0,
   earmarked: Map<Text, Cents> = Map(),
@@ -30,6 +30,9 @@ pub type Account {
   claim @invoices.sum(invoice => invoice.open.total) - @unapplied == @owed
   claim @unapplied == @credits.sum(credit => credit.amount)
   claim every credit in @credits { credit.amount > 0 }
+  claim @receipts >= 0
+  claim every credit in @credits { 0 <= credit.receipt < @receipts }
+  claim every payment in @payments { 0 <= payment.receipt < @receipts }
   // `earmarked` saves each new invoice from searching all the credits.
   claim every number: Text {
     (@earmarked.get(number) else 0) == sent_for(@credits, number)
@@ -87,6 +90,8 @@ fn Account.raise(edit self, entry: Entry, due: Day) {
   var invoice = Invoice(entry, due), at = 0
   while at < @credits.size and invoice.open.total > entry.amount - taken {
     invariant has_passed(@credits, at, old @credits, entry)
+    invariant every credit in @credits { 0 <= credit.receipt < @receipts }
+    invariant every payment in @payments { 0 <= payment.receipt < @receipts }
     invariant invoice.is_raised_by(entry, due, prepaid(passed(@credits, at, old @credits), entry))
     invariant adds_prepayments(
       @payments,
@@ -280,7 +285,7 @@ pub spec fn prepaid(credits: [Credit], entry: Entry) -> Int {
 }
 
 // The credits that are left once it has taken that. Each gives what those before it didn't cover.
-spec fn left_by(credits: [Credit], entry: Entry) -> [(Size, Text, Bool, Day, Int)] {
+pub spec fn left_by(credits: [Credit], entry: Entry) -> [(Int, Text, Bool, Day, Int)] {
   last = credits.last() else return []
   earlier = credits[..credits.size - 1]
   left = last.amount - (prepaid(credits, entry) - prepaid(earlier, entry))
@@ -292,7 +297,7 @@ spec fn left_by(credits: [Credit], entry: Entry) -> [(Size, Text, Bool, Day, Int
     }
 }
 
-spec fn figures(it: Credit) -> (Size, Text, Bool, Day, Int) {
+pub spec fn figures(it: Credit) -> (Int, Text, Bool, Day, Int) {
   (it.receipt, it.invoice, it.is_payment, it.dated, it.amount)
 }
 
@@ -327,7 +332,7 @@ pub spec fn Account.settles(
   self,
   before: Account,
   at: Int,
-  receipt: Size,
+  receipt: Int,
   is_payment: Bool,
   dated: Day,
   taken: Int,

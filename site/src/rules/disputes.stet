@@ -5,7 +5,7 @@ import ./books { Books, agrees_with, entries_of, rebuild }
 import ./calls { Call, call_for, call_in, call_list, old_debt, ranks_no_higher, to_chase }
 import ./debt { Debt }
 import ./diary { Diary, Filed }
-import ./habit { earlier_delays, recent_days, usual_delay }
+import ./habit { cent_days_of, cents_of, earlier_delays, recent_days, usual_delay }
 import ./ledger { Day, Entry }
 import ./order { goes_before, in_order, in_order_sorts, is_in_order, with_entry }
 import ./promises { FollowUp }

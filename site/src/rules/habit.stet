@@ -1,9 +1,11 @@
 // How late a customer usually pays, and how far they've slipped from that.
-import ./account { Account, Payment }
-import ./books { Books, entries_of }
+import ./account { Account, Credit, Payment, adds_prepayments, figures, left_by, prepaid }
+import ./books { Books, agrees_with, entries_of }
 import ./disputes { defined_plain_slip, defined_slip, open_cent_days, paid_cent_days }
 import ./invoice { Invoice }
-import ./ledger { Day }
+import ./ledger { Day, Entry }
+
+part proofs/habit
 
 // Payments in this many days up to the chosen one are recent. The earlier ones set the habit.
 pub const recent_days = 60
@@ -38,24 +40,36 @@ fn delays_of(account: Account, day: Day) -> List<Int> {
   claim result == earlier_delays(account, day)
 
   var by_receipt = List.filled(account.receipts, Applied {})
-  for payment in account.payments {
+  for done, payment in account.payments {
+    invariant by_receipt.size == account.receipts and every at, it in by_receipt {
+      it.cents == cents_of(account.payments[..done], at, day)
+        and it.cent_days == cent_days_of(account.payments[..done], at, day)
+    }
+
     if payment.paid_on > day - recent_days { continue }
     edit applied = by_receipt[payment.receipt]
     applied.cents += payment.part.total
     applied.cent_days += payment.part.total * (payment.paid_on - payment.due)
   }
 
-  by_receipt.filter(it => it.cents > 0).map(it => it.cent_days.floor_div(it.cents))
+  prove by_receipt.map(average)
+    == range_list(0, account.receipts).map(it => delay_of(account.payments, it, day))
+  by_receipt.filter_map(average)
 }
 
-// How late each payment was, up to 60 days ago, whether or not its money was disputed. That's the
-// average over those of its cents that have gone to invoices, rounded down.
+fn average(applied: Applied) -> Int? {
+  if applied.cents > 0 { applied.cent_days.floor_div(applied.cents) } else { none }
+}
+
+// How late each payment was, up to 60 days ago, whether or not its money was disputed.
 pub spec fn earlier_delays(account: Account, day: Int) -> [Int] {
-  range_list(0, account.receipts)
-    .filter(it => cents_of(account.payments, it, day) > 0)
-    .map(
-      it => cent_days_of(account.payments, it, day).floor_div(cents_of(account.payments, it, day))
-    )
+  range_list(0, account.receipts).filter_map(it => delay_of(account.payments, it, day))
+}
+
+// It's the average over those of the payment's cents that have gone to invoices, rounded down.
+pub spec fn delay_of(payments: [Payment], receipt: Int, day: Int) -> Int? {
+  cents = cents_of(payments, receipt, day)
+  if cents > 0 { cent_days_of(payments, receipt, day).floor_div(cents) } else { none }
 }
 
 pub spec fn cents_of(payments: [Payment], receipt: Int, day: Int) -> Int {
@@ -79,6 +93,8 @@ pub proof fn a_payment_is_one_delay_at_most(books: Books, day: Day) {
   claim every account in books.accounts {
     earlier_delays(account, day).size <= entries_of(books.entries, account.customer)
       .count(it => it.kind is :payment and it.dated <= day - 60)
+  } by {
+    delays_are_of_payments(account, entries_of(books.entries, account.customer), day)
   }
 }
 

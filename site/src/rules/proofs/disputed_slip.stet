@@ -5,6 +5,11 @@ proof fn disputes_keep_the_usual_delay(before: Account, after: Account, day: Day
   require after.is_more_disputed_than(before)
   claim usual_delay(after, day) == usual_delay(before, day)
 
+  prove every receipt: Int {
+    cents_of(after.payments, receipt, day) == cents_of(before.payments, receipt, day)
+      and cent_days_of(after.payments, receipt, day) == cent_days_of(before.payments, receipt, day)
+  }
+
   prove earlier_delays(after, day) == earlier_delays(before, day)
 }
 
