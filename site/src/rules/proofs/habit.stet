@@ -33,8 +33,6 @@ proof fn delays_are_of_payments(account: Account, own: [Entry], day: Day) {
 
   replaying_keeps_the_trace(own, account)
   each_delay_has_a_payment(receipts_in(own), account.payments, day)
-  prove receipts_in(own).count(it => it.kind is :payment and it.dated <= day - 60)
-    == own.count(it => it.kind is :payment and it.dated <= day - 60)
 }
 
 proof fn each_delay_has_a_payment(received: [Entry], payments: [Payment], day: Day) {
@@ -154,7 +152,6 @@ proof fn allocating_keeps_the_trace(
       is_traced_to(received, after)
     }
   } by {
-    prove is_traced_to(received, next)
     allocating_keeps_the_trace(
       received,
       next,
