@@ -89,3 +89,26 @@ test "a table that fits, or is empty, shows no sign" {
   tab.type("Date", "2026-10-20")
   expect tab.is_visible("No invoices are open.") and tab.count(css(".sheet")) == 0
 }
+
+// How many pixels of the table have gone past the top of its box.
+fn scrolled(tab: BrowserTab) -> F64 {
+  (tab.bounding_box(css(".sheet")).y - tab.bounding_box(css(".sheet > table")).y).round()
+}
+
+fn scroll_to_the_end(tab: BrowserTab) {
+  tab.scroll_by(css(".sheet"), 0.0, 100_000.0)
+  wait(1s)
+}
+
+test "Foxglove's table starts at its top, though Fairlight's was scrolled to its end" {
+  set_time_limit(120s)
+  (sheet, first) = each(("Open invoices", "INV-2207 |"), ("All entries", "Invoice | INV-2582 |"))
+  tab = open_tab("/")
+  tab.click(css(".call strong", text: "Fairlight Studios"))
+  tab.click(role(:tab, sheet))
+  scroll_to_the_end(tab)
+  expect scrolled(tab) > 0.0
+  tab.click(css(".call strong", text: "Foxglove Nurseries"))
+  expect scrolled(tab) == 0.0 and room_for_sign(tab) < 0.0
+  expect shown_rows(tab, "account")[0].starts_with(first)
+}
