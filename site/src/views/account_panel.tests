@@ -112,3 +112,21 @@ test "Foxglove's table starts at its top, though Fairlight's was scrolled to its
   expect scrolled(tab) == 0.0 and room_for_sign(tab) < 0.0
   expect shown_rows(tab, "account")[0].starts_with(first)
 }
+
+test "whoever is chosen next, their table starts at its top, and stays sorted as it was" {
+  set_time_limit(240s)
+  (width, sheet) = each((1280, "Open invoices"), (1280, "All entries"), (360, "All entries"))
+  tab = open_tab("/")
+  names = tab.texts(css(".call strong"))[..5]
+  tab.click(css(".call strong", text: names[0]))
+  tab.click(role(:tab, sheet))
+  tab.click(css("#account th button", text: "Invoice"))
+  tab.resize(width, 800)
+  for name in names[1..] {
+    scroll_to_the_end(tab)
+    tab.click(css(".call strong", text: name))
+    expect scrolled(tab) == 0.0
+    expect tab.attribute(css("#account th[aria-sort]", showing: "Invoice"), "aria-sort")
+      == "ascending"
+  }
+}

@@ -1,4 +1,4 @@
-import test_tabs { BrowserTab, css, open_tab }
+import test_tabs { BrowserTab, css, open_tab, wait }
 import ../small_ledger { open_small, shown_bars }
 
 with test_tabs
@@ -66,4 +66,15 @@ test "a list that's too long for its panel has a sign at its foot, which never h
   tab.focus(last)
   expect tab.bounding_box(last).overlaps(tab.bounding_box(css(".scroller")))
   expect not tab.bounding_box(last).overlaps(tab.bounding_box(css(".more")))
+}
+
+test "another ledger's list, or a region's, starts at its first call" {
+  set_time_limit(120s)
+  tab = open_tab("/")
+  tab.click(css("li:first-child > .call"))
+  tab.scroll_by(css(".scroller"), 0.0, 100_000.0)
+  wait(1s)
+  expect tab.bounding_box(css(".scroller ol")).y < tab.bounding_box(css(".scroller")).y
+  tab.click(each("Invent another", css(".regions .name", text: "North")))
+  expect tab.bounding_box(css(".scroller ol")).y >= tab.bounding_box(css(".scroller")).y
 }
