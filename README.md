@@ -10,7 +10,7 @@ A receivables dashboard that rebuilds who owed what on any date, and finds the c
 
 - **Drag the handle,** type a date or press Play, and everything is rebuilt as it stood at the end of that day. A typed date that's outside the ledger goes to the nearer end on Enter, and is dropped if you leave the field.
 - **Peak,** over the timeline, is the most that the five bands came to at the end of any day, up to and including the chosen date, rounded to about three figures. It counts disputed money, and doesn't take off unapplied credits. A chosen region or customer narrows it, and a chosen band doesn't.
-- **Call this week** ranks customers by how far they've slipped from their own usual delay, after any broken promises and [old debts](#old-debts). Click one to see their payments plotted, their invoices, and why they're listed. The list can be saved as CSV. It and the customer's tables say "Scroll for more" while they have more below.
+- **Call this week** ranks customers by how far they've slipped from their own usual delay, after any broken promises and [old debts](#old-debts). Click one to see their payments plotted, their invoices, and why they're listed. The list can be saved as CSV. It and the customer's tables say "Scroll for more" while they have more below. The tables start at the top for each customer, as the list does for each ledger or region.
 - **Log a call,** in a customer's panel, keeps a note, a date to call again and any promise to pay. The call list then follows those up (see [Calls and promises](#calls-and-promises)).
 - **Click a band, region or customer** to filter the chart of how balances rolled. A band follows the invoices that were in it on any of the chart's dates. A region or a customer also narrows the bands and the timeline.
 - **Point at a ribbon, a bar or a dot** for its figures, or Tab to its chart and use Left, Right, Home and End.

@@ -122,11 +122,13 @@ test "whoever is chosen next, their table starts at its top, and stays sorted as
   tab.click(role(:tab, sheet))
   tab.click(css("#account th button", text: "Invoice"))
   tab.resize(width, 800)
+  top = scrolled(tab)  // On a phone, the choice of order is above the table.
   for name in names[1..] {
     scroll_to_the_end(tab)
     tab.click(css(".call strong", text: name))
-    expect scrolled(tab) == 0.0
-    expect tab.attribute(css("#account th[aria-sort]", showing: "Invoice"), "aria-sort")
-      == "ascending"
+    expect scrolled(tab) == top
   }
+
+  tab.resize(1280, 800)
+  expect tab.texts(css("#account th[aria-sort=ascending]")) == ["Invoice"]
 }

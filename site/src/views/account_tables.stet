@@ -35,7 +35,9 @@ pub view OpenInvoices(own: Account) {
   live table =
     data_table.table(@rows, row => row.number, @columns, default_sort: "due", is_paged: false)
 
+  // The key starts each customer at the top. The chosen order is in `table`, and so stays.
   <data_table.Table
+    key={own.customer}
     table={@table}
     label="Open invoices"
     empty="No invoices are open."
@@ -113,7 +115,7 @@ pub view Entries(own: Account) {
   live table =
     data_table.table(@rows, row => "{row.order}", @columns, default_sort: "-order", is_paged: false)
 
-  <data_table.Table table={@table} label="All entries" class="sheet">
+  <data_table.Table key={own.customer} table={@table} label="All entries" class="sheet">
     view cell(row, field) {
       match field {
         "kind" => <span>"{row.kind} "<small class="muted">{row.note}</small></span>

@@ -53,7 +53,7 @@ pub view CallPanel() {
     if @listed.is_empty() and @held.is_empty() {
       <p class="empty">"Nobody with money to chase has slipped by {days(least_slip)} or more."</p>
     } else {
-      <Scroller>
+      <Scroller key={(desk.ledgers_opened, scope.region)}>
         if @listed.is_empty() {
           <p class="empty">"There's nobody to call, apart from those on hold."</p>
         } else {
