@@ -1,6 +1,8 @@
 // Dates that are typed a key at a time, so that the field passes through others on the way.
+import random
 import test_tabs { BrowserTab, css, open_tab }
 import time { Date }
+import ../small_ledger { open_small }
 
 with test_tabs
 
@@ -34,4 +36,58 @@ test "only the date that was ended with counts" {
   type_keys(tab, keys)
   finish(tab, is_entered)
   expect shown(tab) == (day, day)
+}
+
+// The small ledger runs from August 13, 2026 to March 1, 2027. `ended` is blank if it's no date.
+fn day_after(before: Str, ended: Str, is_entered: Bool) -> Text {
+  if ended == "" { return before }
+  nearest = if ended.size > 10 { "2027-03-01" } else { min(max(ended, "2026-08-13"), "2027-03-01") }
+  if is_entered or nearest == ended { nearest } else { before }
+}
+
+test "whatever the field passes through, the books go by what it ends with and the day before" {
+  set_time_limit(240s)
+  months: List<Str> = ["01", "02", "09", "12"]
+  days: List<Str> = ["", "0", "15", "30"]
+  years: List<Str> = ["", "0", "26", "2026", "2027", "2028", "20266"]
+  var rng = random.new(each(1, 2))
+  tab = open_small()
+  for _ in 0..20 {
+    before = shown(tab).0
+    type_keys(tab, [months, days, years].map(it => it[rng.below(it.size)]).join(""))
+    (showing, ended) = shown(tab)
+    is_entered = rng.chance(0.5)
+    finish(tab, is_entered)
+    day = day_after(before, ended, is_entered)
+    expect shown(tab) == (day, day)
+
+    // Leaving comes in the middle of a click, which has to act on the books that were showing.
+    expect is_entered or day == showing
+  }
+}
+
+test "a year of five digits is past the ledger's end" {
+  set_time_limit(120s)
+  tab = open_small()
+  tab.click("A week earlier")
+  type_keys(tab, "123120266")
+  tab.press("enter")
+  expect shown(tab) == ("2027-03-01", "2027-03-01")
+}
+
+test "a dropped date goes back to the day before the typing, however that was chosen" {
+  set_time_limit(240s)
+  tab = open_small()
+  match each("button", "calendar", "Enter") {
+    "button" => tab.click("A week earlier")
+    "calendar" => tab.type("Date", "2027-02-22")  // This sets it with no keys, as a calendar does.
+    else => {
+      type_keys(tab, "0222")
+      tab.press("enter")
+    }
+  }
+
+  type_keys(tab, "01152028")
+  tab.click(css("h1"))
+  expect shown(tab) == ("2027-02-22", "2027-02-22")
 }
