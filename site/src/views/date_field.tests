@@ -78,16 +78,24 @@ test "a year of five digits is past the ledger's end" {
 test "a dropped date goes back to the day before the typing, however that was chosen" {
   set_time_limit(240s)
   tab = open_small()
-  match each("button", "calendar", "Enter") {
+  match each("button", "leaving", "Enter") {
     "button" => tab.click("A week earlier")
-    "calendar" => tab.type("Date", "2027-02-22")  // This sets it with no keys, as a calendar does.
-    else => {
+    how => {
       type_keys(tab, "0222")
-      tab.press("enter")
+      finish(tab, how == "Enter")
     }
   }
 
   type_keys(tab, "01152028")
   tab.click(css("h1"))
   expect shown(tab) == ("2027-02-22", "2027-02-22")
+}
+
+test "a good date that's typed over, without Enter or leaving, counts for nothing" {
+  set_time_limit(120s)
+  tab = open_small()
+  tab.type("Date", "2027-02-22")
+  type_keys(tab, "01152028")
+  tab.click(css("h1"))
+  expect shown(tab) == ("2027-03-01", "2027-03-01")
 }

@@ -24,7 +24,9 @@ view Explanation() {
     <dt>"The date"</dt>
     <dd>
       "You see only what had been recorded by the end of the chosen day. A payment that was made on "
-      "Friday and booked on Monday is missing all weekend, just as it was then."
+      "Friday and booked on Monday is missing all weekend, just as it was then. A typed date "
+      "that's outside the ledger goes to the nearer end on Enter, and is dropped if you leave the "
+      "field. An incomplete or impossible one is always dropped."
     </dd>
     <dt>"Usual delay"</dt>
     <dd>
