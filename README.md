@@ -11,7 +11,7 @@ A receivables dashboard that rebuilds who owed what on any date, and finds the c
 - **Drag the handle,** type a date or press Play, and everything is rebuilt as it stood at the end of that day.
 - **A typed date** shows as soon as it's inside the ledger, but once you press Enter or leave the field, only the one that you ended with counts. One that's outside the ledger, as the year 0026 is, goes to the nearer end on Enter, and is dropped if you leave. An incomplete or impossible one is dropped either way. The books and the field then go back to the day that they had before you began typing.
 - **Peak,** over the timeline, is the most that the five bands came to at the end of any day, up to and including the chosen date, rounded to about three figures. It counts disputed money, and doesn't take off unapplied credits. A chosen region or customer narrows it, and a chosen band doesn't.
-- **Call this week** ranks customers by how far they've slipped from their own usual delay, after any broken promises and [old debts](#old-debts). Click one to see their payments plotted, their invoices, and why they're listed. The list can be saved as CSV. It and the customer's tables say "Scroll for more" while they have more below. The tables start at the top for each customer, as the list does for each ledger or region.
+- **Call this week** ranks customers by how far they've slipped from their own usual delay, after any broken promises and [old debts](#old-debts). Click one to see their payments plotted, their invoices, and why they're listed. "All entries" shows every note and invoice number whole. The list can be saved as CSV. It and the customer's tables say "Scroll for more" while they have more below. The tables start at the top for each customer, as the list does for each ledger or region.
 - **Log a call,** in a customer's panel, keeps a note, a date to call again and any promise to pay. The call list then follows those up (see [Calls and promises](#calls-and-promises)).
 - **Click a band, region or customer** to filter the chart of how balances rolled. A band follows the invoices that were in it on any of the chart's dates. A region or a customer also narrows the bands and the timeline.
 - **Point at a ribbon, a bar or a dot** for its figures, or Tab to its chart and use Left, Right, Home and End.

@@ -1,6 +1,9 @@
 /* There's room for seven rows and the sign. */
 .sheet { max-height: 350px }
 
+/* A cell that wraps may break a word that's too long for it, since nothing else shows the rest. */
+.sheet :global(td) { overflow-wrap: anywhere }
+
 /* This is Scroller's sign, for a box that data_table draws. It sticks to the bottom edge, and the
    end of the table brings a cover that hides it. */
 @media screen {

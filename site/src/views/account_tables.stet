@@ -104,12 +104,13 @@ fn entry_rows(entries: [Entry], own: Account) -> List<EntryRow> {
 }
 
 pub view Entries(own: Account) {
+  // The first has what the others leave, since it has the note.
   live columns = [
-    column("kind", "Entry"),
-    column("number", "Invoice"),
-    column("dated", "Dated"),
-    column("order", "Recorded"),
-    column("amount", "Amount", cell_class: "wrap"),
+    column("kind", "Entry", cell_class: "wrap"),
+    column("number", "Invoice", width: 100, cell_class: "wrap"),
+    column("dated", "Dated", width: 112, cell_class: "wrap"),
+    column("order", "Recorded", width: 112, cell_class: "wrap"),
+    column("amount", "Amount", width: 132, cell_class: "wrap"),
   ]
   live rows = entry_rows(desk.known.entries.filter(it => it.customer == own.customer), own)
   live table =
