@@ -96,13 +96,13 @@ test "each part of a dispute has its own clock, and a resolution keeps the file'
 
 test "a resolution with a negative amount is refused" {
   expect refusal_of(partly_resolved + ["2026-12-01,,Ash,North,resolution,A1,-5.00,,"])
-    == "entry 10 has an amount below zero."
+    == "line 11 has an amount below zero."
 }
 
 test "a resolution that's dated before its dispute is refused, but one of the same date isn't" {
   raised: List<Text> = ["2026-11-05,,Ash,North,dispute,A1,10000.00,,"]
   expect refusal_of(raised + ["2026-11-10,2026-11-01,Ash,North,resolution,A1,,,"])
-    == "entry 9 is a resolution dated before a dispute that invoice A1 already has."
+    == "line 10 is a resolution dated before a dispute that invoice A1 already has."
   tab = open_with(raised + ["2026-11-10,2026-11-05,Ash,North,resolution,A1,,,"])
   expect calls_on(tab, "2026-12-01") == "Ash, +26 days, $10,000.00 to chase"
 }
@@ -186,19 +186,19 @@ test "a file that writes a name in two ways is refused, with both" {
   (rows, reason) = each(
     (
       "2026-10-01,,ASH,North,payment,A1,10000.00,,",
-      `entry 8 has the customer "ASH", which entry 1 writes as "Ash".`,
+      `line 9 has the customer "ASH", which line 2 writes as "Ash".`,
     ),
     (
       "2026-10-01,,Ash,NORTH,payment,A1,10000.00,,",
-      `entry 8 has the region "NORTH", which entry 1 writes as "North".`,
+      `line 9 has the region "NORTH", which line 2 writes as "North".`,
     ),
     (
       "2026-10-01,,Ash,North,payment,a1,10000.00,,",
-      `entry 8 has the invoice "a1", which entry 7 writes as "A1".`,
+      `line 9 has the invoice "a1", which line 8 writes as "A1".`,
     ),
     (
       "2026-10-01,,Émile,North,payment,,1.00,,\n2026-10-01,,émile,North,payment,,1.00,,",
-      `entry 9 has the customer "émile", which entry 8 writes as "Émile".`,
+      `line 10 has the customer "émile", which line 9 writes as "Émile".`,
     ),
   )
   expect refusal_of([rows]) == reason

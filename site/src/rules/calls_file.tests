@@ -1,4 +1,4 @@
-import ./examples { called, promised }
+import ./examples { Filler, called, filled, promised }
 
 const today = 20_878  // March 1, 2027
 const top = "recorded,customer,again,amount,by,note"
@@ -49,6 +49,15 @@ test "a bad row is refused, with the line that it starts on and the reason" {
   )
   text = "{top}\n2027-03-01,Ash,2027-03-09,,,\"Two\nlines\"\n\n{row}\n"
   expect refusal_of(text).starts_with("on line 5, {reason}")
+}
+
+test "blank lines and bare commas are skipped wherever they are, and count as lines" (
+  fillers: List<Filler>,
+) {
+  text = "{top}\n{filled(fillers, 6, "2027-03-01,Ash,2027-03-09,,,")}"
+  expect read(text, today).size == fillers.count(it => it is :row | :row_of_two_lines)
+  expect refusal_of("{text},,,,,Only a note")
+    == "on line {text.lines().size + 1}, “recorded” is blank"
 }
 
 test "a file without the headings is refused" {

@@ -38,6 +38,21 @@ pub fn history(late: Int, customer: Str = "Ash") -> List<Entry> {
   entries
 }
 
+// What a file can have between one row and the next.
+pub type Filler = blank_line | bare_commas | row | row_of_two_lines
+
+// `row` is a good one, which ends with a blank note.
+pub fn filled(fillers: [Filler], columns: Int, row: Str) -> Text {
+  lines = fillers.map(it => match it {
+    :blank_line => "\n"
+    :bare_commas => "{",".repeat(columns - 1)}\n"
+    :row => "{row}\n"
+    :row_of_two_lines => "{row}\"Two\nlines\"\n"
+  })
+
+  lines.join("")
+}
+
 // A generated entry. There are few customers, invoices and days, so that entries often meet.
 pub data Step { day: Tens, lag: Small, customer: Bool, invoice: Small, kind: Verb, amount: u8 }
 pub type Tens = Int where 0 <= it <= 15

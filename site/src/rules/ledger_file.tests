@@ -1,5 +1,5 @@
 import ../sample/invent { invent_ledger }
-import ./examples { Small, entry }
+import ./examples { Filler, Small, entry, filled }
 
 const header = "recorded,dated,customer,region,kind,invoice,amount,due,note\n"
 const first = "2026-01-05,,Ash,North,invoice,A,10.05,2026-02-04,\n"
@@ -29,7 +29,7 @@ test "an entry with no date of its own is dated when it was recorded" {
   expect entry.kind == :invoice(20_488)
 }
 
-test "a row that would mislead is refused, with the reason" {
+test "a row that would mislead is refused, with its line and the reason" (fillers: List<Filler>) {
   (row, reason) = each(
     ("2026-01-06,, ,North,payment,A,1,,", "has no customer"),
     ("2026-01-06,,Ash, ,payment,A,1,,", "has no region"),
@@ -41,7 +41,7 @@ test "a row that would mislead is refused, with the reason" {
     ("2026-01-06,,Ash,North,invoice,B,1,9999-01-01,", "has a date outside 1970 to 2169"),
     ("2026-01-06,,Ash,North,invoice,A,1,2026-03-01,", "repeats invoice A"),
     ("2026-01-06,,Ash,North,payment,A,99999999999,,", "takes the file past $100 billion"),
-    ("2026-01-06,,Ash,North,dispute,a,1,,", `has the invoice "a", which entry 1 writes as "A"`),
+    ("2026-01-06,,Ash,North,dispute,a,1,,", `has the invoice "a", which line 2 writes as "A"`),
     (
       "2026-01-04,,Ash,North,dispute,A,1,,",
       "is about invoice A, which isn't on that account by then",
@@ -51,7 +51,15 @@ test "a row that would mislead is refused, with the reason" {
       "is about invoice A, which isn't on that account by then",
     ),
   )
-  expect problem_with(row) == "entry 2 {reason}"
+  above = header + first + filled(fillers, 9, "2026-01-06,,Ash,North,payment,,1,,")
+  file = "{above}{row}\n,,,,,,,,\n".replace("\n", each("\n", "\r\n", "\r"))
+  expect reason_for(file) == "line {above.lines().size + 1} {reason}"
+}
+
+test "a cell that can't be read is refused for its line too" (fillers: List<Filler>) {
+  above = header + filled(fillers, 9, "2026-01-06,,Ash,North,payment,,1,,")
+  row = each(first.replace("2026-01-05", "5/1/2026"), first.replace("10.05", "1.005"), "Ash,1")
+  expect reason_for(above + row).ends_with("on line {above.lines().size + 1}")
 }
 
 test "a resolution's amount doesn't count toward the limit on a file" {
@@ -140,7 +148,7 @@ test "a file is refused just when a resolution is dated before a dispute that it
   if at_fault.is_empty() {
     expect reason == "none"
   } else {
-    expect at_fault.any(at => reason.starts_with("entry {at + 1} is a resolution dated before"))
+    expect at_fault.any(at => reason.starts_with("line {at + 2} is a resolution dated before"))
   }
 }
 
@@ -178,7 +186,7 @@ test "a file is refused just when two names differ only in capitals, at the firs
   for at, row in rows {
     clashes = rows[..at].flat_map(earlier => row.clashes(earlier))
     if clashes.is_empty() { continue }
-    expect reason.starts_with("entry {at + 1} ")
+    expect reason.starts_with("line {at + 2} ")
     expect clashes.any(pair => reason.contains(pair.0.text()) and reason.contains(pair.1.text()))
     return
   }
