@@ -144,7 +144,9 @@ The proofs cover the calculations in site/src/rules. These gaps apply to all the
     2026-01-05,,Ash Ltd,North,invoice,A1,1200.00,2026-02-04,
     2026-02-16,2026-02-13,Ash Ltd,North,payment,A1,700.00,,Part payment
 
-The headings have to be just those, in any order. `dated` and `note` may be left out, and other columns are ignored. `kind` is `invoice`, `payment`, `credit_note`, `allocation` (unapplied credit put toward an invoice), `dispute` or `resolution`. Amounts are in dollars and above zero, though a resolution's may be blank or 0.00. A payment or a credit note may leave `invoice` blank. A customer's region is that of their earliest entry. Dates run from 1970 to 2169, and a file's amounts, apart from resolutions', may come to $100 billion. A file with a bad row is refused whole, with the entry at fault and the reason, and the ledger that's open stays as it was.
+The headings have to be just those, in any order. `dated` and `note` may be left out, and other columns are ignored. `kind` is `invoice`, `payment`, `credit_note`, `allocation` (unapplied credit put toward an invoice), `dispute` or `resolution`. Amounts are in dollars and above zero, though a resolution's may be blank or 0.00. A payment or a credit note may leave `invoice` blank. A customer's region is that of their earliest entry. Dates run from 1970 to 2169, and a file's amounts, apart from resolutions', may come to $100 billion. A file with a bad row is refused whole, with that row's line and the reason, and the ledger that's open stays as it was.
+
+Here and in a file of calls, a blank line is skipped, and so is a row of bare commas with a cell for each heading, as a spreadsheet leaves. A refusal's line is the file's own, so it counts the headings, any skipped rows, and each line of a note that has several.
 
 A file is also refused if:
 - a resolution is dated before a dispute that its invoice already has, which means one that was recorded on an earlier day, or is above it on the same day, even if it has since ended. That goes by the dispute's *dated* day, and equal dates are fine.

@@ -3,14 +3,14 @@ import csv
 import time { Date }
 import unicode
 import ./ledger { Day, Dollars, without_capitals }
-import ./ledger_file { Unreadable }
+import ./ledger_file { Unreadable, is_blank, with_line_feeds }
 import ./logged_call { LoggedCall, Promise, checked_call, read_amount }
 
 const headings: List<Text> = ["recorded", "customer", "again", "amount", "by", "note"]
 
 // A file is taken whole or not at all, as a ledger is.
 pub fn read(text: Str, today: Day) -> List<LoggedCall> {
-  repaired = csv.repair(text, ',')
+  repaired = with_line_feeds(text)
   var rows = csv.named_reader(repaired, ',') catch error { fail malformed(error) }
   if headings.first_where(name => not rows.names.has(name)) is some(name) {
     fail on_line(rows.line, "there's no “{name}” heading")
@@ -18,6 +18,7 @@ pub fn read(text: Str, today: Day) -> List<LoggedCall> {
 
   var calls = List<LoggedCall>()
   while rows.next() catch error { fail malformed(error) } {
+    if is_blank(rows.row) { continue }
     calls.push(to_call(rows, today) catch problem { fail on_line(rows.line, problem.reason) })
   }
 

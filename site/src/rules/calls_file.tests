@@ -48,7 +48,7 @@ test "a bad row is refused, with the line that it starts on and the reason" {
     (`2027-03-01,Ash,2027-03-09,,,"Unclosed`, "a quote"),
   )
   text = "{top}\n2027-03-01,Ash,2027-03-09,,,\"Two\nlines\"\n\n{row}\n"
-  expect refusal_of(text).starts_with("on line 5, {reason}")
+  expect refusal_of(text.replace("\n", each("\n", "\r\n", "\r"))).starts_with("on line 5, {reason}")
 }
 
 test "blank lines and bare commas are skipped wherever they are, and count as lines" (

@@ -27,32 +27,32 @@ Row is csv.Csv
 pub data Unreadable { reason: Text }
 
 // A file is taken whole or not at all, since a ledger with a row missing would mislead.
-pub fn read(text: Str) -> List<Entry> {
+pub fn read(file: Str) -> List<Entry> {
+  text = with_line_feeds(file)
   rows = read_rows(text) catch error { fail Unreadable { reason: "{error}" } }
   if rows.is_empty() { fail Unreadable { reason: "it has no entries" } }
 
   var entries = List<Entry>(), cents = 0
   for at, row in rows {
-    entry = to_entry(row) catch problem { fail in_entry(at, problem.reason) }
+    entry = to_entry(row) catch problem { fail in_entry(text, at, problem.reason) }
 
     // A resolution's amount is only a limit on what it ends, so it can't make anything overflow.
     added = if entry.kind is :resolution { 0 } else { entry.amount }
-    if added > most_cents - cents { fail in_entry(at, "takes the file past $100 billion") }
+    if added > most_cents - cents { fail in_entry(text, at, "takes the file past $100 billion") }
     cents += added
     entries.push(entry)
   }
 
-  check_spellings(entries)
-  check_invoice_numbers(entries)
-  check_resolution_dates(entries)
+  check_spellings(entries, text)
+  check_invoice_numbers(entries, text)
+  check_resolution_dates(entries, text)
   entries
 }
 
 // A file may lack the optional columns. But one that it has, as "Dated" say, mustn't be passed
 // over.
 fn read_rows(text: Str) -> List<Row> {
-  repaired = csv.repair(text, ',')
-  var header = csv.reader(repaired, ',')
+  var header = csv.reader(text, ',')
   _ = header.next()
   headings = header.row.map(heading => unicode.trim(heading).lower_ascii())
   optional: List<Str> = ["dated", "note"]
@@ -60,7 +60,27 @@ fn read_rows(text: Str) -> List<Row> {
   csv.decode<Row>(text, ',', csv.RecordOptions { allow_missing: lacking, unescape_formulas: true })
 }
 
-fn in_entry(at: Int, reason: Str) -> Unreadable { Unreadable { reason: "entry {at + 1} {reason}" } }
+// An old Mac ends lines in CR. `csv.repair` leaves those inside a note, which are lines too.
+pub fn with_line_feeds(file: Str) -> Text {
+  if file.has('\n') { csv.repair(file, ',') } else { file.replace("\r", "\n") }
+}
+
+// A spreadsheet saves a blank row as bare commas. `csv.decode` skips those by itself.
+pub fn is_blank(row: [Text]) -> Bool { row.all(cell => cell.is_empty()) }
+
+// The line that an entry starts on, in a file whose rows have been read. Only a refusal needs it.
+fn line_of(text: Str, at: Int) -> Int {
+  var rows = csv.reader(text, ','), lines = List<Int>()
+  while rows.next() catch _ { panic("the file has been read") } {
+    if not is_blank(rows.row) { lines.push(rows.line) }
+  }
+
+  lines[at + 1]  // The first has the headings.
+}
+
+fn in_entry(text: Str, at: Int, reason: Str) -> Unreadable {
+  Unreadable { reason: "line {line_of(text, at)} {reason}" }
+}
 
 fn to_entry(row: Row) -> Entry {
   entry = Entry {
@@ -115,7 +135,7 @@ fn to_kind(row: Row) -> Kind {
 
 // A file can't say whether "Ash" and "ASH" are one customer, and either guess could have the wrong
 // money chased. An invoice number only has to agree with its own customer's.
-fn check_spellings(entries: [Entry]) {
+fn check_spellings(entries: [Entry], text: Str) {
   var first_seen = Map<(Text, Text, Text), (Int, Text)>()
   for at, entry in entries {
     names: List<(Str, Str, Str)> = [
@@ -128,8 +148,9 @@ fn check_spellings(entries: [Entry]) {
         first_seen.get_or_insert((column, owner, without_capitals(name)), (at, name))
       if spelling != name {
         fail in_entry(
+          text,
           at,
-          "has the {column} \"{name}\", which entry {first + 1} writes as \"{spelling}\"",
+          "has the {column} \"{name}\", which line {line_of(text, first)} writes as \"{spelling}\"",
         )
       }
     }
@@ -137,12 +158,12 @@ fn check_spellings(entries: [Entry]) {
 }
 
 // Money for an unknown invoice can wait as unapplied credit, but a dispute about one would be lost.
-fn check_invoice_numbers(entries: [Entry]) {
+fn check_invoice_numbers(entries: [Entry], text: Str) {
   var recorded = Map<(Text, Text), Day>()
   for at, entry in entries {
     if entry.kind is not :invoice(_) { continue }
     id: (Text, Text) = (entry.customer, entry.invoice)
-    if recorded.has(id) { fail in_entry(at, "repeats invoice {entry.invoice}") }
+    if recorded.has(id) { fail in_entry(text, at, "repeats invoice {entry.invoice}") }
     recorded[id] = entry.recorded
   }
 
@@ -152,13 +173,13 @@ fn check_invoice_numbers(entries: [Entry]) {
       continue
     }
 
-    fail in_entry(at, "is about invoice {entry.invoice}, which isn't on that account by then")
+    fail in_entry(text, at, "is about invoice {entry.invoice}, which isn't on that account by then")
   }
 }
 
 // A resolution can't have ended a dispute that was raised after its date. The sort keeps a day's
 // entries in the file's order, as the books do.
-fn check_resolution_dates(entries: [Entry]) {
+fn check_resolution_dates(entries: [Entry], text: Str) {
   var last_disputed = Map<(Text, Text), Day>()
   for at in List.filled_by(entries.size, at => at).sorted_by(at => entries[at].recorded) {
     entry = entries[at]
@@ -167,6 +188,7 @@ fn check_resolution_dates(entries: [Entry]) {
     if entry.kind is :dispute { last_disputed[id] = latest }
     if entry.kind is :resolution and entry.dated < latest {
       fail in_entry(
+        text,
         at,
         "is a resolution dated before a dispute that invoice {entry.invoice} already has",
       )

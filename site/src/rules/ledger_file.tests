@@ -62,6 +62,11 @@ test "a cell that can't be read is refused for its line too" (fillers: List<Fill
   expect reason_for(above + row).ends_with("on line {above.lines().size + 1}")
 }
 
+test "each line of a note counts, in a file whose lines end in CR too" {
+  file = "{header}{first.replace(",\n", ",\"Two\nlines\"\n")}{first}".replace("\n", "\r")
+  expect reason_for(file) == "line 4 repeats invoice A"
+}
+
 test "a resolution's amount doesn't count toward the limit on a file" {
   expect problem_with("2026-01-06,,Ash,North,resolution,A,999999999999,,") == "none"
 }

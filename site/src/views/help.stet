@@ -94,7 +94,9 @@ view Explanation() {
     <dt>"Your own ledger"</dt>
     <dd>
       "Save CSV shows the columns that Open CSV reads. Your file never leaves this browser. It opens "
-      "on today if its last entry is 1 to {days_kept_current} days old, and otherwise at that entry."
+      "on today if its last entry is 1 to {days_kept_current} days old, and otherwise at that entry. "
+      "In a ledger or a file of calls, a row of bare commas is skipped, and a refusal gives the line "
+      "in the file, counting the headings."
     </dd>
   </dl>
 }
