@@ -78,7 +78,7 @@ Slip is an average, so one skipped invoice can hide behind others that were paid
 ## The rules, and how they're kept
 
 The proofs cover the calculations in site/src/rules. These gaps apply to all the rules below:
-- **The page is only tested,** mostly against small ledgers that were worked out by hand. That includes what it draws, which customers a filter picks, and reading, refusing and saving files.
+- **The page is only tested,** mostly against small ledgers that were worked out by hand. That includes what it draws, which customers a filter picks, typing a date, and reading, refusing and saving files.
 - **Three things that decide the call list are only tested:** which money the slip averages over, the exact amount to chase, and that it takes 7 days of slip to be called. The proofs about who is listed take those as given.
 - **Promises and holds are proved in two halves:** finding a customer's calls and payments, and what follows from those on a given day. That the second half is handed the right calls, payments and day is only tested.
 - **Two things are checked as the page runs:** that no number overflows, and that no more of an invoice is disputed or released than it has.

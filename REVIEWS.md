@@ -1,5 +1,7 @@
 # Reviews
 
+The four bugs below have since been fixed, and an unanswered call no longer ends the chase of a broken promise. On the other questions, the owner has decided that the page stays as it is.
+
 ## 8 January 2027, of 2f22e52
 
 **Tried,** on the built page in Chromium, and found right:
