@@ -1,6 +1,8 @@
 import test_tabs { css, open_tab }
 import ./rules/examples { entry }
-import ./small_ledger { choose_file, day_zero, entries, open_ledger, open_small, placed, shown_sum }
+import ./testing/shown { shown_sum }
+import ./testing/small_ledger { day_zero, open_ledger, open_small, placed, small_entries }
+import ./testing/steps { choose, choose_file, go_to }
 
 with test_tabs
 
@@ -64,9 +66,9 @@ test "the figures on screen add up to the cent, on any date of an invented ledge
 }
 
 test "a ledger can be a single credit, on a single day" {
-  tab = open_ledger(entries().filter(entry => entry.invoice.is_empty()))
+  tab = open_ledger(small_entries().filter(entry => entry.invoice.is_empty()))
   tab.click("Play")
-  tab.click(css("#customers button", text: "Birch"))
+  choose(tab, "Birch")
   expect shown_sum(tab) == "$0.00 $0.00 $0.00 $0.00 $0.00 $250.50 -$250.50"
   expect tab.is_visible("No invoices are open.") and tab.is_visible("Play")
 }
@@ -111,7 +113,7 @@ test "the keyboard reaches all that has a tooltip, and each chart is one stop fo
   }
 
   // Each was left at its last mark, and has fewer on this date.
-  tab.type("Date", "2026-11-01")
+  go_to(tab, "2026-11-01")
   expect tab.count(css("svg [tabindex='0']")) == 2
 }
 

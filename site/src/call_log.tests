@@ -1,20 +1,20 @@
 import test_tabs { css, in_row, open_tab, wait }
-import ./promising_ledger {
-  choose, ledger, log_call, open_in, open_with, shown_holds, shown_list, shown_notes,
-}
+import ./testing/ledgers { slipping_ledger }
+import ./testing/shown { shown_holds, shown_list, shown_notes }
+import ./testing/steps { choose, log_call, open_in, open_with }
 
 with test_tabs
 
 test "calls last through a reload, in order, even if the ledger now has the name in capitals" {
   set_time_limit(120s)
-  tab = open_with([])
+  tab = open_with(slipping_ledger)
   choose(tab, "Ash")
   notes: List<Text> = ["One", "Two", "Three", "Four"]
   for note in notes { log_call(tab, note) }
   tab.reload()
   expect shown_holds(tab).is_empty()
   name = each("Ash", "ASH")
-  open_in(tab, ledger.replace("Ash", name))
+  open_in(tab, slipping_ledger.replace("Ash", name))
   expect shown_holds(tab) == ["{name} until Mar 8, 2027"]
   choose(tab, name)
   expect shown_notes(tab) == notes.reversed()
@@ -22,24 +22,24 @@ test "calls last through a reload, in order, even if the ledger now has the name
   for note in notes { tab.click(in_row(note, "Remove")) }
 
   tab.reload()
-  open_in(tab, ledger)
+  open_in(tab, slipping_ledger)
   expect shown_list(tab).starts_with("Ash, +90 days")
 }
 
 test "a customer's calls are unseen while they aren't on the books, and then come back" {
-  tab = open_with([])
+  tab = open_with(slipping_ledger)
   choose(tab, "Cedar")
   log_call(tab, "")
-  open_in(tab, ledger.replace("Cedar", "Elm"))
+  open_in(tab, slipping_ledger.replace("Cedar", "Elm"))
   expect not tab.screen().contains("Cedar")
-  open_in(tab, ledger)
+  open_in(tab, slipping_ledger)
   expect shown_holds(tab) == ["Cedar until Mar 8, 2027"]
 }
 
 test "an invented ledger's calls go when it does, and never mix with real ones" {
   set_time_limit(120s)
   name = "Fairlight Studios"
-  own_ledger = ledger.replace("Ash", name)
+  own_ledger = slipping_ledger.replace("Ash", name)
   tab = open_tab("/")
   choose(tab, name)
   log_call(tab, "Invented")
@@ -64,7 +64,7 @@ test "an invented ledger's calls go when it does, and never mix with real ones" 
 
 test "two tabs that log calls at the same time keep them all" {
   set_time_limit(120s)
-  tabs = [open_with([]), open_with([])]
+  tabs = [open_with(slipping_ledger), open_with(slipping_ledger)]
   for at, tab in tabs {
     choose(tab, "Ash")
     tab.click("Log a call")
@@ -78,7 +78,7 @@ test "two tabs that log calls at the same time keep them all" {
 
 test "the page says so while the browser can't keep a call" {
   set_time_limit(120s)
-  tab = open_with([])
+  tab = open_with(slipping_ledger)
   choose(tab, "Ash")
   tab.set_storage_full(true)
   log_call(tab, "Refused")
@@ -93,13 +93,13 @@ test "the page says so while the browser can't keep a call" {
   log_call(tab, "Taken")
   expect tab.count(css(".alert")) == 0
   tab.reload()
-  open_in(tab, ledger)
+  open_in(tab, slipping_ledger)
   choose(tab, "Ash")
   expect shown_notes(tab) == ["Taken", "Refused too", "Refused"]
 }
 
 test "a kept call that can't be read is reported, and doesn't hide the rest" {
-  tab = open_with([])
+  tab = open_with(slipping_ledger)
   saved = `{"order":1,"call":{"recorded":20878,"customer":"Ash","again":20879,"note":""}}`
   tab.store_file("calls/good", saved.bytes)
   tab.store_file("calls/bad", saved.replace("20879", "20878").bytes)

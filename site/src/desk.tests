@@ -1,8 +1,8 @@
 // Nothing recorded after the chosen date affects the view, calls included.
 import test_tabs { BrowserTab, css, wait }
-import ./promising_ledger { open_calls }
 import ./rules/examples { entry }
-import ./small_ledger { day_zero, open_ledger, placed }
+import ./testing/small_ledger { day_zero, open_ledger, placed, small_entries }
+import ./testing/steps { choose, open_calls }
 
 with test_tabs
 
@@ -49,7 +49,7 @@ fn seen_on(chosen: Day, ledger: [Entry], is_ash_chosen: Bool, calls: [Text] = []
   tab.type("Date handle", "{chosen}")
   var words = "", habits = List<Text>()
   if is_ash_chosen {
-    tab.click(css("#customers button", text: "Ash"))
+    choose(tab, "Ash")
     habits = shapes_in(tab, "#account .habit > svg") + shapes_in(tab, ".evidence .habit > svg")
     words = tab.screen()
     tab.click("All entries")
@@ -90,7 +90,7 @@ test "the page and its files are the same with or without what was recorded afte
   set_time_limit(240s)
   (days, is_ash_chosen, files) = each((160, true, 1), (180, true, 2), (180, false, 2))
   chosen = day_zero + days
-  ledger = late_news(days + 1) + small_ledger.entries()
+  ledger = late_news(days + 1) + small_entries()
   seen = seen_on(chosen, ledger, is_ash_chosen)
   wanted = seen_on(chosen, ledger.filter(it => it.recorded <= chosen), is_ash_chosen)
   expect seen.words == wanted.words
@@ -105,7 +105,7 @@ test "the page and its files are the same with or without what was recorded afte
 // Calls stay in the browser, so each of these views has those of the one before it too.
 test "calls change no chart or saved ledger, and later ones change nothing at all" {
   set_time_limit(240s)
-  (chosen, ledger) = (day_zero + 180, small_ledger.entries())  // February 9
+  (chosen, ledger) = (day_zero + 180, small_entries())  // February 9
   plain = seen_on(chosen, ledger, true)
   earlier = seen_on(chosen, ledger, true, calls: ["2027-02-01,Ash,2027-02-02,900.00,2027-02-08,"])
   expect earlier.words.contains("Waiting") and not plain.words.contains("Waiting")
@@ -125,7 +125,7 @@ test "calls change no chart or saved ledger, and later ones change nothing at al
 // Such an entry stretches the handle's range, and so the timeline's width, but nothing else.
 test "an entry from after today doesn't change the timeline's heights or its peak" {
   brief = [entry(101, :invoice(130), "A8", 90_000_00), entry(104, :payment, "A8", 90_000_00)]
-  ledger = small_ledger.entries() + brief.map(placed)
+  ledger = small_entries() + brief.map(placed)
   var outlines = List<List<Text>>()
   for opened in [ledger, ledger + late_news(2000)] {
     tab = open_ledger(opened)

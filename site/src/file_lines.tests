@@ -1,13 +1,12 @@
 // Rows of bare commas, and the lines that refusals give.
 import test_tabs { css, open_tab }
-import ./old_debts { ledger }
-import ./promising_ledger { open_calls, open_in }
-import ./small_ledger { choose_file }
+import ./testing/ledgers { old_debt_ledger }
+import ./testing/steps { choose_file, open_calls, open_in }
 
 with test_tabs
 
 fn with_a_blank_fourth_line() -> Text {
-  lines = ledger.lines()
+  lines = old_debt_ledger.lines()
   "{lines[..3].join("\n")}\n,,,,,,,,\n{lines[3..].join("\n")}"
 }
 

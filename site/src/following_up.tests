@@ -1,30 +1,31 @@
 // What calls and promises do to the call list.
 import test_tabs { BrowserTab, css, open_tab }
-import ./promising_ledger {
-  birch_promises, choose, go_to, log_call, open_calls, open_with, shown_holds, shown_list,
-  shown_promises,
+import ./testing/ledgers { birch_promises, slipping_ledger }
+import ./testing/shown {
+  saved_list, shown_holds, shown_list, shown_list_on, shown_promises, shown_sum, shown_too_new,
 }
-import ./small_ledger { open_small, shown_sum }
+import ./testing/small_ledger { open_small }
+import ./testing/steps { choose, go_to, log_call, open_calls, open_with }
 
 with test_tabs
 
 test "a customer who has been called is on hold, until the call is removed" {
   set_time_limit(120s)
-  tab = open_with([])
-  both = "Ash, +90 days, $10,000.00 to chase, Birch, +59 days, $4,000.00 to chase"
-  expect shown_list(tab) == both and tab.texts(css(".unranked button")) == ["Cedar"]
-  go_to(tab, "02-10")
+  tab = open_with(slipping_ledger)
+  both = "Ash, +90 days, $10,000.00, Birch, +59 days, $4,000.00"
+  expect shown_list(tab) == both and shown_too_new(tab) == ["Cedar"]
+  go_to(tab, "2027-02-10")
   choose(tab, "Ash")
   log_call(tab, "Left a message")
-  expect shown_list(tab) == "Birch, +59 days, $4,000.00 to chase"
+  expect shown_list(tab) == "Birch, +59 days, $4,000.00"
   expect tab.is_visible("1 call for $4,000.00.") and shown_holds(tab) == ["Ash until Mar 8, 2027"]
   expect tab.has_text(css(".verdict"), "has slipped by 90 days. On hold until Mar 8, 2027.")
   tab.click("Show all")
   expect shown_sum(tab).ends_with(" $14,700.00")
 
-  go_to(tab, "02-28")
+  go_to(tab, "2027-02-28")
   expect shown_list(tab).starts_with("Ash, +89 days") and shown_holds(tab).is_empty()
-  go_to(tab, "03-01")
+  go_to(tab, "2027-03-01")
   tab.click(css(".holds button"))
   tab.click("Remove")
   expect shown_list(tab) == both and shown_holds(tab).is_empty()
@@ -47,20 +48,10 @@ test "those on hold are named for the chosen region, even if that leaves nobody 
 
 // Birch has promised $3,000 by February 15, and is chosen.
 fn open_promised(entries: [Text], calls: [Text]) -> BrowserTab {
-  tab = open_with(entries)
+  tab = open_with(slipping_ledger, rows: entries)
   open_calls(tab, [birch_promises] + calls)
   choose(tab, "Birch")
   tab
-}
-
-fn list_on(tab: BrowserTab, day: Str) -> Text {
-  go_to(tab, day)
-  shown_list(tab).replace(" to chase", "")
-}
-
-fn saved_list(tab: BrowserTab) -> List<Text> {
-  tab.click("Save the call list")
-  tab.downloads()[0].text().lines()[1..].map(line => "{line}")
 }
 
 const first_payment = "2027-02-10,,Birch,North,payment,,1000.00,,"
@@ -69,16 +60,16 @@ const cedar_promises = "2027-02-12,Cedar,2027-02-26,700.00,2027-02-12,"
 test "a promise lowers what's chased while it waits, and puts its customer first once it breaks" {
   set_time_limit(120s)
   tab = open_promised([], [])
-  expect list_on(tab, "01-31") == "Ash, +61 days, $10,000.00, Birch, +30 days, $4,000.00"
+  expect shown_list_on(tab, "2027-01-31") == "Ash, +61 days, $10,000.00, Birch, +30 days, $4,000.00"
   expect shown_promises(tab).is_empty()
-  expect list_on(tab, "02-07") == "Ash, +68 days, $10,000.00"
+  expect shown_list_on(tab, "2027-02-07") == "Ash, +68 days, $10,000.00"
   expect shown_holds(tab) == ["Birch until Feb 8, 2027"]
-  expect list_on(tab, "02-08") == "Ash, +69 days, $10,000.00, Birch, +38 days, $1,000.00"
+  expect shown_list_on(tab, "2027-02-08") == "Ash, +69 days, $10,000.00, Birch, +38 days, $1,000.00"
   expect tab.is_visible("2 calls for $11,000.00.")
   expect tab.has_text(css(".verdict"), "Call about $1,000.00, which leaves out $3,000.00 that's")
-  expect list_on(tab, "02-18") == "Ash, +79 days, $10,000.00, Birch, +48 days, $1,000.00"
+  expect shown_list_on(tab, "2027-02-18") == "Ash, +79 days, $10,000.00, Birch, +48 days, $1,000.00"
   expect shown_promises(tab) == ["Waiting $0.00 of $3,000.00"]
-  expect list_on(tab, "02-19")
+  expect shown_list_on(tab, "2027-02-19")
     == "Birch, Broken promise, +49 days, $4,000.00, Ash, +80 days, $10,000.00"
   expect shown_promises(tab) == ["Broken $0.00 of $3,000.00"]
   expect tab.has_text(css(".verdict"), "Broken promise: call about $4,000.00.")
@@ -98,22 +89,25 @@ test "a broken promise is kept by a payment that's recorded later, but not by a 
     ),
   )
   tab = open_promised([first_payment, "2027-02-22,{row},B1,2000.00,,"], [])
-  expect list_on(tab, "02-10") == "Ash, +71 days, $10,000.00, Birch, +40 days, $1,000.00"
+  expect shown_list_on(tab, "2027-02-10") == "Ash, +71 days, $10,000.00, Birch, +40 days, $1,000.00"
   expect shown_promises(tab) == ["Waiting $1,000.00 of $3,000.00"]
   for _ in 0..2 {
-    expect list_on(tab, "02-21").starts_with("Birch, Broken promise, +51 days, $3,000.00, Ash")
+    expect shown_list_on(tab, "2027-02-21")
+      .starts_with("Birch, Broken promise, +51 days, $3,000.00, Ash")
     expect shown_promises(tab) == ["Broken $1,000.00 of $3,000.00"]
-    expect list_on(tab, "02-22") == list and shown_promises(tab) == ["{state} of $3,000.00"]
+    expect shown_list_on(tab, "2027-02-22") == list
+      and shown_promises(tab) == ["{state} of $3,000.00"]
   }
 }
 
 test "a new promise replaces a waiting one, and takes that day's payment" {
   set_time_limit(120s)
   tab = open_promised([first_payment], ["2027-02-10,Birch,2027-02-11,4000.00,2027-02-25,"])
-  expect list_on(tab, "02-28") == "Ash, +89 days, $10,000.00"
+  expect shown_list_on(tab, "2027-02-28") == "Ash, +89 days, $10,000.00"
   expect shown_promises(tab) == ["Waiting $1,000.00 of $4,000.00", "Replaced $0.00 of $3,000.00"]
   expect shown_holds(tab) == ["Birch while all that's overdue is promised"]
-  expect list_on(tab, "03-01").starts_with("Birch, Broken promise, +59 days, $3,000.00, Ash")
+  expect shown_list_on(tab, "2027-03-01")
+    .starts_with("Birch, Broken promise, +59 days, $3,000.00, Ash")
   expect shown_promises(tab) == ["Broken $1,000.00 of $4,000.00", "Replaced $0.00 of $3,000.00"]
 }
 
@@ -121,16 +115,17 @@ test "a broken promise lists someone who's too new to rank, and a call only puts
   set_time_limit(120s)
   tab = open_promised([], [cedar_promises, "2027-02-22,Birch,2027-02-23,,,No answer"])
   cedar = "Cedar, Broken promise, $700.00"
-  go_to(tab, "02-15")
+  go_to(tab, "2027-02-15")
   expect shown_holds(tab) == ["Cedar until Feb 26, 2027, and while all that's overdue is promised"]
   expect tab.count(css(".unranked")) == 0
-  expect list_on(tab, "02-16") == "{cedar}, Ash, +77 days, $10,000.00, Birch, +46 days, $1,000.00"
+  expect shown_list_on(tab, "2027-02-16")
+    == "{cedar}, Ash, +77 days, $10,000.00, Birch, +46 days, $1,000.00"
   expect tab.count(css(".unranked")) == 0 and saved_list(tab)[0] == "Cedar,North,,,700.00"
-  expect list_on(tab, "02-19")
+  expect shown_list_on(tab, "2027-02-19")
     == "Birch, Broken promise, +49 days, $4,000.00, {cedar}, Ash, +80 days, $10,000.00"
-  expect list_on(tab, "02-22") == "{cedar}, Ash, +83 days, $10,000.00"
+  expect shown_list_on(tab, "2027-02-22") == "{cedar}, Ash, +83 days, $10,000.00"
   expect shown_holds(tab) == ["Birch until Feb 23, 2027"]
-  expect list_on(tab, "02-23")
+  expect shown_list_on(tab, "2027-02-23")
     == "Birch, Broken promise, +53 days, $4,000.00, {cedar}, Ash, +84 days, $10,000.00"
   expect shown_promises(tab) == ["Broken $0.00 of $3,000.00"]
   choose(tab, "Cedar")
@@ -142,21 +137,22 @@ test "a dispute moves a broken promise down the list, or off it" {
   (disputed, birch) =
     each(("3500.00", "Birch, Broken promise, +6 days, $500.00, "), ("4000.00", ""))
   tab = open_promised(["2027-02-10,,Birch,North,dispute,B1,{disputed},,"], [cedar_promises])
-  expect list_on(tab, "02-19") == "Cedar, Broken promise, $700.00, {birch}Ash, +80 days, $10,000.00"
+  expect shown_list_on(tab, "2027-02-19")
+    == "Cedar, Broken promise, $700.00, {birch}Ash, +80 days, $10,000.00"
   expect shown_promises(tab) == ["Broken $0.00 of $3,000.00"] and shown_holds(tab).is_empty()
 }
 
 test "“Broken promise” takes the place of “New this week”, which calls don't otherwise change" {
   set_time_limit(120s)
-  tab = open_with([])
+  tab = open_with(slipping_ledger)
   open_calls(tab, [
     "2027-01-05,Birch,2027-01-06,1.00,2027-01-05,", "2027-01-10,Birch,2027-01-11,,,",
   ])
-  expect list_on(tab, "01-08").ends_with("Birch, New this week, +7 days, $3,999.00")
-  expect list_on(tab, "01-09").starts_with("Birch, Broken promise, +8 days")
-  expect list_on(tab, "01-14").starts_with("Birch, Broken promise, +13 days, $4,000.00")
+  expect shown_list_on(tab, "2027-01-08").ends_with("Birch, New this week, +7 days, $3,999.00")
+  expect shown_list_on(tab, "2027-01-09").starts_with("Birch, Broken promise, +8 days")
+  expect shown_list_on(tab, "2027-01-14").starts_with("Birch, Broken promise, +13 days, $4,000.00")
   open_calls(tab, ["2027-01-12,Birch,2027-01-13,1.00,2027-01-20,"])
-  expect list_on(tab, "01-14").ends_with("Birch, New this week, +13 days, $3,999.00")
+  expect shown_list_on(tab, "2027-01-14").ends_with("Birch, New this week, +13 days, $3,999.00")
 }
 
 test "those on hold can be reached under a long list, and the new parts fit a phone" {

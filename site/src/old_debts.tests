@@ -1,31 +1,12 @@
 // Old debts that the average hides, and the day that a ledger opens on.
 import test_tabs { BrowserTab, css, open_tab, wait }
-import ./promising_ledger { choose, go_to, open_calls, open_in, shown_holds, shown_list }
-import ./small_ledger { choose_file }
+import ./testing/ledgers { old_debt_ledger, usually_on_time, with_rows }
+import ./testing/shown {
+  saved_calls, saved_list, shown_holds, shown_list, shown_old_debt, shown_too_new,
+}
+import ./testing/steps { choose, go_to, open_calls, open_file, open_in, open_with }
 
 with test_tabs
-
-// Ash skipped A1 and paid A2 on time, Birch has slipped, and Cedar is too new to rank.
-pub const ledger = """
-  recorded,dated,customer,region,kind,invoice,amount,due,note
-  2026-01-05,,Ash,North,invoice,H,500.00,2026-02-04,
-  2026-02-04,,Ash,North,payment,H,100.00,,
-  2026-02-04,,Ash,North,payment,H,100.00,,
-  2026-02-04,,Ash,North,payment,H,100.00,,
-  2026-02-04,,Ash,North,payment,H,100.00,,
-  2026-02-04,,Ash,North,payment,H,100.00,,
-  2026-01-05,,Birch,North,invoice,H,500.00,2026-02-04,
-  2026-02-04,,Birch,North,payment,H,100.00,,
-  2026-02-04,,Birch,North,payment,H,100.00,,
-  2026-02-04,,Birch,North,payment,H,100.00,,
-  2026-02-04,,Birch,North,payment,H,100.00,,
-  2026-02-04,,Birch,North,payment,H,100.00,,
-  2026-10-31,,Ash,North,invoice,A1,5000.00,2026-11-30,
-  2027-01-02,,Ash,North,invoice,A2,100000.00,2027-02-01,
-  2027-02-01,,Ash,North,payment,A2,100000.00,,
-  2026-12-02,,Birch,North,invoice,B1,4000.00,2027-01-01,
-  2026-10-02,,Cedar,North,invoice,C1,700.00,2026-11-01,
-  """
 
 const ash = "Ash, Old debt, +4 days, $5,000.00"
 const birch = "Birch, +59 days, $4,000.00"
@@ -33,26 +14,17 @@ const cedar = "Cedar, Old debt, $700.00"
 
 const ash_owes_more = "2027-01-27,,Ash,North,invoice,A3,2000.00,2027-02-26,"
 
-fn open_with(rows: [Text], text: Str = ledger) -> BrowserTab {
-  tab = open_tab("/")
-  open_in(tab, "{text}\n{rows.join("\n")}")
-  tab
-}
-
-fn calls(tab: BrowserTab) -> Text { shown_list(tab).replace(" to chase", "") }
-
-fn too_new(tab: BrowserTab) -> List<Text> { tab.texts(css(".unranked button")) }
-
-fn shown_old_debt(tab: BrowserTab) -> List<Text> { tab.texts(css(".verdict strong")) }
-
 test "the panel gives what's over 90 days overdue, less credits and what's promised" {
   set_time_limit(120s)
-  tab = open_with([ash_owes_more, "2027-02-10,,Ash,North,payment,,1000.00,,"])
+  tab = open_with(old_debt_ledger, rows: [
+    ash_owes_more,
+    "2027-02-10,,Ash,North,payment,,1000.00,,",
+  ])
   choose(tab, "Ash")
   expect shown_old_debt(tab) == ["$4,000.00 of old debt"]
   open_calls(tab, ["2027-02-22,Ash,2027-02-23,3999.99,2027-03-10,"])
   expect tab.has_text(css(".verdict"), ". They have $0.01 of old debt, over 90 days overdue.")
-  go_to(tab, "02-28")
+  go_to(tab, "2027-02-28")
   expect shown_old_debt(tab).is_empty()
   choose(tab, "Cedar")
   expect shown_old_debt(tab) == ["$700.00 of old debt"]
@@ -60,15 +32,14 @@ test "the panel gives what's over 90 days overdue, less credits and what's promi
 
 test "old debts are listed, counted and saved ahead of the ranking by slip" {
   set_time_limit(120s)
-  tab = open_with([])
-  expect calls(tab) == "{ash}, {cedar}, {birch}" and too_new(tab).is_empty()
+  tab = open_with(old_debt_ledger)
+  expect shown_list(tab) == "{ash}, {cedar}, {birch}" and shown_too_new(tab).is_empty()
   expect tab.is_visible("3 calls for $9,700.00.")
   expect tab.is_visible("Old debts, then by slip from usual delay.")
-  tab.click("Save the call list")
-  expect tab.downloads()[0].text().lines()[1..]
+  expect saved_list(tab)
     == ["Ash,North,0,4,5000.00", "Cedar,North,,,700.00", "Birch,North,0,59,4000.00"]
-  go_to(tab, "02-28")
-  expect calls(tab) == "{cedar}, Birch, +58 days, $4,000.00"
+  go_to(tab, "2027-02-28")
+  expect shown_list(tab) == "{cedar}, Birch, +58 days, $4,000.00"
 }
 
 test "the order goes by the old debt and then the name, and the row has all that's to chase" {
@@ -78,21 +49,21 @@ test "the order goes by the old debt and then the name, and the row has all that
     ("5000.00", "$5,000.00", "{ash}, Cedar, Old debt, $14,000.00"),
     ("5000.01", "$5,000.01", "Cedar, Old debt, $14,000.01, {ash}"),
   )
-  tab = open_with(
-    ["2027-01-16,,Cedar,North,invoice,C2,9000.00,2027-02-15,"],
-    text: ledger.replace("C1,700.00", "C1,{amount}"),
-  )
-  expect calls(tab) == "{list}, {birch}"
+  tab = open_with(old_debt_ledger.replace("C1,700.00", "C1,{amount}"), rows: [
+    "2027-01-16,,Cedar,North,invoice,C2,9000.00,2027-02-15,",
+  ])
+  expect shown_list(tab) == "{list}, {birch}"
   choose(tab, "Cedar")
   expect shown_old_debt(tab) == ["{shown} of old debt"]
 }
 
 test "it takes $100.00 of old debt to be listed" {
   set_time_limit(120s)
-  tab = open_with(["2027-02-10,,Cedar,North,payment,C1,600.00,,"])
-  expect calls(tab) == "{ash}, Cedar, Old debt, $100.00, {birch}" and too_new(tab).is_empty()
-  open_in(tab, "{ledger}\n2027-02-10,,Cedar,North,payment,C1,600.01,,")
-  expect calls(tab) == "{ash}, {birch}" and too_new(tab) == ["Cedar"]
+  tab = open_with(old_debt_ledger, rows: ["2027-02-10,,Cedar,North,payment,C1,600.00,,"])
+  expect shown_list(tab) == "{ash}, Cedar, Old debt, $100.00, {birch}"
+    and shown_too_new(tab).is_empty()
+  open_in(tab, old_debt_ledger, rows: ["2027-02-10,,Cedar,North,payment,C1,600.01,,"])
+  expect shown_list(tab) == "{ash}, {birch}" and shown_too_new(tab) == ["Cedar"]
 }
 
 test "unapplied credit comes off the old debt first, and puts nobody on hold" {
@@ -101,16 +72,16 @@ test "unapplied credit comes off the old debt first, and puts nobody on hold" {
     ("4500.00", "$500.00", "{cedar}, Ash, Old debt, +4 days, $2,500.00, {birch}"),
     ("4950.00", "$50.00", "{cedar}, {birch}"),
   )
-  tab = open_with([ash_owes_more, "2027-02-10,,Ash,North,payment,,{paid},,"])
-  expect calls(tab) == list and shown_holds(tab).is_empty()
+  tab = open_with(old_debt_ledger, rows: [ash_owes_more, "2027-02-10,,Ash,North,payment,,{paid},,"])
+  expect shown_list(tab) == list and shown_holds(tab).is_empty()
   choose(tab, "Ash")
   expect shown_old_debt(tab) == ["{left} of old debt"]
 }
 
 test "a promise comes off the old debt first" {
-  tab = open_with([ash_owes_more])
+  tab = open_with(old_debt_ledger, rows: [ash_owes_more])
   open_calls(tab, ["2027-02-22,Ash,2027-02-23,4500.00,2027-03-10,"])
-  expect calls(tab) == "{cedar}, Ash, Old debt, +4 days, $2,500.00, {birch}"
+  expect shown_list(tab) == "{cedar}, Ash, Old debt, +4 days, $2,500.00, {birch}"
   expect shown_holds(tab).is_empty()
 }
 
@@ -125,18 +96,18 @@ test "someone who's kept off the list by a promise is on hold, with just what's 
     ),
     ("02-23", "7000.00", "while all that's overdue is promised"),
   )
-  tab = open_with([ash_owes_more])
+  tab = open_with(old_debt_ledger, rows: [ash_owes_more])
   open_calls(tab, ["2027-02-22,Ash,2027-{again},{amount},2027-03-10,"])
-  expect calls(tab) == "{cedar}, {birch}" and shown_holds(tab) == ["Ash {reason}"]
+  expect shown_list(tab) == "{cedar}, {birch}" and shown_holds(tab) == ["Ash {reason}"]
   choose(tab, "Ash")
   expect tab.has_text(css(".verdict"), "has slipped by 4 days. On hold {reason}.")
   expect tab.screen().contains("all that's overdue") == (amount == "7000.00")
 }
 
 test "someone who's too new, and has promised their old debt, is named only as on hold" {
-  tab = open_with(["2027-01-16,,Cedar,North,invoice,C2,9000.00,2027-02-15,"])
+  tab = open_with(old_debt_ledger, rows: ["2027-01-16,,Cedar,North,invoice,C2,9000.00,2027-02-15,"])
   open_calls(tab, ["2027-02-22,Cedar,2027-02-23,700.00,2027-03-10,"])
-  expect calls(tab) == "{ash}, {birch}" and too_new(tab).is_empty()
+  expect shown_list(tab) == "{ash}, {birch}" and shown_too_new(tab).is_empty()
   expect shown_holds(tab) == ["Cedar while their old debt is promised"]
 }
 
@@ -146,35 +117,35 @@ test "a broken promise keeps its own place and mark" {
     ("Birch", "Birch, Broken promise, +59 days, $4,000.00, {ash}, {cedar}"),
     ("Cedar", "Cedar, Broken promise, $700.00, {ash}, {birch}"),
   )
-  tab = open_with([])
+  tab = open_with(old_debt_ledger)
   open_calls(tab, ["2027-02-01,{name},2027-02-08,500.00,2027-02-15,"])
-  expect calls(tab) == list and tab.is_visible("Broken promises, old debts, then by slip.")
+  expect shown_list(tab) == list and tab.is_visible("Broken promises, old debts, then by slip.")
 }
 
 test "someone who was listed for old debt isn't new once they've slipped" {
-  tab = open_with(["2027-04-30,,Cedar,North,payment,C1,700.00,,"])
-  go_to(tab, "04-01")
-  expect calls(tab).starts_with("Ash, Old debt, +5 days")
-  go_to(tab, "04-02")  // A2's payment has left the average.
-  expect calls(tab) == "{cedar}, Ash, +123 days, $5,000.00, Birch, +91 days, $4,000.00"
+  tab = open_with(old_debt_ledger, rows: ["2027-04-30,,Cedar,North,payment,C1,700.00,,"])
+  go_to(tab, "2027-04-01")
+  expect shown_list(tab).starts_with("Ash, Old debt, +5 days")
+  go_to(tab, "2027-04-02")  // A2's payment has left the average.
+  expect shown_list(tab) == "{cedar}, Ash, +123 days, $5,000.00, Birch, +91 days, $4,000.00"
 }
 
 test "a dispute that hides a slip leaves the old debt listed, but doesn't move it up" {
   set_time_limit(120s)
   elm = "2027-01-16,,Elm,North,invoice,E1,100.00,2027-02-15,"
-  habit = ledger.lines().filter(it => it.contains("Birch") and it.contains(",H,")).join("\n")
-  tab = open_with(
-    [habit.replace("Birch", "Elm"), elm, "2027-02-20,,Birch,North,dispute,B1,3800.00,,"],
-    text: ledger.replace("4000.00,2027-01-01", "4000.00,2026-11-01"),
-  )
-  expect calls(tab) == "{ash}, {cedar}, Elm, +14 days, $100.00, Birch, Old debt, +6 days, $200.00"
+  tab = open_with(old_debt_ledger.replace("4000.00,2027-01-01", "4000.00,2026-11-01"), rows: [
+    usually_on_time("Elm"),
+    elm,
+    "2027-02-20,,Birch,North,dispute,B1,3800.00,,",
+  ])
+  expect shown_list(tab)
+    == "{ash}, {cedar}, Elm, +14 days, $100.00, Birch, Old debt, +6 days, $200.00"
 }
 
 // It leaves the date where the ledger opens.
 fn open_ending_on(tab: BrowserTab, day: Str) {
   last = "2027-{day},,Birch,North,invoice,B2,10.00,2027-03-17,"
-  choose_file(tab, "{day}.csv", "{ledger}\n{last}".bytes)
-  expect tab.has_text(css(".source"), "{day}.csv")
+  open_file(tab, "{day}.csv", with_rows(old_debt_ledger, [last]))
 }
 
 test "a ledger opens on today if it ended 1 to 14 days ago, and otherwise where it ends" {
@@ -205,7 +176,6 @@ test "today's call shows, and is saved, when a recent ledger is opened again" {
   tab.click("Log the call")
   tab.reload()
   open_ending_on(tab, "02-15")
-  expect calls(tab) == "{cedar}, {birch}" and shown_holds(tab) == ["Ash until Mar 8, 2027"]
-  tab.click("Save calls")
-  expect tab.downloads()[0].text().lines()[1..] == ["2027-03-01,Ash,2027-03-08,,,"]
+  expect shown_list(tab) == "{cedar}, {birch}" and shown_holds(tab) == ["Ash until Mar 8, 2027"]
+  expect saved_calls(tab) == ["2027-03-01,Ash,2027-03-08,,,"]
 }

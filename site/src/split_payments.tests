@@ -1,12 +1,13 @@
 // A payment counts once toward the usual delay, however many invoices it goes to.
-import test_tabs { BrowserTab, css, open_tab }
-import ./old_debts { ledger }
-import ./promising_ledger { choose, open_in, shown_list }
+import test_tabs { css }
+import ./testing/ledgers { ledger_heading, usually_on_time }
+import ./testing/shown { shown_list, shown_too_new }
+import ./testing/steps { choose, open_with }
 
 with test_tabs
 
 const one_payment = """
-  recorded,dated,customer,region,kind,invoice,amount,due,note
+  {ledger_heading}
   2026-05-01,,Ash,North,invoice,A1,100.00,2026-06-01,
   2026-05-01,,Ash,North,invoice,A2,100.00,2026-06-01,
   2026-05-01,,Ash,North,invoice,A3,100.00,2026-06-01,
@@ -23,7 +24,7 @@ const one_payment = """
 
 // The last payment has $100 that's 31 days late, and with its allocation, $300 that's 10 days late.
 const five_payments = """
-  recorded,dated,customer,region,kind,invoice,amount,due,note
+  {ledger_heading}
   2026-01-05,,Ash,North,invoice,H1,100.00,2026-02-04,
   2026-01-05,,Ash,North,invoice,H2,100.00,2026-02-04,
   2026-01-05,,Ash,North,invoice,H3,100.00,2026-01-05,
@@ -38,16 +39,10 @@ const five_payments = """
   2026-11-15,,Ash,North,invoice,A6,8000.00,2026-12-15,
   """
 
-fn open_text(text: Str) -> BrowserTab {
-  tab = open_tab("/")
-  open_in(tab, text)
-  tab
-}
-
 test "one payment that covers five invoices leaves its customer too new to rank" {
   set_time_limit(120s)
-  tab = open_text(one_payment)
-  expect shown_list(tab) == "" and tab.texts(css(".unranked button")) == ["Ash"]
+  tab = open_with(one_payment)
+  expect shown_list(tab) == "" and shown_too_new(tab) == ["Ash"]
   choose(tab, "Ash")
   expect tab.has_text(css(".verdict"), "Too new to rank")
   expect tab.count(css("#account circle:not(.open)")) == 5
@@ -55,16 +50,15 @@ test "one payment that covers five invoices leaves its customer too new to rank"
 
 test "it's one among their other payments in the median" {
   set_time_limit(120s)
-  on_time = ledger.lines().filter(it => it.contains("Ash") and it.contains(",H,"))
-  tab = open_text("{one_payment}\n{on_time.join("\n")}")
-  expect shown_list(tab) == "Ash, +76 days, $8,000.00 to chase"
+  tab = open_with(one_payment, rows: [usually_on_time("Ash")])
+  expect shown_list(tab) == "Ash, +76 days, $8,000.00"
   expect tab.texts(css(".call .usual")) == ["North · usually on time"]
 }
 
 test "a payment is as late as the average of its cents that have gone to invoices" {
   set_time_limit(120s)
   (row, usual, slip) = each(("2026-06-03,,Ash,North,allocation,A2,300.00,,", 15, 61), ("", 30, 53))
-  tab = open_text("{five_payments}\n{row}")
+  tab = open_with(five_payments, rows: [row])
   expect tab.texts(css(".call .usual")) == ["North · usually {usual} days late"]
-  expect shown_list(tab) == "Ash, +{slip} days, $8,000.00 to chase"
+  expect shown_list(tab) == "Ash, +{slip} days, $8,000.00"
 }

@@ -1,5 +1,7 @@
 import test_tabs { BrowserTab, css, open_tab, role, wait }
-import ../small_ledger { open_small, shown_rows }
+import ../testing/shown { shown_rows }
+import ../testing/small_ledger { open_small }
+import ../testing/steps { go_to }
 
 with test_tabs
 
@@ -24,7 +26,7 @@ test "their entries are listed newest first, as far as the chosen date" {
   tab.click(css(".call strong", text: "Ash"))
   tab.click(role(:tab, "All entries"))
   expect shown_rows(tab, "account")[0] == "Payment | A1 | Feb 7, 2027 | Feb 11, 2027 | $1,000.25"
-  tab.type("Date", "2027-02-10")
+  go_to(tab, "2027-02-10")
   expect shown_rows(tab, "account")[0] == "Invoice | A2 | Feb 9, 2027 | Feb 9, 2027 | $500.10"
 }
 
@@ -38,14 +40,14 @@ test "the account says why its customer is on the call list, or why not" {
   )
   tab = open_small()
   tab.click(css(".call strong", text: "Cedar"))
-  tab.type("Date", day)
+  go_to(tab, day)
   expect tab.has_text(css(".verdict"), words)
 }
 
 test "a customer can be followed back to before their first invoice" {
   tab = open_small()
   tab.click(css(".unranked button"))
-  tab.type("Date", "2027-01-01")
+  go_to(tab, "2027-01-01")
   expect tab.is_visible("They weren't on the books yet on Jan 1, 2027.")
 }
 
@@ -86,7 +88,7 @@ test "a table that fits, or is empty, shows no sign" {
   tab = open_small()
   tab.click(css(".call strong", text: "Cedar"))
   expect room_for_sign(tab) == 22.0
-  tab.type("Date", "2026-10-20")
+  go_to(tab, "2026-10-20")
   expect tab.is_visible("No invoices are open.") and tab.count(css(".sheet")) == 0
 }
 

@@ -1,7 +1,7 @@
 import test_tabs { BrowserTab, css, open_tab, role }
-import ../promising_ledger { choose }
 import ../rules/examples { entry }
-import ../small_ledger { day_zero, open_ledger }
+import ../testing/small_ledger { day_zero, open_ledger }
+import ../testing/steps { choose }
 
 with test_tabs
 

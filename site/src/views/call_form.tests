@@ -1,24 +1,25 @@
 import test_tabs { css, in_row, role, wait }
-import ../promising_ledger { choose, go_to, log_call, open_with, shown_notes, shown_promises }
-import ../small_ledger { shown_rows }
+import ../testing/ledgers { slipping_ledger }
+import ../testing/shown { shown_notes, shown_promises, shown_rows }
+import ../testing/steps { choose, go_to, log_call, open_with }
 
 with test_tabs
 
 test "a call is recorded today, whatever the date, and the next is in a week" {
-  tab = open_with([])
-  go_to(tab, "02-10")
+  tab = open_with(slipping_ledger)
+  go_to(tab, "2027-02-10")
   choose(tab, "Ash")
   log_call(tab, "Left a message")
   expect tab.value("Date") == "2027-03-01" and tab.count(css("dialog")) == 0
   expect shown_rows(tab, "call-history")
     == ["Mar 1, 2027 | Left a message | – | Mar 8, 2027 | Remove"]
-  go_to(tab, "02-28")
+  go_to(tab, "2027-02-28")
   expect tab.is_visible("None had been logged by Feb 28, 2027.")
 }
 
 test "the form says what's wrong, keeps what was typed, and logs nothing" {
   set_time_limit(120s)
-  tab = open_with([])
+  tab = open_with(slipping_ledger)
   choose(tab, "Ash")
   tab.click("Log a call")
   tab.type("Note", "Spoke to Jo")
@@ -58,7 +59,7 @@ test "the form says what's wrong, keeps what was typed, and logs nothing" {
 
 test "calls are listed newest first, and removing a promise brings back the one that it replaced" {
   set_time_limit(120s)
-  tab = open_with([])
+  tab = open_with(slipping_ledger)
   choose(tab, "Ash")
   log_call(tab, "First", amount: "100", by: "2027-03-05")
   log_call(tab, "Second")
@@ -73,7 +74,7 @@ test "calls are listed newest first, and removing a promise brings back the one 
 
 test "a page that was left open overnight records the new day, and keeps yesterday's calls" {
   set_time_limit(120s)
-  tab = open_with([])
+  tab = open_with(slipping_ledger)
   choose(tab, "Ash")
   log_call(tab, "Monday")
   wait(24h)
@@ -86,7 +87,7 @@ test "a page that was left open overnight records the new day, and keeps yesterd
 }
 
 test "a call can be logged and removed by keyboard" {
-  tab = open_with([])
+  tab = open_with(slipping_ledger)
   choose(tab, "Ash")
   tab.press_in("Log a call", "enter")
   expect tab.is_focused("Note")

@@ -1,20 +1,18 @@
-import test_tabs { BrowserTab, css, open_tab, wait }
-import ../small_ledger { open_small, shown_bars }
+import test_tabs { css, open_tab, wait }
+import ../testing/shown { saved_list, shown_bars, shown_list, shown_too_new }
+import ../testing/small_ledger { open_small }
+import ../testing/steps { go_to }
 
 with test_tabs
 
-fn shown_calls(tab: BrowserTab) -> Text {
-  tab.texts(css(".call :is(.rank, strong, .badge, .slip, .chase)")).join(", ")
-}
-
 test "those who've slipped are listed, but not one who's always slow, or a dispute" {
   tab = open_small()
-  expect shown_calls(tab)
-    == "1, Ash, +34 days, $2,999.75 to chase, 2, Cedar, +15 days, $6,000.00 to chase"
+  expect shown_list(tab) == "Ash, +34 days, $2,999.75, Cedar, +15 days, $6,000.00"
+  expect tab.texts(css(".call .rank")) == ["1", "2"]
   expect tab.texts(css(".call .usual"))
     == ["North · usually 10 days late", "South · usually on time"]
   expect tab.is_visible("2 calls for $8,999.75.")
-  expect tab.texts(css(".unranked button")) == ["Damson"]
+  expect shown_too_new(tab) == ["Damson"]
 }
 
 test "the bars show the usual delay and then the slip, on one scale" {
@@ -26,11 +24,12 @@ test "the bars show the usual delay and then the slip, on one scale" {
 
 test "the list follows the date, and marks who wasn't on it a week before" {
   tab = open_small()
-  tab.type("Date", "2027-02-26")
+  go_to(tab, "2027-02-26")
   expect tab.count(css(".call .badge")) == 0
-  tab.type("Date", "2027-02-25")
-  expect shown_calls(tab).ends_with("2, Cedar, New this week, +12 days, $6,000.00 to chase")
-  tab.type("Date", "2027-01-20")
+  go_to(tab, "2027-02-25")
+  expect shown_list(tab).ends_with(", Cedar, New this week, +12 days, $6,000.00")
+  expect tab.texts(css(".call .rank")) == ["1", "2"]
+  go_to(tab, "2027-01-20")
   expect tab.is_visible("Nobody with money to chase has slipped by 7 days or more.")
   expect tab.is_disabled("Save the call list")
 }
@@ -48,10 +47,8 @@ test "a customer filters the chart, and a region takes their place and filters t
 
 test "the list can be saved" {
   tab = open_small()
-  tab.click("Save the call list")
-  file = tab.downloads()[0]
-  expect file.name == "calls-2027-03-01.csv"
-  expect file.text().lines()[1..] == ["Ash,North,10,34,2999.75", "Cedar,South,0,15,6000.00"]
+  expect saved_list(tab) == ["Ash,North,10,34,2999.75", "Cedar,South,0,15,6000.00"]
+  expect tab.downloads()[0].name == "calls-2027-03-01.csv"
 }
 
 test "a list that's too long for its panel has a sign at its foot, which never hides the last row" {

@@ -1,5 +1,6 @@
 import test_tabs { css }
-import ../small_ledger { open_small, shown_bars, shown_rows, shown_sum }
+import ../testing/shown { shown_bars, shown_rows, shown_sum }
+import ../testing/small_ledger { open_small }
 
 with test_tabs
 

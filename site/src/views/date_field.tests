@@ -2,7 +2,7 @@
 import random
 import test_tabs { BrowserTab, css, open_tab }
 import time { Date }
-import ../small_ledger { open_small }
+import ../testing/small_ledger { open_small }
 
 with test_tabs
 

@@ -1,6 +1,8 @@
 import test_tabs { css, open_tab }
 import ../rules/ledger_file
-import ../small_ledger { choose_file, entries, open_small, shown_bars, shown_sum }
+import ../testing/shown { shown_bars, shown_sum }
+import ../testing/small_ledger { open_small, small_entries }
+import ../testing/steps { choose, choose_file, go_to }
 
 with test_tabs
 
@@ -52,7 +54,7 @@ test "filters combine, can match nothing, and come off one at a time or together
 test "a filter lasts through a change of date, but not of ledger" {
   tab = open_small()
   tab.click(region("East"))
-  tab.type("Date", "2027-01-01")
+  go_to(tab, "2027-01-01")
   expect tab.texts(css(".total :is(.name, strong)")) == ["Owed in East", "$0.00"]
   tab.click("Invent another")
   expect tab.is_visible("Total owed")
@@ -64,7 +66,7 @@ test "a filter doesn't last into another file of the same name" {
   choose_file(
     tab,
     "small.csv",
-    ledger_file.write(entries().filter(it => it.customer == "Ash")).bytes,
+    ledger_file.write(small_entries().filter(it => it.customer == "Ash")).bytes,
   )
   expect tab.texts(css(".total :is(.name, strong)")) == ["Total owed", "$3,499.85"]
 }
@@ -72,15 +74,15 @@ test "a filter doesn't last into another file of the same name" {
 test "a file opens to the same page, whatever was chosen or searched for before" {
   set_time_limit(120s)
   name = each("small.csv", "other.csv")
-  file = ledger_file.write(entries())
+  file = ledger_file.write(small_entries())
   fresh = open_tab("/")
   choose_file(fresh, name, file.bytes)
 
   used = open_small()
-  used.type("Date", "2027-02-20")
+  go_to(used, "2027-02-20")
   used.click(css(".tile.band-to_30"))
   used.click(region("South"))
-  used.click(css("#customers button", text: "Cedar"))
+  choose(used, "Cedar")
   used.type(css("#customers input"), "bir")
   used.press("enter")
   choose_file(used, name, file.bytes)

@@ -1,5 +1,5 @@
 import test_tabs { css, role }
-import ../small_ledger { open_small }
+import ../testing/small_ledger { open_small }
 
 with test_tabs
 

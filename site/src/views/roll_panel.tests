@@ -1,5 +1,6 @@
 import test_tabs { css, role }
-import ../small_ledger { open_small, shown_bars }
+import ../testing/shown { shown_bars }
+import ../testing/small_ledger { open_small }
 
 with test_tabs
 

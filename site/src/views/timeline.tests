@@ -1,6 +1,9 @@
 import test_tabs { BrowserTab, css, open_tab, wait }
 import ../rules/examples { entry }
-import ../small_ledger { choose_file, day_zero, open_ledger, open_small, shown_sum }
+import ../testing/ledgers { ledger_heading }
+import ../testing/shown { shown_sum }
+import ../testing/small_ledger { day_zero, open_ledger, open_small }
+import ../testing/steps { choose, choose_file }
 
 with test_tabs
 
@@ -94,7 +97,7 @@ test "a longer ledger puts the handle at its own end" {
 
 // A2 is open for one night, B2 for two and A3 for none. The timeline spans 420 days from January 5.
 const brief_debts = """
-  recorded,dated,customer,region,kind,invoice,amount,due,note
+  {ledger_heading}
   2026-01-05,,Ash,North,invoice,A1,2000.00,2026-02-04,
   2026-01-05,,Birch,South,invoice,B1,5000.00,2026-02-04,
   2026-03-03,,Ash,North,invoice,A2,90000.00,2026-04-02,
@@ -143,7 +146,7 @@ test "the outline tops out on the peak's day, and a debt that's paid the same da
 
 test "a customer narrows the peak" {
   tab = open_brief_debts()
-  tab.click(css("#customers button", text: "Ash"))
+  choose(tab, "Ash")
   expect peak_on(tab, "2026-06-01") == "Peak $92.0k"
 }
 
