@@ -15,6 +15,12 @@ pub fn shown_rows(tab: BrowserTab, id: Str) -> List<Text> {
   cells.chunks(tab.count(css("#{id} thead th"))).map(row => row.join(" | "))
 }
 
+// The amounts of the entries of this kind in "All entries", newest first.
+pub fn shown_amounts(tab: BrowserTab, kind: Str) -> List<Text> {
+  rows = shown_rows(tab, "account").filter(row => row.starts_with(kind))
+  rows.map(row => "{row.cut_last('|').1?.trim() else panic("it has cells")}")
+}
+
 // The call list, with each row's name, any mark, any slip and the amount to chase.
 pub fn shown_list(tab: BrowserTab) -> Text {
   words = tab.texts(css(".call :is(strong, .badge, .slip, .chase)")).filter(it => it != "")

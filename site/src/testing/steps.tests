@@ -1,5 +1,5 @@
 // Short ways for a test to work the page.
-import test_tabs { BrowserTab, css, open_tab }
+import test_tabs { BrowserTab, css, open_tab, role }
 import ./ledgers { calls_heading, with_rows }
 
 // Every test's clock starts on this day.
@@ -39,6 +39,11 @@ pub fn go_to(tab: BrowserTab, date: Str) { tab.type("Date", date) }
 
 pub fn choose(tab: BrowserTab, customer: Str) {
   tab.click(css("#customers button", text: customer))
+}
+
+pub fn show_entries(tab: BrowserTab, customer: Str) {
+  choose(tab, customer)
+  tab.click(role(:tab, "All entries"))
 }
 
 // The call is to the customer who's chosen.

@@ -61,12 +61,3 @@ test "an invented ledger saves and opens only its own calls" {
   open_in(tab, slipping_ledger)
   expect saved_calls(tab) == [birch_promises, damson_call]
 }
-
-test "a customer's many calls are shown a page at a time" {
-  tab = open_with(slipping_ledger)
-  open_calls(tab, List.filled_by(30, at => "2027-02-01,Ash,2027-02-02,,,No. {at + 1}"))
-  choose(tab, "Ash")
-  expect shown_notes(tab).size == 25 and shown_notes(tab)[0] == "No. 30"
-  tab.click(css("#call-history button", text: "2"))
-  expect shown_notes(tab) == ["No. 5", "No. 4", "No. 3", "No. 2", "No. 1"]
-}

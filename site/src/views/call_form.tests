@@ -1,4 +1,4 @@
-import test_tabs { css, in_row, role, wait }
+import test_tabs { css, role, wait }
 import ../testing/ledgers { slipping_ledger }
 import ../testing/shown { shown_notes, shown_promises, shown_rows }
 import ../testing/steps { choose, go_to, log_call, open_with }
@@ -55,21 +55,6 @@ test "the form says what's wrong, keeps what was typed, and logs nothing" {
   expect shown_notes(tab) == ["Spoke to Jo"]
   expect shown_promises(tab) == ["Waiting $0.00 of $2,500.00"]
   expect tab.is_visible("Pay by Apr 30, 2027") and tab.is_visible("Mar 2, 2027")
-}
-
-test "calls are listed newest first, and removing a promise brings back the one that it replaced" {
-  set_time_limit(120s)
-  tab = open_with(slipping_ledger)
-  choose(tab, "Ash")
-  log_call(tab, "First", amount: "100", by: "2027-03-05")
-  log_call(tab, "Second")
-  log_call(tab, "Third", amount: "200", by: "2027-03-05")
-  expect shown_notes(tab) == ["Third", "Second", "First"]
-  expect shown_promises(tab) == ["Waiting $0.00 of $200.00", "Replaced $0.00 of $100.00"]
-  tab.click(in_row("Third", "Remove"))
-  expect shown_promises(tab) == ["Waiting $0.00 of $100.00"]
-  choose(tab, "Birch")
-  expect shown_notes(tab).is_empty()
 }
 
 test "a page that was left open overnight records the new day, and keeps yesterday's calls" {

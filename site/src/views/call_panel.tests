@@ -1,7 +1,7 @@
 import test_tabs { css, open_tab, wait }
 import ../testing/shown { saved_list, shown_bars, shown_list, shown_too_new }
 import ../testing/small_ledger { open_small }
-import ../testing/steps { go_to }
+import ../testing/steps { choose, go_to, log_call }
 
 with test_tabs
 
@@ -74,4 +74,28 @@ test "another ledger's list, or a region's, starts at its first call" {
   expect tab.bounding_box(css(".scroller ol")).y < tab.bounding_box(css(".scroller")).y
   tab.click(each("Invent another", css(".regions .name", text: "North")))
   expect tab.bounding_box(css(".scroller ol")).y >= tab.bounding_box(css(".scroller")).y
+}
+
+test "those on hold can be reached under a long list, and the new parts fit a phone" {
+  set_time_limit(120s)
+  tab = open_tab("/")
+  tab.resize(1280, 800)
+  choose(tab, "Fairlight Studios")
+  log_call(tab, "x".repeat(200), amount: "100000000000.00", by: "2027-04-30")
+  tab.click("1 on hold")
+  row = tab.bounding_box(css(".holds li"))
+  expect tab.is_focused(css(".holds")) and row.overlaps(tab.bounding_box(css(".scroller")))
+  expect not row.overlaps(tab.bounding_box(css(".more")))
+
+  for width in [1280, 768, 360] {
+    tab.resize(width, 740)
+    expect not tab.overflows_horizontally(
+      css("html, .holds, #call-history :is(div:has(> table), td)")
+    )
+  }
+
+  tab.click("Log a call")
+  form = tab.bounding_box(css("dialog"))
+  expect form.x >= 0.0 and form.x + form.width <= 360.0
+  expect not tab.overflows_horizontally(css("dialog"))
 }

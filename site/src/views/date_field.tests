@@ -1,4 +1,5 @@
-// Dates that are typed a key at a time, so that the field passes through others on the way.
+// `type_keys` types a key at a time, so that the field passes through other dates on the way.
+// `tab.type` sets the whole date at once, as the field's calendar does.
 import random
 import test_tabs { BrowserTab, css, open_tab }
 import time { Date }
@@ -98,4 +99,34 @@ test "a good date that's typed over, without Enter or leaving, counts for nothin
   type_keys(tab, "01152028")
   tab.click(css("h1"))
   expect shown(tab) == ("2027-03-01", "2027-03-01")
+}
+
+test "a year outside the ledger waits for Enter, and a blank date is put back" {
+  tab = open_small()
+  tab.type("Date", "1999-03-01")
+  expect tab.is_visible("Mon, Mar 1, 2027")
+  tab.press("enter")
+  expect tab.is_visible("Thu, Aug 13, 2026") and tab.value("Date") == "2026-08-13"
+  tab.type("Date", "")
+  tab.focus("Play")
+  expect tab.value("Date") == "2026-08-13"
+}
+
+test "a click after a mistyped year acts on the books that were showing" {
+  tab = open_small()
+  tab.type("Date", "1999-03-01")
+  tab.click("Save CSV")
+  expect tab.downloads()[0].text().lines().size == 1 + 39
+}
+
+test "leaving the date field never moves the books, and it then has their date" {
+  tab = open_small()
+  for typed in ["", "0202-02-09", "2026-08-12", "2027-02-09", "2027-03-02", "9999-12-31"] {
+    tab.type("Date", "2027-02-09")
+    tab.type("Date", typed)
+    shown = tab.value("Date handle").to_int() else panic("it's a day")
+    tab.focus("Play")
+    expect tab.value("Date handle") == "{shown}"
+    expect tab.value("Date") == "{Date.from_day_number(shown)}"
+  }
 }

@@ -3,7 +3,7 @@ import ../rules/examples { entry }
 import ../testing/ledgers { ledger_heading }
 import ../testing/shown { shown_sum }
 import ../testing/small_ledger { day_zero, open_ledger, open_small }
-import ../testing/steps { choose, choose_file }
+import ../testing/steps { choose, choose_file, go_to }
 
 with test_tabs
 
@@ -27,41 +27,11 @@ test "the week buttons stop at the ends of the ledger" {
   expect tab.is_disabled("A week later")
   tab.click("A week earlier")
   expect tab.value("Date") == "2027-02-22"
-  tab.type("Date", "2026-08-15")
+  go_to(tab, "2026-08-15")
   tab.click("A week earlier")
   expect tab.value("Date") == "2026-08-13" and tab.is_disabled("A week earlier")
   tab.click("A week later")
   expect tab.value("Date") == "2026-08-20"
-}
-
-test "a year outside the ledger waits for Enter, and a blank date is put back" {
-  tab = open_small()
-  tab.type("Date", "1999-03-01")
-  expect tab.is_visible("Mon, Mar 1, 2027")
-  tab.press("enter")
-  expect tab.is_visible("Thu, Aug 13, 2026") and tab.value("Date") == "2026-08-13"
-  tab.type("Date", "")
-  tab.focus("Play")
-  expect tab.value("Date") == "2026-08-13"
-}
-
-test "a click after a mistyped year acts on the books that were showing" {
-  tab = open_small()
-  tab.type("Date", "1999-03-01")
-  tab.click("Save CSV")
-  expect tab.downloads()[0].text().lines().size == 1 + 39
-}
-
-test "leaving the date field never moves the books, and it then has their date" {
-  tab = open_small()
-  for typed in ["", "0202-02-09", "2026-08-12", "2027-02-09", "2027-03-02", "9999-12-31"] {
-    tab.type("Date", "2027-02-09")
-    tab.type("Date", typed)
-    shown = tab.value("Date handle").to_int() else panic("it's a day")
-    tab.focus("Play")
-    expect tab.value("Date handle") == "{shown}"
-    expect tab.value("Date") == "{Date.from_day_number(shown)}"
-  }
 }
 
 test "playing starts over from the end, gives way to the handle, and stops at the end" {
@@ -117,7 +87,7 @@ fn open_brief_debts() -> BrowserTab {
 }
 
 fn peak_on(tab: BrowserTab, chosen: Str) -> Text {
-  tab.type("Date", chosen)
+  go_to(tab, chosen)
   tab.texts(css(".peak")).join(" ")
 }
 

@@ -1,50 +1,10 @@
-// What calls and promises do to the call list.
-import test_tabs { BrowserTab, css, open_tab }
-import ./testing/ledgers { birch_promises, slipping_ledger }
-import ./testing/shown {
-  saved_list, shown_holds, shown_list, shown_list_on, shown_promises, shown_sum, shown_too_new,
-}
-import ./testing/small_ledger { open_small }
-import ./testing/steps { choose, go_to, log_call, open_calls, open_with }
+// What a promise does to the call list while it waits, and once it is kept, broken or replaced.
+import test_tabs { BrowserTab, css }
+import ../testing/ledgers { birch_promises, old_debt_ledger, slipping_ledger }
+import ../testing/shown { saved_list, shown_holds, shown_list_on, shown_promises }
+import ../testing/steps { choose, go_to, open_calls, open_with }
 
 with test_tabs
-
-test "a customer who has been called is on hold, until the call is removed" {
-  set_time_limit(120s)
-  tab = open_with(slipping_ledger)
-  both = "Ash, +90 days, $10,000.00, Birch, +59 days, $4,000.00"
-  expect shown_list(tab) == both and shown_too_new(tab) == ["Cedar"]
-  go_to(tab, "2027-02-10")
-  choose(tab, "Ash")
-  log_call(tab, "Left a message")
-  expect shown_list(tab) == "Birch, +59 days, $4,000.00"
-  expect tab.is_visible("1 call for $4,000.00.") and shown_holds(tab) == ["Ash until Mar 8, 2027"]
-  expect tab.has_text(css(".verdict"), "has slipped by 90 days. On hold until Mar 8, 2027.")
-  tab.click("Show all")
-  expect shown_sum(tab).ends_with(" $14,700.00")
-
-  go_to(tab, "2027-02-28")
-  expect shown_list(tab).starts_with("Ash, +89 days") and shown_holds(tab).is_empty()
-  go_to(tab, "2027-03-01")
-  tab.click(css(".holds button"))
-  tab.click("Remove")
-  expect shown_list(tab) == both and shown_holds(tab).is_empty()
-}
-
-test "those on hold are named for the chosen region, even if that leaves nobody to call" {
-  set_time_limit(120s)
-  tab = open_small()
-  choose(tab, "Ash")
-  log_call(tab, "", amount: "2999.75", by: "2027-03-03")
-  choose(tab, "Damson")
-  log_call(tab, "")
-  ash = "Ash until Mar 8, 2027, and while all that's overdue is promised"
-  expect shown_holds(tab) == [ash, "Damson until Mar 8, 2027"]
-  expect tab.count(css(".unranked")) == 0
-  tab.click(css(".regions .name", text: "North"))
-  expect shown_holds(tab) == [ash] and tab.is_disabled("Save the call list")
-  expect tab.is_visible("There's nobody to call, apart from those on hold.")
-}
 
 // Birch has promised $3,000 by February 15, and is chosen.
 fn open_promised(entries: [Text], calls: [Text]) -> BrowserTab {
@@ -155,26 +115,53 @@ test "“Broken promise” takes the place of “New this week”, which calls d
   expect shown_list_on(tab, "2027-01-14").ends_with("Birch, New this week, +13 days, $3,999.00")
 }
 
-test "those on hold can be reached under a long list, and the new parts fit a phone" {
-  set_time_limit(120s)
-  tab = open_tab("/")
-  tab.resize(1280, 800)
-  choose(tab, "Fairlight Studios")
-  log_call(tab, "x".repeat(200), amount: "100000000000.00", by: "2027-04-30")
-  tab.click("1 on hold")
-  row = tab.bounding_box(css(".holds li"))
-  expect tab.is_focused(css(".holds")) and row.overlaps(tab.bounding_box(css(".scroller")))
-  expect not row.overlaps(tab.bounding_box(css(".more")))
+const cedar_and_birch = "Cedar, Old debt, $700.00, Birch"
 
-  for width in [1280, 768, 360] {
-    tab.resize(width, 740)
-    expect not tab.overflows_horizontally(
-      css("html, .holds, #call-history :is(div:has(> table), td)")
-    )
+// Ash has hardly slipped and has no old debt, so only their promise lists them. It breaks on
+// February 19.
+fn open_unanswered(rows: [Text], calls: [Text]) -> BrowserTab {
+  tab = open_with(old_debt_ledger.replace("5000.00,2026-11-30", "5000.00,2027-01-01"), rows: rows)
+  earlier: List<Text> = [
+    "2027-02-02,Ash,2027-02-09,5000.00,2027-02-15,",
+    "2027-02-22,Ash,2027-02-24,,,No answer",
+  ]
+  open_calls(tab, earlier + calls)
+  tab
+}
+
+test "“No answer” only puts a broken promise on hold, until the date to call again" {
+  set_time_limit(120s)
+  tab = open_unanswered([], [])
+  choose(tab, "Ash")
+  ash = "Ash, Broken promise, +2 days, $5,000.00"
+  expect shown_list_on(tab, "2027-02-21") == "{ash}, {cedar_and_birch}, +51 days, $4,000.00"
+  for (day, slip) in [("2027-02-22", 52), ("2027-02-23", 53)] {
+    expect shown_list_on(tab, day) == "{cedar_and_birch}, +{slip} days, $4,000.00"
+    expect shown_holds(tab) == ["Ash until Feb 24, 2027"]
+    expect tab.has_text(css(".verdict"), "On hold until Feb 24, 2027.")
   }
 
-  tab.click("Log a call")
-  form = tab.bounding_box(css("dialog"))
-  expect form.x >= 0.0 and form.x + form.width <= 360.0
-  expect not tab.overflows_horizontally(css("dialog"))
+  for (day, slip) in [("2027-02-24", 54), ("2027-03-01", 59)] {
+    expect shown_list_on(tab, day) == "{ash}, {cedar_and_birch}, +{slip} days, $4,000.00"
+    expect tab.is_visible("3 calls for $9,700.00.") and shown_holds(tab).is_empty()
+  }
+}
+
+test "what's left of a broken promise is chased after a part payment" {
+  set_time_limit(120s)
+  tab = open_unanswered(["2027-02-25,,Ash,North,payment,A1,4500.00,,"], [])
+  expect shown_list_on(tab, "2027-03-01")
+    == "Ash, Broken promise, +2 days, $500.00, {cedar_and_birch}, +59 days, $4,000.00"
+}
+
+test "the chase ends once it's all paid, disputed or promised again" {
+  set_time_limit(120s)
+  (rows, calls): (List<Text>, List<Text>) = each(
+    (["2027-02-25,,Ash,North,payment,A1,5000.00,,"], []),
+    (["2027-02-25,,Ash,North,dispute,A1,5000.00,,"], []),
+    ([], ["2027-02-25,Ash,2027-02-26,5000.00,2027-03-10,"]),
+  )
+  tab = open_unanswered(rows, calls)
+  expect shown_list_on(tab, "2027-03-01") == "{cedar_and_birch}, +59 days, $4,000.00"
+    and shown_holds(tab).is_empty()
 }

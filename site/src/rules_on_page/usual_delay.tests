@@ -1,8 +1,8 @@
 // A payment counts once toward the usual delay, however many invoices it goes to.
 import test_tabs { css }
-import ./testing/ledgers { ledger_heading, usually_on_time }
-import ./testing/shown { shown_list, shown_too_new }
-import ./testing/steps { choose, open_with }
+import ../testing/ledgers { ledger_heading, usually_on_time }
+import ../testing/shown { shown_list, shown_too_new }
+import ../testing/steps { choose, open_with }
 
 with test_tabs
 

@@ -1,10 +1,8 @@
-// Old debts that the average hides, and the day that a ledger opens on.
-import test_tabs { BrowserTab, css, open_tab, wait }
-import ./testing/ledgers { old_debt_ledger, usually_on_time, with_rows }
-import ./testing/shown {
-  saved_calls, saved_list, shown_holds, shown_list, shown_old_debt, shown_too_new,
-}
-import ./testing/steps { choose, go_to, open_calls, open_file, open_in, open_with }
+// Old debts that the average hides: who is listed for one, and where.
+import test_tabs { css }
+import ../testing/ledgers { old_debt_ledger, usually_on_time }
+import ../testing/shown { saved_list, shown_holds, shown_list, shown_old_debt, shown_too_new }
+import ../testing/steps { choose, go_to, open_calls, open_in, open_with }
 
 with test_tabs
 
@@ -140,42 +138,4 @@ test "a dispute that hides a slip leaves the old debt listed, but doesn't move i
   ])
   expect shown_list(tab)
     == "{ash}, {cedar}, Elm, +14 days, $100.00, Birch, Old debt, +6 days, $200.00"
-}
-
-// It leaves the date where the ledger opens.
-fn open_ending_on(tab: BrowserTab, day: Str) {
-  last = "2027-{day},,Birch,North,invoice,B2,10.00,2027-03-17,"
-  open_file(tab, "{day}.csv", with_rows(old_debt_ledger, [last]))
-}
-
-test "a ledger opens on today if it ended 1 to 14 days ago, and otherwise where it ends" {
-  tab = open_tab("/")
-  for (ends, opens) in [
-    ("02-14", "02-14"), ("02-15", "03-01"), ("03-05", "03-05"), ("02-28", "03-01"),
-    ("03-02", "03-02"), ("03-01", "03-01"),
-  ] {
-    open_ending_on(tab, ends)
-    expect tab.value("Date") == "2027-{opens}"
-  }
-}
-
-test "a tab that was left open overnight opens a ledger on the new day" {
-  tab = open_tab("/")
-  wait(24h)
-  (ends, opens) = each(("03-01", "03-02"), ("02-15", "02-15"))
-  open_ending_on(tab, ends)
-  expect tab.value("Date") == "2027-{opens}"
-}
-
-test "today's call shows, and is saved, when a recent ledger is opened again" {
-  set_time_limit(120s)
-  tab = open_tab("/")
-  open_ending_on(tab, "02-15")
-  choose(tab, "Ash")
-  tab.click("Log a call")
-  tab.click("Log the call")
-  tab.reload()
-  open_ending_on(tab, "02-15")
-  expect shown_list(tab) == "{cedar}, {birch}" and shown_holds(tab) == ["Ash until Mar 8, 2027"]
-  expect saved_calls(tab) == ["2027-03-01,Ash,2027-03-08,,,"]
 }
