@@ -11,6 +11,7 @@ const birch = "Birch, +59 days, $4,000.00"
 const cedar = "Cedar, Old debt, $700.00"
 
 const ash_owes_more = "2027-01-27,,Ash,North,invoice,A3,2000.00,2027-02-26,"
+const cedar_owes_more = "2027-01-16,,Cedar,North,invoice,C2,9000.00,2027-02-15,"
 
 test "the panel gives what's over 90 days overdue, less credits and what's promised" {
   set_time_limit(120s)
@@ -47,9 +48,7 @@ test "the order goes by the old debt and then the name, and the row has all that
     ("5000.00", "$5,000.00", "{ash}, Cedar, Old debt, $14,000.00"),
     ("5000.01", "$5,000.01", "Cedar, Old debt, $14,000.01, {ash}"),
   )
-  tab = open_with(old_debt_ledger.replace("C1,700.00", "C1,{amount}"), rows: [
-    "2027-01-16,,Cedar,North,invoice,C2,9000.00,2027-02-15,",
-  ])
+  tab = open_with(old_debt_ledger.replace("C1,700.00", "C1,{amount}"), rows: [cedar_owes_more])
   expect shown_list(tab) == "{list}, {birch}"
   choose(tab, "Cedar")
   expect shown_old_debt(tab) == ["{shown} of old debt"]
@@ -103,10 +102,27 @@ test "someone who's kept off the list by a promise is on hold, with just what's 
 }
 
 test "someone who's too new, and has promised their old debt, is named only as on hold" {
-  tab = open_with(old_debt_ledger, rows: ["2027-01-16,,Cedar,North,invoice,C2,9000.00,2027-02-15,"])
+  tab = open_with(old_debt_ledger, rows: [cedar_owes_more])
   open_calls(tab, ["2027-02-22,Cedar,2027-02-23,700.00,2027-03-10,"])
   expect shown_list(tab) == "{ash}, {birch}" and shown_too_new(tab).is_empty()
   expect shown_holds(tab) == ["Cedar while their old debt is promised"]
+}
+
+test "a promise of $1.00 holds someone who's too new only if their old debt would list them" {
+  set_time_limit(120s)
+  (oldest, promised, holds, too_new): (Text, Text, List<Text>, List<Text>) = each(
+    ("100.00", "1.00", ["Cedar while all but $99.00 of their old debt is promised"], []),
+    ("99.99", "1.00", [], ["Cedar"]),
+    ("99.99", "9099.99", ["Cedar while all that's overdue is promised"], []),
+  )
+  tab = open_with(old_debt_ledger.replace("C1,700.00", "C1,{oldest}"), rows: [cedar_owes_more])
+  open_calls(tab, ["2027-02-22,Cedar,2027-02-23,{promised},2027-03-30,"])
+  expect shown_list(tab) == "{ash}, {birch}"
+  expect shown_holds(tab) == holds and shown_too_new(tab) == too_new
+  if not too_new.is_empty() {
+    choose(tab, "Cedar")
+    expect shown_old_debt(tab) == ["$98.99 of old debt"]
+  }
 }
 
 test "a broken promise keeps its own place and mark" {

@@ -1,8 +1,10 @@
 // What a promise does to the call list while it waits, and once it is kept, broken or replaced.
 import test_tabs { BrowserTab, css }
 import ../testing/ledgers { birch_promises, old_debt_ledger, slipping_ledger }
-import ../testing/shown { saved_list, shown_holds, shown_list_on, shown_promises }
-import ../testing/steps { choose, go_to, open_calls, open_with }
+import ../testing/shown {
+  saved_list, shown_holds, shown_list, shown_list_on, shown_notes, shown_promises,
+}
+import ../testing/steps { choose, go_to, open_calls, open_in, open_with }
 
 with test_tabs
 
@@ -164,4 +166,20 @@ test "the chase ends once it's all paid, disputed or promised again" {
   tab = open_unanswered(rows, calls)
   expect shown_list_on(tab, "2027-03-01") == "{cedar_and_birch}, +59 days, $4,000.00"
     and shown_holds(tab).is_empty()
+}
+
+test "a broken promise is chased for the last cent that credit leaves, and then holds nobody" {
+  set_time_limit(120s)
+  ledger = old_debt_ledger.replace("5000.00,2026-11-30", "5000.00,2027-01-01")
+  others = "{cedar_and_birch}, +59 days, $4,000.00"
+  tab = open_with(ledger, rows: ["2027-02-25,,Ash,North,credit_note,,4999.99,,"])
+  open_calls(tab, ["2027-02-02,Ash,2027-02-09,5000.00,2027-02-15,"])
+  expect shown_list(tab) == "Ash, Broken promise, +2 days, $0.01, {others}"
+
+  open_in(tab, ledger, rows: ["2027-02-25,,Ash,North,credit_note,,5000.00,,"])
+  choose(tab, "Ash")
+  expect shown_list(tab) == others and shown_holds(tab).is_empty()
+  expect shown_promises(tab) == ["Broken $0.00 of $5,000.00"]
+  open_calls(tab, ["2027-02-26,Ash,2027-03-05,,,Called again"])
+  expect shown_notes(tab)[0] == "Called again" and shown_holds(tab).is_empty()
 }

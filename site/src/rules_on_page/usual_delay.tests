@@ -62,3 +62,24 @@ test "a payment is as late as the average of its cents that have gone to invoice
   expect tab.texts(css(".call .usual")) == ["North · usually {usual} days late"]
   expect shown_list(tab) == "Ash, +{slip} days, $8,000.00"
 }
+
+// $100 of it is 10 days late and $200 is 16 days early, so the five are -20, -20, -8, 0 and 0.
+test "a payment in advance that's split is rounded down, toward early" {
+  tab = open_with(ledger_heading, rows: [
+    "2026-01-05,,Ash,North,invoice,H1,100.00,2026-02-04,",
+    "2026-01-05,,Ash,North,invoice,H2,100.00,2026-02-04,",
+    "2026-01-05,,Ash,North,invoice,H3,100.00,2026-02-24,",
+    "2026-01-05,,Ash,North,invoice,H4,100.00,2026-02-24,",
+    "2026-02-04,,Ash,North,payment,H1,100.00,,",
+    "2026-02-04,,Ash,North,payment,H2,100.00,,",
+    "2026-02-04,,Ash,North,payment,H3,100.00,,",
+    "2026-02-04,,Ash,North,payment,H4,100.00,,",
+    "2026-04-01,,Ash,North,invoice,A1,100.00,2026-05-01,",
+    "2026-05-11,,Ash,North,payment,A2,300.00,,",
+    "2026-05-12,,Ash,North,allocation,A1,100.00,,",
+    "2026-05-13,,Ash,North,invoice,A2,200.00,2026-05-27,",
+    "2026-11-15,,Ash,North,invoice,A6,8000.00,2026-12-15,",
+  ])
+  expect tab.texts(css(".call .usual")) == ["North · usually 8 days early"]
+  expect shown_list(tab) == "Ash, +84 days, $8,000.00"
+}

@@ -35,6 +35,16 @@ test "a file with a call from after today is refused for its line, and adds noth
   expect saved_calls(tab) == [birch_promises]
 }
 
+test "a file of calls is refused for a short row of commas, or for not being text" {
+  tab = open_with(slipping_ledger)
+  open_calls(tab, [",,,"])
+  reason = "on line 2, a row has a different number of cells than the header"
+  expect tab.is_visible("calls.csv wasn't opened: {reason}.")
+  tab.add_file("picture.csv", "text/csv", [0xff, 0xd8])
+  tab.type("Open calls", "picture.csv")
+  expect tab.is_visible("picture.csv wasn't opened: it isn't UTF-8 text.")
+}
+
 test "a day's calls go in the order that they were added, from the form or from a file" {
   set_time_limit(120s)
   tab = open_with(slipping_ledger)

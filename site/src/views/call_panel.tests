@@ -1,5 +1,5 @@
 import test_tabs { css, open_tab, wait }
-import ../testing/shown { saved_list, shown_bars, shown_list, shown_too_new }
+import ../testing/shown { saved_list, shown_bars, shown_list, shown_sum, shown_too_new }
 import ../testing/small_ledger { open_small }
 import ../testing/steps { choose, go_to, log_call }
 
@@ -13,6 +13,17 @@ test "those who've slipped are listed, but not one who's always slow, or a dispu
     == ["North · usually 10 days late", "South · usually on time"]
   expect tab.is_visible("2 calls for $8,999.75.")
   expect shown_too_new(tab) == ["Damson"]
+}
+
+test "the first invented ledger has twelve calls, and two customers who are too new" {
+  tab = open_tab("/")
+  expect shown_sum(tab).ends_with(" $933,617.92") and tab.is_visible("12 calls for $287,545.79.")
+  list = shown_list(tab).replace("New this week, ", "")
+  expect list.starts_with(
+    "Fairlight Studios, +55 days, $48,385.61, Foxglove Nurseries, +55 days, $37,479.11, "
+  )
+  expect list.ends_with(", Willow Veterinary, +14 days, $741.72")
+  expect shown_too_new(tab) == ["Umber Paints", "Orchard Street Deli"]
 }
 
 test "the bars show the usual delay and then the slip, on one scale" {

@@ -1,7 +1,7 @@
 // Opening, refusing and saving a ledger.
 import test_tabs { css, open_tab }
-import ../testing/ledgers { lone_ledger, old_debt_ledger, with_rows }
-import ../testing/shown { shown_list_on, shown_sum }
+import ../testing/ledgers { ledger_heading, lone_ledger, old_debt_ledger, with_rows }
+import ../testing/shown { shown_list, shown_list_on, shown_sum }
 import ../testing/small_ledger { open_small }
 import ../testing/steps { choose_file, go_to, open_calls, open_in, open_with }
 
@@ -87,6 +87,29 @@ test "two customers may share an invoice number, however it's written" {
   tab = open_with(lone_ledger, rows: ["2026-09-01,,Birch,North,invoice,a1,1.00,2026-10-01,"])
   go_to(tab, "2026-12-01")
   expect shown_sum(tab) == "$0.00 $0.00 $0.00 $10,001.00 $0.00 $0.00 $10,001.00"
+}
+
+test "names that differ only in their inner spaces are two customers" {
+  tab = open_with(ledger_heading, rows: [
+    "2026-10-01,,Ash Ltd,North,invoice,A1,10000.00,2026-10-31,",
+    "2026-10-30,,Ash  Ltd,North,payment,A1,10000.00,,",
+  ])
+  expect shown_sum(tab) == "$0.00 $0.00 $0.00 $0.00 $10,000.00 $10,000.00 $0.00"
+  expect shown_list(tab) == "Ash Ltd, Old debt, $10,000.00"
+}
+
+test "a second spelling is reported ahead of a repeated invoice, and a short row is refused" {
+  set_time_limit(120s)
+  repeated = "2027-01-02,,Ash,North,invoice,A1,1.00,2027-02-01,"
+  respelled = "2027-01-02,,ASH,North,invoice,A3,1.00,2027-02-01,"
+  (rows, reason): (List<Text>, Text) = each(
+    ([repeated, respelled], `line 20 has the customer "ASH", which line 2 writes as "Ash"`),
+    ([repeated], "line 19 repeats invoice A1"),
+    ([",,,"], "a row has a different number of cells than the header, on line 19"),
+  )
+  tab = open_tab("/")
+  choose_file(tab, "ledger.csv", with_rows(old_debt_ledger, rows).bytes)
+  expect tab.is_visible("ledger.csv wasn't opened: {reason}.")
 }
 
 fn with_a_blank_fourth_line() -> Text {
