@@ -2,12 +2,13 @@
 import ./account { Account, Credit, Payment, adds_prepayments, are_more_disputed, prepaid }
 import ./bands { Band, open_in }
 import ./books { Books, agrees_with, entries_of, rebuild }
-import ./calls { Call, call_for, call_in, call_list, old_debt, ranks_no_higher, to_chase }
+import ./call_list { CallList, is_ranked, outcome_in }
 import ./debt { Debt }
 import ./diary { Diary, Filed }
 import ./habit { cent_days_of, cents_of, earlier_delays, recent_days, usual_delay }
 import ./ledger { Day, Entry }
 import ./order { goes_before, in_order, in_order_sorts, is_in_order, with_entry }
+import ./outcome { Listing, old_debt, outcome_for, to_chase }
 import ./promises { FollowUp }
 
 part proofs/disputed_ledgers, proofs/disputed_places, proofs/disputed_slip
@@ -66,31 +67,31 @@ pub proof fn disputes_never_raise_a_customer(
 ) {
   spec books = rebuild(ledger, day)
   spec plain_books = rebuild(plain, day)
-  spec calls = call_list(books.accounts, Diary(log, books))
-  spec plain_calls = call_list(plain_books.accounts, Diary(log, plain_books))
+  spec rows = CallList(books.accounts, Diary(log, books)).listed
+  spec plain_rows = CallList(plain_books.accounts, Diary(log, plain_books)).listed
 
   require adds_disputes(ledger, plain, customer)
 
-  claim every place, call in calls {
-    if call.customer == customer { is_listed_as_high(call, place, plain_calls) }
+  claim every place, row in rows {
+    if row.customer == customer { is_listed_as_high(row, place, plain_rows) }
   } by {
     rebuilding_keeps_disputes(ledger, plain, customer, day)
     disputes_leave_the_payments(books.entries, plain_books.entries, customer)
-    lists_compare(books, plain_books, calls, plain_calls, customer, Diary(log, books))
-    the_place_is_no_higher(calls, plain_calls, place)
+    lists_compare(books, plain_books, rows, plain_rows, customer, Diary(log, books))
+    the_place_is_no_higher(rows, plain_rows, place)
   }
 }
 
-spec fn is_listed_as_high(call: Call, place: Int, calls: [Call]) -> Bool {
-  any at, other in calls { at <= place and is_no_worse(call, other) }
+spec fn is_listed_as_high(row: Listing, place: Int, rows: [Listing]) -> Bool {
+  any at, other in rows { at <= place and is_no_worse(row, other) }
 }
 
-spec fn is_no_worse(call: Call, other: Call) -> Bool {
-  call.customer == other.customer
-    and call.section == other.section
-    and call.old_debt <= other.old_debt
-    and call.slip() <= other.slip()
-    and call.to_chase <= other.to_chase
+spec fn is_no_worse(row: Listing, other: Listing) -> Bool {
+  row.customer == other.customer
+    and row.section == other.section
+    and row.old_debt <= other.old_debt
+    and row.slip() <= other.slip()
+    and row.to_chase <= other.to_chase
 }
 
 // If the customer is on the list after a dispute, then they were on it before, with at least as
@@ -104,12 +105,12 @@ pub proof fn a_dispute_never_raises(
 ) {
   require after.is_more_disputed_than(before)
   claim after.owed == before.owed
-  claim if call_for(after, day, follow_up) is some(call) {
-    call_for(before, day, follow_up) is some(earlier)
-      and call.section == earlier.section
-      and call.old_debt <= earlier.old_debt
-      and call.slip() <= earlier.slip()
-      and call.to_chase <= earlier.to_chase
+  claim if outcome_for(after, day, follow_up).listing() is some(row) {
+    outcome_for(before, day, follow_up).listing() is some(earlier)
+      and row.section == earlier.section
+      and row.old_debt <= earlier.old_debt
+      and row.slip() <= earlier.slip()
+      and row.to_chase <= earlier.to_chase
   }
 
   prove to_chase(after, day) <= to_chase(before, day)
@@ -123,11 +124,11 @@ pub proof fn a_dispute_never_raises(
   }
 }
 
-// Someone who never disputed anything, and is listed for old debt, is always among the old debts.
+// Someone who never disputed anything, and is listed for old debt, is always ahead of the ranking.
 pub proof fn only_disputes_keep_an_old_debt_down(account: Account, day: Day, follow_up: FollowUp) {
   require never_disputed(account)
-  claim if call_for(account, day, follow_up) is some(call) {
-    call.is_for_old_debt() == (call.section is :old_debts)
+  claim if outcome_for(account, day, follow_up).listing() is some(row) {
+    (row.reason is :old_debt) == (row.section is :ahead_of_ranking)
   }
 
   if usual_delay(account, day) is some(usual) { the_plain_slip_is_the_most(account, day, usual) }

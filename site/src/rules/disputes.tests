@@ -13,17 +13,13 @@ test "a customer is never worse off than if a dispute hadn't been raised" (steps
       if raised.kind is not :dispute { continue }
       undisputed = rebuild(entries[..at] + entries[at + 1..], day).accounts
       expect accounts.map(it => it.owed) == undisputed.map(it => it.owed)
-      plain_calls = call_list(undisputed, Diary.blank(day))
-      for place, call in call_list(accounts, Diary.blank(day)) {
-        was = plain_calls.find_where(it => it.customer == call.customer)
-          else panic("a dispute put {call.customer} on the list")
-        expect call.slip() <= plain_calls[was].slip()
-        expect call.to_chase <= plain_calls[was].to_chase
-        expect if call.customer == raised.customer {
-          place >= was
-        } else {
-          call == plain_calls[was]
-        }
+      plain_rows = CallList(undisputed, Diary.blank(day)).listed
+      for place, row in CallList(accounts, Diary.blank(day)).listed {
+        was = plain_rows.find_where(it => it.customer == row.customer)
+          else panic("a dispute put {row.customer} on the list")
+        expect row.slip() <= plain_rows[was].slip()
+        expect row.to_chase <= plain_rows[was].to_chase
+        expect if row.customer == raised.customer { place >= was } else { row == plain_rows[was] }
       }
     }
   }
@@ -35,8 +31,9 @@ test "disputed money that was paid long ago doesn't put a slow payer on the list
     + [entry(100, :invoice(160), "A", 1000)]
   disputes = List.filled_by(5, at => entry(20, :dispute, "slow H{at}", 1000))
   ledger = each(plain, plain + disputes)
-  expect [200, 206, 207].map(day => call_list(rebuild(ledger, day).accounts, Diary.blank(day)).size)
-    == [0, 0, 1]
+  expect [200, 206, 207].map(
+    day => CallList(rebuild(ledger, day).accounts, Diary.blank(day)).listed.size
+  ) == [0, 0, 1]
 }
 
 // Without the second dispute, the first resolution would end it all, and the clock start on
@@ -50,5 +47,6 @@ test "money that a resolution leaves disputed can't have its clock started befor
     Entry { ..entry(160, :resolution, "A", 0), dated: 110 },
   ]
   ledger = each(plain, plain + [entry(102, :dispute, "A", 1000)])
-  expect call_list(rebuild(ledger, 220).accounts, Diary.blank(220)).map(call => call.slip()) == [70]
+  expect CallList(rebuild(ledger, 220).accounts, Diary.blank(220)).listed.map(row => row.slip())
+    == [70]
 }

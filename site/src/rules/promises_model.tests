@@ -2,12 +2,13 @@
 // what's overdue and what's old from the rules, since slow_model.tests checks those, and nothing
 // else.
 import ./books { rebuild }
-import ./calls { call_list, is_named_as_too_new, old_debt, on_hold, to_chase }
+import ./call_list { CallList }
 import ./diary { Diary }
 import ./examples { called, entry, history, log_of, promised }
 import ./habit { habit_of }
 import ./ledger { Day, Entry, Kind }
 import ./logged_call { LoggedCall }
+import ./outcome { old_debt, to_chase }
 import ./promises { state_of }
 
 data Word { amount: Int, by: Day, state: Text = "Waiting", payments: List<Entry> = [] }
@@ -100,6 +101,7 @@ test "the promises, the list and who's on hold match the model on every day" (ev
     undisputed = rebuild(ledger.filter(it => it.kind is not :dispute), day).accounts
     var first = List<(Int, Text)>(), second = List<(Int, Text, Int)>()
     var rest = List<(Int, Int, Text)>(), held = List<Text>(), marked = List<Text>()
+    var too_new = List<Text>()
     for place, account in books.accounts {
       name = account.customer
       edit model = models.get_or_insert(name, Model {})
@@ -119,7 +121,6 @@ test "the promises, the list and who's on hold match the model on every day" (ev
         overdue - model.words.filter(it => it.state == "Waiting").sum(it => it.amount - it.paid())
       oldest = old_debt(account, day, 0)
       old_left = oldest - (overdue - left)
-      var is_too_new = false
       if overdue > 0 and model.words.last()?.state == "Broken" {
         if model.is_called_since_breaking and day < model.again {
           held.push(name)
@@ -143,20 +144,19 @@ test "the promises, the list and who's on hold match the model on every day" (ev
         } else if slip is some(days) {
           rest.push((-days, -left, name))
         } else {
-          is_too_new = true
+          too_new.push(name)
         }
       }
-
-      expect is_named_as_too_new(account, day, diary.follow_up(name)) == is_too_new
     }
 
-    listed = call_list(books.accounts, diary)
-    expect listed.filter(it => it.is_for_old_debt()).map(it => it.customer).sorted()
+    list = CallList(books.accounts, diary)
+    expect list.listed.filter(it => it.reason is :old_debt).map(it => it.customer).sorted()
       == marked.sorted()
-    expect listed.map(it => (it.customer, it.to_chase, it.is_broken()))
+    expect list.listed.map(it => (it.customer, it.to_chase, it.reason is :broken_promise))
       == first.sorted().map(it => (it.1, -it.0, true))
         + second.sorted().map(it => (it.1, it.2, false))
         + rest.sorted().map(it => (it.2, -it.1, false))
-    expect on_hold(books.accounts, diary).map(it => it.customer) == held.sorted()
+    expect list.held.map(it => it.customer) == held.sorted()
+    expect list.too_new.map(it => it.customer) == too_new
   }
 }

@@ -1,10 +1,10 @@
 // README.md's decisions about the usual delay, the slip and what's to chase, worked out a cent at a
 // time. It shares no code with the rules, so that a mistake in one shows up against the other.
 import ./books { rebuild }
-import ./calls { old_debt, to_chase }
 import ./examples { entry, history }
 import ./habit { Habit, habit_of }
 import ./ledger { Cents, Day, Entry, Kind }
+import ./outcome { old_debt, to_chase }
 
 data Cent { invoice: Text, due: Day, is_disputed: Bool = false, released_on: Day = Int.min_value() }
 data Paid { source: Int, on: Day, cents: List<Cent> }

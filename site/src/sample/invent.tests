@@ -1,6 +1,6 @@
 import ../rules/bands { Band, age, combine }
 import ../rules/books { rebuild }
-import ../rules/calls { call_list }
+import ../rules/call_list { CallList }
 import ../rules/diary { Diary }
 
 const today = 20_878
@@ -24,5 +24,5 @@ test "a ledger ends with money in every band, part-paid invoices and some custom
   aging = combine(accounts.map(account => age(account, today)))
   expect Band.all.all(band => aging.in_band(band) > 0)
   expect accounts.any(account => account.invoices.any(it => 0 < it.open.total < it.amount))
-  expect 4 <= call_list(accounts, Diary.blank(today)).size <= accounts.size / 2
+  expect 4 <= CallList(accounts, Diary.blank(today)).listed.size <= accounts.size / 2
 }

@@ -2,8 +2,8 @@ import widgets/tabs
 import ../call_log
 import ../desk
 import ../rules/account { Account }
-import ../rules/calls { call_for, hold_for, least_slip, old_debt, to_chase }
 import ../rules/habit { habit_of, least_payments, recent_days }
+import ../rules/outcome { Listing, least_slip, old_debt, outcome_for, to_chase }
 import ../scope
 import ./account_tables { Entries, OpenInvoices }
 import ./call_form { LogCallButton }
@@ -93,10 +93,16 @@ fn verdict(own: Account) -> Text {
 // It's none for a customer who's neither listed nor on hold.
 fn advice_for(own: Account) -> Text? {
   follow_up = call_log.diary.follow_up(own.customer)
-  if hold_for(own, desk.day, follow_up) is some(hold) { return "On hold {hold_reason(hold)}." }
-  call = try call_for(own, desk.day, follow_up)
-  about = money(call.to_chase)
-  if call.is_broken() { return "Broken promise: call about {about}." }
-  if follow_up.promised == 0 { return "Call about {about}." }
-  "Call about {about}, which leaves out {money(follow_up.promised)} that's promised."
+  match outcome_for(own, desk.day, follow_up) {
+    :listed(listing) => call_about(listing, follow_up.promised)
+    :held(hold) => "On hold {hold_reason(hold)}."
+    :too_new(_) | :no_call => none
+  }
+}
+
+fn call_about(listing: Listing, promised: Int) -> Text {
+  about = money(listing.to_chase)
+  if listing.reason is :broken_promise { return "Broken promise: call about {about}." }
+  if promised == 0 { return "Call about {about}." }
+  "Call about {about}, which leaves out {money(promised)} that's promised."
 }

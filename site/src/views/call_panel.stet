@@ -4,9 +4,10 @@ import time { Date }
 import ../call_log
 import ../desk
 import ../rules/books { rebuild }
-import ../rules/calls { Call, call_list, is_named_as_too_new, least_slip, on_hold }
+import ../rules/call_list { CallList }
 import ../rules/diary { Diary }
 import ../rules/ledger { Dollars }
+import ../rules/outcome { Listing, Section, least_slip }
 import ../scope
 import ./call_files { CallFileButtons }
 import ./habit_chart { HabitChart }
@@ -14,20 +15,19 @@ import ./saving { save_csv }
 import ./scroller { Scroller }
 import ./words { days, hold_reason, lateness, money, percent }
 
-live listed =
-  call_list(desk.known.accounts, call_log.diary).filter(call => scope.includes_region(call.region))
-
-live held =
-  on_hold(desk.known.accounts, call_log.diary).filter(it => scope.includes_region(it.region))
+live all_regions = CallList(desk.known.accounts, call_log.diary)
+live listed = @all_regions.listed.filter(it => scope.includes_region(it.region))
+live held = @all_regions.held.filter(it => scope.includes_region(it.region))
+live too_new = @all_regions.too_new.filter(it => scope.includes_region(it.region))
 
 // “New this week” ignores calls, so coming off hold doesn't make anyone new.
 live a_week_ago = rebuild(desk.known.entries, desk.day - 7)
 
 live listed_a_week_ago =
-  call_list(@a_week_ago.accounts, Diary.blank(@a_week_ago.day)).map(call => call.customer)
+  CallList(@a_week_ago.accounts, Diary.blank(@a_week_ago.day)).listed.map(row => row.customer)
 
 // The bars share one scale, so that they can be compared.
-live longest = @listed.map(call => max(call.habit?.usual else 0, 0) + call.slip()).max() else 0
+live longest = @listed.map(row => max(row.habit?.usual else 0, 0) + row.slip()).max() else 0
 
 pub view CallPanel() {
   <section class="card panel calls">
@@ -36,9 +36,7 @@ pub view CallPanel() {
         <h2>
           "Call this week" if scope.region is some(name) { " in {name}" }
         </h2>
-        <p>
-          {caption(@listed.any(it => it.is_broken()), @listed.any(it => it.section is :old_debts))}
-        </p>
+        <p>{caption(has_section(:top), has_section(:ahead_of_ranking))}</p>
       </hgroup>
       <button
         class="ghost icon"
@@ -58,7 +56,7 @@ pub view CallPanel() {
           <p class="empty">"There's nobody to call, apart from those on hold."</p>
         } else {
           <ol>
-            for at, call in @listed { <CallRow call={call} rank={at + 1}/> }
+            for at, row in @listed { <CallRow row={row} rank={at + 1}/> }
           </ol>
         }
         if not @held.is_empty() { <Holds/> }
@@ -68,6 +66,8 @@ pub view CallPanel() {
   </section>
 }
 
+fn has_section(section: Section) -> Bool { @listed.any(it => it.section == section) }
+
 table caption(has_broken_promises: Bool, has_old_debts: Bool) -> Str {
   true  | true  => "Broken promises, old debts, then by slip."
   true  | false => "Broken promises, then by slip from usual delay."
@@ -75,42 +75,38 @@ table caption(has_broken_promises: Bool, has_old_debts: Bool) -> Str {
   false | false => "Ranked by slip from their own usual delay."
 }
 
-view CallRow(call: Call, rank: Int) {
+view CallRow(row: Listing, rank: Int) {
   <li>
     <button
       class="plain choice call"
-      aria-pressed={scope.customer == call.customer}
-      on.click={scope.toggle_customer(call.customer)}
+      aria-pressed={scope.customer == row.customer}
+      on.click={scope.toggle_customer(row.customer)}
     >
       <span class="rank">"{rank}"</span>
       <span class="who">
-        <strong>{call.customer}</strong>
-        if call.is_broken() {
-          <span class="badge danger">"Broken promise"</span>
-        } else if call.is_for_old_debt() {
-          <span class="badge primary">"Old debt"</span>
-        } else if not @listed_a_week_ago.has(call.customer) {
-          <span class="badge warning">"New this week"</span>
+        <strong>{row.customer}</strong>
+        match row.reason {
+          :broken_promise => <span class="badge danger">"Broken promise"</span>
+          :old_debt => <span class="badge primary">"Old debt"</span>
+          :slip => if not @listed_a_week_ago.has(row.customer) {
+            <span class="badge warning">"New this week"</span>
+          }
         }
       </span>
       <span class="slip">
-        if call.habit is some(habit) { "+{days(habit.slip)}" }
+        if row.habit is some(habit) { "+{days(habit.slip)}" }
       </span>
       <small class="usual">
-        "{call.region} · "
-        if call.habit is some(habit) {
-          "usually {lateness(habit.usual)}"
-        } else {
-          "too new to rank"
-        }
+        "{row.region} · "
+        if row.habit is some(habit) { "usually {lateness(habit.usual)}" } else { "too new to rank" }
       </small>
-      <small class="chase">"{money(call.to_chase)} to chase"</small>
+      <small class="chase">"{money(row.to_chase)} to chase"</small>
       <span class="delay" aria-hidden="true">
-        <span style.width="{percent(max(call.habit?.usual else 0, 0), @longest)}%"></span>
-        <span style.width="{percent(call.slip(), @longest)}%"></span>
+        <span style.width="{percent(max(row.habit?.usual else 0, 0), @longest)}%"></span>
+        <span style.width="{percent(row.slip(), @longest)}%"></span>
       </span>
     </button>
-    if scope.chosen_account is some(own) and own.customer == call.customer {
+    if scope.chosen_account is some(own) and own.customer == row.customer {
       <div class="evidence">
         <small class="muted">"Days late, by due date"</small>
         <HabitChart own={own} day={desk.day} height={96}/>
@@ -123,16 +119,11 @@ view CallRow(call: Call, rank: Int) {
 }
 
 view Footnotes() {
-  live unranked = desk.known.accounts
-    .filter(it => scope.includes_region(it.region))
-    .filter(it => is_named_as_too_new(it, desk.day, call_log.diary.follow_up(it.customer)))
-    .map(it => it.customer)
-
   <footer>
     <p>
       if not @listed.is_empty() {
         <strong>
-          "{@listed.size.with_noun("call", "calls")} for {money(@listed.sum(call => call.to_chase))}."
+          "{@listed.size.with_noun("call", "calls")} for {money(@listed.sum(row => row.to_chase))}."
         </strong>
       }
       if not @held.is_empty() {
@@ -140,11 +131,11 @@ view Footnotes() {
       }
       " Disputed money never counts."
     </p>
-    if not @unranked.is_empty() {
+    if not @too_new.is_empty() {
       <p class="unranked">
         "Overdue, but too new to rank:"
-        for name in @unranked {
-          <button class="link" on.click={scope.toggle_customer(name)}>{name}</button>
+        for it in @too_new {
+          <button class="link" on.click={scope.toggle_customer(it.customer)}>{it.customer}</button>
         }
       </p>
     }
@@ -181,9 +172,9 @@ fn go_to_holds() {
 fn save() {
   var sheet = csv.Writer.for_people(',')
   sheet.write_row(["Customer", "Region", "Usual delay in days", "Slip in days", "To chase"])
-  for call in @listed {
-    (usual, slip) = call.habit.map(it => ("{it.usual}", "{it.slip}")) else ("", "")
-    sheet.write_row([call.customer, call.region, usual, slip, "{Dollars.units(call.to_chase)}"])
+  for row in @listed {
+    (usual, slip) = row.habit.map(it => ("{it.usual}", "{it.slip}")) else ("", "")
+    sheet.write_row([row.customer, row.region, usual, slip, "{Dollars.units(row.to_chase)}"])
   }
 
   save_csv("calls-{Date.from_day_number(desk.day)}.csv", sheet.take_text())

@@ -1,8 +1,8 @@
 import icons { Icon }
 import widgets/dialog
 import ../desk { days_kept_current }
-import ../rules/calls { least_old_debt, least_slip }
 import ../rules/habit { least_payments, recent_days }
+import ../rules/outcome { least_old_debt, least_slip }
 import ../rules/promises { days_of_grace }
 import ./words { money }
 

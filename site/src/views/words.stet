@@ -2,8 +2,8 @@
 import locale
 import messages { DateStyle }
 import time { Date }
-import ../rules/calls { Hold, Promised }
 import ../rules/ledger { Day }
+import ../rules/outcome { Hold, Promised }
 
 pub fn money(cents: Int) -> Text { locale.money_minor(cents, "USD") }
 

@@ -1,106 +1,102 @@
 // The steps from two books' accounts to a customer's place on their two call lists.
 part of disputes
 
-spec fn is_list_for(calls: [Call], accounts: [Account], diary: Diary) -> Bool {
-  is_permutation(calls, accounts.filter_map(account => call_in(diary, account)))
-    and every account in accounts { call_in(diary, account) returns _ }
+spec fn is_list_for(rows: [Listing], accounts: [Account], diary: Diary) -> Bool {
+  is_permutation(rows, accounts.filter_map(account => outcome_in(diary, account).listing()))
+    and every account in accounts { outcome_in(diary, account) returns _ }
 }
 
-spec fn is_ranked(calls: [Call]) -> Bool {
-  every later in 0..calls.size {
-    every earlier in 0..later { ranks_no_higher(calls[later], calls[earlier]) }
-  }
-}
-
-spec fn is_matched(call: Call, calls: [Call]) -> Bool {
-  any other in calls { is_no_worse(call, other) }
+spec fn is_matched(row: Listing, rows: [Listing]) -> Bool {
+  any other in rows { is_no_worse(row, other) }
 }
 
 // Nobody is listed twice, nobody's figures are worse, and only the customer's can be better.
-spec fn differ_only_in(calls: [Call], plain: [Call], customer: Str) -> Bool {
-  calls.all_distinct(it => it.customer)
+spec fn differ_only_in(rows: [Listing], plain: [Listing], customer: Str) -> Bool {
+  rows.all_distinct(it => it.customer)
     and plain.all_distinct(it => it.customer)
-    and (every call in calls { is_matched(call, plain) })
-    and every call in plain { call.customer == customer or is_matched(call, calls) }
+    and (every row in rows { is_matched(row, plain) })
+    and every row in plain { row.customer == customer or is_matched(row, rows) }
 }
 
 proof fn lists_compare(
   books: Books,
   plain: Books,
-  calls: [Call],
-  plain_calls: [Call],
+  rows: [Listing],
+  plain_rows: [Listing],
   customer: Str,
   diary: Diary,
 ) {
   require adds_disputes(books.entries, plain.entries, customer)
-  require is_list_for(calls, books.accounts, diary)
-    and is_list_for(plain_calls, plain.accounts, diary)
-  claim differ_only_in(calls, plain_calls, customer)
+  require is_list_for(rows, books.accounts, diary)
+    and is_list_for(plain_rows, plain.accounts, diary)
+  claim differ_only_in(rows, plain_rows, customer)
 
-  who_is_listed(calls, books.accounts, diary)
-  who_is_listed(plain_calls, plain.accounts, diary)
+  each_row_has_an_account(rows, books.accounts, diary)
+  each_row_has_an_account(plain_rows, plain.accounts, diary)
   prove every at, one in books.accounts {
-    if call_in(diary, one) is some(call) { is_matched(call, plain_calls) }
+    if outcome_in(diary, one).listing() is some(row) { is_matched(row, plain_rows) }
   } by {
-    is_called_without_disputes(books, plain, plain_calls, customer, diary, at)
+    is_listed_without_disputes(books, plain, plain_rows, customer, diary, at)
   }
 
   prove every at, other in plain.accounts {
-    if other.customer != customer and call_in(diary, other) is some(call) {
-      is_matched(call, calls)
+    if other.customer != customer and outcome_in(diary, other).listing() is some(row) {
+      is_matched(row, rows)
     }
   } by {
-    others_are_still_called(books, plain, calls, customer, diary, at)
+    others_are_still_listed(books, plain, rows, customer, diary, at)
   }
 }
 
-spec fn has_all_calls(calls: [Call], accounts: [Account], diary: Diary) -> Bool {
+spec fn has_all_rows(rows: [Listing], accounts: [Account], diary: Diary) -> Bool {
   every account in accounts {
-    call_in(diary, account) returns _
-      and if call_in(diary, account) is some(call) {
-        any it in calls { identical(it, call) }
+    outcome_in(diary, account) returns _
+      and if outcome_in(diary, account).listing() is some(row) {
+        any it in rows { identical(it, row) }
       }
   }
 }
 
-proof fn who_is_listed(calls: [Call], accounts: [Account], diary: Diary) {
-  require is_list_for(calls, accounts, diary) and accounts.all_distinct(it => it.customer)
-  claim calls.all_distinct(it => it.customer)
-  claim has_all_calls(calls, accounts, diary)
-  claim every call in calls {
-    any account in accounts { identical(call_in(diary, account), some(call)) }
+proof fn each_row_has_an_account(rows: [Listing], accounts: [Account], diary: Diary) {
+  require is_list_for(rows, accounts, diary) and accounts.all_distinct(it => it.customer)
+  claim rows.all_distinct(it => it.customer)
+  claim has_all_rows(rows, accounts, diary)
+  claim every row in rows {
+    any account in accounts { identical(outcome_in(diary, account).listing(), some(row)) }
   }
 
-  nobody_is_called_twice(accounts, diary)
+  nobody_is_listed_twice(accounts, diary)
 }
 
-proof fn nobody_is_called_twice(accounts: [Account], diary: Diary) {
-  spec calls = accounts.filter_map(it => call_in(diary, it))
+proof fn nobody_is_listed_twice(accounts: [Account], diary: Diary) {
+  spec rows = accounts.filter_map(it => outcome_in(diary, it).listing())
 
   require accounts.all_distinct(it => it.customer)
-  require every account in accounts { call_in(diary, account) returns _ }
+  require every account in accounts { outcome_in(diary, account) returns _ }
 
-  claim every call in calls {
-    any account in accounts { account.customer == call.customer }
+  claim every row in rows {
+    any account in accounts { account.customer == row.customer }
   }
 
-  claim calls.all_distinct(it => it.customer)
+  claim rows.all_distinct(it => it.customer)
 
-  if accounts.size > 0 { nobody_is_called_twice(accounts[..accounts.size - 1], diary) }
+  if accounts.size > 0 { nobody_is_listed_twice(accounts[..accounts.size - 1], diary) }
 }
 
-proof fn is_called_without_disputes(
+proof fn is_listed_without_disputes(
   books: Books,
   plain: Books,
-  plain_calls: [Call],
+  plain_rows: [Listing],
   customer: Str,
   diary: Diary,
   at: Int,
 ) {
   require adds_disputes(books.entries, plain.entries, customer)
-    and has_all_calls(plain_calls, plain.accounts, diary)
+    and has_all_rows(plain_rows, plain.accounts, diary)
   require 0 <= at < books.accounts.size
-  claim if call_in(diary, books.accounts[at]) is some(call) { is_matched(call, plain_calls) }
+  claim if outcome_in(diary, books.accounts[at]).listing() is some(row) {
+    is_matched(row, plain_rows)
+  }
 
   one = books.accounts[at]
   if plain.accounts.first_where(it => it.customer == one.customer) is some(other) {
@@ -128,18 +124,18 @@ proof fn disputes_add_nothing(ledger: [Entry], plain: [Entry], customer: Str, na
   }
 }
 
-proof fn others_are_still_called(
+proof fn others_are_still_listed(
   books: Books,
   plain: Books,
-  calls: [Call],
+  rows: [Listing],
   customer: Str,
   diary: Diary,
   at: Int,
 ) {
   require adds_disputes(books.entries, plain.entries, customer)
-    and has_all_calls(calls, books.accounts, diary)
+    and has_all_rows(rows, books.accounts, diary)
   require 0 <= at < plain.accounts.size and plain.accounts[at].customer != customer
-  claim if call_in(diary, plain.accounts[at]) is some(call) { is_matched(call, calls) }
+  claim if outcome_in(diary, plain.accounts[at]).listing() is some(row) { is_matched(row, rows) }
 
   other = plain.accounts[at]
   others_have_the_same_entries(books.entries, plain.entries, customer, other.customer)
@@ -151,13 +147,13 @@ proof fn others_are_still_called(
 }
 
 // Everyone who was ahead of the customer still is, so there are at least as many ahead of them.
-proof fn the_place_is_no_higher(calls: [Call], plain: [Call], place: Int) {
-  require 0 <= place < calls.size and differ_only_in(calls, plain, calls[place].customer)
-  require is_ranked(calls) and is_ranked(plain)
-  claim is_listed_as_high(calls[place], place, plain)
+proof fn the_place_is_no_higher(rows: [Listing], plain: [Listing], place: Int) {
+  require 0 <= place < rows.size and differ_only_in(rows, plain, rows[place].customer)
+  require is_ranked(rows) and is_ranked(plain)
+  claim is_listed_as_high(rows[place], place, plain)
 
-  if plain.find_where(it => is_no_worse(calls[place], it)) is some(was) {
-    ahead = calls[..place].map(it => it.customer)
+  if plain.find_where(it => is_no_worse(rows[place], it)) is some(was) {
+    ahead = rows[..place].map(it => it.customer)
 
     pigeonhole(plain[..was], it => it.customer, ahead)
   }

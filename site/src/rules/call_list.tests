@@ -1,7 +1,8 @@
 import ./books { rebuild }
 import ./examples { called, entry, history, log_of, promised }
-import ./ledger { Cents, Entry }
+import ./ledger { Cents, Day, Entry }
 import ./logged_call { LoggedCall }
+import ./outcome { Promised }
 
 // A customer who's usually `usual` days late, with an invoice that's `late` days late on day 200.
 fn customer(name: Str, usual: Int, late: Int, amount: Cents) -> List<Entry> {
@@ -10,13 +11,13 @@ fn customer(name: Str, usual: Int, late: Int, amount: Cents) -> List<Entry> {
 
 fn listed(ledger: [Entry], log: [LoggedCall] = []) -> List<Text> {
   books = rebuild(ledger, 200)
-  calls = call_list(books.accounts, Diary(log_of(log), books))
-  calls.map(call => "{call.customer} +{call.slip()} {call.to_chase}")
+  rows = CallList(books.accounts, Diary(log_of(log), books)).listed
+  rows.map(row => "{row.customer} +{row.slip()} {row.to_chase}")
 }
 
 fn held(ledger: [Entry], log: [LoggedCall]) -> List<(Text, Promised?, Day?)> {
   books = rebuild(ledger, 200)
-  holds = on_hold(books.accounts, Diary(log_of(log), books))
+  holds = CallList(books.accounts, Diary(log_of(log), books)).held
   holds.map(hold => (hold.customer, hold.promised, hold.until))
 }
 
