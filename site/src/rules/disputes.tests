@@ -13,24 +13,24 @@ test "a customer is never worse off than if a dispute hadn't been raised" (steps
       if raised.kind is not :dispute { continue }
       undisputed = rebuild(entries[..at] + entries[at + 1..], day).accounts
       expect accounts.map(it => it.owed) == undisputed.map(it => it.owed)
-      plain_rows = CallList(undisputed, Diary.blank(day)).listed
+      rows_without = CallList(undisputed, Diary.blank(day)).listed
       for place, row in CallList(accounts, Diary.blank(day)).listed {
-        was = plain_rows.find_where(it => it.customer == row.customer)
+        was = rows_without.find_where(it => it.customer == row.customer)
           else panic("a dispute put {row.customer} on the list")
-        expect row.slip() <= plain_rows[was].slip()
-        expect row.to_chase <= plain_rows[was].to_chase
-        expect if row.customer == raised.customer { place >= was } else { row == plain_rows[was] }
+        expect row.slip() <= rows_without[was].slip()
+        expect row.to_chase <= rows_without[was].to_chase
+        expect if row.customer == raised.customer { place >= was } else { row == rows_without[was] }
       }
     }
   }
 }
 
 test "disputed money that was paid long ago doesn't put a slow payer on the list" {
-  plain = history(0)
+  without = history(0)
     + history(40).map(it => Entry { ..it, invoice: "slow {it.invoice}" })
     + [entry(100, :invoice(160), "A", 1000)]
   disputes = List.filled_by(5, at => entry(20, :dispute, "slow H{at}", 1000))
-  ledger = each(plain, plain + disputes)
+  ledger = each(without, without + disputes)
   expect [200, 206, 207].map(
     day => CallList(rebuild(ledger, day).accounts, Diary.blank(day)).listed.size
   ) == [0, 0, 1]
@@ -39,14 +39,14 @@ test "disputed money that was paid long ago doesn't put a slow payer on the list
 // Without the second dispute, the first resolution would end it all, and the clock start on
 // day 150.
 test "money that a resolution leaves disputed can't have its clock started before that date" {
-  plain = history(0) + [
+  without = history(0) + [
     entry(70, :invoice(100), "A", 2000),
     entry(101, :dispute, "A", 1000),
     entry(150, :resolution, "A", 1000),
     entry(155, :payment, "A", 1000),
     Entry { ..entry(160, :resolution, "A", 0), dated: 110 },
   ]
-  ledger = each(plain, plain + [entry(102, :dispute, "A", 1000)])
+  ledger = each(without, without + [entry(102, :dispute, "A", 1000)])
   expect CallList(rebuild(ledger, 220).accounts, Diary.blank(220)).listed.map(row => row.slip())
     == [70]
 }

@@ -1,8 +1,7 @@
 // How late a customer usually pays, and how far they've slipped from that.
 import ./account { Account, Credit, Payment, adds_prepayments, figures, left_by, prepaid }
 import ./books { Books, agrees_with, entries_of }
-import ./disputes { defined_plain_slip, defined_slip, open_cent_days, paid_cent_days }
-import ./invoice { Invoice }
+import ./debt { Debt }
 import ./ledger { Day, Entry }
 
 part proofs/habit
@@ -111,40 +110,69 @@ pub spec fn is_median(middle: Int, all: [Int]) -> Bool {
 pub fn slip(account: Account, day: Day, usual: Int) -> Int {
   claim result == defined_slip(account, day, usual)
 
-  recent = account.payments.filter(payment => payment.paid_on > day - recent_days)
-  cents = averaged_cents(recent, account.invoices, day, usual)
-  paid = recent.sum(payment => payment.part.overrun(payment.due + usual, payment.paid_on))
-  open = account.invoices.sum(invoice => invoice.open.overrun(invoice.due + usual, day))
-
-  // Without this, only the longest search proves the claim.
-  prove paid == recent.sum(it => it.part.day_by_day(it.due + usual, it.paid_on))
-  if cents > 0 { (paid + open) / cents } else { 0 }
+  average_overrun(account, day, usual, (money, expected, until) => money.overrun(expected, until))
 }
 
-// What the slip would be if they had never disputed anything.
+// What the slip would be if they had never disputed anything, so that every late day counts.
 pub fn slip_without_disputes(account: Account, day: Day, usual: Int) -> Int {
-  claim result == defined_plain_slip(account, day, usual)
+  claim result == defined_slip_without_disputes(account, day, usual)
 
+  average_overrun(account, day, usual, (money, expected, until) => {
+    money.total * max(until - expected, 0)
+  })
+}
+
+// `overrun` gives some money's cent-days, from when it was expected until it was paid, or `day`.
+fn average_overrun(
+  account: Account,
+  day: Day,
+  usual: Int,
+  overrun: fn(Debt, Day, Day) -> Int,
+) -> Int {
   recent = account.payments.filter(payment => payment.paid_on > day - recent_days)
-  cents = averaged_cents(recent, account.invoices, day, usual)
-  paid = recent.sum(payment => payment.part.total * max(payment.paid_on - payment.due - usual, 0))
-  open = account.invoices.sum(invoice => invoice.open.total * max(day - invoice.due - usual, 0))
+  cents = recent.sum(payment => payment.part.total)
+    + account.invoices.sum(invoice => if day > invoice.due + usual {
+      invoice.open.total
+    } else {
+      0
+    })
+
+  paid = recent.sum(payment => overrun(payment.part, payment.due + usual, payment.paid_on))
+  open = account.invoices.sum(invoice => overrun(invoice.open, invoice.due + usual, day))
   if cents > 0 { (paid + open) / cents } else { 0 }
 }
 
-fn averaged_cents(recent: [Payment], invoices: [Invoice], day: Day, usual: Int) -> Int {
-  recent.sum(payment => payment.part.total) + invoices.sum(invoice => awaited(invoice, day, usual))
+// The rest say what the two slips are, in a proof's numbers, which can't overflow.
+pub spec fn defined_slip(account: Account, day: Day, usual: Int) -> Int {
+  weight = averaged_cents(account, day, usual)
+  if weight > 0 { cent_days(account, day, usual) / weight } else { 0 }
 }
 
-fn awaited(invoice: Invoice, day: Day, usual: Int) -> Int {
-  if day > invoice.due + usual { invoice.open.total } else { 0 }
+pub spec fn defined_slip_without_disputes(account: Account, day: Day, usual: Int) -> Int {
+  weight = averaged_cents(account, day, usual)
+  if weight > 0 { cent_days_without_disputes(account, day, usual) / weight } else { 0 }
 }
 
-proof fn the_middle_is_the_median(sorted: [Int], all: [Int]) {
-  require is_permutation(sorted, all)
-  require sorted.size > 0 and every later in 0..sorted.size {
-    every at in 0..later { sorted[at] <= sorted[later] }
-  }
+pub spec fn averaged_cents(account: Account, day: Day, usual: Int) -> Int {
+  account.payments.filter(it => it.paid_on > day - recent_days).sum(it => it.part.total)
+    + account.invoices.sum(it => if day > it.due + usual { it.open.total } else { 0 })
+}
 
-  claim is_median(sorted[sorted.size / 2], all)
+pub spec fn cent_days(account: Account, day: Day, usual: Int) -> Int {
+  paid_cent_days(account, day, usual) + open_cent_days(account, day, usual)
+}
+
+pub spec fn paid_cent_days(account: Account, day: Day, usual: Int) -> Int {
+  recent = account.payments.filter(it => it.paid_on > day - recent_days)
+  recent.sum(it => it.part.day_by_day(it.due + usual, it.paid_on))
+}
+
+pub spec fn open_cent_days(account: Account, day: Day, usual: Int) -> Int {
+  account.invoices.sum(it => it.open.day_by_day(it.due + usual, day))
+}
+
+pub spec fn cent_days_without_disputes(account: Account, day: Day, usual: Int) -> Int {
+  recent = account.payments.filter(it => it.paid_on > day - recent_days)
+  recent.sum(it => it.part.total * max(it.paid_on - it.due - usual, 0))
+    + account.invoices.sum(it => it.open.total * max(day - it.due - usual, 0))
 }

@@ -125,9 +125,9 @@ test "the slip without disputes is the slip of a ledger that never had them" (st
   set_time_limit(120s)
   ledger = ledger_of(steps)
   for day in 100..=320 by 20 {
-    plain = rebuild(ledger.filter(it => it.kind is not :dispute), day).accounts
+    without = rebuild(ledger.filter(it => it.kind is not :dispute), day).accounts
     for at, account in rebuild(ledger, day).accounts {
-      habit = habit_of(plain[at], day) else continue
+      habit = habit_of(without[at], day) else continue
       expect slip_without_disputes(account, day, habit.usual) == habit.slip
     }
   }

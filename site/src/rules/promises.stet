@@ -73,7 +73,12 @@ spec fn counts_toward(made: [Tally], at: Int, payment: Entry) -> Bool {
     and every later in at + 1..made.size { made[later].made > payment.recorded }
 }
 
-pub proof fn a_payment_counts_once(made: [Tally], one: Int, other: Int, payment: Entry) {
+pub proof fn a_payment_counts_toward_one_promise_at_most(
+  made: [Tally],
+  one: Int,
+  other: Int,
+  payment: Entry,
+) {
   require 0 <= one < other < made.size
   claim not (counts_toward(made, one, payment) and counts_toward(made, other, payment))
 }

@@ -7,131 +7,149 @@ pub proof fn adding_none_counts(ledger: [Entry], customer: Str) {
   if ledger.size > 0 { adding_none_counts(ledger[..ledger.size - 1], customer) }
 }
 
-proof fn rebuilding_keeps_disputes(ledger: [Entry], plain: [Entry], customer: Str, day: Day) {
-  require adds_disputes(ledger, plain, customer)
-  claim adds_disputes(rebuild(ledger, day).entries, rebuild(plain, day).entries, customer)
+proof fn rebuilding_keeps_disputes(ledger: [Entry], without: [Entry], customer: Str, day: Day) {
+  require adds_disputes(ledger, without, customer)
+  claim adds_disputes(rebuild(ledger, day).entries, rebuild(without, day).entries, customer)
 
-  filtering_keeps_disputes(ledger, plain, customer, it => it.recorded <= day)
+  filtering_keeps_disputes(ledger, without, customer, it => it.recorded <= day)
   sorting_keeps_disputes(
     ledger.filter(it => it.recorded <= day),
-    plain.filter(it => it.recorded <= day),
+    without.filter(it => it.recorded <= day),
     customer,
   )
 }
 
 proof fn filtering_keeps_disputes(
   ledger: [Entry],
-  plain: [Entry],
+  without: [Entry],
   customer: Str,
   keep: fn(Entry) -> Bool,
 ) {
-  require adds_disputes(ledger, plain, customer)
-  claim adds_disputes(ledger.filter(keep), plain.filter(keep), customer)
+  require adds_disputes(ledger, without, customer)
+  claim adds_disputes(ledger.filter(keep), without.filter(keep), customer)
 
   if ledger.size == 0 { return }
   rest = ledger[..ledger.size - 1]
-  filtering_keeps_disputes(rest, plain_rest(ledger, plain, customer), customer, keep)
+  filtering_keeps_disputes(rest, rest_without(ledger, without, customer), customer, keep)
 }
 
-// What's left of `plain` when the ledger's last entry is taken off.
-spec fn plain_rest(ledger: [Entry], plain: [Entry], customer: Str) -> [Entry] {
-  require ledger.size > 0 and adds_disputes(ledger, plain, customer)
+// What's left of `without` when the ledger's last entry is taken off.
+spec fn rest_without(ledger: [Entry], without: [Entry], customer: Str) -> [Entry] {
+  require ledger.size > 0 and adds_disputes(ledger, without, customer)
   claim adds_disputes(ledger[..ledger.size - 1], result, customer)
 
   last = ledger[ledger.size - 1]
   is_added = last.kind is :dispute
     and last.customer == customer
-    and adds_disputes(ledger[..ledger.size - 1], plain, customer)
-  if is_added { plain } else { plain[..plain.size - 1] }
+    and adds_disputes(ledger[..ledger.size - 1], without, customer)
+  if is_added { without } else { without[..without.size - 1] }
 }
 
-proof fn sorting_keeps_disputes(ledger: [Entry], plain: [Entry], customer: Str) {
-  require adds_disputes(ledger, plain, customer)
-  claim adds_disputes(in_order(ledger), in_order(plain), customer)
+proof fn sorting_keeps_disputes(ledger: [Entry], without: [Entry], customer: Str) {
+  require adds_disputes(ledger, without, customer)
+  claim adds_disputes(in_order(ledger), in_order(without), customer)
 
   if ledger.size == 0 { return }
   rest = ledger[..ledger.size - 1]
-  fewer = plain_rest(ledger, plain, customer)
+  fewer = rest_without(ledger, without, customer)
   sorting_keeps_disputes(rest, fewer, customer)
   in_order_sorts(rest)
   inserting_keeps_disputes(in_order(rest), in_order(fewer), customer, ledger[ledger.size - 1])
 }
 
-proof fn inserting_keeps_disputes(ledger: [Entry], plain: [Entry], customer: Str, entry: Entry) {
-  require adds_disputes(ledger, plain, customer) and is_in_order(ledger)
-  claim adds_disputes(with_entry(ledger, entry), with_entry(plain, entry), customer)
+proof fn inserting_keeps_disputes(ledger: [Entry], without: [Entry], customer: Str, entry: Entry) {
+  require adds_disputes(ledger, without, customer) and is_in_order(ledger)
+  claim adds_disputes(with_entry(ledger, entry), with_entry(without, entry), customer)
   claim if entry.kind is :dispute and entry.customer == customer {
-    adds_disputes(with_entry(ledger, entry), plain, customer)
+    adds_disputes(with_entry(ledger, entry), without, customer)
   }
 
   if ledger.size == 0 { return }
   if goes_before(entry, ledger[ledger.size - 1]) {
     inserting_keeps_disputes(
       ledger[..ledger.size - 1],
-      plain_rest(ledger, plain, customer),
+      rest_without(ledger, without, customer),
       customer,
       entry,
     )
   } else {
-    nothing_is_taken_out(ledger, plain, customer)
+    nothing_is_taken_out(ledger, without, customer)
   }
 }
 
-proof fn nothing_is_taken_out(ledger: [Entry], plain: [Entry], customer: Str) {
-  require adds_disputes(ledger, plain, customer)
-  claim every entry in plain {
+proof fn nothing_is_taken_out(ledger: [Entry], without: [Entry], customer: Str) {
+  require adds_disputes(ledger, without, customer)
+  claim every entry in without {
     any it in ledger { identical(it, entry) }
   }
 
   if ledger.size > 0 {
-    nothing_is_taken_out(ledger[..ledger.size - 1], plain_rest(ledger, plain, customer), customer)
+    nothing_is_taken_out(
+      ledger[..ledger.size - 1],
+      rest_without(ledger, without, customer),
+      customer,
+    )
   }
 }
 
-proof fn others_have_the_same_entries(ledger: [Entry], plain: [Entry], customer: Str, other: Str) {
-  require adds_disputes(ledger, plain, customer) and other != customer
-  claim identical(entries_of(ledger, other), entries_of(plain, other))
+proof fn others_have_the_same_entries(
+  ledger: [Entry],
+  without: [Entry],
+  customer: Str,
+  other: Str,
+) {
+  require adds_disputes(ledger, without, customer) and other != customer
+  claim identical(entries_of(ledger, other), entries_of(without, other))
 
   if ledger.size > 0 {
     others_have_the_same_entries(
       ledger[..ledger.size - 1],
-      plain_rest(ledger, plain, customer),
+      rest_without(ledger, without, customer),
       customer,
       other,
     )
   }
 }
 
-proof fn disputes_leave_the_payments(ledger: [Entry], plain: [Entry], customer: Str) {
-  require adds_disputes(ledger, plain, customer)
-  claim identical(ledger.filter(it => it.kind is :payment), plain.filter(it => it.kind is :payment))
+proof fn disputes_leave_the_payments(ledger: [Entry], without: [Entry], customer: Str) {
+  require adds_disputes(ledger, without, customer)
+  claim identical(
+    ledger.filter(it => it.kind is :payment),
+    without.filter(it => it.kind is :payment),
+  )
 
   if ledger.size > 0 {
     disputes_leave_the_payments(
       ledger[..ledger.size - 1],
-      plain_rest(ledger, plain, customer),
+      rest_without(ledger, without, customer),
       customer,
     )
   }
 }
 
-proof fn accounts_compare(books: Books, plain: Books, customer: Str, one: Account, other: Account) {
-  require adds_disputes(books.entries, plain.entries, customer)
+proof fn accounts_compare(
+  books: Books,
+  without: Books,
+  customer: Str,
+  one: Account,
+  other: Account,
+) {
+  require adds_disputes(books.entries, without.entries, customer)
   require agrees_with(one, entries_of(books.entries, one.customer))
-  require agrees_with(other, entries_of(plain.entries, one.customer))
+  require agrees_with(other, entries_of(without.entries, one.customer))
   claim one.is_more_disputed_than(other)
   claim one.customer == customer or other.is_more_disputed_than(one)
 
   own = entries_of(books.entries, one.customer)
   filtering_keeps_disputes(
     books.entries,
-    plain.entries,
+    without.entries,
     customer,
     it => it.customer == one.customer,
   )
-  replaying_keeps_disputes(own, entries_of(plain.entries, one.customer), customer, one, other)
+  replaying_keeps_disputes(own, entries_of(without.entries, one.customer), customer, one, other)
   if one.customer != customer {
-    others_have_the_same_entries(books.entries, plain.entries, customer, one.customer)
+    others_have_the_same_entries(books.entries, without.entries, customer, one.customer)
 
     // Anyone else's two accounts compare the other way too, so their figures are equal.
     replaying_keeps_disputes(own, own, customer, other, one)
@@ -140,22 +158,22 @@ proof fn accounts_compare(books: Books, plain: Books, customer: Str, one: Accoun
 
 pub proof fn replaying_keeps_disputes(
   ledger: [Entry],
-  plain: [Entry],
+  without: [Entry],
   customer: Str,
   one: Account,
   other: Account,
 ) {
-  require adds_disputes(ledger, plain, customer)
+  require adds_disputes(ledger, without, customer)
     and one.comes_from(ledger)
-    and other.comes_from(plain)
+    and other.comes_from(without)
   decreases ledger.size
   claim one.is_more_disputed_than(other)
 
   if ledger.size == 0 { return }
   last = ledger[ledger.size - 1]
   rest = ledger[..ledger.size - 1]
-  fewer = plain_rest(ledger, plain, customer)
-  if fewer.size == plain.size {
+  fewer = rest_without(ledger, without, customer)
+  if fewer.size == without.size {
     prove every before: Account {
       if before.comes_from(rest) and one.follows(before, last) { one.is_more_disputed_than(other) }
     } by {

@@ -18,7 +18,7 @@ proof fn disputes_lower_slip(before: Account, after: Account, day: Day, usual: I
   require after.is_more_disputed_than(before)
   claim defined_slip(after, day, usual) <= defined_slip(before, day, usual)
 
-  prove cents(after, day, usual) == cents(before, day, usual)
+  prove averaged_cents(after, day, usual) == averaged_cents(before, day, usual)
 
   disputes_lower_open_cent_days(before, after, day, usual)
   disputes_lower_paid_cent_days(before, after, day, usual)
@@ -66,18 +66,25 @@ proof fn disputes_lower_overrun(before: Debt, after: Debt, expected: Int, day: I
   disputes_lower_overrun(before, after, expected, day - 1)
 }
 
-proof fn disputes_keep_the_plain_slip(before: Account, after: Account, day: Day, usual: Int) {
+proof fn the_slip_without_disputes_is_the_same(
+  before: Account,
+  after: Account,
+  day: Day,
+  usual: Int,
+) {
   require after.is_more_disputed_than(before)
-  claim defined_plain_slip(after, day, usual) == defined_plain_slip(before, day, usual)
+  claim defined_slip_without_disputes(after, day, usual)
+    == defined_slip_without_disputes(before, day, usual)
 
-  prove cents(after, day, usual) == cents(before, day, usual)
-  prove plain_cent_days(after, day, usual) == plain_cent_days(before, day, usual)
+  prove averaged_cents(after, day, usual) == averaged_cents(before, day, usual)
+  prove cent_days_without_disputes(after, day, usual)
+    == cent_days_without_disputes(before, day, usual)
 }
 
-proof fn the_plain_slip_is_the_most(account: Account, day: Day, usual: Int) {
-  claim defined_slip(account, day, usual) <= defined_plain_slip(account, day, usual)
+proof fn the_slip_without_disputes_is_the_most(account: Account, day: Day, usual: Int) {
+  claim defined_slip(account, day, usual) <= defined_slip_without_disputes(account, day, usual)
   claim if never_disputed(account) {
-    defined_slip(account, day, usual) == defined_plain_slip(account, day, usual)
+    defined_slip(account, day, usual) == defined_slip_without_disputes(account, day, usual)
   }
 
   prove every it in account.invoices { counts_at_most_fully(it.open, it.due + usual, day) } by {
@@ -90,9 +97,9 @@ proof fn the_plain_slip_is_the_most(account: Account, day: Day, usual: Int) {
     a_day_counts_each_cent_once(it.part, it.due + usual, it.paid_on)
   }
 
-  prove cent_days(account, day, usual) <= plain_cent_days(account, day, usual)
+  prove cent_days(account, day, usual) <= cent_days_without_disputes(account, day, usual)
   prove if never_disputed(account) {
-    cent_days(account, day, usual) == plain_cent_days(account, day, usual)
+    cent_days(account, day, usual) == cent_days_without_disputes(account, day, usual)
   }
 }
 

@@ -1,5 +1,14 @@
-// The steps that trace each delay in the median back to a payment of its own in the ledger.
+// The steps that find the median, and trace each delay in it back to a payment of its own.
 part of habit
+
+proof fn the_middle_is_the_median(sorted: [Int], all: [Int]) {
+  require is_permutation(sorted, all)
+  require sorted.size > 0 and every later in 0..sorted.size {
+    every at in 0..later { sorted[at] <= sorted[later] }
+  }
+
+  claim is_median(sorted[sorted.size / 2], all)
+}
 
 spec fn receipts_in(entries: [Entry]) -> [Entry] {
   entries.filter(it => it.kind is :payment | :credit_note)
