@@ -1,5 +1,5 @@
 // How late a customer usually pays, and how far they've slipped from that.
-import ./account { Account, Credit, Payment, adds_prepayments, figures, left_by, prepaid }
+import ./account { Account, Credit, Payment, adds_prepayments, left_by, prepaid }
 import ./books { Books, agrees_with, entries_of }
 import ./debt { Debt }
 import ./ledger { Day, Entry }

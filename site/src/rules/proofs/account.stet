@@ -9,7 +9,7 @@ spec fn passed(credits: [Credit], at: Int, before: [Credit]) -> [Credit] {
 spec fn has_passed(credits: [Credit], at: Int, before: [Credit], entry: Entry) -> Bool {
   0 <= at <= credits.size <= before.size
     and identical(credits[at..], before[passed(credits, at, before).size..])
-    and credits[..at].map(figures) == left_by(passed(credits, at, before), entry)
+    and credits[..at] == left_by(passed(credits, at, before), entry)
 }
 
 proof fn the_rest_give_nothing(
@@ -23,7 +23,7 @@ proof fn the_rest_give_nothing(
   require 0 <= count <= credits.size and every it in credits { it.amount > 0 }
   require prepaid(credits[..count], entry) == prepaid(credits, entry)
   require adds_prepayments(payments, earlier, credits[..count], entry, due)
-  claim left_by(credits, entry) == left_by(credits[..count], entry) + credits[count..].map(figures)
+  claim left_by(credits, entry) == left_by(credits[..count], entry) + credits[count..]
   claim adds_prepayments(payments, earlier, credits, entry, due)
 
   if count < credits.size {
@@ -32,7 +32,7 @@ proof fn the_rest_give_nothing(
 }
 
 proof fn what_is_left(credits: [Credit], before: [Credit], entry: Entry) {
-  require credits.map(figures) == left_by(before, entry)
+  require credits == left_by(before, entry)
   claim credits.sum(it => it.amount) == before.sum(it => it.amount) - prepaid(before, entry)
   claim every number: Text {
     sent_for(credits, number)

@@ -131,7 +131,7 @@ proof fn what_is_left_keeps_the_trace(
   before: [Credit],
   entry: Entry,
 ) {
-  require after.map(figures) == left_by(before, entry) and are_credits_from(received, before)
+  require after == left_by(before, entry) and are_credits_from(received, before)
   decreases before.size
   claim are_credits_from(received, after)
 
