@@ -6,9 +6,9 @@ import ./ledger { Cents, Day, Entry }
 
 part account_spec, proofs/account
 
-// Money that went toward one invoice. A customer's habits are read from these. A payment that's
-// split leaves several, which have the same `receipt`.
-pub data Payment { receipt: Int, invoice: Text, due: Day, paid_on: Day, part: Debt }
+// The part of a payment that went to one invoice. A customer's habits are read from these. A
+// payment that's split leaves several, which have the same `receipt`.
+pub data PaymentPart { receipt: Int, invoice: Text, due: Day, paid_on: Day, paid: Debt }
 
 // The money of one payment or credit note. It's still that, and keeps its date, however long it
 // waits to be applied. `invoice` is the number that it named, if any.
@@ -21,7 +21,7 @@ pub type Account {
   pub readonly customer: Text,
   pub readonly region: Text,
   pub readonly invoices: List<Invoice> = [],
-  pub readonly payments: List<Payment> = [],
+  pub readonly payment_parts: List<PaymentPart> = [],
   pub readonly credits: List<Credit> = [],
   pub readonly allocated: List<Cents> = [],
   pub readonly receipts: Int = 0,
@@ -34,7 +34,7 @@ pub type Account {
   claim every credit in @credits { credit.amount > 0 }
   claim @receipts >= 0
   claim every credit in @credits { 0 <= credit.receipt < @receipts }
-  claim every payment in @payments { 0 <= payment.receipt < @receipts }
+  claim every part in @payment_parts { 0 <= part.receipt < @receipts }
   // `earmarked` saves each new invoice from searching all the credits.
   claim every number: Text {
     (@earmarked.get(number) else 0) == sent_for(@credits, number)
@@ -84,18 +84,18 @@ fn Account.raise(edit self, entry: Entry, due: Day) {
   while at < @credits.size and invoice.open.total > entry.amount - taken {
     invariant has_passed(@credits, at, old @credits, entry)
     invariant every credit in @credits { 0 <= credit.receipt < @receipts }
-    invariant every payment in @payments { 0 <= payment.receipt < @receipts }
+    invariant every part in @payment_parts { 0 <= part.receipt < @receipts }
     invariant invoice.is_raised_by(entry, due, prepaid(passed(@credits, at, old @credits), entry))
     invariant adds_prepayments(
-      @payments,
-      old @payments,
+      @payment_parts,
+      old @payment_parts,
       passed(@credits, at, old @credits),
       entry,
       due,
     )
 
     if @credits[at].invoice == entry.invoice {
-      @credits[at].amount -= apply(@credits[at], edit invoice, edit @payments, entry.recorded)
+      @credits[at].amount -= apply(@credits[at], edit invoice, edit @payment_parts, entry.recorded)
     }
 
     if @credits[at].amount == 0 { _ = @credits.remove(at) } else { at += 1 }
@@ -103,8 +103,8 @@ fn Account.raise(edit self, entry: Entry, due: Day) {
 
   proof {
     the_rest_give_nothing(
-      @payments,
-      old @payments,
+      @payment_parts,
+      old @payment_parts,
       old @credits,
       passed(@credits, at, old @credits).size,
       entry,
@@ -133,7 +133,7 @@ fn Account.receive(edit self, entry: Entry) {
   }
 
   if @find(entry.invoice) is some(at) {
-    credit.amount -= apply(credit, edit @invoices[at], edit @payments, entry.recorded)
+    credit.amount -= apply(credit, edit @invoices[at], edit @payment_parts, entry.recorded)
   }
 
   if credit.amount > 0 {
@@ -181,7 +181,7 @@ fn Account.draw(edit self, at: Size, entry: Entry, most: Cents) -> Cents {
 
   from = next_credit(@credits, entry.dated, most)
   share = Credit { ..@credits[from], amount: min(most, @credits[from].amount) }
-  taken = apply(share, edit @invoices[at], edit @payments, entry.recorded)
+  taken = apply(share, edit @invoices[at], edit @payment_parts, entry.recorded)
   @earmarked[share.invoice] -= taken
   @credits[from].amount -= taken
   if @credits[from].amount == 0 { _ = @credits.remove(from) }
@@ -199,19 +199,19 @@ fn next_credit(credits: [Credit], dated: Day, amount: Cents) -> Size {
 }
 
 // Returns how much of the credit the invoice took.
-fn apply(credit: Credit, edit invoice: Invoice, edit payments: List<Payment>, day: Day) -> Cents {
-  part = invoice.settle(credit.amount, credit.is_payment, day)
-  if credit.is_payment and part.total > 0 {
-    payments.push(Payment {
+fn apply(credit: Credit, edit invoice: Invoice, edit parts: List<PaymentPart>, day: Day) -> Cents {
+  paid = invoice.settle(credit.amount, credit.is_payment, day)
+  if credit.is_payment and paid.total > 0 {
+    parts.push(PaymentPart {
       receipt: credit.receipt,
       invoice: invoice.number,
       due: invoice.due,
       paid_on: credit.dated,
-      part,
+      paid,
     })
   }
 
-  part.total
+  paid.total
 }
 
 // The search starts from the end, since most entries are about recent invoices.

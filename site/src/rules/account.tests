@@ -7,7 +7,7 @@ const billed = entry(0, :invoice(30), "A", 1000)
 test "a partial payment leaves the rest open, and is timed by when it was made" {
   account = account_of([billed, Entry { ..entry(40, :payment, "A", 301), dated: 37 }])
   expect (account.owed, account.invoices[0].open.total, account.unapplied) == (699, 699, 0)
-  expect account.payments.map(it => (it.due, it.paid_on, it.part.total)) == [(30, 37, 301)]
+  expect account.payment_parts.map(it => (it.due, it.paid_on, it.paid.total)) == [(30, 37, 301)]
 }
 
 test "what an invoice can't take becomes unapplied credit" {
@@ -33,7 +33,7 @@ test "a new invoice takes what names it, longest waiting first, and each keeps i
     entry(9, :invoice(30), "A", 1000),
   ])
   expect (account.owed, account.invoices[0].open.total, account.unapplied) == (-830, 0, 830)
-  expect account.payments.map(it => (it.paid_on, it.part.total)) == [(4, 400), (0, 300)]
+  expect account.payment_parts.map(it => (it.paid_on, it.paid.total)) == [(4, 400), (0, 300)]
   expect account.credits.map(it => (it.dated, it.amount)) == [(1, 10), (3, 20), (0, 200), (6, 600)]
 }
 
@@ -41,7 +41,7 @@ test "an allocation takes the credit that has its date, and then what has waited
   waiting = [31, 32, 33].map(day => entry(day, :payment, "", 100))
   allocation = Entry { ..entry(50, :allocation, "A", 150), dated: 33 }
   account = account_of([billed] + waiting + [allocation])
-  expect account.payments.map(it => (it.paid_on, it.part.total)) == [(33, 100), (31, 50)]
+  expect account.payment_parts.map(it => (it.paid_on, it.paid.total)) == [(33, 100), (31, 50)]
   expect account.credits.map(it => (it.dated, it.amount)) == [(31, 50), (32, 100)]
 }
 
@@ -49,7 +49,7 @@ test "an allocation takes a payment of its own amount whole, though another has 
   waiting = [entry(each(31, 33), :payment, "", 5), entry(33, :payment, "", 100)]
   allocation = Entry { ..entry(50, :allocation, "A", 100), dated: each(33, 50) }
   account = account_of([billed] + waiting + [allocation])
-  expect account.payments.map(it => (it.paid_on, it.part.total)) == [(33, 100)]
+  expect account.payment_parts.map(it => (it.paid_on, it.paid.total)) == [(33, 100)]
 }
 
 test "a dispute stays in the balance, and can't be for more than is open" {
@@ -61,13 +61,13 @@ test "a dispute stays in the balance, and can't be for more than is open" {
 test "a payment goes to the undisputed part first" {
   account = account_of([billed, entry(5, :dispute, "A", 400), entry(9, :payment, "A", 700)])
   expect account.invoices[0].open == Debt { total: 300, disputed: 300 }
-  expect account.payments[0].part == Debt { total: 700, disputed: 100 }
+  expect account.payment_parts[0].paid == Debt { total: 700, disputed: 100 }
 }
 
 test "a credit note goes to the disputed part first, and isn't a payment" {
   account = account_of([billed, entry(5, :dispute, "A", 400), entry(9, :credit_note, "A", 300)])
   expect account.invoices[0].open == Debt { total: 700, disputed: 100 }
-  expect account.payments.is_empty()
+  expect account.payment_parts.is_empty()
 }
 
 test "a resolution releases the disputed part, and a second one changes nothing" {

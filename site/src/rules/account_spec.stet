@@ -4,7 +4,7 @@ part of account
 // Whether this is what these entries, one after another, should make of an empty account.
 pub spec fn Account.comes_from(self, entries: [Entry]) -> Bool {
   last = entries.last()
-    else return (@invoices.size, @payments.size, @credits.size, @receipts) == (0, 0, 0, 0)
+    else return (@invoices.size, @payment_parts.size, @credits.size, @receipts) == (0, 0, 0, 0)
   any before: Account {
     before.comes_from(entries[..entries.size - 1]) and @follows(before, last)
   }
@@ -29,7 +29,7 @@ spec fn Account.follows_invoice(self, before: Account, entry: Entry, due: Day) -
     and @invoices[before.invoices.size].is_raised_by(entry, due, taken)
     and @unapplied == before.unapplied - taken
     and @credits == left_by(before.credits, entry)
-    and adds_prepayments(@payments, before.payments, before.credits, entry, due)
+    and adds_prepayments(@payment_parts, before.payment_parts, before.credits, entry, due)
 }
 
 // The invoice that a payment or a credit note names takes as much as it can, and the rest waits.
@@ -69,7 +69,7 @@ spec fn Account.follows_dispute_or_resolution(self, before: Account, entry: Entr
   if @receipts != before.receipts or not @has_the_credits_of(before) { return false }
 
   at = named_by(entry, before.invoices) else return @applies_nothing(before)
-  @changes_one_invoice(before, at, entry, 0) and identical(@payments, before.payments)
+  @changes_one_invoice(before, at, entry, 0) and identical(@payment_parts, before.payment_parts)
 }
 
 spec fn named_by(entry: Entry, invoices: [Invoice]) -> Size? {
@@ -77,7 +77,7 @@ spec fn named_by(entry: Entry, invoices: [Invoice]) -> Size? {
 }
 
 spec fn Account.applies_nothing(self, before: Account) -> Bool {
-  identical(@invoices, before.invoices) and identical(@payments, before.payments)
+  identical(@invoices, before.invoices) and identical(@payment_parts, before.payment_parts)
 }
 
 spec fn Account.has_the_credits_of(self, before: Account) -> Bool {
@@ -106,20 +106,20 @@ spec fn Account.settles(self, before: Account, at: Int, credit: Credit, taken: I
   (after.number, after.due, after.open.total) == (named.number, named.due, named.open.total - taken)
     and after.open.is_part_of(named.open, if credit.is_payment { 0 } else { taken })
     and if credit.is_payment and taken > 0 {
-      @payments.size == before.payments.size + 1
-        and identical(@payments[..before.payments.size], before.payments)
-        and @payments[before.payments.size].comes_from(credit, named, after)
+      @payment_parts.size == before.payment_parts.size + 1
+        and identical(@payment_parts[..before.payment_parts.size], before.payment_parts)
+        and @payment_parts[before.payment_parts.size].comes_from(credit, named, after)
     } else {
-      identical(@payments, before.payments)
+      identical(@payment_parts, before.payment_parts)
     }
 }
 
 // Whether this is just what came off its invoice, with the number and the date of its payment.
-spec fn Payment.comes_from(self, credit: Credit, before: Invoice, after: Invoice) -> Bool {
+spec fn PaymentPart.comes_from(self, credit: Credit, before: Invoice, after: Invoice) -> Bool {
   (@receipt, @paid_on) == (credit.receipt, credit.dated)
     and (@invoice, @due) == (before.number, before.due)
-    and @part.total == before.open.total - after.open.total
-    and @part.is_part_of(before.open, after.open.total)
+    and @paid.total == before.open.total - after.open.total
+    and @paid.is_part_of(before.open, after.open.total)
 }
 
 // Whether what's left of a new credit, once `taken` has gone, was put by after all the others.
@@ -130,11 +130,7 @@ spec fn Account.keeps(self, before: Account, credit: Credit, taken: Int) -> Bool
 
 // It's the same credit with less money, or nothing once it has all been taken.
 spec fn Credit.rest_after(self, taken: Int) -> [Credit] {
-  if taken <= 0 {
-    return if @amount > 0 { [self] } else { [] }
-  }
-
-  if taken < @amount { [Credit { ..self, amount: @amount - taken }] } else { [] }
+  if 0 <= taken < @amount { [Credit { ..self, amount: @amount - taken }] } else { [] }
 }
 
 // Whether `left` was put toward an invoice, from one credit after another.
@@ -181,29 +177,29 @@ pub spec fn left_by(credits: [Credit], entry: Entry) -> [Credit] {
   left_by(earlier, entry) + last.rest_after(prepaid(credits, entry) - prepaid(earlier, entry))
 }
 
-// Whether `payments` is `before`, and then what each payment among the credits gave, on its own
+// Whether `parts` is `before`, and then what each payment among the credits gave, on its own
 // date.
 pub spec fn adds_prepayments(
-  payments: [Payment],
-  before: [Payment],
+  parts: [PaymentPart],
+  before: [PaymentPart],
   credits: [Credit],
   entry: Entry,
   due: Day,
 ) -> Bool {
   decreases credits.size
 
-  last = credits.last() else return identical(payments, before)
+  last = credits.last() else return identical(parts, before)
   earlier = credits[..credits.size - 1]
   given = prepaid(credits, entry) - prepaid(earlier, entry)
   if given == 0 or not last.is_payment {
-    return adds_prepayments(payments, before, earlier, entry, due)
+    return adds_prepayments(parts, before, earlier, entry, due)
   }
 
-  made = payments.last() else return false
+  made = parts.last() else return false
   (made.receipt, made.invoice, made.due, made.paid_on)
       == (last.receipt, entry.invoice, due, last.dated)
-    and made.part.is_unquestioned(given)
-    and adds_prepayments(payments[..payments.size - 1], before, earlier, entry, due)
+    and made.paid.is_unquestioned(given)
+    and adds_prepayments(parts[..parts.size - 1], before, earlier, entry, due)
 }
 
 spec fn sent_for(credits: [Credit], number: Str) -> Int {
@@ -223,7 +219,7 @@ pub spec fn Account.is_more_disputed_than(self, other: Account) -> Bool {
     and @receipts == other.receipts
     and identical(@credits, other.credits)
     and @invoices.size == other.invoices.size
-    and are_more_disputed(@payments, other.payments)
+    and are_more_disputed(@payment_parts, other.payment_parts)
     and (every at, it in other.invoices {
       @invoices[at].number == it.number
         and @invoices[at].due == it.due
@@ -231,11 +227,11 @@ pub spec fn Account.is_more_disputed_than(self, other: Account) -> Bool {
     })
 }
 
-pub spec fn are_more_disputed(payments: [Payment], others: [Payment]) -> Bool {
-  payments.size == others.size and every at, it in others {
-    payments[at].receipt == it.receipt
-      and payments[at].due == it.due
-      and payments[at].paid_on == it.paid_on
-      and payments[at].part.is_more_disputed_than(it.part)
+pub spec fn are_more_disputed(parts: [PaymentPart], others: [PaymentPart]) -> Bool {
+  parts.size == others.size and every at, it in others {
+    parts[at].receipt == it.receipt
+      and parts[at].due == it.due
+      and parts[at].paid_on == it.paid_on
+      and parts[at].paid.is_more_disputed_than(it.paid)
   }
 }

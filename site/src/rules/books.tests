@@ -38,7 +38,7 @@ test "money that came ahead of its invoice goes to it before the day's other ent
     entry(5, :invoice(30), "A", 1000),
   ]
   account = rebuild(ledger, 5).accounts[0]
-  expect (account.payments[0].part.disputed, account.invoices[0].open.disputed) == (0, 400)
+  expect (account.payment_parts[0].paid.disputed, account.invoices[0].open.disputed) == (0, 400)
 }
 
 test "a day's other entries keep the order that the ledger has them in" {

@@ -1,5 +1,5 @@
 // The proof that disputed amounts stay in the balance, but never raise a customer on the call list.
-import ./account { Account, Credit, Payment, adds_prepayments, are_more_disputed, prepaid }
+import ./account { Account, Credit, PaymentPart, adds_prepayments, are_more_disputed, prepaid }
 import ./bands { Band, open_in }
 import ./books { Books, agrees_with, entries_of, rebuild }
 import ./call_list { CallList, is_ranked, outcome_in }
@@ -112,5 +112,5 @@ pub proof fn only_disputes_keep_an_old_debt_down(account: Account, day: Day, fol
 
 spec fn never_disputed(account: Account) -> Bool {
   (every it in account.invoices { not it.open.was_questioned() })
-    and every it in account.payments { not it.part.was_questioned() }
+    and every it in account.payment_parts { not it.paid.was_questioned() }
 }

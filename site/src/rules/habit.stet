@@ -1,5 +1,5 @@
 // How late a customer usually pays, and how far they've slipped from that.
-import ./account { Account, Credit, Payment, adds_prepayments, left_by, prepaid }
+import ./account { Account, Credit, PaymentPart, adds_prepayments, left_by, prepaid }
 import ./books { Books, agrees_with, entries_of }
 import ./debt { Debt }
 import ./ledger { Day, Entry }
@@ -39,20 +39,20 @@ fn delays_of(account: Account, day: Day) -> List<Int> {
   claim result == earlier_delays(account, day)
 
   var by_receipt = List.filled(account.receipts, Applied {})
-  for done, payment in account.payments {
+  for done, part in account.payment_parts {
     invariant by_receipt.size == account.receipts and every at, it in by_receipt {
-      it.cents == cents_of(account.payments[..done], at, day)
-        and it.cent_days == cent_days_of(account.payments[..done], at, day)
+      it.cents == cents_of(account.payment_parts[..done], at, day)
+        and it.cent_days == cent_days_of(account.payment_parts[..done], at, day)
     }
 
-    if payment.paid_on > day - recent_days { continue }
-    edit applied = by_receipt[payment.receipt]
-    applied.cents += payment.part.total
-    applied.cent_days += payment.part.total * (payment.paid_on - payment.due)
+    if part.paid_on > day - recent_days { continue }
+    edit applied = by_receipt[part.receipt]
+    applied.cents += part.paid.total
+    applied.cent_days += part.paid.total * (part.paid_on - part.due)
   }
 
   prove by_receipt.map(average)
-    == range_list(0, account.receipts).map(it => delay_of(account.payments, it, day))
+    == range_list(0, account.receipts).map(it => delay_of(account.payment_parts, it, day))
   by_receipt.filter_map(average)
 }
 
@@ -62,28 +62,28 @@ fn average(applied: Applied) -> Int? {
 
 // How late each payment was, up to 60 days ago, whether or not its money was disputed.
 pub spec fn earlier_delays(account: Account, day: Int) -> [Int] {
-  range_list(0, account.receipts).filter_map(it => delay_of(account.payments, it, day))
+  range_list(0, account.receipts).filter_map(it => delay_of(account.payment_parts, it, day))
 }
 
 // It's the average over those of the payment's cents that have gone to invoices, rounded down.
-pub spec fn delay_of(payments: [Payment], receipt: Int, day: Int) -> Int? {
-  cents = cents_of(payments, receipt, day)
-  if cents > 0 { cent_days_of(payments, receipt, day).floor_div(cents) } else { none }
+pub spec fn delay_of(parts: [PaymentPart], receipt: Int, day: Int) -> Int? {
+  cents = cents_of(parts, receipt, day)
+  if cents > 0 { cent_days_of(parts, receipt, day).floor_div(cents) } else { none }
 }
 
-pub spec fn cents_of(payments: [Payment], receipt: Int, day: Int) -> Int {
-  payments.sum(it => if is_earlier_part(it, receipt, day) { it.part.total } else { 0 })
+pub spec fn cents_of(parts: [PaymentPart], receipt: Int, day: Int) -> Int {
+  parts.sum(it => if is_earlier_part(it, receipt, day) { it.paid.total } else { 0 })
 }
 
-pub spec fn cent_days_of(payments: [Payment], receipt: Int, day: Int) -> Int {
-  payments.sum(it => if is_earlier_part(it, receipt, day) {
-    it.part.total * (it.paid_on - it.due)
+pub spec fn cent_days_of(parts: [PaymentPart], receipt: Int, day: Int) -> Int {
+  parts.sum(it => if is_earlier_part(it, receipt, day) {
+    it.paid.total * (it.paid_on - it.due)
   } else {
     0
   })
 }
 
-spec fn is_earlier_part(it: Payment, receipt: Int, day: Int) -> Bool {
+spec fn is_earlier_part(it: PaymentPart, receipt: Int, day: Int) -> Bool {
   it.receipt == receipt and it.paid_on <= day - 60
 }
 
@@ -129,17 +129,17 @@ fn average_overrun(
   usual: Int,
   overrun: fn(Debt, Day, Day) -> Int,
 ) -> Int {
-  recent = account.payments.filter(payment => payment.paid_on > day - recent_days)
-  cents = recent.sum(payment => payment.part.total)
+  recent = account.payment_parts.filter(part => part.paid_on > day - recent_days)
+  cents = recent.sum(part => part.paid.total)
     + account.invoices.sum(invoice => if day > invoice.due + usual {
       invoice.open.total
     } else {
       0
     })
 
-  paid = recent.sum(payment => overrun(payment.part, payment.due + usual, payment.paid_on))
+  settled = recent.sum(part => overrun(part.paid, part.due + usual, part.paid_on))
   open = account.invoices.sum(invoice => overrun(invoice.open, invoice.due + usual, day))
-  if cents > 0 { (paid + open) / cents } else { 0 }
+  if cents > 0 { (settled + open) / cents } else { 0 }
 }
 
 // The rest say what the two slips are, in a proof's numbers, which can't overflow.
@@ -154,7 +154,7 @@ pub spec fn defined_slip_without_disputes(account: Account, day: Day, usual: Int
 }
 
 pub spec fn averaged_cents(account: Account, day: Day, usual: Int) -> Int {
-  account.payments.filter(it => it.paid_on > day - recent_days).sum(it => it.part.total)
+  account.payment_parts.filter(it => it.paid_on > day - recent_days).sum(it => it.paid.total)
     + account.invoices.sum(it => if day > it.due + usual { it.open.total } else { 0 })
 }
 
@@ -163,8 +163,8 @@ pub spec fn cent_days(account: Account, day: Day, usual: Int) -> Int {
 }
 
 pub spec fn paid_cent_days(account: Account, day: Day, usual: Int) -> Int {
-  recent = account.payments.filter(it => it.paid_on > day - recent_days)
-  recent.sum(it => it.part.day_by_day(it.due + usual, it.paid_on))
+  recent = account.payment_parts.filter(it => it.paid_on > day - recent_days)
+  recent.sum(it => it.paid.day_by_day(it.due + usual, it.paid_on))
 }
 
 pub spec fn open_cent_days(account: Account, day: Day, usual: Int) -> Int {
@@ -172,7 +172,7 @@ pub spec fn open_cent_days(account: Account, day: Day, usual: Int) -> Int {
 }
 
 pub spec fn cent_days_without_disputes(account: Account, day: Day, usual: Int) -> Int {
-  recent = account.payments.filter(it => it.paid_on > day - recent_days)
-  recent.sum(it => it.part.total * max(it.paid_on - it.due - usual, 0))
+  recent = account.payment_parts.filter(it => it.paid_on > day - recent_days)
+  recent.sum(it => it.paid.total * max(it.paid_on - it.due - usual, 0))
     + account.invoices.sum(it => it.open.total * max(day - it.due - usual, 0))
 }

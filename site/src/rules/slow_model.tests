@@ -175,7 +175,7 @@ test "the usual delay, the slip and what's to chase match the model" (
     expect to_chase(account, chosen) == model.to_chase(chosen)
     expect old_debt(account, chosen, promised) == model.old_debt(chosen, promised)
     expect account.unapplied == model.unapplied.size and account.allocated == model.allocated
-    expect account.payments.map(it => (it.invoice, it.paid_on, Int(it.part.total)))
+    expect account.payment_parts.map(it => (it.invoice, it.paid_on, Int(it.paid.total)))
       == model.paid.map(it => (it.cents[0].invoice, it.on, it.cents.size))
   }
 }

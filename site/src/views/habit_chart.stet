@@ -1,4 +1,5 @@
-// A dot for each payment and overdue invoice, by when it was due and how late it ran.
+// A dot for each part of a payment that went to an invoice, and for each overdue invoice, by when
+// it was due and how late it ran.
 import ../rules/account { Account }
 import ../rules/debt { Debt }
 import ../rules/habit { usual_delay }
@@ -7,7 +8,7 @@ import ./axis { month_label, month_starts }
 import ./chart_keys { Cursor }
 import ./words { lateness, money, percent }
 
-data Dot { invoice: Text, due: Day, late: Int, part: Debt, is_open: Bool }
+data Dot { invoice: Text, due: Day, late: Int, debt: Debt, is_open: Bool }
 data Frame { first: Day, last: Day, low: Int, high: Int }
 
 fn Frame.x(self, day: Day) -> F64 { percent(day - @first, @last - @first) }
@@ -15,11 +16,11 @@ fn Frame.x(self, day: Day) -> F64 { percent(day - @first, @last - @first) }
 fn Frame.y(self, late: Int) -> F64 { percent(@high - late, @high - @low) }
 
 fn dots_for(own: Account, day: Day) -> List<Dot> {
-  paid = own.payments.map(it => Dot {
+  paid = own.payment_parts.map(it => Dot {
     invoice: it.invoice,
     due: it.due,
     late: it.paid_on - it.due,
-    part: it.part,
+    debt: it.paid,
     is_open: false,
   })
 
@@ -28,7 +29,7 @@ fn dots_for(own: Account, day: Day) -> List<Dot> {
     invoice: it.number,
     due: it.due,
     late: day - it.due,
-    part: it.open,
+    debt: it.open,
     is_open: true,
   })
 }
@@ -58,7 +59,7 @@ pub view HabitChart(own: Account, day: Day, height: Int) {
       for at, dot in @dots key at {
         <circle
           class.open={dot.is_open}
-          class.disputed={dot.part.was_questioned()}
+          class.disputed={dot.debt.was_questioned()}
           cx="{@frame.x(dot.due).to_fixed(1)}%"
           cy="{@frame.y(dot.late).to_fixed(1)}%"
           r={if height > 150 { 4 } else { 3 }}
@@ -94,5 +95,5 @@ view Axes(frame: Frame) {
 
 fn describe(dot: Dot) -> Text {
   state = if dot.is_open { "unpaid" } else { "paid" }
-  "{dot.invoice}: {money(dot.part.total)} {state}, {lateness(dot.late)}"
+  "{dot.invoice}: {money(dot.debt.total)} {state}, {lateness(dot.late)}"
 }

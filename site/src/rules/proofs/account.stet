@@ -13,8 +13,8 @@ spec fn has_passed(credits: [Credit], at: Int, before: [Credit], entry: Entry) -
 }
 
 proof fn the_rest_give_nothing(
-  payments: [Payment],
-  earlier: [Payment],
+  parts: [PaymentPart],
+  earlier: [PaymentPart],
   credits: [Credit],
   count: Int,
   entry: Entry,
@@ -22,12 +22,12 @@ proof fn the_rest_give_nothing(
 ) {
   require 0 <= count <= credits.size and every it in credits { it.amount > 0 }
   require prepaid(credits[..count], entry) == prepaid(credits, entry)
-  require adds_prepayments(payments, earlier, credits[..count], entry, due)
+  require adds_prepayments(parts, earlier, credits[..count], entry, due)
   claim left_by(credits, entry) == left_by(credits[..count], entry) + credits[count..]
-  claim adds_prepayments(payments, earlier, credits, entry, due)
+  claim adds_prepayments(parts, earlier, credits, entry, due)
 
   if count < credits.size {
-    the_rest_give_nothing(payments, earlier, credits[..credits.size - 1], count, entry, due)
+    the_rest_give_nothing(parts, earlier, credits[..credits.size - 1], count, entry, due)
   }
 }
 

@@ -220,8 +220,8 @@ proof fn an_entry_keeps_disputes(
 
   if entry.kind is :invoice(due) {
     prepaying_keeps_disputes(
-      after.payments, before.payments, other_after.payments, other_before.payments, before.credits,
-      entry, due,
+      after.payment_parts, before.payment_parts, other_after.payment_parts,
+      other_before.payment_parts, before.credits, entry, due,
     )
     return
   }
@@ -237,10 +237,10 @@ proof fn an_entry_keeps_disputes(
 }
 
 proof fn prepaying_keeps_disputes(
-  after: [Payment],
-  before: [Payment],
-  other_after: [Payment],
-  other_before: [Payment],
+  after: [PaymentPart],
+  before: [PaymentPart],
+  other_after: [PaymentPart],
+  other_before: [PaymentPart],
   credits: [Credit],
   entry: Entry,
   due: Day,

@@ -6,8 +6,9 @@ proof fn disputes_keep_the_usual_delay(before: Account, after: Account, day: Day
   claim usual_delay(after, day) == usual_delay(before, day)
 
   prove every receipt: Int {
-    cents_of(after.payments, receipt, day) == cents_of(before.payments, receipt, day)
-      and cent_days_of(after.payments, receipt, day) == cent_days_of(before.payments, receipt, day)
+    cents_of(after.payment_parts, receipt, day) == cents_of(before.payment_parts, receipt, day)
+      and cent_days_of(after.payment_parts, receipt, day)
+        == cent_days_of(before.payment_parts, receipt, day)
   }
 
   prove earlier_delays(after, day) == earlier_delays(before, day)
@@ -41,15 +42,15 @@ proof fn disputes_lower_paid_cent_days(before: Account, after: Account, day: Day
   require after.is_more_disputed_than(before)
   claim paid_cent_days(after, day, usual) <= paid_cent_days(before, day, usual)
 
-  prove every at, it in before.payments {
-    recent_overrun(after.payments[at], day, usual) <= recent_overrun(it, day, usual)
+  prove every at, it in before.payment_parts {
+    recent_overrun(after.payment_parts[at], day, usual) <= recent_overrun(it, day, usual)
   } by {
-    disputes_lower_overrun(it.part, after.payments[at].part, it.due + usual, it.paid_on)
+    disputes_lower_overrun(it.paid, after.payment_parts[at].paid, it.due + usual, it.paid_on)
   }
 }
 
-spec fn recent_overrun(it: Payment, day: Day, usual: Int) -> Int {
-  if it.paid_on > day - recent_days { it.part.day_by_day(it.due + usual, it.paid_on) } else { 0 }
+spec fn recent_overrun(it: PaymentPart, day: Day, usual: Int) -> Int {
+  if it.paid_on > day - recent_days { it.paid.day_by_day(it.due + usual, it.paid_on) } else { 0 }
 }
 
 proof fn disputes_lower_overrun(before: Debt, after: Debt, expected: Int, day: Int) {
@@ -91,10 +92,10 @@ proof fn the_slip_without_disputes_is_the_most(account: Account, day: Day, usual
     a_day_counts_each_cent_once(it.open, it.due + usual, day)
   }
 
-  prove every it in account.payments {
-    counts_at_most_fully(it.part, it.due + usual, it.paid_on)
+  prove every it in account.payment_parts {
+    counts_at_most_fully(it.paid, it.due + usual, it.paid_on)
   } by {
-    a_day_counts_each_cent_once(it.part, it.due + usual, it.paid_on)
+    a_day_counts_each_cent_once(it.paid, it.due + usual, it.paid_on)
   }
 
   prove cent_days(account, day, usual) <= cent_days_without_disputes(account, day, usual)

@@ -24,15 +24,15 @@ spec fn are_credits_from(received: [Entry], credits: [Credit]) -> Bool {
   every it in credits { is_from(received, it.receipt, it.is_payment, it.dated) }
 }
 
-spec fn are_payments_from(received: [Entry], payments: [Payment]) -> Bool {
-  every it in payments { is_from(received, it.receipt, true, it.paid_on) }
+spec fn are_parts_from(received: [Entry], parts: [PaymentPart]) -> Bool {
+  every it in parts { is_from(received, it.receipt, true, it.paid_on) }
 }
 
 // All the account's money has the number, the kind and the date of the entry that it came with.
 spec fn is_traced_to(received: [Entry], account: Account) -> Bool {
   account.receipts == received.size
     and are_credits_from(received, account.credits)
-    and are_payments_from(received, account.payments)
+    and are_parts_from(received, account.payment_parts)
 }
 
 proof fn delays_are_of_payments(account: Account, own: [Entry], day: Day) {
@@ -41,21 +41,21 @@ proof fn delays_are_of_payments(account: Account, own: [Entry], day: Day) {
     <= own.count(it => it.kind is :payment and it.dated <= day - 60)
 
   replaying_keeps_the_trace(own, account)
-  each_delay_has_a_payment(receipts_in(own), account.payments, day)
+  each_delay_has_a_payment(receipts_in(own), account.payment_parts, day)
 }
 
-proof fn each_delay_has_a_payment(received: [Entry], payments: [Payment], day: Day) {
-  require every it in payments {
+proof fn each_delay_has_a_payment(received: [Entry], parts: [PaymentPart], day: Day) {
+  require every it in parts {
     it.receipt >= received.size or is_from(received, it.receipt, true, it.paid_on)
   }
 
-  claim range_list(0, received.size).filter_map(it => delay_of(payments, it, day)).size
+  claim range_list(0, received.size).filter_map(it => delay_of(parts, it, day)).size
     <= received.count(it => it.kind is :payment and it.dated <= day - 60)
 
   last = received.last() else return
-  each_delay_has_a_payment(received[..received.size - 1], payments, day)
+  each_delay_has_a_payment(received[..received.size - 1], parts, day)
   prove (last.kind is :payment and last.dated <= day - 60)
-    or cents_of(payments, received.size - 1, day) == 0
+    or cents_of(parts, received.size - 1, day) == 0
 }
 
 proof fn replaying_keeps_the_trace(own: [Entry], account: Account) {
@@ -88,7 +88,9 @@ proof fn an_entry_keeps_the_trace(
   )
 
   if entry.kind is :invoice(due) {
-    prepaying_keeps_the_trace(received, after.payments, before.payments, before.credits, entry, due)
+    prepaying_keeps_the_trace(
+      received, after.payment_parts, before.payment_parts, before.credits, entry, due,
+    )
     what_is_left_keeps_the_trace(received, after.credits, before.credits, entry)
     return
   }
@@ -108,16 +110,16 @@ proof fn an_entry_keeps_the_trace(
 
 proof fn prepaying_keeps_the_trace(
   received: [Entry],
-  after: [Payment],
-  before: [Payment],
+  after: [PaymentPart],
+  before: [PaymentPart],
   credits: [Credit],
   entry: Entry,
   due: Day,
 ) {
   require adds_prepayments(after, before, credits, entry, due)
-  require are_payments_from(received, before) and are_credits_from(received, credits)
+  require are_parts_from(received, before) and are_credits_from(received, credits)
   decreases credits.size
-  claim are_payments_from(received, after)
+  claim are_parts_from(received, after)
 
   last = credits.last() else return
   earlier = credits[..credits.size - 1]
