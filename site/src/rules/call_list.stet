@@ -17,8 +17,10 @@ pub fn CallList.new(accounts: [Account], diary: Diary) -> CallList {
   claim every account in accounts { outcome_in(diary, account) returns _ }
 
   outcomes = accounts.map(it => outcome_in(diary, it))
+  rows = outcomes.filter_map(it => it.listing())
+  prove identical(rows, accounts.filter_map(it => outcome_in(diary, it).listing()))
   CallList {
-    listed: ranked(outcomes.filter_map(it => it.listing())),
+    listed: ranked(rows),
     held: outcomes.filter_map(it => it.hold()).sorted_by(hold => hold.customer[..]),
     too_new: outcomes.filter_map(it => it.newcomer()),
   }

@@ -201,9 +201,15 @@ pub proof fn who_is_on_hold(account: Account, day: Day, follow_up: FollowUp) {
   }
 }
 
-// Whoever has money to chase and is too new to rank is named somewhere. They have one outcome, so
-// that's in just one place.
+// Whoever has money to chase and is too new to rank is named in just one place.
 pub proof fn nobody_new_gets_lost(account: Account, day: Day, follow_up: FollowUp) {
+  spec outcome = outcome_for(account, day, follow_up)
+
   require to_chase(account, day) > 0 and habit_of(account, day) is none
-  claim outcome_for(account, day, follow_up) is not :no_call
+
+  claim [
+    outcome.listing()?.customer,
+    outcome.hold()?.customer,
+    outcome.newcomer()?.customer,
+  ].count_of(some(account.customer)) == 1
 }
