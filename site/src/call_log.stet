@@ -3,9 +3,9 @@ import json { Json }
 import page
 import storage
 import ./desk
-import ./rules/calls_file { not_yet_in }
 import ./rules/diary { Diary, Filed }
 import ./rules/logged_call { LoggedCall }
+import ./rules/logged_calls_file { not_yet_in }
 
 // `order` is larger for a call that was added later.
 data Kept { order: Int, call: LoggedCall }

@@ -10,6 +10,9 @@ pub type Cents = Int where it >= 0
 // The same money, as a file has it.
 pub type Dollars = Decimal(2)
 
+// The most that a promise can be for, or that a file's entries can come to, is $100 billion.
+pub const most_cents = 100_000_000_000_00
+
 pub type Kind =
   | invoice(due: Day)
   | payment

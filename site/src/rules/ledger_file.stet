@@ -2,10 +2,10 @@
 import csv
 import time { Date }
 import unicode
-import ./ledger { Day, Dollars, Entry, Kind, without_capitals }
+import ./csv_file { Unreadable, is_blank, with_line_feeds }
+import ./ledger { Day, Dollars, Entry, Kind, most_cents, without_capitals }
 
-// These two limits keep cents times days, which a slip is worked out from, within an Int.
-const most_cents = 10_000_000_000_000
+// These and `most_cents` keep cents times days, which a slip is worked out from, within an Int.
 const years = (1970, 2169)
 
 type KindName = invoice | payment | credit_note | allocation | dispute | resolution
@@ -24,29 +24,19 @@ data Row {
 
 Row is csv.Csv
 
-pub data Unreadable { reason: Text }
+// What's wrong with a file's entries. `at` and `first` are places in the list of them.
+type Fault =
+  | bad_entry(at: Int, reason: Text)
+  | respelled(at: Int, column: Text, name: Text, first: Int, first_spelling: Text)
 
 // A file is taken whole or not at all, since a ledger with a row missing would mislead.
 pub fn read(file: Str) -> List<Entry> {
   text = with_line_feeds(file)
   rows = read_rows(text) catch error { fail Unreadable { reason: "{error}" } }
   if rows.is_empty() { fail Unreadable { reason: "it has no entries" } }
-
-  var entries = List<Entry>(), cents = 0
-  for at, row in rows {
-    entry = to_entry(row) catch problem { fail in_entry(text, at, problem.reason) }
-
-    // A resolution's amount is only a limit on what it ends, so it can't make anything overflow.
-    added = if entry.kind is :resolution { 0 } else { entry.amount }
-    if added > most_cents - cents { fail in_entry(text, at, "takes the file past $100 billion") }
-    cents += added
-    entries.push(entry)
+  checked_entries(rows) catch fault {
+    fail Unreadable { reason: describe(fault, entry_lines(text)) }
   }
-
-  check_spellings(entries, text)
-  check_invoice_numbers(entries, text)
-  check_resolution_dates(entries, text)
-  entries
 }
 
 // A file may lack the optional columns. But one that it has, as "Dated" say, mustn't be passed
@@ -60,26 +50,41 @@ fn read_rows(text: Str) -> List<Row> {
   csv.decode<Row>(text, ',', csv.RecordOptions { allow_missing: lacking, unescape_formulas: true })
 }
 
-// An old Mac ends lines in CR. `csv.repair` leaves those inside a note, which are lines too.
-pub fn with_line_feeds(file: Str) -> Text {
-  if file.has('\n') { csv.repair(file, ',') } else { file.replace("\r", "\n") }
-}
-
-// A spreadsheet saves a blank row as bare commas. `csv.decode` skips those by itself.
-pub fn is_blank(row: [Text]) -> Bool { row.all(cell => cell.is_empty()) }
-
-// The line that an entry starts on, in a file whose rows have been read. Only a refusal needs it.
-fn line_of(text: Str, at: Int) -> Int {
+// The line that each entry starts on. It takes a second reading, so only a refusal asks for it.
+fn entry_lines(text: Str) -> List<Int> {
   var rows = csv.reader(text, ','), lines = List<Int>()
   while rows.next() catch _ { panic("the file has been read") } {
-    if not is_blank(rows.row) { lines.push(rows.line) }
+    if not is_blank(rows.row) { lines.push(rows.line) }  // `csv.decode` skipped the blank ones.
   }
 
-  lines[at + 1]  // The first has the headings.
+  lines[1..]  // The first has the headings.
 }
 
-fn in_entry(text: Str, at: Int, reason: Str) -> Unreadable {
-  Unreadable { reason: "line {line_of(text, at)} {reason}" }
+fn describe(fault: Fault, lines: [Int]) -> Text {
+  match fault {
+    :bad_entry(at, reason) => "line {lines[at]} {reason}"
+    :respelled(at, column, name, first, spelling) => {
+      "line {lines[at]} has the {column} \"{name}\", which line {lines[first]} writes as \"{spelling}\""
+    }
+  }
+}
+
+fn checked_entries(rows: [Row]) -> List<Entry> {
+  var entries = List<Entry>(), cents = 0
+  for at, row in rows {
+    entry = to_entry(row) catch problem { fail Fault.bad_entry(at, problem.reason) }
+
+    // A resolution's amount is only a limit on what it ends, so it can't make anything overflow.
+    added = if entry.kind is :resolution { 0 } else { entry.amount }
+    if added > most_cents - cents { fail Fault.bad_entry(at, "takes the file past $100 billion") }
+    cents += added
+    entries.push(entry)
+  }
+
+  check_spellings(entries)
+  check_invoice_numbers(entries)
+  check_resolution_dates(entries)
+  entries
 }
 
 fn to_entry(row: Row) -> Entry {
@@ -135,7 +140,7 @@ fn to_kind(row: Row) -> Kind {
 
 // A file can't say whether "Ash" and "ASH" are one customer, and either guess could have the wrong
 // money chased. An invoice number only has to agree with its own customer's.
-fn check_spellings(entries: [Entry], text: Str) {
+fn check_spellings(entries: [Entry]) {
   var first_seen = Map<(Text, Text, Text), (Int, Text)>()
   for at, entry in entries {
     names: List<(Str, Str, Str)> = [
@@ -146,24 +151,18 @@ fn check_spellings(entries: [Entry], text: Str) {
     for (column, owner, name) in names {
       (first, spelling) =
         first_seen.get_or_insert((column, owner, without_capitals(name)), (at, name))
-      if spelling != name {
-        fail in_entry(
-          text,
-          at,
-          "has the {column} \"{name}\", which line {line_of(text, first)} writes as \"{spelling}\"",
-        )
-      }
+      if spelling != name { fail Fault.respelled(at, column, name, first, spelling) }
     }
   }
 }
 
 // Money for an unknown invoice can wait as unapplied credit, but a dispute about one would be lost.
-fn check_invoice_numbers(entries: [Entry], text: Str) {
+fn check_invoice_numbers(entries: [Entry]) {
   var recorded = Map<(Text, Text), Day>()
   for at, entry in entries {
     if entry.kind is not :invoice(_) { continue }
     id: (Text, Text) = (entry.customer, entry.invoice)
-    if recorded.has(id) { fail in_entry(text, at, "repeats invoice {entry.invoice}") }
+    if recorded.has(id) { fail Fault.bad_entry(at, "repeats invoice {entry.invoice}") }
     recorded[id] = entry.recorded
   }
 
@@ -173,13 +172,16 @@ fn check_invoice_numbers(entries: [Entry], text: Str) {
       continue
     }
 
-    fail in_entry(text, at, "is about invoice {entry.invoice}, which isn't on that account by then")
+    fail Fault.bad_entry(
+      at,
+      "is about invoice {entry.invoice}, which isn't on that account by then",
+    )
   }
 }
 
 // A resolution can't have ended a dispute that was raised after its date. The sort keeps a day's
 // entries in the file's order, as the books do.
-fn check_resolution_dates(entries: [Entry], text: Str) {
+fn check_resolution_dates(entries: [Entry]) {
   var last_disputed = Map<(Text, Text), Day>()
   for at in List.filled_by(entries.size, at => at).sorted_by(at => entries[at].recorded) {
     entry = entries[at]
@@ -187,8 +189,7 @@ fn check_resolution_dates(entries: [Entry], text: Str) {
     latest = max(last_disputed.get(id) else entry.dated, entry.dated)
     if entry.kind is :dispute { last_disputed[id] = latest }
     if entry.kind is :resolution and entry.dated < latest {
-      fail in_entry(
-        text,
+      fail Fault.bad_entry(
         at,
         "is a resolution dated before a dispute that invoice {entry.invoice} already has",
       )

@@ -1,13 +1,12 @@
 // A call that was made, and the rules that the form and a file of calls both have to meet.
 import json { Json }
 import unicode
-import ./ledger { Cents, Day, Dollars }
+import ./ledger { Cents, Day, Dollars, most_cents }
 
 pub const usual_days_to_next_call = 7
 pub const most_days_ahead = 60
-const most_promised = 100_000_000_000_00
 
-pub data Promise { amount: Cents, by: Day } where 0 < amount <= most_promised
+pub data Promise { amount: Cents, by: Day } where 0 < amount <= most_cents
 
 // `again` is the "Call again" date.
 pub data LoggedCall { recorded: Day, customer: Text, again: Day, promise: Promise?, note: Text }
@@ -57,7 +56,7 @@ pub fn checked_call(
 fn checked_promise(recorded: Day, amount: Int?, by: Day?) -> Promise? {
   if amount is none and by is none { return none }
   cents = amount else fail Mistake.lone_date
-  if not 0 < cents <= most_promised { fail Mistake.amount }
+  if not 0 < cents <= most_cents { fail Mistake.amount }
   day = by else fail Mistake.lone_amount
   if not 0 <= day - recorded <= most_days_ahead { fail Mistake.by }
   Promise { amount: cents, by: day }

@@ -4,8 +4,10 @@ import uploads
 import widgets/toasts
 import ../call_log
 import ../desk
-import ../rules/calls_file
-import ./saving { refuse, save_csv }
+import ../rules/logged_call { LoggedCall }
+import ../rules/logged_calls_file
+import ./opening { refuse, text_of }
+import ./saving { save_csv }
 
 pub view CallFileButtons() {
   <div class="row">
@@ -29,20 +31,14 @@ pub view CallFileButtons() {
 }
 
 fn save() {
-  text = calls_file.write(call_log.diary.calls.map(it => it.call))
+  text = logged_calls_file.write(call_log.diary.calls.map(it => it.call))
   save_csv("logged-calls-{Date.from_day_number(desk.day)}.csv", text)
 }
 
 action open_file(file: File) {
   queue if running
 
-  name = Files.name(file)
-  text = await Files.read_text(file) else return refuse(name, "it isn't UTF-8 text")
-
-  // Until the kept calls have been read, there's no telling which are already there.
-  while call_log.is_loading { await sleep(50ms) }
-  desk.check_the_date()
-  calls = calls_file.read(text, desk.today) catch problem { return refuse(name, problem.reason) }
+  calls = await calls_in(file) catch problem { return refuse(file, problem) }
   added = call_log.add_missing(calls)
   skipped = if added < calls.size { ", and skipped {calls.size - added} already there" } else { "" }
   lasting = if call_log.is_real {
@@ -52,4 +48,13 @@ action open_file(file: File) {
   }
 
   toasts.show("Added {added.with_noun("call", "calls")}{skipped}.{lasting}")
+}
+
+fn calls_in(file: File) -> List<LoggedCall> {
+  text = await text_of(file)
+
+  // Until the kept calls have been read, there's no telling which are already there.
+  while call_log.is_loading { await sleep(50ms) }
+  desk.check_the_date()
+  logged_calls_file.read(text, desk.today)
 }

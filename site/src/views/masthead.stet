@@ -3,7 +3,8 @@ import uploads
 import ../desk
 import ../rules/ledger_file
 import ./help { HelpButton }
-import ./saving { refuse, save_csv }
+import ./opening { refuse, text_of }
+import ./saving { save_csv }
 
 pub view Masthead() {
   <header>
@@ -45,8 +46,6 @@ fn save() {
 action open_file(file: File) {
   queue if running
 
-  name = Files.name(file)
-  text = await Files.read_text(file) else return refuse(name, "it isn't UTF-8 text")
-  entries = ledger_file.read(text) catch problem { return refuse(name, problem.reason) }
-  desk.open(name, entries)
+  entries = ledger_file.read(await text_of(file)) catch problem { return refuse(file, problem) }
+  desk.open(Files.name(file), entries)
 }

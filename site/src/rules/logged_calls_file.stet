@@ -2,8 +2,8 @@
 import csv
 import time { Date }
 import unicode
+import ./csv_file { Unreadable, is_blank, with_line_feeds }
 import ./ledger { Day, Dollars, without_capitals }
-import ./ledger_file { Unreadable, is_blank, with_line_feeds }
 import ./logged_call { LoggedCall, Promise, checked_call, read_amount }
 
 const headings: List<Text> = ["recorded", "customer", "again", "amount", "by", "note"]
