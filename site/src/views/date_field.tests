@@ -1,5 +1,5 @@
-// `type_keys` types a key at a time, so that the field passes through other dates on the way.
-// `tab.type` sets the whole date at once, as the field's calendar does.
+// `type_keys` presses a person's keys, so that the field passes through other dates on the way.
+// `tab.type` gives it just the whole date.
 import random
 import test_tabs { BrowserTab, css, open_tab }
 import time { Date }
@@ -129,4 +129,14 @@ test "leaving the date field never moves the books, and it then has their date" 
     expect tab.value("Date handle") == "{shown}"
     expect tab.value("Date") == "{Date.from_day_number(shown)}"
   }
+}
+
+// A test can't work the field's calendar, so this picks day 20 as that would, with no keys.
+test "typing falls back to a day that was just picked, and not to one that was typed on the way" {
+  var draft = Draft { ..Draft(10), text: "1970-01-21" }
+  expect draft.day_to_show(0, 99) == 20
+  draft.note_key(20)
+  draft.note_key(30)
+  draft.text = each("", "1971-01-01")
+  expect draft.day_to_show(0, 99) == 20
 }

@@ -4,7 +4,6 @@
 .controls hgroup { gap: 0 }
 .controls h2 { font-size: 26px }
 .controls .row { --gap: 6px; flex-wrap: nowrap }
-.controls input { width: 9.5rem }
 
 .track { position: relative; flex: auto; height: 92px; margin: 10px 0 18px; border-top: 1px dashed var(--border) }
 .track > svg { display: block; width: 100%; height: 100% }

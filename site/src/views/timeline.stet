@@ -1,11 +1,11 @@
 import icons { Icon }
-import time { Date }
 import ../desk
 import ../rules/bands { Band }
 import ../rules/history { Snapshot, history_of }
 import ../rules/ledger { Day }
 import ../scope
 import ./axis { month_label, month_starts }
+import ./date_field { DateField }
 import ./words { date, percent, rough_money }
 
 const most_snapshots = 80
@@ -80,59 +80,6 @@ view DateControls() {
       </button>
     </div>
   </div>
-}
-
-// The field passes through other dates as it's typed. The books show its date while that's inside
-// the ledger, and otherwise the day that they had `before`, until Enter goes to the nearer end. So
-// leaving the field never has to move them, which would happen in the middle of a click.
-view DateField() {
-  var typed = "{Date.from_day_number(desk.day)}"
-  var before = desk.day
-  var is_typing = false
-
-  live previewed = match day_in(@typed) {
-    some(day) if desk.first_day <= day <= desk.last_day => day
-    else => @before
-  }
-
-  task follow_handle {
-    restart on desk.day
-
-    if desk.day != @previewed { start_over() }
-  }
-
-  fn start_over() {
-    @typed = "{Date.from_day_number(desk.day)}"
-    @before = desk.day
-    @is_typing = false
-  }
-
-  fn press(key: Str) {
-    if key == "Enter" {
-      desk.go_to(day_in(@typed) else @before)
-      start_over()
-    } else if not @is_typing {
-      // They may have just picked a day from the field's calendar.
-      @before = desk.day
-      @is_typing = true
-    }
-  }
-
-  <input
-    type="date"
-    aria-label="Date"
-    value={edit @typed}
-    on.focus={desk.go_to(desk.day)}
-    on.input={desk.go_to(@previewed)}
-    on.blur={start_over()}
-    on.keydown={press(event.key)}
-  />
-}
-
-// A browser leaves the field's text blank unless it's a real date, but allows years after 9999.
-fn day_in(text: Str) -> Day? {
-  if text.is_empty() { return none }
-  Date.parse(text)?.day_number() else Day.max_value()
 }
 
 // The scale comes from the past alone, so that not even that hints at what comes later. The

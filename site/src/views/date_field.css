@@ -1,0 +1,1 @@
+input[type="date"] { width: 9.5rem }
