@@ -1,6 +1,6 @@
 // Everyone's outcomes on one day, in the order that the page shows them.
 import ./account { Account }
-import ./books { Books }
+import ./books { Books, rebuild }
 import ./diary { Diary }
 import ./outcome { Hold, Listing, Newcomer, Outcome, old_debt, outcome_for, to_chase }
 import ./promises { state_of }
@@ -28,6 +28,13 @@ pub fn CallList.new(accounts: [Account], diary: Diary) -> CallList {
 
 pub fn outcome_in(diary: Diary, account: Account) -> Outcome {
   outcome_for(account, diary.day, diary.follow_up(account.customer))
+}
+
+// Anyone else who's listed for their slip is “New this week”. This ignores logged calls, so that
+// coming off hold doesn't make anyone new.
+pub fn listed_a_week_before(books: Books) -> Set<Text> {
+  earlier = rebuild(books.entries, books.day - 7)
+  Set.of(CallList(earlier.accounts, Diary.blank(earlier.day)).listed.map(row => row.customer))
 }
 
 // The top goes by amount, the next section by old debt, and the ranking by slip and then amount.

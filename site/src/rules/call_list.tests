@@ -1,4 +1,3 @@
-import ./books { rebuild }
 import ./examples { called, entry, history, log_of, promised }
 import ./ledger { Cents, Day, Entry }
 import ./logged_call { LoggedCall }
@@ -184,4 +183,10 @@ test "a promise of their old debt is no reason to hold someone who has slipped" 
   call = promised(190, 300_00, 200)
   expect listed(ledger, log: [call]) == ["Ash +34 50000"]
   expect held(ledger, [LoggedCall { ..call, again: 201 }]) == [("Ash", none, some(201))]
+}
+
+test "those who were listed a week before, for any reason, aren't new" {
+  ledger = customer("Ash", 0, 14, 100) + customer("Birch", 0, 13, 100) + skipper("Yew", 98, 100_00)
+  earlier = listed_a_week_before(rebuild(ledger, 200))
+  expect ["Ash", "Birch", "Yew"].map(name => earlier.has(name)) == [true, false, true]
 }

@@ -1,12 +1,9 @@
-import csv
 import icons { Icon }
 import time { Date }
 import ../call_log
 import ../desk
-import ../rules/books { rebuild }
-import ../rules/call_list { CallList }
-import ../rules/diary { Diary }
-import ../rules/ledger { Dollars }
+import ../rules/call_list { CallList, listed_a_week_before }
+import ../rules/call_list_file
 import ../rules/outcome { Listing, Section, least_slip }
 import ../scope
 import ./call_files { CallFileButtons }
@@ -19,12 +16,7 @@ live all_regions = CallList(desk.known.accounts, call_log.diary)
 live listed = @all_regions.listed.filter(it => scope.includes_region(it.region))
 live held = @all_regions.held.filter(it => scope.includes_region(it.region))
 live too_new = @all_regions.too_new.filter(it => scope.includes_region(it.region))
-
-// “New this week” ignores calls, so coming off hold doesn't make anyone new.
-live a_week_ago = rebuild(desk.known.entries, desk.day - 7)
-
-live listed_a_week_ago =
-  CallList(@a_week_ago.accounts, Diary.blank(@a_week_ago.day)).listed.map(row => row.customer)
+live not_new = listed_a_week_before(desk.known)
 
 // The bars share one scale, so that they can be compared.
 live longest = @listed.map(row => max(row.habit?.usual else 0, 0) + row.slip()).max() else 0
@@ -88,7 +80,7 @@ view CallRow(row: Listing, rank: Int) {
         match row.reason {
           :broken_promise => <span class="badge danger">"Broken promise"</span>
           :old_debt => <span class="badge primary">"Old debt"</span>
-          :slip => if not @listed_a_week_ago.has(row.customer) {
+          :slip => if not @not_new.has(row.customer) {
             <span class="badge warning">"New this week"</span>
           }
         }
@@ -170,12 +162,5 @@ fn go_to_holds() {
 }
 
 fn save() {
-  var sheet = csv.Writer.for_people(',')
-  sheet.write_row(["Customer", "Region", "Usual delay in days", "Slip in days", "To chase"])
-  for row in @listed {
-    (usual, slip) = row.habit.map(it => ("{it.usual}", "{it.slip}")) else ("", "")
-    sheet.write_row([row.customer, row.region, usual, slip, "{Dollars.units(row.to_chase)}"])
-  }
-
-  save_csv("calls-{Date.from_day_number(desk.day)}.csv", sheet.take_text())
+  save_csv("calls-{Date.from_day_number(desk.day)}.csv", call_list_file.write(@listed))
 }
