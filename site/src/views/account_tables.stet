@@ -4,7 +4,8 @@ import ../desk
 import ../rules/account { Account }
 import ../rules/bands { band_on }
 import ../rules/invoice { Invoice }
-import ../rules/ledger { Day, Entry, Kind }
+import ../rules/ledger { Day, Kind }
+import ../rules/line_up { line_up }
 import ./words { date, lateness, money, money_or_dash }
 
 data InvoiceRow { number: Text, due: Day, late: Int, amount: Int, open: Int, disputed: Int }
@@ -83,10 +84,15 @@ table kind_label(kind: Kind) -> Str {
   :resolution  => "Dispute ended"
 }
 
-fn entry_rows(entries: [Entry], own: Account) -> List<EntryRow> {
-  var rows = List<EntryRow>(), allocations = 0
-  for order, it in entries {
-    rows.push(EntryRow {
+fn entry_rows(own: Account) -> List<EntryRow> {
+  entries = desk.known.entries.filter(it => it.customer == own.customer)
+
+  // The books gave the account just these entries, in this order, and `Account.record` adds to
+  // `allocated` for each allocation, even one that moves nothing.
+  allocated = line_up(entries, it => it.kind is :allocation, own.allocated)
+  List.filled_by(entries.size, order => {
+    it = entries[order]
+    EntryRow {
       order,
       recorded: it.recorded,
       dated: it.dated,
@@ -94,13 +100,9 @@ fn entry_rows(entries: [Entry], own: Account) -> List<EntryRow> {
       note: it.note,
       number: it.invoice,
       amount: it.amount,
-      moved: if it.kind is :allocation { own.allocated[allocations] } else { it.amount },
-    })
-
-    if it.kind is :allocation { allocations += 1 }
-  }
-
-  rows
+      moved: allocated[order] else it.amount,
+    }
+  })
 }
 
 pub view Entries(own: Account) {
@@ -112,7 +114,7 @@ pub view Entries(own: Account) {
     column("order", "Recorded", width: 112, cell_class: "wrap"),
     column("amount", "Amount", width: 132, cell_class: "wrap"),
   ]
-  live rows = entry_rows(desk.known.entries.filter(it => it.customer == own.customer), own)
+  live rows = entry_rows(own)
   live table =
     data_table.table(@rows, row => "{row.order}", @columns, default_sort: "-order", is_paged: false)
 

@@ -1,5 +1,6 @@
 import test_tabs { BrowserTab, css, open_tab, role, wait }
 import ../rules/examples { entry }
+import ../rules/ledger { Entry }
 import ../testing/ledgers { lone_ledger }
 import ../testing/shown { shown_rows }
 import ../testing/small_ledger { day_zero, open_ledger, open_small }

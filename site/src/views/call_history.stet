@@ -3,6 +3,7 @@ import extra/data_table { actions_column, column }
 import ../call_log
 import ../desk
 import ../rules/ledger { Day }
+import ../rules/line_up { line_up }
 import ../rules/promises { State, state_of }
 import ./words { date, money }
 
@@ -17,28 +18,31 @@ pub Row is fields.Fields
 // The newest comes first.
 fn rows_for(name: Str) -> List<Row> {
   calls = call_log.diary.calls_to(name)
-  tallies = call_log.diary.tallies_for(name)
-  var rows = List<Row>(), promises = 0
-  for it in calls {
-    promise = it.call.promise.map(made => Progress {
-      state: state_of(tallies, promises, desk.day),
-      paid: tallies[promises].paid,
-      amount: made.amount,
-      by: made.by,
-    })
 
-    rows.push(Row {
-      id: it.id,
-      recorded: it.call.recorded,
-      again: it.call.again,
-      note: it.call.note,
-      promise,
-    })
-
-    if promise is not none { promises += 1 }
-  }
+  // The tallies are made from these same calls, one for each that has a promise, in their order.
+  promises = line_up(calls, it => it.call.promise is not none, progress_for(name))
+  rows = List.filled_by(calls.size, at => {
+    call = calls[at].call
+    Row {
+      id: calls[at].id,
+      recorded: call.recorded,
+      again: call.again,
+      note: call.note,
+      promise: promises[at],
+    }
+  })
 
   rows.reversed()
+}
+
+fn progress_for(name: Str) -> List<Progress> {
+  tallies = call_log.diary.tallies_for(name)
+  List.filled_by(tallies.size, at => Progress {
+    state: state_of(tallies, at, desk.day),
+    paid: tallies[at].paid,
+    amount: tallies[at].promise.amount,
+    by: tallies[at].promise.by,
+  })
 }
 
 table tone(state: State) -> Literal {

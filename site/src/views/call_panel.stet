@@ -16,7 +16,7 @@ live all_regions = CallList(desk.known.accounts, call_log.diary)
 live listed = @all_regions.listed.filter(it => scope.includes_region(it.region))
 live held = @all_regions.held.filter(it => scope.includes_region(it.region))
 live too_new = @all_regions.too_new.filter(it => scope.includes_region(it.region))
-live not_new = listed_a_week_before(desk.known)
+live listed_last_week = listed_a_week_before(desk.known)
 
 // The bars share one scale, so that they can be compared.
 live longest = @listed.map(row => max(row.habit?.usual else 0, 0) + row.slip()).max() else 0
@@ -80,7 +80,7 @@ view CallRow(row: Listing, rank: Int) {
         match row.reason {
           :broken_promise => <span class="badge danger">"Broken promise"</span>
           :old_debt => <span class="badge primary">"Old debt"</span>
-          :slip => if not @not_new.has(row.customer) {
+          :slip => if not @listed_last_week.has(row.customer) {
             <span class="badge warning">"New this week"</span>
           }
         }
