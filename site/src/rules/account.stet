@@ -116,6 +116,7 @@ fn Account.raise(edit self, entry: Entry, due: Day) {
   if taken > 0 { @earmarked[entry.invoice] -= taken }
   @unapplied -= taken
   @owed += entry.amount
+  prove invoice.open.total == 0 or every credit in @credits { credit.invoice != entry.invoice }
   @invoices.push(invoice)
 }
 

@@ -110,7 +110,15 @@ pub spec fn is_median(middle: Int, all: [Int]) -> Bool {
 pub fn slip(account: Account, day: Day, usual: Int) -> Int {
   claim result == defined_slip(account, day, usual)
 
-  average_overrun(account, day, usual, (money, expected, until) => money.overrun(expected, until))
+  days =
+    average_overrun(account, day, usual, (money, expected, until) => money.overrun(expected, until))
+
+  // Without this, only the longest search proves the claim.
+  prove account.payment_parts
+      .filter(it => it.paid_on > day - recent_days)
+      .sum(it => it.paid.overrun(it.due + usual, it.paid_on))
+    == paid_cent_days(account, day, usual)
+  days
 }
 
 // What the slip would be if they had never disputed anything, so that every late day counts.
