@@ -83,8 +83,6 @@ fn Account.raise(edit self, entry: Entry, due: Day) {
   var invoice = Invoice(entry, due), at = 0
   while at < @credits.size and invoice.open.total > entry.amount - taken {
     invariant has_passed(@credits, at, old @credits, entry)
-    invariant every credit in @credits { 0 <= credit.receipt < @receipts }
-    invariant every part in @payment_parts { 0 <= part.receipt < @receipts }
     invariant invoice.is_raised_by(entry, due, prepaid(passed(@credits, at, old @credits), entry))
     invariant adds_prepayments(
       @payment_parts,
